@@ -1,0 +1,117 @@
+// What a caller passes in, and the checks that it has to pass before any fitting starts.
+
+import math
+
+pub data Record {
+  // One category for each grouping, in the order of the groupings.
+  categories: List<Text>,
+  // The starting weight. A record that starts at zero takes no part, and stays at zero.
+  weight: F64 = 1.0,
+}
+
+// One way of grouping the records, such as by age, with the known total of each of its categories.
+pub data Grouping { name: Text, totals: List<(Text, F64)> }
+
+pub data GrandTotal { grouping: Text, total: F64 }
+
+// Why nothing was fitted. `record` is a position in the caller's list, counted from 0.
+pub type Refusal =
+  | totals_disagree(smallest: GrandTotal, largest: GrandTotal)
+  | bad_total(grouping: Text, category: Text)
+  | total_overflows(grouping: Text)
+  | repeated_grouping(grouping: Text)
+  | repeated_category(grouping: Text, category: Text)
+  | bad_weight(record: Int)
+  | wrong_category_count(record: Int)
+  | unknown_category(record: Int, grouping: Text, category: Text)
+
+Refusal is Shown {
+  fn text(self) -> Text {
+    match self {
+      :totals_disagree(smallest, largest) =>
+        "the totals for {smallest.grouping} add up to {smallest.total}, "
+          + "but those for {largest.grouping} add up to {largest.total}"
+      :bad_total(grouping, category) =>
+        "the total for {grouping} \"{category}\" is negative or isn't a finite number"
+      :total_overflows(grouping) => "the totals for {grouping} add up to more than an F64 holds"
+      :repeated_grouping(grouping) => "two groupings are named {grouping}"
+      :repeated_category(grouping, category) => "{grouping} \"{category}\" has two totals"
+      :bad_weight(record) => "the weight of record {record} is negative or isn't a finite number"
+      :wrong_category_count(record) => "record {record} doesn't have one category for each grouping"
+      :unknown_category(record, grouping, category) =>
+        "record {record} is in {grouping} \"{category}\", which has no total"
+    }
+  }
+}
+
+// Grand totals may differ by this share, since 0.1 + 0.2 isn't 0.3 in floating point. It's well
+// under one person in the world's population.
+const rounding_allowance = 1e-12
+
+pub fn check_groupings(groupings: [Grouping]) {
+  var names = Set<Str>()
+  for grouping in groupings {
+    if not names.add(grouping.name) { fail Refusal.repeated_grouping(grouping.name) }
+    check_totals(grouping)
+  }
+
+  check_agreement(groupings.map(grand_total))
+}
+
+fn check_totals(grouping: Grouping) {
+  var categories = Set<Str>()
+  for (category, total) in grouping.totals {
+    if not categories.add(category) { fail Refusal.repeated_category(grouping.name, category) }
+    if not is_amount(total) { fail Refusal.bad_total(grouping.name, category) }
+  }
+
+  if not grand_total(grouping).total.is_finite() { fail Refusal.total_overflows(grouping.name) }
+}
+
+fn check_agreement(totals: [GrandTotal]) {
+  smallest = totals.min_by(each => each.total) else return
+  largest = totals.max_by(each => each.total) else return
+  if largest.total - smallest.total > rounding_allowance * largest.total {
+    fail Refusal.totals_disagree(smallest, largest)
+  }
+}
+
+fn grand_total(grouping: Grouping) -> GrandTotal {
+  total = math.exact_sum(grouping.totals.map(((_, each)) => each))
+  GrandTotal { grouping: grouping.name, total }
+}
+
+pub fn check_records(records: [Record], grouping_count: Size) {
+  for index, record in records {
+    if not is_amount(record.weight) { fail Refusal.bad_weight(index) }
+    if record.categories.size != grouping_count { fail Refusal.wrong_category_count(index) }
+  }
+}
+
+// Returns the positions of each category's records, in the order of the grouping's totals. `column`
+// is the grouping's position. A record of weight zero is left out, so its category needs no total.
+pub fn members_by_category(
+  records: [Record],
+  grouping: Grouping,
+  column: Size,
+) -> List<List<Size>> {
+  positions = grouping.positions()
+  var members = List.filled(grouping.totals.size, List<Size>())
+  for index, record in records {
+    if record.weight == 0.0 { continue }
+    category = record.categories[column]
+    position =
+      positions.get(category) else fail Refusal.unknown_category(index, grouping.name, category)
+    members[position].push(index)
+  }
+
+  members
+}
+
+fn Grouping.positions(self) -> Map<Text, Size> {
+  var positions = Map<Text, Size>()
+  for position, (category, _) in @totals { positions[category] = position }
+  positions
+}
+
+fn is_amount(number: F64) -> Bool { number.is_finite() and number >= 0.0 }
