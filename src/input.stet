@@ -12,6 +12,13 @@ pub data Record {
 // One way of grouping the records, such as by age, with the known total of each of its categories.
 pub data Grouping { name: Text, totals: List<(Text, F64)> }
 
+pub data Options {
+  // A target is met if its gap is at most this share of it. This is at least 0, and less than 1.
+  tolerance: F64 = 1e-6,
+  // A round rescales each grouping once. This is at least 1.
+  max_rounds: Int = 1_000,
+}
+
 pub data GrandTotal { grouping: Text, total: F64 }
 
 // Why nothing was fitted. `record` is a position in the caller's list, counted from 0.
@@ -24,6 +31,8 @@ pub type Refusal =
   | bad_weight(record: Int)
   | wrong_category_count(record: Int)
   | unknown_category(record: Int, grouping: Text, category: Text)
+  | bad_tolerance
+  | bad_max_rounds
 
 Refusal is Shown {
   fn text(self) -> Text {
@@ -40,6 +49,8 @@ Refusal is Shown {
       :wrong_category_count(record) => "record {record} doesn't have one category for each grouping"
       :unknown_category(record, grouping, category) =>
         "record {record} is in {grouping} \"{category}\", which has no total"
+      :bad_tolerance => "the tolerance has to be at least 0 and less than 1"
+      :bad_max_rounds => "max_rounds has to be at least 1"
     }
   }
 }
@@ -47,6 +58,12 @@ Refusal is Shown {
 // Grand totals may differ by this share, since 0.1 + 0.2 isn't 0.3 in floating point. It's well
 // under one person in the world's population.
 const rounding_allowance = 1e-12
+
+pub fn check_options(options: Options) {
+  // With a tolerance of 1, a category with no weight at all would meet its target.
+  if not 0.0 <= options.tolerance < 1.0 { fail Refusal.bad_tolerance }
+  if options.max_rounds < 1 { fail Refusal.bad_max_rounds }
+}
 
 pub fn check_groupings(groupings: [Grouping]) {
   var names = Set<Str>()

@@ -35,6 +35,8 @@ test "totals and weights have to be finite, and can't be negative" {
 expect check_groupings([grouping("age", [1e308, 1e308])]) fails :total_overflows("age")
 expect check_groupings([grouping("a", [1.0]), grouping("a", [1.0])]) fails :repeated_grouping("a")
 expect check_records([Record { categories: ["x"] }], each(0, 2)) fails :wrong_category_count(0)
+expect check_options(Options { tolerance: each(-0.1, 1.0, F64.nan()) }) fails :bad_tolerance
+expect check_options(Options { max_rounds: 0 }) fails :bad_max_rounds
 
 test "a category can't have two totals" {
   repeated = Grouping { name: "age", totals: [("old", 1.0), ("old", 2.0)] }

@@ -1,0 +1,56 @@
+// What a caller gets back.
+
+import math
+import ./margin { Margin, Target }
+
+// The weights are inside a case, so that nobody uses them without seeing whether they match.
+pub type Outcome =
+  // Every target is met, within the tolerance.
+  | matched(Fit)
+  // A target is still missed when the rounds run out.
+  | unconverged(Fit)
+
+pub data Fit {
+  // One for each record, in the records' order.
+  weights: List<F64>,
+  // One for each target, met or not, in the order of the groupings and their totals.
+  gaps: List<Gap>,
+  effective_sample_size: F64,
+  rounds: Size,
+}
+
+// How near the weights came to one target. `records` leaves out those that started at zero.
+pub data Gap { target: Target, achieved: F64, records: Size }
+
+// Returns the fit, whether or not it meets the targets.
+pub fn Outcome.best_effort(self) -> read Fit {
+  match self {
+    :matched(fit) | :unconverged(fit) => fit
+  }
+}
+
+// This is positive if the weights add up to too much, and negative if they fall short.
+pub fn Gap.difference(self) -> F64 { @achieved - @target.total }
+
+// Says whether the gap is at most the share `tolerance` of its target. So a target of zero has to
+// be met exactly.
+pub fn Gap.is_within(self, tolerance: F64) -> Bool {
+  @achieved == @target.total or @difference().abs() / @target.total <= tolerance
+}
+
+pub fn gaps(margins: [Margin], weights: [F64]) -> List<Gap> {
+  margins.flat_map(margin => margin.groups.map(group => {
+    Gap { target: group.target, achieved: group.total(weights), records: group.members.size }
+  }))
+}
+
+// Kish's measure, (sum of weights)^2 / (sum of squared weights), or 0 if no record has any weight.
+pub fn effective_sample_size(weights: [F64]) -> F64 {
+  largest = weights.max() else return 0.0
+  if largest == 0.0 { return 0.0 }
+
+  // The measure ignores scale, and the squares of shares can't overflow.
+  shares = weights.map(weight => weight / largest)
+  total = math.exact_sum(shares)
+  total * total / math.exact_dot(shares, shares)
+}

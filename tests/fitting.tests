@@ -1,0 +1,62 @@
+import raking { Options, rake }
+import ./helpers { age, are_near, matched, region, sample, square }
+
+test "one grouping is rescaled in one round, and the records keep their order" {
+  records = sample([("old", 1.0), ("young", 2.0), ("old", 3.0)])
+  fit = matched(rake(records, [age(10.0, 20.0)]))
+  expect fit.weights == [5.0, 10.0, 15.0] and fit.rounds == 1
+  expect fit.effective_sample_size.is_near(900.0 / 350.0, 1e-12)
+  expect fit.gaps.map(gap => "{gap.target} {gap.achieved} {gap.records}")
+    == [`age "young" 10 1`, `age "old" 20 2`]
+}
+
+test "two groupings are matched, and the sample's odds ratio is kept" {
+  // The starting weights have the odds ratio 6, and so does [30, 10, 20, 40].
+  var records = square()
+  records[0].weight = 6.0
+  fit = matched(rake(records, [age(40.0, 60.0), region(50.0, 50.0)]))
+  expect are_near(fit.weights, [30.0, 10.0, 20.0, 40.0])
+}
+
+test "weights that already match are left alone" {
+  records = sample([("young", 0.1), ("young", 0.2), ("old", 0.7)])
+  fit = matched(rake(records, [age(0.3, 0.7)]))
+  expect fit.weights == [0.1, 0.2, 0.7] and fit.rounds == 0
+}
+
+test "a zero weight stays exactly zero" {
+  records = sample([("young", 0.0), ("young", 1.0), ("unknown", 0.0), ("old", 1.0)])
+  expect matched(rake(records, [age(10.0, 20.0)])).weights == [0.0, 10.0, 0.0, 20.0]
+}
+
+test "a target of zero takes its records to zero" {
+  fit = matched(rake(square(), [age(0.0, 100.0), region(25.0, 75.0)]))
+  expect fit.weights == [0.0, 0.0, 25.0, 75.0]
+}
+
+test "with nothing to match, nothing changes" {
+  expect matched(rake(sample([("", 2.0)]), [])).weights == [2.0]
+  expect matched(rake([], [age(0.0, 0.0)])).effective_sample_size == 0.0
+}
+
+test "a fit that runs out of rounds says so, and shows what's left" {
+  var records = square()
+  records[0].weight = 3.0
+  outcome = rake(records, [age(40.0, 60.0), region(30.0, 70.0)], Options { max_rounds: 1 })
+  expect outcome is :unconverged(_)
+
+  fit = outcome.best_effort()
+  expect fit.rounds == 1 and are_near(fit.weights, [15.0, 17.5, 15.0, 52.5], 1e-12)
+  expect fit.gaps.map(gap => gap.difference()) == [-7.5, 7.5, 0.0, 0.0]
+}
+
+test "bad input is refused" {
+  expect rake(square(), [age(40.0, 60.0), region(50.0, 51.0)]) fails :totals_disagree(..)
+  expect rake(square(), [age(40.0, 60.0)]) fails :wrong_category_count(0)
+  expect rake(square(), [region(1.0, 1.0), age(1.0, 1.0)]) fails :unknown_category(
+    0,
+    "region",
+    "young",
+  )
+  expect rake([], [], Options { tolerance: 2.0 }) fails :bad_tolerance
+}

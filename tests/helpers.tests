@@ -1,0 +1,36 @@
+import raking { Fit, Grouping, Outcome, Record }
+
+// Makes records from rows such as ("young north", 1.5).
+pub fn sample(rows: [(Str, F64)]) -> List<Record> {
+  rows.map(((names, weight)) => Record {
+    categories: names.words().map(name => Text(name)),
+    weight,
+  })
+}
+
+// One record of weight 1 for each combination of age and region.
+pub fn square() -> List<Record> {
+  sample([("young north", 1.0), ("young south", 1.0), ("old north", 1.0), ("old south", 1.0)])
+}
+
+pub fn age(young: F64, elderly: F64) -> Grouping {
+  Grouping { name: "age", totals: [("young", young), ("old", elderly)] }
+}
+
+pub fn region(north: F64, south: F64) -> Grouping {
+  Grouping { name: "region", totals: [("north", north), ("south", south)] }
+}
+
+pub fn matched(outcome: Outcome) -> Fit {
+  :matched(fit) = outcome else panic("expected a match, but got {outcome}")
+  fit
+}
+
+pub fn are_near(actual: [F64], expected: [F64], tolerance: F64 = 1e-4) -> Bool {
+  if actual.size != expected.size { return false }
+  for i, value in expected {
+    if not actual[i].is_near(value, tolerance * value) { return false }
+  }
+
+  true
+}
