@@ -5,12 +5,14 @@ pub module
 
 import ./src/fitting
 import ./src/input
-import ./src/margin { Margin }
+import ./src/margin
 import ./src/outcome
+import ./src/problem { Problem }
 
 pub type Record = input.Record
 pub type Grouping = input.Grouping
 pub type Options = input.Options
+pub type Caps = input.Caps
 
 pub type Refusal = input.Refusal
 pub type GrandTotal = input.GrandTotal
@@ -24,17 +26,11 @@ pub type Target = margin.Target
 // It fails, before any fitting, if the input is malformed or the groupings' grand totals disagree.
 pub fn rake(records: [Record], groupings: [Grouping], options: Options = Options {}) -> Outcome
     fails Refusal {
-  input.check_options(options)
-  input.check_groupings(groupings)
-  input.check_records(records, groupings.size)
-
-  var margins = List<Margin>()
-  for column, grouping in groupings { margins.push(Margin(records, grouping, column)) }
-
-  solution = fitting.fit(records.map(record => record.weight), margins, options)
+  problem = Problem(records, groupings, options)
+  solution = fitting.fit(problem, options)
   fit = Fit {
     weights: solution.weights,
-    gaps: outcome.gaps(margins, solution.weights),
+    gaps: outcome.gaps(problem.margins, solution.weights),
     effective_sample_size: outcome.effective_sample_size(solution.weights),
     rounds: solution.rounds,
   }

@@ -1,29 +1,44 @@
 // Iterative proportional fitting: rescales each margin in turn, round after round.
+//
+// The factors are applied to an uncapped weight, and a record's real weight is that one held to its
+// range. So a record that reaches a cap in an early round leaves no trace of it if later rounds
+// bring it back. That makes the answer the same for any order of the groupings, which it wouldn't
+// be if the weights themselves were trimmed.
 
 import math
 import ./input { Options }
 import ./margin { Group, Margin }
+import ./problem { Problem }
+import ./scaling { Item, Range }
 
 pub data Solution { weights: List<F64>, rounds: Size }
 
-pub fn fit(starts: [F64], margins: [Margin], options: Options) -> Solution {
-  var weights = copy starts, rounds: Size = 0
-  while rounds < options.max_rounds and not is_done(margins, weights, options.tolerance) {
-    for margin in margins {
-      for group in margin.groups { rescale(group, edit weights) }
+pub fn fit(problem: Problem, options: Options) -> Solution {
+  var uncapped = copy problem.starts, rounds: Size = 0
+  var weights = capped(uncapped, problem.ranges)
+  while rounds < options.max_rounds and not is_done(problem.margins, weights, options.tolerance) {
+    for margin in problem.margins {
+      for group in margin.groups { rescale(group, problem.ranges, edit uncapped) }
     }
 
+    weights = capped(uncapped, problem.ranges)
     rounds += 1
   }
 
   Solution { weights, rounds }
 }
 
-fn rescale(group: Group, edit weights: [F64]) {
-  total = quick_total(group, weights)
-  if total == 0.0 { return }
+fn capped(uncapped: [F64], ranges: [Range]) -> List<F64> {
+  List.filled_by(ranges.size, record => ranges[record].hold(uncapped[record]))
+}
+
+fn rescale(group: Group, ranges: [Range], edit uncapped: [F64]) {
+  items = group.members.map(record => Item { uncapped: uncapped[record], range: ranges[record] })
+  factor = scaling.factor_for(items, group.target.total)
   for record in group.members {
-    weights[record] = weights[record] / total * group.target.total
+    // Targets that can't be met push an uncapped weight further in every round. At zero or at
+    // infinity, no factor could bring it back.
+    uncapped[record] = (uncapped[record] * factor).clamp(F64.smallest_normal(), F64.max_value())
   }
 }
 
@@ -31,10 +46,7 @@ fn rescale(group: Group, edit weights: [F64]) {
 // exact sums would then reject.
 fn is_done(margins: [Margin], weights: [F64], tolerance: F64) -> Bool {
   margins.all(margin => margin.groups.all(group => {
-    quick_total(group, weights).is_near(group.target.total, tolerance / 2.0 * group.target.total)
+    total = math.sum_of(group.members, record => weights[record])
+    total.is_near(group.target.total, tolerance / 2.0 * group.target.total)
   }))
-}
-
-fn quick_total(group: Group, weights: [F64]) -> F64 {
-  math.sum_of(group.members, record => weights[record])
 }

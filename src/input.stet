@@ -1,6 +1,7 @@
 // What a caller passes in, and the checks that it has to pass before any fitting starts.
 
 import math
+import ./scaling { Range }
 
 pub data Record {
   // One category for each grouping, in the order of the groupings.
@@ -12,7 +13,17 @@ pub data Record {
 // One way of grouping the records, such as by age, with the known total of each of its categories.
 pub data Grouping { name: Text, totals: List<(Text, F64)> }
 
+// Limits on each new weight, all of which apply. A factor is a multiple of the record's own
+// starting weight. A record that starts at zero stays there, whatever the floors are.
+pub data Caps {
+  min_weight: F64 = 0.0,
+  max_weight: F64 = F64.infinity(),
+  min_factor: F64 = 0.0,
+  max_factor: F64 = F64.infinity(),
+}
+
 pub data Options {
+  caps: Caps = Caps {},
   // A target is met if its gap is at most this share of it. This is at least 0, and less than 1.
   tolerance: F64 = 1e-6,
   // A round rescales each grouping once. This is at least 1.
@@ -31,6 +42,9 @@ pub type Refusal =
   | bad_weight(record: Int)
   | wrong_category_count(record: Int)
   | unknown_category(record: Int, grouping: Text, category: Text)
+  | bad_caps
+  | caps_contradict(record: Int)
+  | floors_overflow
   | bad_tolerance
   | bad_max_rounds
 
@@ -49,6 +63,10 @@ Refusal is Shown {
       :wrong_category_count(record) => "record {record} doesn't have one category for each grouping"
       :unknown_category(record, grouping, category) =>
         "record {record} is in {grouping} \"{category}\", which has no total"
+      :bad_caps => "each minimum in the caps has to be finite, at least 0, and at most its maximum"
+      :caps_contradict(record) =>
+        "no weight for record {record} is within both the weight caps and the factor caps"
+      :floors_overflow => "the least weights that the caps allow add up to more than an F64 holds"
       :bad_tolerance => "the tolerance has to be at least 0 and less than 1"
       :bad_max_rounds => "max_rounds has to be at least 1"
     }
@@ -63,6 +81,10 @@ pub fn check_options(options: Options) {
   // With a tolerance of 1, a category with no weight at all would meet its target.
   if not 0.0 <= options.tolerance < 1.0 { fail Refusal.bad_tolerance }
   if options.max_rounds < 1 { fail Refusal.bad_max_rounds }
+
+  caps = options.caps
+  if not is_range(caps.min_weight, caps.max_weight) { fail Refusal.bad_caps }
+  if not is_range(caps.min_factor, caps.max_factor) { fail Refusal.bad_caps }
 }
 
 pub fn check_groupings(groupings: [Grouping]) {
@@ -105,6 +127,22 @@ pub fn check_records(records: [Record], grouping_count: Size) {
   }
 }
 
+// Returns the weights that each record may have.
+pub fn allowed_ranges(records: [Record], caps: Caps) -> List<Range> {
+  ranges = records.map(record => caps.range_for(record.weight))
+  if ranges.find_where(range => not range.low <= range.high) is some(index) {
+    fail Refusal.caps_contradict(index)
+  }
+
+  if not math.sum_of(ranges, range => range.low).is_finite() { fail Refusal.floors_overflow }
+  ranges
+}
+
+fn Caps.range_for(self, start: F64) -> Range {
+  if start == 0.0 { return Range { low: 0.0, high: 0.0 } }
+  Range { low: max(@min_weight, @min_factor * start), high: min(@max_weight, @max_factor * start) }
+}
+
 // Returns the positions of each category's records, in the order of the grouping's totals. `column`
 // is the grouping's position. A record of weight zero is left out, so its category needs no total.
 pub fn members_by_category(
@@ -132,3 +170,5 @@ fn Grouping.positions(self) -> Map<Text, Size> {
 }
 
 fn is_amount(number: F64) -> Bool { number.is_finite() and number >= 0.0 }
+
+fn is_range(low: F64, high: F64) -> Bool { is_amount(low) and low <= high }

@@ -1,0 +1,66 @@
+// Scales a list of numbers by one factor so that they reach a total, while each stays in its range.
+
+// `high` may be infinite.
+pub data Range { low: F64, high: F64 }
+
+pub fn Range.hold(self, value: F64) -> F64 { value.clamp(@low, @high) }
+
+// `uncapped` is positive and finite, and may be outside the range.
+pub data Item { uncapped: F64, range: Range }
+
+// Returns the factor at which the items, each held to its range, add up to `total`. If there's no
+// such factor, it returns one that comes as near as any does.
+//
+// The sum is a rising, piecewise linear function of the factor. So this is Newton's method, which
+// is exact once it has found the right piece, with bisection for a step that leaves the bracket.
+pub fn factor_for(items: [Item], total: F64) -> F64 {
+  var too_small = 0.0, too_large = F64.infinity()
+  var factor = 1.0, trial = try_factor(items, 1.0)
+  loop {
+    if trial.total() < total and trial.can_rise > 0 {
+      too_small = factor
+    } else if trial.total() > total and trial.can_fall > 0 {
+      too_large = factor
+    } else {
+      return factor
+    }
+
+    newton = factor * ((total - trial.held) / trial.free)
+    if newton == factor { return factor }
+    is_newton = too_small < newton < too_large
+    next = if is_newton { newton } else { midpoint(too_small, too_large) }
+    if not too_small < next < too_large { return factor }
+
+    next_trial = try_factor(items, next)
+    if is_newton and next_trial.is_on_piece_of(trial) { return next }
+    (factor, trial) = (next, next_trial)
+  }
+}
+
+// The items at one factor. `held` is the sum of those at an end of their range, and `free` of the
+// others. The counts are of the items that aren't at the top, and that aren't at the bottom.
+data Trial { held: F64 = 0.0, free: F64 = 0.0, can_rise: Int = 0, can_fall: Int = 0 }
+
+fn Trial.total(self) -> F64 { @held + @free }
+
+// Each count moves one way as the factor grows, so equal counts mean that the same items are held.
+fn Trial.is_on_piece_of(self, other: Trial) -> Bool {
+  @can_rise == other.can_rise and @can_fall == other.can_fall
+}
+
+fn try_factor(items: [Item], factor: F64) -> Trial {
+  var trial = Trial {}
+  for item in items {
+    value = item.range.hold(item.uncapped * factor)
+    can_rise = value < item.range.high
+    can_fall = value > item.range.low
+    trial.can_rise += Int(can_rise)
+    trial.can_fall += Int(can_fall)
+    if can_rise & can_fall { trial.free += value } else { trial.held += value }
+  }
+
+  trial
+}
+
+// The float with as many others below it as above, so that 64 halvings close any bracket.
+fn midpoint(low: F64, high: F64) -> F64 { F64.from_bits(low.bits() / 2 + high.bits() / 2) }
