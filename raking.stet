@@ -6,11 +6,13 @@ pub module
 import ./src/fitting
 import ./src/input
 import ./src/margin
+import ./src/merging
 import ./src/outcome
 import ./src/problem { Problem }
 
 pub type Record = input.Record
 pub type Grouping = input.Grouping
+pub type Fallback = input.Fallback
 pub type Options = input.Options
 pub type Caps = input.Caps
 
@@ -21,6 +23,7 @@ pub type Outcome = outcome.Outcome
 pub type Fit = outcome.Fit
 pub type Gap = outcome.Gap
 pub type Target = margin.Target
+pub type Merge = merging.Merge
 
 // Finds new weights for the records, so that each category of each grouping adds up to its total.
 // It fails, before any fitting, if the input is malformed or the groupings' grand totals disagree.
@@ -31,6 +34,7 @@ pub fn rake(records: [Record], groupings: [Grouping], options: Options = Options
   fit = Fit {
     weights: solution.weights,
     gaps: outcome.gaps(problem.margins, solution.weights),
+    merges: problem.margins.flat_map(each => each.merges),
     effective_sample_size: outcome.effective_sample_size(solution.weights),
     rounds: solution.rounds,
   }

@@ -11,7 +11,17 @@ pub data Record {
 }
 
 // One way of grouping the records, such as by age, with the known total of each of its categories.
-pub data Grouping { name: Text, totals: List<(Text, F64)> }
+pub data Grouping {
+  name: Text,
+  totals: List<(Text, F64)>,
+  // The merges that are allowed, in the order that they should be tried.
+  fallbacks: List<Fallback> = [],
+  // A category is thin if it has fewer records than this, apart from those of weight zero.
+  min_records: Int = 1,
+}
+
+// Allows the category `from`, if it's thin, to share its records and its total with `into`.
+pub data Fallback { from: Text, into: Text }
 
 // Limits on each new weight, all of which apply. A factor is a multiple of the record's own
 // starting weight. A record that starts at zero stays there, whatever the floors are.
@@ -39,6 +49,8 @@ pub type Refusal =
   | total_overflows(grouping: Text)
   | repeated_grouping(grouping: Text)
   | repeated_category(grouping: Text, category: Text)
+  | unknown_fallback(grouping: Text, category: Text)
+  | bad_min_records(grouping: Text)
   | bad_weight(record: Int)
   | wrong_category_count(record: Int)
   | unknown_category(record: Int, grouping: Text, category: Text)
@@ -59,6 +71,9 @@ Refusal is Shown {
       :total_overflows(grouping) => "the totals for {grouping} add up to more than an F64 holds"
       :repeated_grouping(grouping) => "two groupings are named {grouping}"
       :repeated_category(grouping, category) => "{grouping} \"{category}\" has two totals"
+      :unknown_fallback(grouping, category) =>
+        "a fallback names {grouping} \"{category}\", which has no total"
+      :bad_min_records(grouping) => "min_records for {grouping} has to be at least 1"
       :bad_weight(record) => "the weight of record {record} is negative or isn't a finite number"
       :wrong_category_count(record) => "record {record} doesn't have one category for each grouping"
       :unknown_category(record, grouping, category) =>
@@ -91,6 +106,7 @@ pub fn check_groupings(groupings: [Grouping]) {
   var names = Set<Str>()
   for grouping in groupings {
     if not names.add(grouping.name) { fail Refusal.repeated_grouping(grouping.name) }
+    if grouping.min_records < 1 { fail Refusal.bad_min_records(grouping.name) }
     check_totals(grouping)
   }
 
@@ -163,7 +179,8 @@ pub fn members_by_category(
   members
 }
 
-fn Grouping.positions(self) -> Map<Text, Size> {
+// Returns where each category is among the totals.
+internal fn Grouping.positions(self) -> Map<Text, Size> {
   var positions = Map<Text, Size>()
   for position, (category, _) in @totals { positions[category] = position }
   positions

@@ -3,8 +3,9 @@
 
 import math
 import ./input { Grouping, Record }
+import ./merging { Merge }
 
-// A known total, and the categories that it covers.
+// A known total, and the categories that it covers. There are several if they were merged.
 pub data Target { grouping: Text, categories: List<Text>, total: F64 }
 
 Target is Shown {
@@ -17,18 +18,22 @@ Target is Shown {
 // zero are in no group.
 pub data Group { target: Target, members: List<Size> }
 
-pub data Margin { groups: List<Group> }
+pub data Margin { groups: List<Group>, merges: List<Merge> }
 
 // `column` is the grouping's position among each record's categories.
 pub fn Margin.new(records: [Record], grouping: Grouping, column: Size) -> Margin {
   members = input.members_by_category(records, grouping, column)
-  var groups = List<Group>()
-  for position, (category, total) in grouping.totals {
-    target = Target { grouping: grouping.name, categories: [category], total }
-    groups.push(Group { target, members: members[position] })
-  }
+  plan = merging.plan(grouping, members.map(each => each.size))
+  groups = plan.sets.map(set => Group {
+    target: Target {
+      grouping: grouping.name,
+      categories: set.map(category => grouping.totals[category].0),
+      total: math.exact_sum(set.map(category => grouping.totals[category].1)),
+    },
+    members: set.flat_map(category => members[category]),
+  })
 
-  Margin { groups }
+  Margin { groups, merges: plan.merges }
 }
 
 // Adds up the members' weights, with no rounding until the end.

@@ -2,6 +2,7 @@
 
 import math
 import ./margin { Margin, Target }
+import ./merging { Merge }
 
 // The weights are inside a case, so that nobody uses them without seeing whether they match.
 pub type Outcome =
@@ -13,8 +14,11 @@ pub type Outcome =
 pub data Fit {
   // One for each record, in the records' order.
   weights: List<F64>,
-  // One for each target, met or not, in the order of the groupings and their totals.
+  // One for each target, met or not, in the order of the groupings and their totals. Merged
+  // categories share one.
   gaps: List<Gap>,
+  // Every merge, in the order that they were made.
+  merges: List<Merge>,
   effective_sample_size: F64,
   rounds: Size,
 }

@@ -1,0 +1,35 @@
+import raking { Fallback, Grouping, rake }
+import ./helpers { are_near, matched, region, sample }
+
+fn ages(min_records: Int = 1) -> Grouping {
+  Grouping {
+    name: "age",
+    totals: [("teen", 10.0), ("old", 60.0), ("young", 30.0)],
+    fallbacks: [Fallback { from: "teen", into: "young" }, Fallback { from: "old", into: "young" }],
+    min_records,
+  }
+}
+
+test "a target with no records joins its fallback, and the merge is reported" {
+  // The only teen has a weight of zero, which can't carry a target.
+  records =
+    sample([("teen north", 0.0), ("young north", 1.0), ("old north", 1.0), ("old south", 1.0)])
+  fit = matched(rake(records, [ages(), region(75.0, 25.0)]))
+  expect are_near(fit.weights, [0.0, 40.0, 35.0, 25.0])
+  expect fit.merges.map(merge => "{merge}")
+    == [`age "teen" had 0 records, and was merged with "young"`]
+  expect fit.gaps[..2].map(gap => "{gap.target} {gap.target.total}")
+    == [`age "teen" + "young" 40`, `age "old" 60`]
+}
+
+test "min_records says what's thin" {
+  records = sample([("teen", 1.0), ("young", 3.0), ("old", 1.0), ("old", 1.0)])
+  apart = matched(rake(records, [ages()]))
+  expect apart.weights == [10.0, 30.0, 30.0, 30.0] and apart.merges.is_empty()
+
+  merged = matched(rake(records, [ages(2)]))
+  expect merged.merges.map(merge => merge.from) == ["teen"]
+  expect merged.gaps.map(gap => gap.records) == [2, 2]
+  expect matched(rake(records, [ages(3)])).merges.map(merge => merge.from) == ["teen", "old"]
+  expect rake(records, [ages(0)]) fails :bad_min_records("age")
+}
