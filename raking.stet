@@ -7,6 +7,7 @@ import ./src/fitting
 import ./src/input
 import ./src/margin
 import ./src/merging
+import ./src/obstacles
 import ./src/outcome
 import ./src/problem { Problem }
 
@@ -24,6 +25,7 @@ pub type Fit = outcome.Fit
 pub type Gap = outcome.Gap
 pub type Target = margin.Target
 pub type Merge = merging.Merge
+pub type Obstacle = obstacles.Obstacle
 
 // Finds new weights for the records, so that each category of each grouping adds up to its total.
 // It fails, before any fitting, if the input is malformed or the groupings' grand totals disagree.
@@ -39,9 +41,8 @@ pub fn rake(records: [Record], groupings: [Grouping], options: Options = Options
     rounds: solution.rounds,
   }
 
-  if fit.gaps.all(gap => gap.is_within(options.tolerance)) {
-    :matched(fit)
-  } else {
-    :unconverged(fit)
-  }
+  if fit.gaps.all(gap => gap.is_within(options.tolerance)) { return :matched(fit) }
+
+  found = obstacles.find(problem)
+  if found.is_empty() { :unconverged(fit) } else { :unreachable(fit, found) }
 }

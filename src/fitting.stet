@@ -7,18 +7,23 @@
 
 import math
 import ./input { Options }
-import ./margin { Group, Margin }
+import ./margin { ByGroup, Group, Margin }
 import ./problem { Problem }
 import ./scaling { Item, Range }
 
 pub data Solution { weights: List<F64>, rounds: Size }
 
 pub fn fit(problem: Problem, options: Options) -> Solution {
+  aims = problem.margins.map(margin => margin.aims(problem.ranges))
   var uncapped = copy problem.starts, rounds: Size = 0
   var weights = capped(uncapped, problem.ranges)
-  while rounds < options.max_rounds and not is_done(problem.margins, weights, options.tolerance) {
-    for margin in problem.margins {
-      for group in margin.groups { rescale(group, problem.ranges, edit uncapped) }
+  while rounds < options.max_rounds {
+    // This asks for half the tolerance, so that the rounding in its sums can't stop a fit that the
+    // exact sums would then reject.
+    if are_near(totals(problem.margins, weights), aims, options.tolerance / 2.0) { break }
+
+    for m, margin in problem.margins {
+      for g, group in margin.groups { rescale(group, aims[m][g], problem.ranges, edit uncapped) }
     }
 
     weights = capped(uncapped, problem.ranges)
@@ -32,9 +37,9 @@ fn capped(uncapped: [F64], ranges: [Range]) -> List<F64> {
   List.filled_by(ranges.size, record => ranges[record].hold(uncapped[record]))
 }
 
-fn rescale(group: Group, ranges: [Range], edit uncapped: [F64]) {
+fn rescale(group: Group, aim: F64, ranges: [Range], edit uncapped: [F64]) {
   items = group.members.map(record => Item { uncapped: uncapped[record], range: ranges[record] })
-  factor = scaling.factor_for(items, group.target.total)
+  factor = scaling.factor_for(items, aim)
   for record in group.members {
     // Targets that can't be met push an uncapped weight further in every round. At zero or at
     // infinity, no factor could bring it back.
@@ -42,11 +47,18 @@ fn rescale(group: Group, ranges: [Range], edit uncapped: [F64]) {
   }
 }
 
-// This asks for half the tolerance, so that the rounding in its sums can't stop a fit that the
-// exact sums would then reject.
-fn is_done(margins: [Margin], weights: [F64], tolerance: F64) -> Bool {
-  margins.all(margin => margin.groups.all(group => {
-    total = math.sum_of(group.members, record => weights[record])
-    total.is_near(group.target.total, tolerance / 2.0 * group.target.total)
-  }))
+fn totals(margins: [Margin], weights: [F64]) -> ByGroup {
+  margins.map(margin => {
+    margin.groups.map(group => math.sum_of(group.members, record => weights[record]))
+  })
+}
+
+fn are_near(actual: ByGroup, expected: ByGroup, share: F64) -> Bool {
+  for m, row in expected {
+    for g, value in row {
+      if not actual[m][g].is_near(value, share * value) { return false }
+    }
+  }
+
+  true
 }

@@ -4,6 +4,7 @@
 import math
 import ./input { Grouping, Record }
 import ./merging { Merge }
+import ./scaling { Item, Range }
 
 // A known total, and the categories that it covers. There are several if they were merged.
 pub data Target { grouping: Text, categories: List<Text>, total: F64 }
@@ -19,6 +20,9 @@ Target is Shown {
 pub data Group { target: Target, members: List<Size> }
 
 pub data Margin { groups: List<Group>, merges: List<Merge> }
+
+// A number for each group of each margin.
+pub type ByGroup = List<List<F64>>
 
 // `column` is the grouping's position among each record's categories.
 pub fn Margin.new(records: [Record], grouping: Grouping, column: Size) -> Margin {
@@ -39,4 +43,24 @@ pub fn Margin.new(records: [Record], grouping: Grouping, column: Size) -> Margin
 // Adds up the members' weights, with no rounding until the end.
 pub fn Group.total(self, weights: [F64]) -> F64 {
   math.exact_sum(@members.map(record => weights[record]))
+}
+
+// The least and the most that the members can weigh together.
+pub fn Group.reach(self, ranges: [Range]) -> Range {
+  Range {
+    low: math.exact_sum(@members.map(record => ranges[record].low)),
+    high: math.exact_sum(@members.map(record => ranges[record].high)),
+  }
+}
+
+pub fn Margin.grand_total(self) -> F64 { math.exact_sum(@groups.map(group => group.target.total)) }
+
+// Returns the total that the fit should aim at for each group, which is its target unless some
+// group's is out of reach. Then that group gets as near as it can, and the others make up the grand
+// total in proportion. Otherwise this margin would disagree with the rest, and spoil them all.
+pub fn Margin.aims(self, ranges: [Range]) -> List<F64> {
+  items = @groups.map(group => Item { uncapped: group.target.total, range: group.reach(ranges) })
+  are_in_reach = items.all(item => item.at(1.0) == item.uncapped)
+  factor = if are_in_reach { 1.0 } else { scaling.factor_for(items, @grand_total()) }
+  items.map(item => item.at(factor))
 }

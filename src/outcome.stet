@@ -3,12 +3,15 @@
 import math
 import ./margin { Margin, Target }
 import ./merging { Merge }
+import ./obstacles { Obstacle }
 
 // The weights are inside a case, so that nobody uses them without seeing whether they match.
 pub type Outcome =
   // Every target is met, within the tolerance.
   | matched(Fit)
-  // A target is still missed when the rounds run out.
+  // No weights could meet the targets, for the reasons given. There's at least one.
+  | unreachable(Fit, List<Obstacle>)
+  // A target is still missed, but no obstacle was found. More rounds may help.
   | unconverged(Fit)
 
 pub data Fit {
@@ -29,7 +32,7 @@ pub data Gap { target: Target, achieved: F64, records: Size }
 // Returns the fit, whether or not it meets the targets.
 pub fn Outcome.best_effort(self) -> read Fit {
   match self {
-    :matched(fit) | :unconverged(fit) => fit
+    :matched(fit) | :unreachable(fit, _) | :unconverged(fit) => fit
   }
 }
 

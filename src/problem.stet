@@ -4,8 +4,15 @@ import ./input { Grouping, Options, Record }
 import ./margin { Margin }
 import ./scaling { Range }
 
-// `starts` and `ranges` have an item for each record, and `margins` has one for each grouping.
-pub data Problem { starts: List<F64>, ranges: List<Range>, margins: List<Margin> }
+// `margins` has an item for each grouping, and the other lists have one for each record.
+pub data Problem {
+  starts: List<F64>,
+  ranges: List<Range>,
+  // A target of zero leaves its records no choice but their floors, so their ranges are narrowed to
+  // that. Scaling would only bring them near.
+  is_pinned: List<Bool>,
+  margins: List<Margin>,
+}
 
 pub fn Problem.new(records: [Record], groupings: [Grouping], options: Options) -> Problem {
   input.check_options(options)
@@ -16,17 +23,22 @@ pub fn Problem.new(records: [Record], groupings: [Grouping], options: Options) -
   var margins = List<Margin>()
   for column, grouping in groupings { margins.push(Margin(records, grouping, column)) }
 
-  pin_zero_targets(margins, edit ranges)
-  Problem { starts: records.map(record => record.weight), ranges, margins }
+  is_pinned = under_zero_targets(margins, records.size)
+  for record, edit range in ranges {
+    if is_pinned[record] { range.high = range.low }
+  }
+
+  Problem { starts: records.map(record => record.weight), ranges, is_pinned, margins }
 }
 
-// A target of zero leaves its records no choice but their floors. Scaling would only bring them
-// near.
-fn pin_zero_targets(margins: [Margin], edit ranges: [Range]) {
+fn under_zero_targets(margins: [Margin], record_count: Size) -> List<Bool> {
+  var is_under = List.filled(record_count, false)
   for margin in margins {
     for group in margin.groups {
       if group.target.total > 0.0 { continue }
-      for record in group.members { ranges[record].high = ranges[record].low }
+      for record in group.members { is_under[record] = true }
     }
   }
+
+  is_under
 }

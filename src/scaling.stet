@@ -5,8 +5,10 @@ pub data Range { low: F64, high: F64 }
 
 pub fn Range.hold(self, value: F64) -> F64 { value.clamp(@low, @high) }
 
-// `uncapped` is positive and finite, and may be outside the range.
+// `uncapped` is finite and isn't negative. It may be outside the range.
 pub data Item { uncapped: F64, range: Range }
+
+pub fn Item.at(self, factor: F64) -> F64 { @range.hold(@uncapped * factor) }
 
 // Returns the factor at which the items, each held to its range, add up to `total`. If there's no
 // such factor, it returns one that comes as near as any does.
@@ -51,7 +53,7 @@ fn Trial.is_on_piece_of(self, other: Trial) -> Bool {
 fn try_factor(items: [Item], factor: F64) -> Trial {
   var trial = Trial {}
   for item in items {
-    value = item.range.hold(item.uncapped * factor)
+    value = item.at(factor)
     can_rise = value < item.range.high
     can_fall = value > item.range.low
     trial.can_rise += Int(can_rise)

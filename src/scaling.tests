@@ -4,7 +4,7 @@ fn item(uncapped: F64, low: F64 = 0.0, high: F64 = F64.infinity()) -> Item {
 
 fn scaled(items: [Item], total: F64) -> List<F64> {
   factor = factor_for(items, total)
-  items.map(each => each.range.hold(each.uncapped * factor))
+  items.map(each => each.at(factor))
 }
 
 expect scaled([], 5.0).is_empty()

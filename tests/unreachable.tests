@@ -1,0 +1,67 @@
+import raking { Caps, Fallback, Grouping, Options, Outcome, rake }
+import ./helpers { age, are_near, region, sample, square }
+
+fn explanations(outcome: Outcome) -> List<Text> {
+  :unreachable(_, obstacles) = outcome else panic("expected obstacles, but got {outcome}")
+  obstacles.map(obstacle => "{obstacle}")
+}
+
+test "a positive target with no records is named, and the other groupings still match" {
+  records = sample([("young north", 0.0), ("old north", 1.0), ("old south", 1.0)])
+  outcome = rake(records, [age(40.0, 60.0), region(25.0, 75.0)])
+  expect explanations(outcome) == [`age "young" needs 40, but has no records`]
+
+  fit = outcome.best_effort()
+  expect fit.weights == [0.0, 25.0, 75.0] and fit.rounds == 1
+  expect fit.gaps.map(gap => gap.difference()) == [-40.0, 40.0, 0.0, 0.0]
+}
+
+test "a target is named however small it is" {
+  outcome = rake(sample([("old", 1.0)]), [age(5e-324, 1e9)], Options { tolerance: 0.99 })
+  expect outcome is :unreachable(_, [:no_records(_)])
+}
+
+test "with no records at all, every positive target is named" {
+  expect explanations(rake([], [age(0.0, 3.0), region(1.0, 2.0)])).size == 3
+}
+
+test "a merge that finds no records is reported, and both its categories are named" {
+  ages = Grouping {
+    name: "age",
+    totals: [("teen", 1.0), ("young", 2.0), ("old", 3.0)],
+    fallbacks: [Fallback { from: "teen", into: "young" }],
+  }
+
+  outcome = rake(sample([("old", 1.0)]), [ages])
+  expect explanations(outcome) == [`age "teen" + "young" needs 3, but has no records`]
+  expect outcome.best_effort().merges.size == 1
+}
+
+test "a target above the caps is named, and the rest of its grouping takes up the shortfall" {
+  ages = Grouping { name: "age", totals: [("teen", 16.0), ("young", 1.0), ("old", 3.0)] }
+  records = sample([("teen", 1.0), ("young", 1.0), ("old", 1.0)])
+  outcome = rake(records, [ages], Options { caps: Caps { max_weight: 12.0 } })
+  expect explanations(outcome) == [`age "teen" needs 16, but the caps allow at most 12`]
+  expect outcome.best_effort().weights == [12.0, 2.0, 6.0]
+}
+
+test "a target below the floors is named" {
+  options = Options { caps: Caps { min_factor: 0.5 } }
+  outcome = rake(square(), [age(0.0, 10.0), region(5.0, 5.0)], options)
+  expect explanations(outcome) == [`age "young" needs 0, but the caps allow no less than 1`]
+  expect are_near(outcome.best_effort().weights, [0.5, 0.5, 4.5, 4.5])
+}
+
+test "caps that can't carry the grand total leave every record at its cap" {
+  options = Options { caps: Caps { max_factor: 2.0 } }
+  outcome = rake(square(), [age(3.0, 7.0), region(5.0, 5.0)], options)
+  expect explanations(outcome).size == 3
+  expect outcome.best_effort().weights == [2.0, 2.0, 2.0, 2.0]
+}
+
+test "a target whose records are all under a target of zero is named" {
+  records = sample([("young north", 1.0), ("old south", 1.0)])
+  expect explanations(rake(records, [age(0.0, 10.0), region(4.0, 6.0)])) == [
+    `region "north" needs 4, but can reach at most 0, as a target of zero holds down 1 of its records`,
+  ]
+}
