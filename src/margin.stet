@@ -45,11 +45,29 @@ pub fn Group.total(self, weights: [F64]) -> F64 {
   math.exact_sum(@members.map(record => weights[record]))
 }
 
-// The least and the most that the members can weigh together.
-pub fn Group.reach(self, ranges: [Range]) -> Range {
+// The least and the most that some records can weigh together.
+pub fn reach_of(members: [Size], ranges: [Range]) -> Range {
   Range {
-    low: math.exact_sum(@members.map(record => ranges[record].low)),
-    high: math.exact_sum(@members.map(record => ranges[record].high)),
+    low: math.exact_sum(members.map(record => ranges[record].low)),
+    high: math.exact_sum(members.map(record => ranges[record].high)),
+  }
+}
+
+// Says whether `a` is more than `b` by far more than rounding, or the allowance for grand totals,
+// can account for. Neither is negative.
+pub fn is_clearly_more(a: F64, b: F64) -> Bool { a - b > 1e-10 * a }
+
+// Returns the sum of the chosen groups' targets, or none if no group is chosen.
+pub fn Margin.combined(self, is_chosen: [Bool]) -> Target? {
+  var chosen = List<Target>()
+  for index, group in @groups {
+    if is_chosen[index] { chosen.push(group.target) }
+  }
+
+  Target {
+    grouping: (try chosen.first()).grouping,
+    categories: chosen.flat_map(target => target.categories),
+    total: math.exact_sum(chosen.map(target => target.total)),
   }
 }
 
@@ -59,7 +77,11 @@ pub fn Margin.grand_total(self) -> F64 { math.exact_sum(@groups.map(group => gro
 // group's is out of reach. Then that group gets as near as it can, and the others make up the grand
 // total in proportion. Otherwise this margin would disagree with the rest, and spoil them all.
 pub fn Margin.aims(self, ranges: [Range]) -> List<F64> {
-  items = @groups.map(group => Item { uncapped: group.target.total, range: group.reach(ranges) })
+  items = @groups.map(group => Item {
+    uncapped: group.target.total,
+    range: reach_of(group.members, ranges),
+  })
+
   are_in_reach = items.all(item => item.at(1.0) == item.uncapped)
   factor = if are_in_reach { 1.0 } else { scaling.factor_for(items, @grand_total()) }
   items.map(item => item.at(factor))

@@ -1,7 +1,8 @@
 // Explains why targets can't be reached. An obstacle is only reported if it rules out every set of
 // weights, so it never just means that the fit was slow.
 
-import ./margin { Group, Target }
+import ./conflicts
+import ./margin { Group, Margin, Target, is_clearly_more, reach_of }
 import ./problem { Problem }
 
 pub type Obstacle =
@@ -13,6 +14,9 @@ pub type Obstacle =
   | too_high(target: Target, most: F64, pinned: Int)
   // The floors keep its records from weighing less than `least`.
   | too_low(target: Target, least: F64)
+  // Two groupings disagree about the records that they share. While the categories of `limit` add
+  // up to their total, those of `wanted` can't weigh more than `most`.
+  | conflict(wanted: Target, limit: Target, most: F64)
 
 Obstacle is Shown {
   fn text(self) -> Text {
@@ -22,18 +26,30 @@ Obstacle is Shown {
       :too_high(target, most, pinned) => "{needs(target)}, but can reach at most {most}, "
         + "as a target of zero holds down {pinned} of its records"
       :too_low(target, least) => "{needs(target)}, but the caps allow no less than {least}"
+      :conflict(wanted, limit, most) =>
+        "{needs(wanted)}, but can reach at most {most} while {limit} totals {limit.total}"
     }
   }
 }
 
 fn needs(target: Target) -> Text { "{target} needs {target.total}" }
 
-// A shortfall has to be more than this share of the numbers that it comes from, which is far more
-// than rounding, or the allowance for grand totals, can account for.
-const certainty = 1e-10
-
 pub fn find(problem: Problem) -> List<Obstacle> {
-  problem.margins.flat_map(margin => margin.groups.filter_map(group => alone(group, problem)))
+  var found = List<Obstacle>(), sound = List<read Margin>()
+  for each in problem.margins {
+    own = each.groups.filter_map(group => alone(group, problem))
+    if own.is_empty() { sound.push(each) } else { found.append(own) }
+  }
+
+  // A margin with an obstacle of its own would conflict with every other, for that same reason.
+  for index, a in sound {
+    for b in sound[index + 1..] {
+      conflict = conflicts.between(a, b, problem.ranges) else continue
+      found.push(:conflict(conflict.wanted, conflict.limit, conflict.most))
+    }
+  }
+
+  found
 }
 
 // Returns what keeps a group from its target even if no other positive target is considered.
@@ -41,10 +57,10 @@ fn alone(group: Group, problem: Problem) -> Obstacle? {
   target = group.target
   if group.members.is_empty() and target.total > 0.0 { return :no_records(target) }
 
-  reach = group.reach(problem.ranges)
-  if target.total - reach.high > certainty * target.total {
+  reach = reach_of(group.members, problem.ranges)
+  if is_clearly_more(target.total, reach.high) {
     :too_high(target, reach.high, group.members.count(record => problem.is_pinned[record]))
-  } else if reach.low - target.total > certainty * reach.low {
+  } else if is_clearly_more(reach.low, target.total) {
     :too_low(target, reach.low)
   } else {
     none

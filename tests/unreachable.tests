@@ -65,3 +65,40 @@ test "a target whose records are all under a target of zero is named" {
     `region "north" needs 4, but can reach at most 0, as a target of zero holds down 1 of its records`,
   ]
 }
+
+test "targets of two groupings that the same records have to carry are named together" {
+  // All the young are in the north, which has too little for them.
+  records = sample([("young north", 1.0), ("old north", 1.0), ("old south", 1.0)])
+  expect explanations(rake(records, [age(60.0, 40.0), region(50.0, 50.0)]))
+    == [`age "young" needs 60, but can reach at most 50 while region "north" totals 50`]
+}
+
+test "caps and floors count toward a conflict" {
+  records = square() + sample([("young north", 1.0), ("old south", 1.0)])
+  groupings = [age(70.0, 30.0), region(30.0, 70.0)]
+  expect rake(records, groupings) is :matched(_)
+
+  outcome = rake(records, groupings, Options { caps: Caps { min_weight: 2.0, max_weight: 41.0 } })
+  expect explanations(outcome)
+    == [`age "young" needs 70, but can reach at most 69 while region "north" totals 30`]
+}
+
+test "a conflict can take several categories, and is told from its shorter side" {
+  records = sample([("a north", 1.0), ("b north", 1.0), ("c north", 1.0), ("c south", 1.0)])
+  types = Grouping { name: "type", totals: [("a", 3.0), ("b", 3.0), ("c", 4.0)] }
+  expect explanations(rake(records, [types, region(5.0, 5.0)]))
+    == [`region "south" needs 5, but can reach at most 4 while type "c" totals 4`]
+
+  more = sample([("d south", 1.0), ("e south", 1.0)])
+  more_types = Grouping { ..types, totals: types.totals + [("d", 1.0), ("e", 1.0)] }
+  expect explanations(rake(records + more, [more_types, region(5.0, 7.0)]))
+    == [`type "a" + "b" needs 6, but can reach at most 5 while region "north" totals 5`]
+}
+
+test "targets that are only met in the limit aren't called unreachable" {
+  // The second record has to go to zero, which each round only brings nearer.
+  records = sample([("young north", 1.0), ("old north", 1.0), ("old south", 1.0)])
+  groupings = [age(50.0, 50.0), region(50.0, 50.0)]
+  expect rake(records, groupings) is :unconverged(_)
+  expect rake(records, groupings, Options { tolerance: 1e-3 }) is :matched(_)
+}

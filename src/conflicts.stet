@@ -1,0 +1,96 @@
+// Finds targets of two groupings that can each be reached, but not together.
+//
+// Two margins make a transport problem, in which weight flows from the groups of one to the groups
+// of the other, through the records that they share. If the largest flow falls short, its minimum
+// cut says which targets are to blame. The flow is in whole numbers, so it only proposes a
+// conflict, and the real numbers then decide.
+
+import graph { Network }
+import math
+import ./margin { Margin, Target, is_clearly_more }
+import ./scaling { Range }
+
+// While the categories of `limit` add up to their total, those of `wanted` can't get past `most`.
+pub data Conflict { wanted: Target, limit: Target, most: F64 }
+
+// Returns the conflict between two margins, from whichever side takes fewer categories to state.
+// Each of their targets should be within reach by itself.
+pub fn between(a: Margin, b: Margin, ranges: [Range]) -> Conflict? {
+  [shortage(a, b, ranges), shortage(b, a, ranges)]
+    .filter_map(found => found)
+    .min_by(found => found.wanted.categories.size + found.limit.categories.size)
+}
+
+// The records that are in one group of each margin, and what they can weigh together.
+data Cell { row: Size, column: Size, reach: Range }
+
+fn shortage(rows: Margin, columns: Margin, ranges: [Range]) -> Conflict? {
+  cells = cross(rows, columns, ranges)
+  is_cut_off = minimum_cut(rows, columns, cells)
+  is_wanted = is_cut_off[..rows.groups.size]
+  is_limit = is_cut_off[rows.groups.size..]
+  wanted = try rows.combined(is_wanted)
+  limit = try columns.combined(is_limit)
+
+  // The wanted rows get at most all of the limiting columns, less what other rows have to take from
+  // those, plus what they can find in other columns.
+  elsewhere = cells.filter(cell => is_wanted[cell.row] and not is_limit[cell.column])
+  taken = cells.filter(cell => is_limit[cell.column] and not is_wanted[cell.row])
+  gain = math.exact_sum(elsewhere.map(cell => cell.reach.high))
+  loss = math.exact_sum(taken.map(cell => cell.reach.low))
+  if not is_clearly_more(wanted.total + loss, limit.total + gain) { return none }
+  Conflict { wanted, limit, most: limit.total + gain - loss }
+}
+
+fn cross(rows: Margin, columns: Margin, ranges: [Range]) -> List<Cell> {
+  var column_of = List<Size>.filled(ranges.size, 0)
+  for column, group in columns.groups {
+    for record in group.members { column_of[record] = column }
+  }
+
+  var cells = List<Cell>()
+  for row, group in rows.groups {
+    for column, members in group.members.group_by(record => column_of[record]) {
+      cells.push(Cell { row, column, reach: margin.reach_of(members, ranges) })
+    }
+  }
+
+  cells
+}
+
+// The grand total as a flow. It leaves room in a u32 for edges that nothing can fill.
+const whole = 2e9
+
+// Says, for each row and then each column, whether it's on the source's side of a minimum cut.
+fn minimum_cut(rows: Margin, columns: Margin, cells: [Cell]) -> List<Bool> {
+  first_column = rows.groups.size
+  source = first_column + columns.groups.size
+  sink = source + 1
+
+  // Every record has its floor from the start, so only the weight above that has to flow.
+  var unmet = (rows.groups + columns.groups).map(group => group.target.total)
+  for cell in cells {
+    unmet[cell.row] -= cell.reach.low
+    unmet[first_column + cell.column] -= cell.reach.low
+  }
+
+  // Supply is rounded down and all else up, so that rounding alone never blocks a row.
+  total = rows.grand_total()
+  var edges = List<(Int, Int)>(), capacities = List<u32>()
+  for node, amount in unmet {
+    units = amount / total * whole
+    edges.push(if node < first_column { (source, node) } else { (node, sink) })
+    capacities.push(capacity(if node < first_column { units.floor() } else { units.ceil() }))
+  }
+
+  for cell in cells {
+    edges.push((cell.row, first_column + cell.column))
+    capacities.push(capacity(((cell.reach.high - cell.reach.low) / total * whole).ceil()))
+  }
+
+  network = Network.from_edges(sink + 1, edges) else panic("each edge joins two of the nodes")
+  network.max_flow(source, sink, capacities).is_source_side.first_items(source)
+}
+
+// A cell with no cap has infinite room, and rounding can take an unmet amount just below zero.
+fn capacity(units: F64) -> u32 { u32(units.to_int_clamped(0, u32.max_value())) }
