@@ -43,6 +43,6 @@ pub fn rake(records: [Record], groupings: [Grouping], options: Options = Options
 
   if fit.gaps.all(gap => gap.is_within(options.tolerance)) { return :matched(fit) }
 
-  found = obstacles.find(problem)
+  found = obstacles.find(problem, solution.pulls)
   if found.is_empty() { :unconverged(fit) } else { :unreachable(fit, found) }
 }

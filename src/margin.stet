@@ -53,9 +53,11 @@ pub fn reach_of(members: [Size], ranges: [Range]) -> Range {
   }
 }
 
-// Says whether `a` is more than `b` by far more than rounding, or the allowance for grand totals,
-// can account for. Neither is negative.
-pub fn is_clearly_more(a: F64, b: F64) -> Bool { a - b > 1e-10 * a }
+// A shortfall has to be this share of the numbers that it comes from before it's called one. That's
+// far more than rounding, or the allowance for grand totals, can account for.
+pub const certainty = 1e-10
+
+pub fn is_clearly_more(a: F64, b: F64) -> Bool { a - b > certainty * a }
 
 // Returns the sum of the chosen groups' targets, or none if no group is chosen.
 pub fn Margin.combined(self, is_chosen: [Bool]) -> Target? {

@@ -2,8 +2,9 @@
 // weights, so it never just means that the fit was slow.
 
 import ./conflicts
-import ./margin { Group, Margin, Target, is_clearly_more, reach_of }
+import ./margin { ByGroup, Group, Margin, Target, is_clearly_more, reach_of }
 import ./problem { Problem }
+import ./tangles
 
 pub type Obstacle =
   // The target is positive, no record with any weight counts toward it, and no fallback gave it
@@ -17,6 +18,9 @@ pub type Obstacle =
   // Two groupings disagree about the records that they share. While the categories of `limit` add
   // up to their total, those of `wanted` can't weigh more than `most`.
   | conflict(wanted: Target, limit: Target, most: F64)
+  // Several groupings can't be matched together, though no simpler obstacle was found. This has the
+  // target that the fit had to push hardest in each, which is the first to consider merging.
+  | tangle(hardest: List<Target>)
 
 Obstacle is Shown {
   fn text(self) -> Text {
@@ -28,13 +32,17 @@ Obstacle is Shown {
       :too_low(target, least) => "{needs(target)}, but the caps allow no less than {least}"
       :conflict(wanted, limit, most) =>
         "{needs(wanted)}, but can reach at most {most} while {limit} totals {limit.total}"
+      :tangle(hardest) =>
+        "the totals for {hardest.map(each => each.grouping).join(", ")} can't all be met together; "
+          + "the hardest to reach are {hardest.map(each => "{each}").join(", ")}"
     }
   }
 }
 
 fn needs(target: Target) -> Text { "{target} needs {target.total}" }
 
-pub fn find(problem: Problem) -> List<Obstacle> {
+// `pulls` are those of the fit's last round.
+pub fn find(problem: Problem, pulls: ByGroup) -> List<Obstacle> {
   var found = List<Obstacle>(), sound = List<read Margin>()
   for each in problem.margins {
     own = each.groups.filter_map(group => alone(group, problem))
@@ -47,6 +55,10 @@ pub fn find(problem: Problem) -> List<Obstacle> {
       conflict = conflicts.between(a, b, problem.ranges) else continue
       found.push(:conflict(conflict.wanted, conflict.limit, conflict.most))
     }
+  }
+
+  if found.is_empty() and tangles.find(problem.margins, problem.ranges, pulls) is some(hardest) {
+    found.push(:tangle(hardest))
   }
 
   found

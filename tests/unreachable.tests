@@ -1,4 +1,4 @@
-import raking { Caps, Fallback, Grouping, Options, Outcome, rake }
+import raking { Caps, Fallback, Grouping, Options, Outcome, Record, rake }
 import ./helpers { age, are_near, region, sample, square }
 
 fn explanations(outcome: Outcome) -> List<Text> {
@@ -101,4 +101,32 @@ test "targets that are only met in the limit aren't called unreachable" {
   groupings = [age(50.0, 50.0), region(50.0, 50.0)]
   expect rake(records, groupings) is :unconverged(_)
   expect rake(records, groupings, Options { tolerance: 1e-3 }) is :matched(_)
+}
+
+fn yes_no(name: Str, yes: F64, no: F64) -> Grouping {
+  Grouping { name, totals: [("yes", yes), ("no", no)] }
+}
+
+test "three groupings that only conflict all together are named, and a fourth isn't" {
+  // Nobody has more than one pet, so any two kinds fit in the total of 100, but three don't.
+  var records = List<Record>()
+  for place in ["north", "south"] {
+    for pets in ["yes no no", "no yes no", "no no yes", "no no no"] {
+      records.append(sample([("{place} {pets}", 1.0)]))
+    }
+  }
+
+  pets = ["cat", "dog", "fish"].map(pet => yes_no(pet, 40.0, 60.0))
+  outcome = rake(records, [region(30.0, 70.0)] + pets)
+  expect explanations(outcome) == [
+    "the totals for cat, dog, fish can't all be met together; "
+      + `the hardest to reach are cat "yes", dog "yes", fish "yes"`,
+  ]
+}
+
+test "a fit stops once it has settled short of targets that can't be met" {
+  records = sample([("young north", 1.0), ("old north", 1.0), ("old south", 1.0)])
+  fit = rake(records, [age(60.0, 40.0), region(50.0, 50.0)]).best_effort()
+  expect fit.rounds < 100
+  expect fit.weights[0].is_near(50.0, 1e-6) and fit.weights[2].is_near(50.0, 1e-6)
 }

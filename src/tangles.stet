@@ -1,0 +1,83 @@
+// Shows that the targets of several groupings can't be met together, from how the fit behaved.
+//
+// When they can't, the weights settle down but the factors don't return to 1: each round pulls the
+// same groups up and the same groups down. Take each group's pull as a price on its weight. Weights
+// that met the targets would be worth just what the targets are. So if no weights within the ranges
+// are worth that much, none meet the targets (Farkas's lemma). That holds for any prices, so a fit
+// that was merely slow can't produce a false alarm.
+
+import math { ExactSum }
+import ./margin { ByGroup, Margin, Target }
+import ./scaling { Range }
+
+// A margin, with a total and a pull for each of its groups. A pull is the logarithm of a factor.
+data Strain { margin: read Margin, totals: [F64], pulls: List<F64> }
+
+// Says whether the pulls show that no weights within the ranges have these totals.
+pub fn rules_out(margins: [Margin], ranges: [Range], totals: ByGroup, pulls: ByGroup) -> Bool {
+  is_overpriced(strains(margins, totals, pulls), ranges)
+}
+
+// If the pulls rule out the margins' targets, this returns the target that's pulled up hardest in
+// each margin that it takes to show that.
+pub fn find(margins: [Margin], ranges: [Range], pulls: ByGroup) -> List<Target>? {
+  totals = margins.map(margin => margin.groups.map(group => group.target.total))
+  var needed = strains(margins, totals, pulls)
+  if not is_overpriced(needed, ranges) { return none }
+
+  for index in reverse 0..margins.size {
+    if needed.size == 1 { break }
+    var fewer = copy needed
+    leave_out(edit fewer, index)
+    if is_overpriced(fewer, ranges) { needed = fewer }
+  }
+
+  needed.filter_map(strain => strain.hardest())
+}
+
+fn strains(margins: [Margin], totals: ByGroup, pulls: ByGroup) -> List<Strain> {
+  List.filled_by(margins.size, m => Strain {
+    margin: margins[m],
+    totals: totals[m],
+    pulls: pulls[m],
+  })
+}
+
+fn is_overpriced(strains: [Strain], ranges: [Range]) -> Bool {
+  var surplus = ExactSum.new(), scale = ExactSum.new()
+  var prices = List.filled(ranges.size, 0.0), ceilings = ranges.map(range => range.high)
+  for strain in strains {
+    for index, group in strain.margin.groups {
+      (pull, total) = (strain.pulls[index], strain.totals[index])
+      surplus.add_product(pull, total)
+      scale.add_product(pull.abs(), total)
+
+      // This is raised by more than the sum can lose to rounding, so no record is undervalued.
+      price = pull + pull.abs() * F64.epsilon() * F64(2 * strains.size)
+      for record in group.members {
+        prices[record] += price
+
+        // Even with no cap, a record can't outweigh a group that it's in.
+        ceilings[record] = min(ceilings[record], total)
+      }
+    }
+  }
+
+  for record, price in prices {
+    surplus.add_product(-price, if price > 0.0 { ceilings[record] } else { ranges[record].low })
+  }
+
+  surplus.value() > margin.certainty * scale.value()
+}
+
+// The margin that's left out hands its mean pull to another, since they share their grand total.
+fn leave_out(edit strains: List<Strain>, index: Size) {
+  left_out = strains.remove(index)
+  mean_pull = math.exact_dot(left_out.pulls, left_out.totals) / math.exact_sum(left_out.totals)
+  for edit pull in strains[0].pulls { pull += mean_pull }
+}
+
+fn Strain.hardest(self) -> Target? {
+  positive = List.filled_by(@totals.size, index => index).filter(index => @totals[index] > 0.0)
+  @margin.groups[try positive.max_by(index => @pulls[index])].target
+}
