@@ -59,5 +59,8 @@ pub fn effective_sample_size(weights: [F64]) -> F64 {
   // The measure ignores scale, and the squares of shares can't overflow.
   shares = weights.map(weight => weight / largest)
   total = math.exact_sum(shares)
-  total * total / math.exact_dot(shares, shares)
+  measure = total * total / math.exact_dot(shares, shares)
+
+  // With nearly equal weights, rounding could put it just above the number of records that count.
+  min(measure, F64(weights.count(weight => weight > 0.0)))
 }

@@ -28,7 +28,8 @@ pub fn Problem.new(records: [Record], groupings: [Grouping], options: Options) -
     if is_pinned[record] { range.high = range.low }
   }
 
-  Problem { starts: records.map(record => record.weight), ranges, is_pinned, margins }
+  starts = records.map(record => record.weight.abs())  // This turns -0.0 into 0.0.
+  Problem { starts, ranges, is_pinned, margins }
 }
 
 fn under_zero_targets(margins: [Margin], record_count: Size) -> List<Bool> {

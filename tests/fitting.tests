@@ -29,6 +29,8 @@ test "a zero weight stays exactly zero" {
   expect matched(rake(records, [age(10.0, 20.0)])).weights == [0.0, 10.0, 0.0, 20.0]
 }
 
+expect matched(rake(sample([("", -0.0)]), [])).weights[0].bits() == 0
+
 test "a target of zero takes its records to zero" {
   fit = matched(rake(square(), [age(0.0, 100.0), region(25.0, 75.0)]))
   expect fit.weights == [0.0, 0.0, 25.0, 75.0]

@@ -1,0 +1,67 @@
+// Made-up surveys, for the tests that try many.
+
+import raking { Caps, Grouping, Record }
+import random { Rng }
+
+pub data Survey { records: List<Record>, groupings: List<Grouping>, caps: Caps }
+
+pub const names: List<Text> = ["a", "b", "c"]
+
+pub fn some_records(edit rng: Rng, count: Size, columns: Size, starts: [F64]) -> List<Record> {
+  List.filled_by(count, _ => Record {
+    categories: List.filled_by(columns, _ => names[rng.below(names.size)]),
+    weight: starts[rng.below(starts.size)],
+  })
+}
+
+pub fn some_caps(edit rng: Rng) -> Caps {
+  var caps = Caps {}
+  if rng.chance(0.4) { caps.min_weight = 1.0 }
+  if rng.chance(0.4) { caps.max_weight = 4.0 }
+  if rng.chance(0.4) { caps.min_factor = 0.5 }
+  if rng.chance(0.4) { caps.max_factor = 3.0 }
+  caps
+}
+
+pub fn least(caps: Caps, start: F64) -> F64 { max(caps.min_weight, caps.min_factor * start) }
+pub fn most(caps: Caps, start: F64) -> F64 { min(caps.max_weight, caps.max_factor * start) }
+
+pub fn total_of(records: [Record], weights: [F64], column: Size, categories: [Text]) -> F64 {
+  var total = 0.0
+  for index, record in records {
+    if categories.has(record.categories[column]) { total += weights[index] }
+  }
+
+  total
+}
+
+// The groupings that these weights match.
+pub fn totals_of(records: [Record], weights: [F64], columns: Size) -> List<Grouping> {
+  List.filled_by(columns, column => Grouping {
+    name: "g{column}",
+    totals: names.map(name => (name, total_of(records, weights, column, [name]))),
+  })
+}
+
+// A survey whose totals come from hidden weights, each a `share` of the way up its range.
+pub fn reachable(edit rng: Rng, shares: [F64]) -> Survey {
+  columns = rng.between(1, 4)
+  records = some_records(edit rng, rng.below(30), columns, [0.0, 0.5, 1.0, 1.0, 2.0, 5.0])
+  caps = some_caps(edit rng)
+  hidden = records.map(record => {
+    if record.weight == 0.0 { return 0.0 }
+    (low, high) = (least(caps, record.weight), min(most(caps, record.weight), 20.0))
+    low + (high - low) * shares[rng.below(shares.size)]
+  })
+
+  Survey { records, groupings: totals_of(records, hidden, columns), caps }
+}
+
+// Groupings that each share out `total` at random, in whole numbers.
+pub fn any_totals(edit rng: Rng, columns: Size, total: Int) -> List<Grouping> {
+  List.filled_by(columns, column => {
+    var totals = names.map(name => (name, 0.0))
+    for _ in 0..total { totals[rng.below(names.size)].1 += 1.0 }
+    Grouping { name: "g{column}", totals }
+  })
+}
