@@ -15,19 +15,19 @@ import ./tangles
 // `pulls` has the logarithm of each group's factor in the last round.
 pub data Solution { weights: List<F64>, rounds: Size, pulls: ByGroup }
 
-// The fit has settled when a round moves no total by more than this share of the tolerance.
-const settled_share = 1e-3
+// The fit has stalled when a round leaves more than this share of the largest gap.
+const stalled_share = 0.99
 
 pub fn fit(problem: Problem, options: Options) -> Solution {
   Problem { margins, ranges, .. } = problem
   aims = margins.map(margin => margin.aims(ranges))
   var uncapped = copy problem.starts, weights = capped(uncapped, ranges)
-  var reached = totals(margins, weights), rounds: Size = 0
+  var gap = largest_gap(margins, aims, weights), rounds: Size = 0
   var pulls = aims.map(row => List.filled(row.size, 0.0))
 
   // This asks for half the tolerance, so that the rounding in its sums can't stop a fit that the
   // exact sums would then reject.
-  while rounds < options.max_rounds and not are_near(reached, aims, options.tolerance / 2.0) {
+  while rounds < options.max_rounds and gap > options.tolerance / 2.0 {
     for m, margin in margins {
       for g, group in margin.groups {
         pulls[m][g] = rescale(group, aims[m][g], ranges, edit uncapped).ln()
@@ -36,11 +36,12 @@ pub fn fit(problem: Problem, options: Options) -> Solution {
 
     rounds += 1
     weights = capped(uncapped, ranges)
-    before = replace(edit reached, totals(margins, weights))
+    gap_before = replace(edit gap, largest_gap(margins, aims, weights))
 
-    // Settling isn't enough, as weights can stand still while an uncapped one returns to its range.
-    has_settled = are_near(reached, before, options.tolerance * settled_share)
-    if has_settled and tangles.rules_out(margins, ranges, aims, pulls) { break }
+    // More rounds toward aims that can't be met would only drive more weights to their caps. But a
+    // stall isn't proof, as weights can stand still while an uncapped one returns to its range.
+    has_stalled = gap > stalled_share * gap_before
+    if has_stalled and tangles.rules_out(margins, ranges, aims, pulls) { break }
   }
 
   Solution { weights, rounds, pulls }
@@ -63,18 +64,16 @@ fn rescale(group: Group, aim: F64, ranges: [Range], edit uncapped: [F64]) -> F64
   factor
 }
 
-fn totals(margins: [Margin], weights: [F64]) -> ByGroup {
-  margins.map(margin => {
-    margin.groups.map(group => math.sum_of(group.members, record => weights[record]))
-  })
-}
-
-fn are_near(actual: ByGroup, expected: ByGroup, share: F64) -> Bool {
-  for m, row in expected {
-    for g, value in row {
-      if not actual[m][g].is_near(value, share * value) { return false }
+// The furthest that any group is from its aim, as a share of that aim.
+fn largest_gap(margins: [Margin], aims: ByGroup, weights: [F64]) -> F64 {
+  var largest = 0.0
+  for m, margin in margins {
+    for g, group in margin.groups {
+      total = math.sum_of(group.members, record => weights[record])
+      aim = aims[m][g]
+      if total != aim { largest = max(largest, (total - aim).abs() / aim) }
     }
   }
 
-  true
+  largest
 }

@@ -58,7 +58,11 @@ fn try_factor(items: [Item], factor: F64) -> Trial {
     can_fall = value > item.range.low
     trial.can_rise += Int(can_rise)
     trial.can_fall += Int(can_fall)
-    if can_rise & can_fall { trial.free += value } else { trial.held += value }
+
+    // Which items are held is hard to predict, so this has no branch.
+    is_free = can_rise & can_fall
+    trial.free += if is_free { value } else { 0.0 }
+    trial.held += if is_free { 0.0 } else { value }
   }
 
   trial

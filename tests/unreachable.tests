@@ -124,9 +124,10 @@ test "three groupings that only conflict all together are named, and a fourth is
   ]
 }
 
-test "a fit stops once it has settled short of targets that can't be met" {
+test "a fit stops once it has stalled short of targets that can't be met" {
+  // Each round matches the regions, and takes the young nearer to the 50 that they can reach.
   records = sample([("young north", 1.0), ("old north", 1.0), ("old south", 1.0)])
   fit = rake(records, [age(60.0, 40.0), region(50.0, 50.0)]).best_effort()
-  expect fit.rounds < 100
-  expect fit.weights[0].is_near(50.0, 1e-6) and fit.weights[2].is_near(50.0, 1e-6)
+  expect fit.rounds == 10
+  expect 49.8 < fit.weights[0] < 50.0 and fit.weights[2].is_near(50.0, 1e-6)
 }

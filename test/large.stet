@@ -1,0 +1,46 @@
+// Rakes a large survey in five groupings, with caps that can be met and with caps that can't.
+
+import raking { Caps, Grouping, Options, Record, rake }
+import random
+
+const record_count = 200_000
+const category_counts = [2, 5, 8, 12, 50]
+
+// A record's categories are correlated, as they are in a real survey.
+fn records() -> List<Record> {
+  var rng = random.new(1)
+  List.filled_by(record_count, _ => {
+    leaning = rng.below(1_200)
+    categories = category_counts.map(count => {
+      "c{if rng.chance(0.4) { leaning * count / 1_200 } else { rng.below(count) }}"
+    })
+
+    Record { categories, weight: 0.5 + rng.float() }
+  })
+}
+
+// Each total is up to 40% away from an even share. Alternate groupings lean opposite ways.
+fn groupings() -> List<Grouping> {
+  List.filled_by(category_counts.size, column => {
+    count = category_counts[column]
+    lean = if column % 2 == 0 { 0.4 } else { -0.4 }
+    totals = List.filled_by(count, category => {
+      tilt = lean * (2.0 * F64(category) / F64(count - 1) - 1.0)
+      ("c{category}", F64(record_count) / F64(count) * (1.0 + tilt))
+    })
+
+    Grouping { name: "g{column}", totals }
+  })
+}
+
+fn main() {
+  (sample, totals) = (records(), groupings())
+  loose = rake(sample, totals, Options { caps: Caps { min_weight: 0.1, max_weight: 5.0 } })
+  :matched(fit) = loose else panic("loose caps should be met")
+  if not fit.weights.all(weight => 0.1 <= weight <= 5.0) { panic("a weight is outside the caps") }
+
+  tight = rake(sample, totals, Options { caps: Caps { min_weight: 0.4, max_weight: 2.0 } })
+  :unreachable(nearest, [:tangle(_)]) = tight else panic("tight caps should make a tangle")
+  if nearest.rounds > 50 { panic("it took {nearest.rounds} rounds to give up") }
+  Console.print("matched in {fit.rounds} rounds, and gave up in {nearest.rounds}")
+}
