@@ -67,17 +67,17 @@ Refusal is Shown {
         "the totals for {smallest.grouping} add up to {smallest.total}, "
           + "but those for {largest.grouping} add up to {largest.total}"
       :bad_total(grouping, category) =>
-        "the total for {grouping} \"{category}\" is negative or isn't a finite number"
+        "the total for {grouping} '{category}' is negative or isn't a finite number"
       :total_overflows(grouping) => "the totals for {grouping} add up to more than an F64 holds"
       :repeated_grouping(grouping) => "two groupings are named {grouping}"
-      :repeated_category(grouping, category) => "{grouping} \"{category}\" has two totals"
+      :repeated_category(grouping, category) => "{grouping} '{category}' has two totals"
       :unknown_fallback(grouping, category) =>
-        "a fallback names {grouping} \"{category}\", which has no total"
+        "a fallback names {grouping} '{category}', which has no total"
       :bad_min_records(grouping) => "min_records for {grouping} has to be at least 1"
       :bad_weight(record) => "the weight of record {record} is negative or isn't a finite number"
       :wrong_category_count(record) => "record {record} doesn't have one category for each grouping"
       :unknown_category(record, grouping, category) =>
-        "record {record} is in {grouping} \"{category}\", which has no total"
+        "record {record} is in {grouping} '{category}', which has no total"
       :bad_caps => "each minimum in the caps has to be finite, at least 0, and at most its maximum"
       :caps_contradict(record) =>
         "no weight for record {record} is within both the weight caps and the factor caps"

@@ -63,5 +63,5 @@ test "a refusal says where the fault is" {
   expect "{Refusal.totals_disagree(smallest, largest)}"
     == "the totals for age add up to 100, but those for sex add up to 100.5"
   expect "{Refusal.unknown_category(7, "age", "teen")}"
-    == `record 7 is in age "teen", which has no total`
+    == "record 7 is in age 'teen', which has no total"
 }

@@ -11,7 +11,7 @@ pub data Target { grouping: Text, categories: List<Text>, total: F64 }
 
 Target is Shown {
   fn text(self) -> Text {
-    "{@grouping} {@categories.map(name => "\"{name}\"").join(" + ")}"
+    "{@grouping} {@categories.map(name => "'{name}'").join(" + ")}"
   }
 }
 

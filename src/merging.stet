@@ -9,8 +9,8 @@ pub data Merge { grouping: Text, from: Text, into: Text, records: Int }
 
 Merge is Shown {
   fn text(self) -> Text {
-    "{@grouping} \"{@from}\" had {@records.with_noun("record", "records")}, "
-      + "and was merged with \"{@into}\""
+    "{@grouping} '{@from}' had {@records.with_noun("record", "records")}, "
+      + "and was merged with '{@into}'"
   }
 }
 

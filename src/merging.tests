@@ -17,7 +17,7 @@ fn used(result: Plan) -> Text {
 test "only a thin category is merged, and by its first fallback" {
   result = plan(letters("ab dc da"), [1, 1, 1, 0])
   expect result.sets == [[0], [1], [2, 3]] and used(result) == "dc"
-  expect "{result.merges[0]}" == `letter "d" had 0 records, and was merged with "c"`
+  expect "{result.merges[0]}" == "letter 'd' had 0 records, and was merged with 'c'"
 }
 
 test "a category that's still thin goes on along the list" {

@@ -26,12 +26,11 @@ Obstacle is Shown {
   fn text(self) -> Text {
     match self {
       :no_records(target) => "{needs(target)}, but has no records"
-      :too_high(target, most, 0) => "{needs(target)}, but the caps allow at most {most}"
-      :too_high(target, most, pinned) => "{needs(target)}, but can reach at most {most}, "
+      :too_high(target, most, 0) => "{needs(target)}, but the caps allow at most {tidy(most)}"
+      :too_high(target, most, pinned) => "{needs(target)}, but can reach at most {tidy(most)}, "
         + "as a target of zero holds down {pinned} of its records"
-      :too_low(target, least) => "{needs(target)}, but the caps allow no less than {least}"
-      :conflict(wanted, limit, most) =>
-        "{needs(wanted)}, but can reach at most {most} while {limit} totals {limit.total}"
+      :too_low(target, least) => "{needs(target)}, but the caps allow no less than {tidy(least)}"
+      :conflict(wanted, limit, most) => "{needs(wanted)}, but can reach at most {tidy(most)} while {limit} totals {tidy(limit.total)}"
       :tangle(hardest) =>
         "the totals for {hardest.map(each => each.grouping).join(", ")} can't all be met together; "
           + "the hardest to reach are {hardest.map(each => "{each}").join(", ")}"
@@ -39,7 +38,17 @@ Obstacle is Shown {
   }
 }
 
-fn needs(target: Target) -> Text { "{target} needs {target.total}" }
+fn needs(target: Target) -> Text { "{target} needs {tidy(target.total)}" }
+
+// Rounds to 12 digits, which hides the noise of a sum, and still shows any shortfall that's
+// reported.
+fn tidy(amount: F64) -> F64 {
+  (digits, exponent) = amount.decimal_digits() else return amount
+  extra = "{digits.abs()}".size - 12
+  if extra <= 0 { return amount }
+  unit = 10.pow(extra)
+  F64.from_decimal((digits + unit / 2) / unit, exponent + extra)
+}
 
 // `pulls` are those of the fit's last round.
 pub fn find(problem: Problem, pulls: ByGroup) -> List<Obstacle> {

@@ -7,7 +7,7 @@ test "one grouping is rescaled in one round, and the records keep their order" {
   expect fit.weights == [5.0, 10.0, 15.0] and fit.rounds == 1
   expect fit.effective_sample_size.is_near(900.0 / 350.0, 1e-12)
   expect fit.gaps.map(gap => "{gap.target} {gap.achieved} {gap.records}")
-    == [`age "young" 10 1`, `age "old" 20 2`]
+    == ["age 'young' 10 1", "age 'old' 20 2"]
 }
 
 test "two groupings are matched, and the sample's odds ratio is kept" {

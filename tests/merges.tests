@@ -17,9 +17,9 @@ test "a target with no records joins its fallback, and the merge is reported" {
   fit = matched(rake(records, [ages(), region(75.0, 25.0)]))
   expect are_near(fit.weights, [0.0, 40.0, 35.0, 25.0])
   expect fit.merges.map(merge => "{merge}")
-    == [`age "teen" had 0 records, and was merged with "young"`]
+    == ["age 'teen' had 0 records, and was merged with 'young'"]
   expect fit.gaps[..2].map(gap => "{gap.target} {gap.target.total}")
-    == [`age "teen" + "young" 40`, `age "old" 60`]
+    == ["age 'teen' + 'young' 40", "age 'old' 60"]
 }
 
 test "min_records says what's thin" {

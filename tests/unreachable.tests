@@ -9,7 +9,7 @@ fn explanations(outcome: Outcome) -> List<Text> {
 test "a positive target with no records is named, and the other groupings still match" {
   records = sample([("young north", 0.0), ("old north", 1.0), ("old south", 1.0)])
   outcome = rake(records, [age(40.0, 60.0), region(25.0, 75.0)])
-  expect explanations(outcome) == [`age "young" needs 40, but has no records`]
+  expect explanations(outcome) == ["age 'young' needs 40, but has no records"]
 
   fit = outcome.best_effort()
   expect fit.weights == [0.0, 25.0, 75.0] and fit.rounds == 1
@@ -33,7 +33,7 @@ test "a merge that finds no records is reported, and both its categories are nam
   }
 
   outcome = rake(sample([("old", 1.0)]), [ages])
-  expect explanations(outcome) == [`age "teen" + "young" needs 3, but has no records`]
+  expect explanations(outcome) == ["age 'teen' + 'young' needs 3, but has no records"]
   expect outcome.best_effort().merges.size == 1
 }
 
@@ -41,14 +41,14 @@ test "a target above the caps is named, and the rest of its grouping takes up th
   ages = Grouping { name: "age", totals: [("teen", 16.0), ("young", 1.0), ("old", 3.0)] }
   records = sample([("teen", 1.0), ("young", 1.0), ("old", 1.0)])
   outcome = rake(records, [ages], Options { caps: Caps { max_weight: 12.0 } })
-  expect explanations(outcome) == [`age "teen" needs 16, but the caps allow at most 12`]
+  expect explanations(outcome) == ["age 'teen' needs 16, but the caps allow at most 12"]
   expect outcome.best_effort().weights == [12.0, 2.0, 6.0]
 }
 
 test "a target below the floors is named" {
   options = Options { caps: Caps { min_factor: 0.5 } }
   outcome = rake(square(), [age(0.0, 10.0), region(5.0, 5.0)], options)
-  expect explanations(outcome) == [`age "young" needs 0, but the caps allow no less than 1`]
+  expect explanations(outcome) == ["age 'young' needs 0, but the caps allow no less than 1"]
   expect are_near(outcome.best_effort().weights, [0.5, 0.5, 4.5, 4.5])
 }
 
@@ -62,7 +62,7 @@ test "caps that can't carry the grand total leave every record at its cap" {
 test "a target whose records are all under a target of zero is named" {
   records = sample([("young north", 1.0), ("old south", 1.0)])
   expect explanations(rake(records, [age(0.0, 10.0), region(4.0, 6.0)])) == [
-    `region "north" needs 4, but can reach at most 0, as a target of zero holds down 1 of its records`,
+    "region 'north' needs 4, but can reach at most 0, as a target of zero holds down 1 of its records",
   ]
 }
 
@@ -70,7 +70,7 @@ test "targets of two groupings that the same records have to carry are named tog
   // All the young are in the north, which has too little for them.
   records = sample([("young north", 1.0), ("old north", 1.0), ("old south", 1.0)])
   expect explanations(rake(records, [age(60.0, 40.0), region(50.0, 50.0)]))
-    == [`age "young" needs 60, but can reach at most 50 while region "north" totals 50`]
+    == ["age 'young' needs 60, but can reach at most 50 while region 'north' totals 50"]
 }
 
 test "caps and floors count toward a conflict" {
@@ -80,19 +80,19 @@ test "caps and floors count toward a conflict" {
 
   outcome = rake(records, groupings, Options { caps: Caps { min_weight: 2.0, max_weight: 41.0 } })
   expect explanations(outcome)
-    == [`age "young" needs 70, but can reach at most 69 while region "north" totals 30`]
+    == ["age 'young' needs 70, but can reach at most 69 while region 'north' totals 30"]
 }
 
 test "a conflict can take several categories, and is told from its shorter side" {
   records = sample([("a north", 1.0), ("b north", 1.0), ("c north", 1.0), ("c south", 1.0)])
   types = Grouping { name: "type", totals: [("a", 3.0), ("b", 3.0), ("c", 4.0)] }
   expect explanations(rake(records, [types, region(5.0, 5.0)]))
-    == [`region "south" needs 5, but can reach at most 4 while type "c" totals 4`]
+    == ["region 'south' needs 5, but can reach at most 4 while type 'c' totals 4"]
 
   more = sample([("d south", 1.0), ("e south", 1.0)])
   more_types = Grouping { ..types, totals: types.totals + [("d", 1.0), ("e", 1.0)] }
   expect explanations(rake(records + more, [more_types, region(5.0, 7.0)]))
-    == [`type "a" + "b" needs 6, but can reach at most 5 while region "north" totals 5`]
+    == ["type 'a' + 'b' needs 6, but can reach at most 5 while region 'north' totals 5"]
 }
 
 test "targets that are only met in the limit aren't called unreachable" {
@@ -120,7 +120,7 @@ test "three groupings that only conflict all together are named, and a fourth is
   outcome = rake(records, [region(30.0, 70.0)] + pets)
   expect explanations(outcome) == [
     "the totals for cat, dog, fish can't all be met together; "
-      + `the hardest to reach are cat "yes", dog "yes", fish "yes"`,
+      + "the hardest to reach are cat 'yes', dog 'yes', fish 'yes'",
   ]
 }
 
