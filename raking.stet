@@ -31,6 +31,23 @@ pub type Obstacle = obstacles.Obstacle
 // It fails, before any fitting, if the input is malformed or the groupings' grand totals disagree.
 pub fn rake(records: [Record], groupings: [Grouping], options: Options = Options {}) -> Outcome
     fails Refusal {
+  // Each record has the weight at its own position, which is zero if it started at zero, and
+  // otherwise within the caps.
+  claim if succeeds { result.best_effort().weights.size == records.size }
+  claim if succeeds {
+    every index in 0..records.size {
+      input.is_allowed(result.best_effort().weights[index], records[index].weight, options.caps)
+    }
+  }
+
+  // It's called a match exactly when no gap is over the tolerance.
+  claim if succeeds {
+    (result is :matched(_))
+      == result.best_effort().gaps.all(gap => gap.is_within(options.tolerance))
+  }
+
+  claim if succeeds and result is :unreachable(_, reasons) { reasons.size > 0 }
+
   problem = Problem(records, groupings, options)
   solution = fitting.fit(problem, options)
   fit = Fit {

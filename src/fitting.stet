@@ -19,6 +19,10 @@ pub data Solution { weights: List<F64>, rounds: Size, pulls: ByGroup }
 const stalled_share = 0.99
 
 pub fn fit(problem: Problem, options: Options) -> Solution {
+  proved require problem.is_well_formed()
+
+  claim are_in_range(result.weights, problem.ranges)
+
   Problem { margins, ranges, .. } = problem
   aims = margins.map(margin => margin.aims(ranges))
   var uncapped = copy problem.starts, weights = capped(uncapped, ranges)
@@ -47,12 +51,29 @@ pub fn fit(problem: Problem, options: Options) -> Solution {
   Solution { weights, rounds, pulls }
 }
 
+spec fn are_in_range(weights: [F64], ranges: [Range]) -> Bool {
+  weights.size == ranges.size
+    and every index in 0..ranges.size { ranges[index].low <= weights[index] <= ranges[index].high }
+}
+
+spec fn are_finite(numbers: [F64]) -> Bool {
+  every number in numbers { number.is_finite() }
+}
+
 fn capped(uncapped: [F64], ranges: [Range]) -> List<F64> {
+  proved require are_finite(uncapped), every range in ranges { range.low <= range.high }
+
+  claim are_in_range(result, ranges)
+
   List.filled_by(ranges.size, record => ranges[record].hold(uncapped[record]))
 }
 
 // Brings a group to its aim, and returns the factor that did so.
 fn rescale(group: Group, aim: F64, ranges: [Range], edit uncapped: [F64]) -> F64 {
+  proved require are_finite(uncapped)
+
+  claim are_finite(uncapped)
+
   items = group.members.map(record => Item { uncapped: uncapped[record], range: ranges[record] })
   factor = scaling.factor_for(items, aim)
   for record in group.members {

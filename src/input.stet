@@ -137,14 +137,37 @@ fn grand_total(grouping: Grouping) -> GrandTotal {
 }
 
 pub fn check_records(records: [Record], grouping_count: Size) {
+  claim if succeeds {
+    every record in records { record.weight.is_finite() }
+  }
+
   for index, record in records {
     if not is_amount(record.weight) { fail Refusal.bad_weight(index) }
     if record.categories.size != grouping_count { fail Refusal.wrong_category_count(index) }
   }
 }
 
+// Says whether a record that starts at `start` may end at `weight`.
+pub spec fn is_allowed(weight: F64, start: F64, caps: Caps) -> Bool {
+  if start == 0.0 { return weight == 0.0 }
+  caps.min_weight <= weight <= caps.max_weight
+    and caps.min_factor * start <= weight <= caps.max_factor * start
+}
+
+// Says whether the range has some weight in it, and all of its weights are allowed.
+pub spec fn is_allowed_range(range: Range, start: F64, caps: Caps) -> Bool {
+  range.low <= range.high
+    and is_allowed(range.low, start, caps)
+    and is_allowed(range.high, start, caps)
+}
+
 // Returns the weights that each record may have.
 pub fn allowed_ranges(records: [Record], caps: Caps) -> List<Range> {
+  claim if succeeds { result.size == records.size }
+  claim if succeeds {
+    every index in 0..records.size { is_allowed_range(result[index], records[index].weight, caps) }
+  }
+
   ranges = records.map(record => caps.range_for(record.weight))
   if ranges.find_where(range => not range.low <= range.high) is some(index) {
     fail Refusal.caps_contradict(index)

@@ -14,7 +14,23 @@ pub data Problem {
   margins: List<Margin>,
 }
 
+pub spec fn Problem.is_well_formed(self) -> Bool {
+  @starts.size == @ranges.size
+    and every start in @starts { start.is_finite() }
+    and every range in @ranges { range.low <= range.high }
+}
+
 pub fn Problem.new(records: [Record], groupings: [Grouping], options: Options) -> Problem {
+  claim if succeeds {
+    result.is_well_formed() and result.ranges.size == records.size
+  }
+
+  claim if succeeds {
+    every index in 0..records.size {
+      input.is_allowed_range(result.ranges[index], records[index].weight, options.caps)
+    }
+  }
+
   input.check_options(options)
   input.check_groupings(groupings)
   input.check_records(records, groupings.size)

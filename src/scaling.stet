@@ -16,9 +16,13 @@ pub fn Item.at(self, factor: F64) -> F64 { @range.hold(@uncapped * factor) }
 // The sum is a rising, piecewise linear function of the factor. So this is Newton's method, which
 // is exact once it has found the right piece, with bisection for a step that leaves the bracket.
 pub fn factor_for(items: [Item], total: F64) -> F64 {
+  claim 0.0 < result < F64.infinity()
+
   var too_small = 0.0, too_large = F64.infinity()
   var factor = 1.0, trial = try_factor(items, 1.0)
   loop {
+    invariant too_small >= 0.0 and 0.0 < factor < F64.infinity()
+
     if trial.total() < total and trial.can_rise > 0 {
       too_small = factor
     } else if trial.total() > total and trial.can_fall > 0 {
