@@ -40,6 +40,9 @@ pub fn rake(records: [Record], groupings: [Grouping], options: Options = Options
     }
   }
 
+  // Nothing is fitted to grand totals that disagree.
+  claim if succeeds { input.totals_agree(groupings) }
+
   // It's called a match exactly when no gap is over the tolerance.
   claim if succeeds {
     (result is :matched(_))

@@ -102,7 +102,18 @@ pub fn check_options(options: Options) {
   if not is_range(caps.min_factor, caps.max_factor) { fail Refusal.bad_caps }
 }
 
+pub spec fn totals_agree(groupings: [Grouping]) -> Bool { are_level(groupings.map(grand_total)) }
+
+// Says whether the grand totals are finite, and none is over another by more than rounding.
+spec fn are_level(totals: [GrandTotal]) -> Bool {
+  every a in totals {
+    a.total.is_finite() and every b in totals { not a.total * (1.0 - 1e-12) > b.total }
+  }
+}
+
 pub fn check_groupings(groupings: [Grouping]) {
+  claim if succeeds { totals_agree(groupings) }
+
   var names = Set<Str>()
   for grouping in groupings {
     if not names.add(grouping.name) { fail Refusal.repeated_grouping(grouping.name) }
@@ -119,16 +130,19 @@ fn check_totals(grouping: Grouping) {
     if not categories.add(category) { fail Refusal.repeated_category(grouping.name, category) }
     if not is_amount(total) { fail Refusal.bad_total(grouping.name, category) }
   }
-
-  if not grand_total(grouping).total.is_finite() { fail Refusal.total_overflows(grouping.name) }
 }
 
 fn check_agreement(totals: [GrandTotal]) {
-  smallest = totals.min_by(each => each.total) else return
-  largest = totals.max_by(each => each.total) else return
-  if largest.total - smallest.total > rounding_allowance * largest.total {
-    fail Refusal.totals_disagree(smallest, largest)
+  claim fails == not are_level(totals)
+
+  if totals.first_where(each => not each.total.is_finite()) is some(huge) {
+    fail Refusal.total_overflows(huge.grouping)
   }
+
+  smallest = totals.min_by(each => each.total) else return
+  too_large = totals.filter(each => each.total * (1.0 - rounding_allowance) > smallest.total)
+  largest = too_large.max_by(each => each.total) else return
+  fail Refusal.totals_disagree(smallest, largest)
 }
 
 fn grand_total(grouping: Grouping) -> GrandTotal {

@@ -27,6 +27,14 @@ fn Tally.is_thin(self, min_records: Int) -> Bool {
 
 // `counts` has the number of records in each category, in the order of the grouping's totals.
 pub fn plan(grouping: Grouping, counts: [Size]) -> Plan {
+  // Each merge is one that the caller allowed, of a category that was thin.
+  claim if succeeds {
+    every merge in result.merges {
+      merge.records < grouping.min_records
+        and grouping.fallbacks.any(each => each.from == merge.from and each.into == merge.into)
+    }
+  }
+
   links = fallback_positions(grouping)
   var tallies = List.filled_by(counts.size, category => {
     Tally { records: counts[category], has_target: grouping.totals[category].1 > 0.0 }

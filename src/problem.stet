@@ -21,6 +21,7 @@ pub spec fn Problem.is_well_formed(self) -> Bool {
 }
 
 pub fn Problem.new(records: [Record], groupings: [Grouping], options: Options) -> Problem {
+  claim if succeeds { input.totals_agree(groupings) }
   claim if succeeds {
     result.is_well_formed() and result.ranges.size == records.size
   }
