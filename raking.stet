@@ -3,6 +3,8 @@
 
 pub module
 
+must terminate
+
 import ./src/fitting
 import ./src/input
 import ./src/margin

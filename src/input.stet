@@ -218,6 +218,10 @@ pub fn members_by_category(
 
 // Returns where each category is among the totals.
 internal fn Grouping.positions(self) -> Map<Text, Size> {
+  claim every category, position in result {
+    position < @totals.size and @totals[position].0 == category
+  }
+
   var positions = Map<Text, Size>()
   for position, (category, _) in @totals { positions[category] = position }
   positions

@@ -1,5 +1,7 @@
 // Decides which of a grouping's categories are merged.
 
+part proofs/merging
+
 import graph { UnionFind }
 import ./input { Grouping, Refusal }
 
@@ -27,6 +29,8 @@ fn Tally.is_thin(self, min_records: Int) -> Bool {
 
 // `counts` has the number of records in each category, in the order of the grouping's totals.
 pub fn plan(grouping: Grouping, counts: [Size]) -> Plan {
+  proved require counts.size == grouping.totals.size
+
   // Each merge is one that the caller allowed, of a category that was thin.
   claim if succeeds {
     every merge in result.merges {
@@ -45,10 +49,18 @@ pub fn plan(grouping: Grouping, counts: [Size]) -> Plan {
   // A fallback that was passed over can apply later, once an empty category has been given a target
   // or records. So the list is read again until nothing changes.
   loop {
+    decreases set_count(sets, counts.size)
+
     merged_before = merges.size
+    spec sets_before = set_count(sets, counts.size)
     for index, fallback in grouping.fallbacks {
+      invariant merges.size >= merged_before
+      invariant set_count(sets, counts.size) + merges.size <= sets_before + merged_before
+
+      spec start = sets
       from = sets.find(links[index].0)
       into = sets.find(links[index].1)
+      proof keeps_set_count(start, sets, counts.size)
       if from == into or not tallies[from].is_thin(grouping.min_records) { continue }
 
       records = tallies[from].records
@@ -59,11 +71,15 @@ pub fn plan(grouping: Grouping, counts: [Size]) -> Plan {
         records,
       })
 
+      spec apart = sets
       _ = sets.union(from, into)
+
       tallies[sets.find(from)] = Tally {
         records: records + tallies[into].records,
         has_target: tallies[from].has_target or tallies[into].has_target,
       }
+
+      proof leaves_one_set_fewer(apart, sets, max(from, into), counts.size)
     }
 
     if merges.size == merged_before { break }
@@ -79,6 +95,11 @@ pub fn plan(grouping: Grouping, counts: [Size]) -> Plan {
 
 // A misspelled name is refused even if its fallback isn't needed, as it may be for the next sample.
 fn fallback_positions(grouping: Grouping) -> List<(Size, Size)> {
+  claim if succeeds {
+    result.size == grouping.fallbacks.size
+      and every (from, into) in result { max(from, into) < grouping.totals.size }
+  }
+
   positions = grouping.positions()
   var links = List<(Size, Size)>()
   for fallback in grouping.fallbacks {

@@ -23,6 +23,10 @@ pub fn factor_for(items: [Item], total: F64) -> F64 {
   loop {
     invariant too_small >= 0.0 and 0.0 < factor < F64.infinity()
 
+    // Each pass leaves fewer floats in the bracket.
+    invariant too_small.bits() < factor.bits() < too_large.bits()
+    decreases too_large.bits() - too_small.bits()
+
     if trial.total() < total and trial.can_rise > 0 {
       too_small = factor
     } else if trial.total() > total and trial.can_fall > 0 {
