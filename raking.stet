@@ -34,7 +34,7 @@ pub type Obstacle = obstacles.Obstacle
 pub fn rake(records: [Record], groupings: [Grouping], options: Options = Options {}) -> Outcome
     fails Refusal {
   // Each record has the weight at its own position, which is zero if it started at zero, and
-  // otherwise within the caps.
+  // otherwise finite, not negative, and within the caps.
   claim if succeeds { result.best_effort().weights.size == records.size }
   claim if succeeds {
     every index in 0..records.size {

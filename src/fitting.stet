@@ -53,6 +53,7 @@ pub fn fit(problem: Problem, options: Options) -> Solution {
 
 spec fn are_in_range(weights: [F64], ranges: [Range]) -> Bool {
   weights.size == ranges.size
+    and are_finite(weights)
     and every index in 0..ranges.size { ranges[index].low <= weights[index] <= ranges[index].high }
 }
 
@@ -61,7 +62,7 @@ spec fn are_finite(numbers: [F64]) -> Bool {
 }
 
 fn capped(uncapped: [F64], ranges: [Range]) -> List<F64> {
-  proved require are_finite(uncapped), every range in ranges { range.low <= range.high }
+  proved require are_finite(uncapped), every range in ranges { range.is_usable() }
 
   claim are_in_range(result, ranges)
 

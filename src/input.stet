@@ -164,19 +164,23 @@ pub fn check_records(records: [Record], grouping_count: Size) {
 // Says whether a record that starts at `start` may end at `weight`.
 pub spec fn is_allowed(weight: F64, start: F64, caps: Caps) -> Bool {
   if start == 0.0 { return weight == 0.0 }
-  caps.min_weight <= weight <= caps.max_weight
+  weight.is_finite()
+    and weight >= 0.0
+    and caps.min_weight <= weight <= caps.max_weight
     and caps.min_factor * start <= weight <= caps.max_factor * start
 }
 
-// Says whether the range has some weight in it, and all of its weights are allowed.
+// Says whether the range has some finite weight in it, and all such weights are allowed.
 pub spec fn is_allowed_range(range: Range, start: F64, caps: Caps) -> Bool {
   range.low <= range.high
     and is_allowed(range.low, start, caps)
-    and is_allowed(range.high, start, caps)
+    and is_allowed(min(range.high, F64.max_value()), start, caps)
 }
 
 // Returns the weights that each record may have.
 pub fn allowed_ranges(records: [Record], caps: Caps) -> List<Range> {
+  proved require caps.min_weight >= 0.0
+
   claim if succeeds { result.size == records.size }
   claim if succeeds {
     every index in 0..records.size { is_allowed_range(result[index], records[index].weight, caps) }
@@ -187,7 +191,12 @@ pub fn allowed_ranges(records: [Record], caps: Caps) -> List<Range> {
     fail Refusal.caps_contradict(index)
   }
 
-  if not math.sum_of(ranges, range => range.low).is_finite() { fail Refusal.floors_overflow }
+  // An infinite floor would make the sum infinite too, but `exact_sum` has no claim that says so.
+  floors = ranges.map(range => range.low)
+  if not floors.all(floor => floor.is_finite()) or not math.exact_sum(floors).is_finite() {
+    fail Refusal.floors_overflow
+  }
+
   ranges
 }
 

@@ -17,7 +17,7 @@ pub data Problem {
 pub spec fn Problem.is_well_formed(self) -> Bool {
   @starts.size == @ranges.size
     and every start in @starts { start.is_finite() }
-    and every range in @ranges { range.low <= range.high }
+    and every range in @ranges { range.is_usable() }
 }
 
 pub fn Problem.new(records: [Record], groupings: [Grouping], options: Options) -> Problem {

@@ -3,6 +3,8 @@
 // `high` may be infinite.
 pub data Range { low: F64, high: F64 }
 
+pub spec fn Range.is_usable(self) -> Bool { @low.is_finite() and @low <= @high }
+
 pub fn Range.hold(self, value: F64) -> F64 { value.clamp(@low, @high) }
 
 // `uncapped` is finite and isn't negative. It may be outside the range.

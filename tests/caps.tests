@@ -77,3 +77,8 @@ test "caps that one record can't meet are refused" {
 
   expect rake(records, [], Options { caps: Caps { min_weight: 1e308 } }) fails :floors_overflow
 }
+
+test "a floor that's too large for an F64 is refused, even with no cap" {
+  options = Options { caps: Caps { min_factor: 1e300 } }
+  expect rake(sample([("", 1e300)]), [], options) fails :floors_overflow
+}
