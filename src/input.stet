@@ -102,13 +102,16 @@ pub fn check_options(options: Options) {
   if not is_range(caps.min_factor, caps.max_factor) { fail Refusal.bad_caps }
 }
 
-pub spec fn totals_agree(groupings: [Grouping]) -> Bool { are_level(groupings.map(grand_total)) }
-
 // Says whether the grand totals are finite, and none is over another by more than rounding.
-spec fn are_level(totals: [GrandTotal]) -> Bool {
-  every a in totals {
-    a.total.is_finite() and every b in totals { not a.total * (1.0 - 1e-12) > b.total }
+pub spec fn totals_agree(groupings: [Grouping]) -> Bool {
+  every a in groupings {
+    sum_of_totals(a).is_finite()
+      and every b in groupings { not sum_of_totals(a) * (1.0 - 1e-12) > sum_of_totals(b) }
   }
+}
+
+spec fn sum_of_totals(grouping: Grouping) -> F64 {
+  math.exact_sum(grouping.totals.map(each => each.1))
 }
 
 pub fn check_groupings(groupings: [Grouping]) {
@@ -121,7 +124,7 @@ pub fn check_groupings(groupings: [Grouping]) {
     check_totals(grouping)
   }
 
-  check_agreement(groupings.map(grand_total))
+  check_agreement(groupings)
 }
 
 fn check_totals(grouping: Grouping) {
@@ -132,9 +135,10 @@ fn check_totals(grouping: Grouping) {
   }
 }
 
-fn check_agreement(totals: [GrandTotal]) {
-  claim fails == not are_level(totals)
+fn check_agreement(groupings: [Grouping]) {
+  claim succeeds == totals_agree(groupings)
 
+  totals = groupings.map(grand_total)
   if totals.first_where(each => not each.total.is_finite()) is some(huge) {
     fail Refusal.total_overflows(huge.grouping)
   }
@@ -146,6 +150,8 @@ fn check_agreement(totals: [GrandTotal]) {
 }
 
 fn grand_total(grouping: Grouping) -> GrandTotal {
+  claim identical(result.total, sum_of_totals(grouping))
+
   total = math.exact_sum(grouping.totals.map(((_, each)) => each))
   GrandTotal { grouping: grouping.name, total }
 }
