@@ -1,6 +1,7 @@
 // What a caller passes in, and the checks that it has to pass before any fitting starts.
 
 import math
+import ./rules
 import ./scaling { Range }
 
 pub data Record {
@@ -114,8 +115,17 @@ spec fn sum_of_totals(grouping: Grouping) -> F64 {
   math.exact_sum(grouping.totals.map(each => each.1))
 }
 
+pub spec fn has_distinct_categories(grouping: Grouping) -> Bool {
+  every j in 0..grouping.totals.size {
+    every i in 0..j { grouping.totals[i].0 != grouping.totals[j].0 }
+  }
+}
+
 pub fn check_groupings(groupings: [Grouping]) {
   claim if succeeds { totals_agree(groupings) }
+  claim if succeeds {
+    every grouping in groupings { has_distinct_categories(grouping) }
+  }
 
   var names = Set<Str>()
   for grouping in groupings {
@@ -128,6 +138,8 @@ pub fn check_groupings(groupings: [Grouping]) {
 }
 
 fn check_totals(grouping: Grouping) {
+  claim if succeeds { has_distinct_categories(grouping) }
+
   var categories = Set<Str>()
   for (category, total) in grouping.totals {
     if not categories.add(category) { fail Refusal.repeated_category(grouping.name, category) }
@@ -218,9 +230,22 @@ pub fn members_by_category(
   grouping: Grouping,
   column: Size,
 ) -> List<List<Size>> {
+  proved require has_distinct_categories(grouping)
+
+  claim if succeeds {
+    result.size == grouping.totals.size and every at, row in grouping.totals {
+      result[at] == rules.records_in(records, column, row.0)
+    }
+  }
+
   positions = grouping.positions()
   var members = List.filled(grouping.totals.size, List<Size>())
   for index, record in records {
+    invariant members.size == grouping.totals.size
+    invariant every at, row in grouping.totals {
+      members[at] == range_list(0, index).filter(i => rules.is_in(records, i, column, row.0))
+    }
+
     if record.weight == 0.0 { continue }
     category = record.categories[column]
     position =

@@ -1,9 +1,12 @@
 // A margin is one grouping as the fit sees it: a list of targets, and the records that count
 // toward each.
 
+part proofs/margin
+
 import math
 import ./input { Grouping, Record }
 import ./merging { Merge }
+import ./rules
 import ./scaling { Item, Range }
 
 // A known total, and the categories that it covers. There are several if they were merged.
@@ -24,20 +27,76 @@ pub data Margin { groups: List<Group>, merges: List<Merge> }
 // A number for each group of each margin.
 pub type ByGroup = List<List<F64>>
 
+// Says whether each category is in just one group, which has its total and its records.
+pub spec fn Margin.stands_for(self, records: [Record], grouping: Grouping, column: Int) -> Bool {
+  (every row in grouping.totals {
+    @groups.count(group => group.target.categories.has(row.0)) == 1
+  })
+    and every group in @groups {
+      rules.is_target_of(group.target, grouping)
+        and group.members == rules.records_toward(records, column, group.target)
+    }
+}
+
 // `column` is the grouping's position among each record's categories.
 pub fn Margin.new(records: [Record], grouping: Grouping, column: Size) -> Margin {
+  proved require input.has_distinct_categories(grouping)
+
+  claim if succeeds { result.stands_for(records, grouping, column) }
+
   members = input.members_by_category(records, grouping, column)
   plan = merging.plan(grouping, members.map(each => each.size))
-  groups = plan.sets.map(set => Group {
-    target: Target {
-      grouping: grouping.name,
-      categories: set.map(category => grouping.totals[category].0),
-      total: math.exact_sum(set.map(category => grouping.totals[category].1)),
-    },
-    members: set.flat_map(category => members[category]),
-  })
+  groups = plan.sets.map(set => Group(grouping, members, set))
+  prove every group in groups { rules.is_target_of(group.target, grouping) }
+  prove every i, group in groups {
+    group.members == rules.records_toward(records, column, group.target)
+  } by {
+    flat_map_same(
+      plan.sets[i],
+      category => members[category],
+      group.target.categories,
+      category => rules.records_in(records, column, category),
+    )
+  }
+
+  prove every k, row in grouping.totals {
+    groups.count(group => group.target.categories.has(row.0)) == 1
+  } by {
+    counts_alike(
+      groups,
+      group => group.target.categories.has(row.0),
+      plan.sets,
+      set => merging.holds(set, k),
+    )
+  }
 
   Margin { groups, merges: plan.merges }
+}
+
+// `members` has the records of each of the grouping's categories, and `set` says which of those
+// categories make up the group.
+fn Group.new(grouping: Grouping, members: [List<Size>], set: [Size]) -> Group {
+  proved require input.has_distinct_categories(grouping), members.size == grouping.totals.size
+  proved require merging.is_set(set, members.size)
+
+  claim rules.is_target_of(result.target, grouping)
+  claim result.target.categories == set.map(category => grouping.totals[category].0)
+  claim every k, row in grouping.totals { result.target.categories.has(row.0) == set.has(k) }
+  claim result.members == set.flat_map(category => members[category])
+
+  categories = set.map(category => grouping.totals[category].0)
+  totals = set.map(category => grouping.totals[category].1)
+  prove every k, row in grouping.totals { categories.has(row.0) == set.has(k) }
+  proof filters_by_position(grouping.totals, row => categories.has(row.0), set, members.size)
+  spec rows = grouping.totals.filter(row => categories.has(row.0))
+  prove rows.size == set.size
+  prove identical(totals, rows.map(row => row.1))
+  prove categories == rows.map(row => row.0)
+
+  Group {
+    target: Target { grouping: grouping.name, categories, total: math.exact_sum(totals) },
+    members: set.flat_map(category => members[category]),
+  }
 }
 
 // Adds up the members' weights, with no rounding until the end.

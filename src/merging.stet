@@ -19,6 +19,20 @@ Merge is Shown {
 // `sets` has the positions of the categories that share a target, in the order of the totals.
 pub data Plan { sets: List<List<Size>>, merges: List<Merge> }
 
+// Says whether the set has some of the numbers below `size`, each once and in order.
+pub spec fn is_set(set: [Int], size: Int) -> Bool {
+  set.size > 0
+    and (every k in set { 0 <= k < size })
+    and set == range_list(0, size).filter(k => holds(set, k))
+}
+
+pub spec fn is_partition(sets: [List<Size>], size: Int) -> Bool {
+  (every set in sets { is_set(set, size) })
+    and every k in 0..size { sets.count(set => holds(set, k)) == 1 }
+}
+
+pub spec fn holds(set: [Int], k: Int) -> Bool { set.has(k) }
+
 // What a set of merged categories holds.
 data Tally { records: Int, has_target: Bool }
 
@@ -30,6 +44,8 @@ fn Tally.is_thin(self, min_records: Int) -> Bool {
 // `counts` has the number of records in each category, in the order of the grouping's totals.
 pub fn plan(grouping: Grouping, counts: [Size]) -> Plan {
   proved require counts.size == grouping.totals.size
+
+  claim if succeeds { is_partition(result.sets, counts.size) }
 
   // Each merge is one that the caller allowed, of a category that was thin.
   claim if succeeds {
@@ -85,12 +101,43 @@ pub fn plan(grouping: Grouping, counts: [Size]) -> Plan {
     if merges.size == merged_before { break }
   }
 
-  var by_root = Map<Size, List<Size>>()
-  for category in 0..counts.size {
-    by_root.get_or_insert(sets.find(category), []).push(category)
+  Plan { sets: sets_by_root(sets.labels(counts.size)), merges }
+}
+
+fn sets_by_root(roots: [Size]) -> List<List<Size>> {
+  claim is_partition(result, roots.size)
+
+  categories = List<Size>.filled_by(roots.size, category => category)
+  prove categories == range_list(0, roots.size)
+  by_root = categories.group_by(category => roots[category])
+  prove every root, set in by_root { set == categories.filter(k => roots[k] == root) }
+  prove every root, set in by_root {
+    every k in 0..roots.size { set.has(k) == (roots[k] == root) }
   }
 
-  Plan { sets: by_root.values(), merges }
+  prove every root, set in by_root { is_set(set, roots.size) } by {
+    filter_same(categories, k => roots[k] == root, k => roots.get(k) == root)
+    filters_alike(
+      categories,
+      k => roots.get(k) == root,
+      range_list(0, roots.size),
+      k => holds(set, k),
+    )
+  }
+
+  spec sets = by_root.values()
+  spec keys = by_root.keys()
+  prove every i, set in sets {
+    every k in 0..roots.size { holds(set, k) == (roots[k] == keys[i]) }
+  }
+
+  prove every k in 0..roots.size { sets.count(set => holds(set, k)) == 1 } by {
+    prove by_root.has(roots[k])
+    prove keys.has(roots[k])
+    if keys.find(roots[k]) is some(at) { counts_one(sets, set => holds(set, k), at) }
+  }
+
+  by_root.values()
 }
 
 // A misspelled name is refused even if its fallback isn't needed, as it may be for the next sample.

@@ -30,3 +30,17 @@ proof fn keeps_set_count(before: UnionFind, after: UnionFind, size: Int) {
 
   count_same(range_list(0, size), k => is_root(before, k), k => is_root(after, k))
 }
+
+proof fn filters_alike(a: [Size], f: fn(Size) -> Bool, b: [Int], g: fn(Int) -> Bool) {
+  require a == b, every i in 0..a.size { f(a[i]) == g(b[i]) }
+
+  claim a.filter(f) == b.filter(g)
+}
+
+proof fn counts_one<T: Exact>(items: [T], test: fn(T) -> Bool, at: Int) {
+  require 0 <= at < items.size, every i, item in items { test(item) == (i == at) }
+
+  claim items.count(test) == 1
+
+  count_differs_at(items, at, test, _ => false)
+}

@@ -1,0 +1,30 @@
+// The lemmas that the proofs about a margin use.
+
+part of margin
+
+// Filtering a list keeps the items at the positions that pass the same test.
+proof fn filters_by_position<T: Exact>(
+  items: [T],
+  keeps: fn(T) -> Bool,
+  positions: [Int],
+  size: Int,
+) {
+  require 0 <= size <= items.size
+  require every k in 0..size { keeps(items[k]) == positions.has(k) }
+  decreases size
+
+  spec kept = range_list(0, size).filter(k => merging.holds(positions, k))
+  claim items[..size].filter(keeps).size == kept.size
+  claim every i, k in kept {
+    0 <= k < size and identical(items[..size].filter(keeps)[i], items[k])
+  }
+
+  if size > 0 { filters_by_position(items, keeps, positions, size - 1) }
+}
+
+// Two lists have the same count if their items pass their tests at the same positions.
+proof fn counts_alike<A: Exact, B: Exact>(a: [A], f: fn(A) -> Bool, b: [B], g: fn(B) -> Bool) {
+  require a.size == b.size, every i in 0..a.size { f(a[i]) == g(b[i]) }
+
+  claim a.count(f) == b.count(g)
+}
