@@ -12,6 +12,7 @@ import ./src/merging
 import ./src/obstacles
 import ./src/outcome
 import ./src/problem { Problem }
+import ./src/rules
 
 pub type Record = input.Record
 pub type Grouping = input.Grouping
@@ -45,23 +46,46 @@ pub fn rake(records: [Record], groupings: [Grouping], options: Options = Options
   // Nothing is fitted to grand totals that disagree.
   claim if succeeds { input.totals_agree(groupings) }
 
+  // Each category has a gap, which is between its total and the weights of its records, and there
+  // are no other gaps.
+  claim if succeeds {
+    every column, grouping in groupings {
+      rules.are_true_gaps(
+        rules.gaps_of(result.best_effort(), grouping),
+        result.best_effort().weights,
+        records,
+        grouping,
+        column,
+      )
+    }
+  }
+
+  claim if succeeds {
+    every gap in result.best_effort().gaps {
+      any grouping in groupings { grouping.name == gap.target.grouping }
+    }
+  }
+
   // It's called a match exactly when no gap is over the tolerance.
   claim if succeeds {
     (result is :matched(_))
-      == result.best_effort().gaps.all(gap => gap.is_within(options.tolerance))
+      == every gap in result.best_effort().gaps { rules.is_met(gap, options.tolerance) }
   }
 
   claim if succeeds and result is :unreachable(_, reasons) { reasons.size > 0 }
 
   problem = Problem(records, groupings, options)
   solution = fitting.fit(problem, options)
+  gaps_by_margin = problem.margins.map(each => outcome.gaps_in(each, solution.weights))
   fit = Fit {
     weights: solution.weights,
-    gaps: outcome.gaps(problem.margins, solution.weights),
+    gaps: gaps_by_margin.flat_map(gaps => gaps),
     merges: problem.margins.flat_map(each => each.merges),
     effective_sample_size: outcome.effective_sample_size(solution.weights),
     rounds: solution.rounds,
   }
+
+  proof outcome.reports_gaps(fit, gaps_by_margin, problem.margins, records, groupings)
 
   if fit.gaps.all(gap => gap.is_within(options.tolerance)) { return :matched(fit) }
 

@@ -115,6 +115,12 @@ spec fn sum_of_totals(grouping: Grouping) -> F64 {
   math.exact_sum(grouping.totals.map(each => each.1))
 }
 
+pub spec fn have_distinct_names(groupings: [Grouping]) -> Bool {
+  every j in 0..groupings.size {
+    every i in 0..j { groupings[i].name != groupings[j].name }
+  }
+}
+
 pub spec fn has_distinct_categories(grouping: Grouping) -> Bool {
   every j in 0..grouping.totals.size {
     every i in 0..j { grouping.totals[i].0 != grouping.totals[j].0 }
@@ -122,7 +128,7 @@ pub spec fn has_distinct_categories(grouping: Grouping) -> Bool {
 }
 
 pub fn check_groupings(groupings: [Grouping]) {
-  claim if succeeds { totals_agree(groupings) }
+  claim if succeeds { totals_agree(groupings) and have_distinct_names(groupings) }
   claim if succeeds {
     every grouping in groupings { has_distinct_categories(grouping) }
   }

@@ -27,6 +27,13 @@ pub data Margin { groups: List<Group>, merges: List<Merge> }
 // A number for each group of each margin.
 pub type ByGroup = List<List<F64>>
 
+// Says whether the members can index a list that has an item for each of `record_count` records.
+pub spec fn Margin.is_within(self, record_count: Int) -> Bool {
+  every group in @groups {
+    every record in group.members { record < record_count }
+  }
+}
+
 // Says whether each category is in just one group, which has its total and its records.
 pub spec fn Margin.stands_for(self, records: [Record], grouping: Grouping, column: Int) -> Bool {
   (every row in grouping.totals {
@@ -38,11 +45,19 @@ pub spec fn Margin.stands_for(self, records: [Record], grouping: Grouping, colum
     }
 }
 
+pub spec fn stand_for(margins: [Margin], records: [Record], groupings: [Grouping]) -> Bool {
+  margins.size == groupings.size and every column, grouping in groupings {
+    margins[column].stands_for(records, grouping, column)
+  }
+}
+
 // `column` is the grouping's position among each record's categories.
 pub fn Margin.new(records: [Record], grouping: Grouping, column: Size) -> Margin {
   proved require input.has_distinct_categories(grouping)
 
-  claim if succeeds { result.stands_for(records, grouping, column) }
+  claim if succeeds {
+    result.stands_for(records, grouping, column) and result.is_within(records.size)
+  }
 
   members = input.members_by_category(records, grouping, column)
   plan = merging.plan(grouping, members.map(each => each.size))

@@ -1,9 +1,13 @@
 // What a caller gets back.
 
+part proofs/outcome
+
 import math
+import ./input { Grouping, Record }
 import ./margin { Margin, Target }
 import ./merging { Merge }
 import ./obstacles { Obstacle }
+import ./rules
 
 // The weights are inside a case, so that nobody uses them without seeing whether they match.
 pub type Outcome =
@@ -42,13 +46,25 @@ pub fn Gap.difference(self) -> F64 { @achieved - @target.total }
 // Says whether the gap is at most the share `tolerance` of its target. So a target of zero has to
 // be met exactly.
 pub fn Gap.is_within(self, tolerance: F64) -> Bool {
+  claim result == rules.is_met(self, tolerance)
+
   @achieved == @target.total or @difference().abs() / @target.total <= tolerance
 }
 
-pub fn gaps(margins: [Margin], weights: [F64]) -> List<Gap> {
-  margins.flat_map(margin => margin.groups.map(group => {
+pub spec fn are_gaps_of(gaps: [Gap], source: Margin, weights: [F64]) -> Bool {
+  gaps.size == source.groups.size and every g, group in source.groups {
+    identical(gaps[g].target, group.target) and rules.is_tally_of(gaps[g], group.members, weights)
+  }
+}
+
+pub fn gaps_in(source: Margin, weights: [F64]) -> List<Gap> {
+  proved require source.is_within(weights.size)
+
+  claim are_gaps_of(result, source, weights)
+
+  source.groups.map(group => {
     Gap { target: group.target, achieved: group.total(weights), records: group.members.size }
-  }))
+  })
 }
 
 // Kish's measure, (sum of weights)^2 / (sum of squared weights), or 0 if no record has any weight.

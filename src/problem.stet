@@ -16,12 +16,17 @@ pub data Problem {
 
 pub spec fn Problem.is_well_formed(self) -> Bool {
   @starts.size == @ranges.size
+    and every each in @margins { each.is_within(@ranges.size) }
     and every start in @starts { start.is_finite() }
     and every range in @ranges { range.is_usable() }
 }
 
 pub fn Problem.new(records: [Record], groupings: [Grouping], options: Options) -> Problem {
-  claim if succeeds { input.totals_agree(groupings) }
+  claim if succeeds {
+    input.totals_agree(groupings) and input.have_distinct_names(groupings)
+  }
+
+  claim if succeeds { margin.stand_for(result.margins, records, groupings) }
   claim if succeeds {
     result.is_well_formed() and result.ranges.size == records.size
   }

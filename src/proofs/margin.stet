@@ -23,7 +23,7 @@ proof fn filters_by_position<T: Exact>(
 }
 
 // Two lists have the same count if their items pass their tests at the same positions.
-proof fn counts_alike<A: Exact, B: Exact>(a: [A], f: fn(A) -> Bool, b: [B], g: fn(B) -> Bool) {
+pub proof fn counts_alike<A: Exact, B: Exact>(a: [A], f: fn(A) -> Bool, b: [B], g: fn(B) -> Bool) {
   require a.size == b.size, every i in 0..a.size { f(a[i]) == g(b[i]) }
 
   claim a.count(f) == b.count(g)

@@ -1,0 +1,88 @@
+// Shows that what's true of each margin is true of the report, which joins them.
+
+part of outcome
+
+pub proof fn reports_gaps(
+  fit: Fit,
+  gaps_by_margin: [List<Gap>],
+  margins: [Margin],
+  records: [Record],
+  groupings: [Grouping],
+) {
+  require input.have_distinct_names(groupings), margin.stand_for(margins, records, groupings)
+  require gaps_by_margin.size == margins.size
+  require every m, gaps in gaps_by_margin { are_gaps_of(gaps, margins[m], fit.weights) }
+  require identical(fit.gaps, gaps_by_margin.flat_map(gaps => gaps))
+
+  claim every m, grouping in groupings {
+    identical(rules.gaps_of(fit, grouping), gaps_by_margin[m])
+  }
+
+  claim every m, grouping in groupings {
+    rules.are_true_gaps(rules.gaps_of(fit, grouping), fit.weights, records, grouping, m)
+  }
+
+  claim every gap in fit.gaps {
+    any grouping in groupings { grouping.name == gap.target.grouping }
+  }
+
+  prove every m, gaps in gaps_by_margin {
+    rules.are_true_gaps(gaps, fit.weights, records, groupings[m], m)
+  } by {
+    gaps_are_true(gaps, margins[m], fit.weights, records, groupings[m], m)
+  }
+
+  prove every m, gaps in gaps_by_margin {
+    every gap in gaps { gap.target.grouping == groupings[m].name }
+  }
+
+  prove every m, grouping in groupings {
+    identical(rules.gaps_of(fit, grouping), gaps_by_margin[m])
+  } by {
+    picks_piece(gaps_by_margin, gap => gap.target.grouping == grouping.name, m)
+  }
+}
+
+proof fn gaps_are_true(
+  gaps: [Gap],
+  source: Margin,
+  weights: [F64],
+  records: [Record],
+  grouping: Grouping,
+  column: Int,
+) {
+  require source.stands_for(records, grouping, column), are_gaps_of(gaps, source, weights)
+
+  claim rules.are_true_gaps(gaps, weights, records, grouping, column)
+
+  prove every row in grouping.totals {
+    gaps.count(gap => gap.target.categories.has(row.0)) == 1
+  } by {
+    margin.counts_alike(
+      gaps,
+      gap => gap.target.categories.has(row.0),
+      source.groups,
+      group => group.target.categories.has(row.0),
+    )
+  }
+}
+
+// A test that passes all of one piece, and none of the others, picks that piece out again.
+proof fn picks_piece<T: Exact>(pieces: [List<T>], keeps: fn(T) -> Bool, at: Int) {
+  require 0 <= at,
+    every i, piece in pieces {
+      every item in piece { keeps(item) == (i == at) }
+    }
+
+  decreases pieces.size
+
+  spec picked = pieces.flat_map(piece => piece).filter(keeps)
+  claim if at < pieces.size { identical(picked, pieces[at]) } else { picked.size == 0 }
+
+  if pieces.last() is some(last) {
+    earlier = pieces[..pieces.size - 1]
+    picks_piece(earlier, keeps, at)
+    filter_join(earlier.flat_map(piece => piece), last, keeps)
+    if at == earlier.size { filter_all(last, keeps) } else { filter_none(last, keeps) }
+  }
+}
