@@ -4,6 +4,7 @@ part proofs/merging
 
 import graph { UnionFind }
 import ./input { Grouping, Refusal }
+import ./rules
 
 // A fallback that was used. `records` is how many `from` had then, along with any categories that
 // had been merged with it before.
@@ -43,15 +44,17 @@ fn Tally.is_thin(self, min_records: Int) -> Bool {
 
 // `counts` has the number of records in each category, in the order of the grouping's totals.
 pub fn plan(grouping: Grouping, counts: [Size]) -> Plan {
-  proved require counts.size == grouping.totals.size
+  proved require input.has_distinct_categories(grouping), counts.size == grouping.totals.size
 
   claim if succeeds { is_partition(result.sets, counts.size) }
-
-  // Each merge is one that the caller allowed, of a category that was thin.
+  claim if succeeds { rules.are_right_merges(result.merges, grouping, counts) }
   claim if succeeds {
-    every merge in result.merges {
-      merge.records < grouping.min_records
-        and grouping.fallbacks.any(each => each.from == merge.from and each.into == merge.into)
+    every set in result.sets {
+      every a in set {
+        every b, row in grouping.totals {
+          holds(set, b) == rules.are_joined(result.merges, grouping.totals[a].0, row.0)
+        }
+      }
     }
   }
 
@@ -61,51 +64,75 @@ pub fn plan(grouping: Grouping, counts: [Size]) -> Plan {
   })
 
   var sets = UnionFind.new(), merges = List<Merge>()
+  spec var roots = range_list(0, counts.size)
+  proof starts_apart(tallies, grouping, counts)
 
   // A fallback that was passed over can apply later, once an empty category has been given a target
   // or records. So the list is read again until nothing changes.
   loop {
-    decreases set_count(sets, counts.size)
+    invariant roots.size == counts.size
+      and every k, root in roots { sets.smallest_in_set(k) == root }
+    invariant tracks(roots, tallies, merges, grouping, counts)
+    invariant rules.are_called_for(merges, grouping, counts)
+    invariant every merge in merges { merge.grouping == grouping.name }
+    invariant roots.sum() >= 0
+    decreases roots.sum()
 
     merged_before = merges.size
-    spec sets_before = set_count(sets, counts.size)
+    spec sum_before = roots.sum()
     for index, fallback in grouping.fallbacks {
+      invariant roots.size == counts.size
+        and every k, root in roots { sets.smallest_in_set(k) == root }
+      invariant tracks(roots, tallies, merges, grouping, counts)
+      invariant rules.are_called_for(merges, grouping, counts)
+      invariant every merge in merges { merge.grouping == grouping.name }
       invariant merges.size >= merged_before
-      invariant set_count(sets, counts.size) + merges.size <= sets_before + merged_before
+        and 0 <= roots.sum() <= sum_before - (merges.size - merged_before)
+      invariant merges.size > merged_before or every each in grouping.fallbacks[..index] {
+        not rules.needs_merge(grouping, counts, merges, each.from, each.into)
+      }
 
-      spec start = sets
       from = sets.find(links[index].0)
       into = sets.find(links[index].1)
-      proof keeps_set_count(start, sets, counts.size)
+      prove is_link(links[index], fallback.from, fallback.into, grouping)
+      prove from == roots[links[index].0] and into == roots[links[index].1]
+      prove tallies[from].records == rules.joined_records(grouping, counts, merges, fallback.from)
+      prove rules.needs_merge(grouping, counts, merges, fallback.from, fallback.into)
+        == (from != into and tallies[from].is_thin(grouping.min_records))
       if from == into or not tallies[from].is_thin(grouping.min_records) { continue }
 
       records = tallies[from].records
-      merges.push(Merge {
-        grouping: grouping.name,
-        from: fallback.from,
-        into: fallback.into,
-        records,
-      })
-
-      spec apart = sets
-      _ = sets.union(from, into)
-
-      tallies[sets.find(from)] = Tally {
+      merge = Merge { grouping: grouping.name, from: fallback.from, into: fallback.into, records }
+      joined = Tally {
         records: records + tallies[into].records,
         has_target: tallies[from].has_target or tallies[into].has_target,
       }
 
-      proof leaves_one_set_fewer(apart, sets, max(from, into), counts.size)
+      proof joins_roots(roots, merges, grouping, merge, links[index])
+      proof joins_tallies(roots, tallies, merges, grouping, counts, merge, links[index], joined)
+      spec roots = united(roots, from, into)
+
+      merges.push(merge)
+      _ = sets.union(from, into)
+      tallies[sets.find(from)] = joined
     }
 
     if merges.size == merged_before { break }
   }
 
-  Plan { sets: sets_by_root(sets.labels(counts.size)), merges }
+  labels = sets.labels(counts.size)
+  prove labels == roots
+  prove has_roots(roots, merges, grouping)
+  Plan { sets: sets_by_root(labels), merges }
 }
 
 fn sets_by_root(roots: [Size]) -> List<List<Size>> {
   claim is_partition(result, roots.size)
+  claim every set in result {
+    every a in set {
+      every b in 0..roots.size { holds(set, b) == (roots[a] == roots[b]) }
+    }
+  }
 
   categories = List<Size>.filled_by(roots.size, category => category)
   prove categories == range_list(0, roots.size)
@@ -140,11 +167,17 @@ fn sets_by_root(roots: [Size]) -> List<List<Size>> {
   by_root.values()
 }
 
+spec fn is_link(link: (Size, Size), from: Text, into: Text, grouping: Grouping) -> Bool {
+  max(link.0, link.1) < grouping.totals.size
+    and grouping.totals[link.0].0 == from
+    and grouping.totals[link.1].0 == into
+}
+
 // A misspelled name is refused even if its fallback isn't needed, as it may be for the next sample.
 fn fallback_positions(grouping: Grouping) -> List<(Size, Size)> {
   claim if succeeds {
     result.size == grouping.fallbacks.size
-      and every (from, into) in result { max(from, into) < grouping.totals.size }
+      and every i, each in grouping.fallbacks { is_link(result[i], each.from, each.into, grouping) }
   }
 
   positions = grouping.positions()

@@ -4,6 +4,7 @@
 import math
 import ./input { Grouping, Record }
 import ./margin { Target }
+import ./merging { Merge }
 import ./outcome { Fit, Gap }
 
 // The positions of a category's records, apart from those that start at zero. `column` is the
@@ -63,4 +64,73 @@ pub spec fn is_tally_of(gap: Gap, members: [Int], weights: [F64]) -> Bool {
 pub spec fn is_met(gap: Gap, tolerance: F64) -> Bool {
   total = gap.target.total
   gap.achieved == total or (gap.achieved - total).abs() / total <= tolerance
+}
+
+// Says whether some chain of the merges leads from one category to the other.
+pub spec fn are_joined(merges: [Merge], a: Text, b: Text) -> Bool {
+  last = merges.last() else return a == b
+  earlier = merges[..merges.size - 1]
+  are_joined(earlier, a, b)
+    or (are_joined(earlier, a, last.from) and are_joined(earlier, b, last.into))
+    or (are_joined(earlier, a, last.into) and are_joined(earlier, b, last.from))
+}
+
+// How many records a category has, along with those that the merges join it to. `counts` has each
+// category's own, in the order of the totals.
+pub spec fn joined_records(
+  grouping: Grouping,
+  counts: [Int],
+  merges: [Merge],
+  category: Text,
+) -> Int {
+  range_list(0, grouping.totals.size).sum(at => share(grouping, counts, merges, category, at))
+}
+
+pub spec fn share(
+  grouping: Grouping,
+  counts: [Int],
+  merges: [Merge],
+  category: Text,
+  at: Int,
+) -> Int {
+  row = grouping.totals.get(at) else return 0
+  if are_joined(merges, category, row.0) { counts.get(at) else 0 } else { 0 }
+}
+
+pub spec fn has_joined_total(grouping: Grouping, merges: [Merge], category: Text) -> Bool {
+  any row in grouping.totals { are_joined(merges, category, row.0) and row.1 > 0.0 }
+}
+
+// Says whether, after these merges, `from` is thin and still apart from `into`.
+pub spec fn needs_merge(
+  grouping: Grouping,
+  counts: [Int],
+  merges: [Merge],
+  from: Text,
+  into: Text,
+) -> Bool {
+  records = joined_records(grouping, counts, merges, from)
+  not are_joined(merges, from, into)
+    and records < grouping.min_records
+    and (records > 0 or has_joined_total(grouping, merges, from))
+}
+
+// Says whether each merge is on the fallback list, was needed when it was made, and has the right
+// count of records.
+pub spec fn are_called_for(merges: [Merge], grouping: Grouping, counts: [Int]) -> Bool {
+  merge = merges.last() else return true
+  earlier = merges[..merges.size - 1]
+  are_called_for(earlier, grouping, counts)
+    and grouping.fallbacks.any(each => each.from == merge.from and each.into == merge.into)
+    and needs_merge(grouping, counts, earlier, merge.from, merge.into)
+    and merge.records == joined_records(grouping, counts, earlier, merge.from)
+}
+
+// Says whether the merges are just those that the grouping's fallbacks call for.
+pub spec fn are_right_merges(merges: [Merge], grouping: Grouping, counts: [Int]) -> Bool {
+  are_called_for(merges, grouping, counts)
+    and (every merge in merges { merge.grouping == grouping.name })
+    and every each in grouping.fallbacks {
+      not needs_merge(grouping, counts, merges, each.from, each.into)
+    }
 }
