@@ -66,6 +66,31 @@ pub fn rake(records: [Record], groupings: [Grouping], options: Options = Options
     }
   }
 
+  // The merges that are reported are just those that the fallbacks call for, and categories share a
+  // target exactly when those merges join them.
+  claim if succeeds {
+    every column, grouping in groupings {
+      rules.are_right_merges(
+        rules.merges_of(result.best_effort(), grouping),
+        grouping,
+        rules.record_counts(records, grouping, column),
+      )
+        and every gap in rules.gaps_of(result.best_effort(), grouping) {
+          rules.follows_merges(
+            gap.target,
+            rules.merges_of(result.best_effort(), grouping),
+            grouping,
+          )
+        }
+    }
+  }
+
+  claim if succeeds {
+    every merge in result.best_effort().merges {
+      any grouping in groupings { grouping.name == merge.grouping }
+    }
+  }
+
   // It's called a match exactly when no gap is over the tolerance.
   claim if succeeds {
     (result is :matched(_))
@@ -86,6 +111,7 @@ pub fn rake(records: [Record], groupings: [Grouping], options: Options = Options
   }
 
   proof outcome.reports_gaps(fit, gaps_by_margin, problem.margins, records, groupings)
+  proof outcome.reports_merges(fit, problem.margins, records, groupings)
 
   if fit.gaps.all(gap => gap.is_within(options.tolerance)) { return :matched(fit) }
 

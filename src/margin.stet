@@ -34,13 +34,16 @@ pub spec fn Margin.is_within(self, record_count: Int) -> Bool {
   }
 }
 
-// Says whether each category is in just one group, which has its total and its records.
+// Says whether each category is in just one group, which has its total and its records, and the
+// groups come from the merges that the grouping calls for.
 pub spec fn Margin.stands_for(self, records: [Record], grouping: Grouping, column: Int) -> Bool {
-  (every row in grouping.totals {
-    @groups.count(group => group.target.categories.has(row.0)) == 1
-  })
+  rules.are_right_merges(@merges, grouping, rules.record_counts(records, grouping, column))
+    and every row in grouping.totals {
+      @groups.count(group => group.target.categories.has(row.0)) == 1
+    }
     and every group in @groups {
       rules.is_target_of(group.target, grouping)
+        and rules.follows_merges(group.target, @merges, grouping)
         and group.members == rules.records_toward(records, column, group.target)
     }
 }
@@ -62,6 +65,8 @@ pub fn Margin.new(records: [Record], grouping: Grouping, column: Size) -> Margin
   members = input.members_by_category(records, grouping, column)
   plan = merging.plan(grouping, members.map(each => each.size))
   groups = plan.sets.map(set => Group(grouping, members, set))
+  prove members.map(each => each.size) == rules.record_counts(records, grouping, column)
+  prove every group in groups { rules.follows_merges(group.target, plan.merges, grouping) }
   prove every group in groups { rules.is_target_of(group.target, grouping) }
   prove every i, group in groups {
     group.members == rules.records_toward(records, column, group.target)

@@ -134,3 +134,20 @@ pub spec fn are_right_merges(merges: [Merge], grouping: Grouping, counts: [Int])
       not needs_merge(grouping, counts, merges, each.from, each.into)
     }
 }
+
+pub spec fn merges_of(fit: Fit, grouping: Grouping) -> [Merge] {
+  fit.merges.filter(merge => merge.grouping == grouping.name)
+}
+
+pub spec fn record_counts(records: [Record], grouping: Grouping, column: Int) -> [Int] {
+  grouping.totals.map(row => records_in(records, column, row.0).size)
+}
+
+// Says whether the target's categories are joined to each other by the merges, and to no others.
+pub spec fn follows_merges(target: Target, merges: [Merge], grouping: Grouping) -> Bool {
+  every category in target.categories {
+    every row in grouping.totals {
+      target.categories.has(row.0) == are_joined(merges, category, row.0)
+    }
+  }
+}

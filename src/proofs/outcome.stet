@@ -43,6 +43,26 @@ pub proof fn reports_gaps(
   }
 }
 
+pub proof fn reports_merges(fit: Fit, margins: [Margin], records: [Record], groupings: [Grouping]) {
+  require input.have_distinct_names(groupings), margin.stand_for(margins, records, groupings)
+  require fit.merges == margins.flat_map(each => each.merges)
+
+  claim every m, grouping in groupings { rules.merges_of(fit, grouping) == margins[m].merges }
+  claim every merge in fit.merges {
+    any grouping in groupings { grouping.name == merge.grouping }
+  }
+
+  pieces = margins.map(each => each.merges)
+  flat_map_same(margins, each => each.merges, pieces, piece => piece)
+  prove every m, piece in pieces {
+    every merge in piece { merge.grouping == groupings[m].name }
+  }
+
+  prove every m, grouping in groupings { rules.merges_of(fit, grouping) == margins[m].merges } by {
+    picks_piece(pieces, merge => merge.grouping == grouping.name, m)
+  }
+}
+
 proof fn gaps_are_true(
   gaps: [Gap],
   source: Margin,
