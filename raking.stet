@@ -46,49 +46,15 @@ pub fn rake(records: [Record], groupings: [Grouping], options: Options = Options
   // Nothing is fitted to grand totals that disagree.
   claim if succeeds { input.totals_agree(groupings) }
 
-  // Each category has a gap, which is between its total and the weights of its records, and there
-  // are no other gaps.
+  // Each category has a gap, which is between its total and the weights of its records.
   claim if succeeds {
-    every column, grouping in groupings {
-      rules.are_true_gaps(
-        rules.gaps_of(result.best_effort(), grouping),
-        result.best_effort().weights,
-        records,
-        grouping,
-        column,
-      )
-    }
-  }
-
-  claim if succeeds {
-    every gap in result.best_effort().gaps {
-      any grouping in groupings { grouping.name == gap.target.grouping }
-    }
+    rules.has_true_gaps(result.best_effort(), records, groupings)
   }
 
   // The merges that are reported are just those that the fallbacks call for, and categories share a
   // target exactly when those merges join them.
   claim if succeeds {
-    every column, grouping in groupings {
-      rules.are_right_merges(
-        rules.merges_of(result.best_effort(), grouping),
-        grouping,
-        rules.record_counts(records, grouping, column),
-      )
-        and every gap in rules.gaps_of(result.best_effort(), grouping) {
-          rules.follows_merges(
-            gap.target,
-            rules.merges_of(result.best_effort(), grouping),
-            grouping,
-          )
-        }
-    }
-  }
-
-  claim if succeeds {
-    every merge in result.best_effort().merges {
-      any grouping in groupings { grouping.name == merge.grouping }
-    }
+    rules.has_true_merges(result.best_effort(), records, groupings)
   }
 
   // It's called a match exactly when no gap is over the tolerance.
@@ -97,22 +63,26 @@ pub fn rake(records: [Record], groupings: [Grouping], options: Options = Options
       == every gap in result.best_effort().gaps { rules.is_met(gap, options.tolerance) }
   }
 
+  // A positive target with no records is never passed over, however wide the tolerance is.
+  claim if succeeds {
+    every gap in result.best_effort().gaps {
+      if gap.records == 0 and gap.target.total > 0.0 {
+        result is :unreachable(_, reasons) and rules.names_as_empty(reasons, gap.target)
+      }
+    }
+  }
+
   claim if succeeds and result is :unreachable(_, reasons) { reasons.size > 0 }
 
   problem = Problem(records, groupings, options)
   solution = fitting.fit(problem, options)
-  gaps_by_margin = problem.margins.map(each => outcome.gaps_in(each, solution.weights))
-  fit = Fit {
-    weights: solution.weights,
-    gaps: gaps_by_margin.flat_map(gaps => gaps),
-    merges: problem.margins.flat_map(each => each.merges),
-    effective_sample_size: outcome.effective_sample_size(solution.weights),
-    rounds: solution.rounds,
-  }
-
-  proof outcome.reports_gaps(fit, gaps_by_margin, problem.margins, records, groupings)
-  proof outcome.reports_merges(fit, problem.margins, records, groupings)
-
+  fit = outcome.report(
+    problem.margins,
+    solution.weights,
+    solution.rounds,
+    proof_only(records),
+    proof_only(groupings),
+  )
   if fit.gaps.all(gap => gap.is_within(options.tolerance)) { return :matched(fit) }
 
   found = obstacles.find(problem, solution.pulls)

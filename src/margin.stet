@@ -37,6 +37,8 @@ pub spec fn Margin.is_within(self, record_count: Int) -> Bool {
 // Says whether each category is in just one group, which has its total and its records, and the
 // groups come from the merges that the grouping calls for.
 pub spec fn Margin.stands_for(self, records: [Record], grouping: Grouping, column: Int) -> Bool {
+  opaque
+
   rules.are_right_merges(@merges, grouping, rules.record_counts(records, grouping, column))
     and every row in grouping.totals {
       @groups.count(group => group.target.categories.has(row.0)) == 1
@@ -121,6 +123,7 @@ fn Group.new(grouping: Grouping, members: [List<Size>], set: [Size]) -> Group {
 
 // Adds up the members' weights, with no rounding until the end.
 pub fn Group.total(self, weights: [F64]) -> F64 {
+  if @members.is_empty() { return 0.0 }  // `exact_sum` agrees, but has no claim that says so.
   math.exact_sum(@members.map(record => weights[record]))
 }
 

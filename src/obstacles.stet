@@ -4,6 +4,7 @@
 import ./conflicts
 import ./margin { ByGroup, Group, Margin, Target, is_clearly_more, reach_of }
 import ./problem { Problem }
+import ./rules
 import ./tangles
 
 pub type Obstacle =
@@ -52,9 +53,14 @@ fn tidy(amount: F64) -> F64 {
 
 // `pulls` are those of the fit's last round.
 pub fn find(problem: Problem, pulls: ByGroup) -> List<Obstacle> {
+  claim every each in problem.margins { names_empty_groups(result, each) }
+
   var found = List<Obstacle>(), sound = List<read Margin>()
-  for each in problem.margins {
+  for m, each in problem.margins {
+    invariant every done in problem.margins[..m] { names_empty_groups(found, done) }
+
     own = each.groups.filter_map(group => alone(group, problem))
+    prove names_empty_groups(own, each)
     if own.is_empty() { sound.push(each) } else { found.append(own) }
   }
 
@@ -71,6 +77,14 @@ pub fn find(problem: Problem, pulls: ByGroup) -> List<Obstacle> {
   }
 
   found
+}
+
+spec fn names_empty_groups(found: [Obstacle], source: Margin) -> Bool {
+  every group in source.groups {
+    if group.members.is_empty() and group.target.total > 0.0 {
+      rules.names_as_empty(found, group.target)
+    }
+  }
 }
 
 // Returns what keeps a group from its target even if no other positive target is considered.

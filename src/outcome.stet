@@ -47,17 +47,60 @@ pub fn Gap.difference(self) -> F64 { @achieved - @target.total }
 // be met exactly.
 pub fn Gap.is_within(self, tolerance: F64) -> Bool {
   claim result == rules.is_met(self, tolerance)
+  claim if @achieved == 0.0 and @target.total > 0.0 and tolerance < 1.0 { not result }
 
   @achieved == @target.total or @difference().abs() / @target.total <= tolerance
 }
 
-pub spec fn are_gaps_of(gaps: [Gap], source: Margin, weights: [F64]) -> Bool {
+// Reports how near the weights come to the margins' targets. `records` and `groupings` are what the
+// margins were made from.
+pub fn report(
+  margins: [Margin],
+  take weights: List<F64>,
+  rounds: Size,
+  records: ProofOnly<[Record]>,
+  groupings: ProofOnly<[Grouping]>,
+) -> Fit {
+  proved require input.have_distinct_names(groupings), margin.stand_for(margins, records, groupings)
+  proved require every each in margins { each.is_within(weights.size) }
+
+  claim identical(result.weights, weights)
+  claim rules.has_true_gaps(result, records, groupings)
+  claim rules.has_true_merges(result, records, groupings)
+  claim every gap in result.gaps { gap.records > 0 or is_of_empty_group(gap, margins) }
+
+  gaps_by_margin = margins.map(each => gaps_in(each, weights))
+  fit = Fit {
+    gaps: gaps_by_margin.flat_map(gaps => gaps),
+    merges: margins.flat_map(each => each.merges),
+    effective_sample_size: effective_sample_size(weights),
+    weights,
+    rounds,
+  }
+
+  proof reports_gaps(fit, gaps_by_margin, margins, records, groupings)
+  proof reports_merges(fit, margins, records, groupings)
+  proof reports_empty_groups(fit, gaps_by_margin, margins)
+  fit
+}
+
+pub spec fn is_of_empty_group(gap: Gap, margins: [Margin]) -> Bool {
+  gap.achieved == 0.0 and any each in margins {
+    any group in each.groups {
+      group.members.is_empty() and identical(group.target, gap.target)
+    }
+  }
+}
+
+spec fn are_gaps_of(gaps: [Gap], source: Margin, weights: [F64]) -> Bool {
+  opaque
+
   gaps.size == source.groups.size and every g, group in source.groups {
     identical(gaps[g].target, group.target) and rules.is_tally_of(gaps[g], group.members, weights)
   }
 }
 
-pub fn gaps_in(source: Margin, weights: [F64]) -> List<Gap> {
+fn gaps_in(source: Margin, weights: [F64]) -> List<Gap> {
   proved require source.is_within(weights.size)
 
   claim are_gaps_of(result, source, weights)
@@ -68,7 +111,7 @@ pub fn gaps_in(source: Margin, weights: [F64]) -> List<Gap> {
 }
 
 // Kish's measure, (sum of weights)^2 / (sum of squared weights), or 0 if no record has any weight.
-pub fn effective_sample_size(weights: [F64]) -> F64 {
+fn effective_sample_size(weights: [F64]) -> F64 {
   largest = weights.max() else return 0.0
   if largest == 0.0 { return 0.0 }
 

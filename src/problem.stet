@@ -26,6 +26,7 @@ pub fn Problem.new(records: [Record], groupings: [Grouping], options: Options) -
     input.totals_agree(groupings) and input.have_distinct_names(groupings)
   }
 
+  claim if succeeds { options.tolerance < 1.0 }
   claim if succeeds { margin.stand_for(result.margins, records, groupings) }
   claim if succeeds {
     result.is_well_formed() and result.ranges.size == records.size

@@ -5,6 +5,7 @@ import math
 import ./input { Grouping, Record }
 import ./margin { Target }
 import ./merging { Merge }
+import ./obstacles { Obstacle }
 import ./outcome { Fit, Gap }
 
 // The positions of a category's records, apart from those that start at zero. `column` is the
@@ -35,6 +36,20 @@ pub spec fn is_target_of(target: Target, grouping: Grouping) -> Bool {
     and identical(target.total, math.exact_sum(rows.map(row => row.1)))
 }
 
+// Says whether each grouping's gaps are true, and there are no others.
+pub spec fn has_true_gaps(fit: Fit, records: [Record], groupings: [Grouping]) -> Bool {
+  opaque
+
+  (every gap in fit.gaps { is_named(gap.target.grouping, groupings) })
+    and every column, grouping in groupings {
+      are_true_gaps(gaps_of(fit, grouping), fit.weights, records, grouping, column)
+    }
+}
+
+pub spec fn is_named(name: Text, groupings: [Grouping]) -> Bool {
+  any grouping in groupings { grouping.name == name }
+}
+
 pub spec fn gaps_of(fit: Fit, grouping: Grouping) -> [Gap] {
   fit.gaps.filter(gap => gap.target.grouping == grouping.name)
 }
@@ -48,6 +63,8 @@ pub spec fn are_true_gaps(
   grouping: Grouping,
   column: Int,
 ) -> Bool {
+  opaque
+
   (every row in grouping.totals { gaps.count(gap => gap.target.categories.has(row.0)) == 1 })
     and every gap in gaps {
       is_target_of(gap.target, grouping)
@@ -57,8 +74,12 @@ pub spec fn are_true_gaps(
 
 pub spec fn is_tally_of(gap: Gap, members: [Int], weights: [F64]) -> Bool {
   gap.records == members.size
+    and members.size <= Size.max_items()
     and (every index in members { 0 <= index < weights.size })
-    and identical(gap.achieved, math.exact_sum(members.map(index => weights[index])))
+    and identical(
+      gap.achieved,
+      if members.size == 0 { 0.0 } else { math.exact_sum(members.map(index => weights[index])) },
+    )
 }
 
 pub spec fn is_met(gap: Gap, tolerance: F64) -> Bool {
@@ -128,10 +149,26 @@ pub spec fn are_called_for(merges: [Merge], grouping: Grouping, counts: [Int]) -
 
 // Says whether the merges are just those that the grouping's fallbacks call for.
 pub spec fn are_right_merges(merges: [Merge], grouping: Grouping, counts: [Int]) -> Bool {
+  opaque
+
   are_called_for(merges, grouping, counts)
     and (every merge in merges { merge.grouping == grouping.name })
     and every each in grouping.fallbacks {
       not needs_merge(grouping, counts, merges, each.from, each.into)
+    }
+}
+
+// Says whether each grouping's merges are right, there are no others, and they account for which
+// categories share a gap.
+pub spec fn has_true_merges(fit: Fit, records: [Record], groupings: [Grouping]) -> Bool {
+  opaque
+
+  (every merge in fit.merges { is_named(merge.grouping, groupings) })
+    and every column, grouping in groupings {
+      are_right_merges(merges_of(fit, grouping), grouping, record_counts(records, grouping, column))
+        and every gap in gaps_of(fit, grouping) {
+          follows_merges(gap.target, merges_of(fit, grouping), grouping)
+        }
     }
 }
 
@@ -145,9 +182,15 @@ pub spec fn record_counts(records: [Record], grouping: Grouping, column: Int) ->
 
 // Says whether the target's categories are joined to each other by the merges, and to no others.
 pub spec fn follows_merges(target: Target, merges: [Merge], grouping: Grouping) -> Bool {
+  opaque
+
   every category in target.categories {
     every row in grouping.totals {
       target.categories.has(row.0) == are_joined(merges, category, row.0)
     }
   }
+}
+
+pub spec fn names_as_empty(obstacles: [Obstacle], target: Target) -> Bool {
+  any obstacle in obstacles { obstacle is :no_records(named) and identical(named, target) }
 }

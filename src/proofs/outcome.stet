@@ -2,7 +2,13 @@
 
 part of outcome
 
-pub proof fn reports_gaps(
+spec fn joins_gaps(fit: Fit, gaps_by_margin: [List<Gap>], margins: [Margin]) -> Bool {
+  identical(fit.gaps, gaps_by_margin.flat_map(gaps => gaps))
+    and gaps_by_margin.size == margins.size
+    and every m, gaps in gaps_by_margin { are_gaps_of(gaps, margins[m], fit.weights) }
+}
+
+proof fn reports_gaps(
   fit: Fit,
   gaps_by_margin: [List<Gap>],
   margins: [Margin],
@@ -10,21 +16,13 @@ pub proof fn reports_gaps(
   groupings: [Grouping],
 ) {
   require input.have_distinct_names(groupings), margin.stand_for(margins, records, groupings)
-  require gaps_by_margin.size == margins.size
-  require every m, gaps in gaps_by_margin { are_gaps_of(gaps, margins[m], fit.weights) }
-  require identical(fit.gaps, gaps_by_margin.flat_map(gaps => gaps))
+  require joins_gaps(fit, gaps_by_margin, margins)
 
   claim every m, grouping in groupings {
     identical(rules.gaps_of(fit, grouping), gaps_by_margin[m])
   }
 
-  claim every m, grouping in groupings {
-    rules.are_true_gaps(rules.gaps_of(fit, grouping), fit.weights, records, grouping, m)
-  }
-
-  claim every gap in fit.gaps {
-    any grouping in groupings { grouping.name == gap.target.grouping }
-  }
+  claim rules.has_true_gaps(fit, records, groupings)
 
   prove every m, gaps in gaps_by_margin {
     rules.are_true_gaps(gaps, fit.weights, records, groupings[m], m)
@@ -41,16 +39,18 @@ pub proof fn reports_gaps(
   } by {
     picks_piece(gaps_by_margin, gap => gap.target.grouping == grouping.name, m)
   }
+
+  prove every gap in fit.gaps { rules.is_named(gap.target.grouping, groupings) }
 }
 
-pub proof fn reports_merges(fit: Fit, margins: [Margin], records: [Record], groupings: [Grouping]) {
+proof fn reports_merges(fit: Fit, margins: [Margin], records: [Record], groupings: [Grouping]) {
   require input.have_distinct_names(groupings), margin.stand_for(margins, records, groupings)
   require fit.merges == margins.flat_map(each => each.merges)
-
-  claim every m, grouping in groupings { rules.merges_of(fit, grouping) == margins[m].merges }
-  claim every merge in fit.merges {
-    any grouping in groupings { grouping.name == merge.grouping }
+  require every m, grouping in groupings {
+    are_gaps_of(rules.gaps_of(fit, grouping), margins[m], fit.weights)
   }
+
+  claim rules.has_true_merges(fit, records, groupings)
 
   pieces = margins.map(each => each.merges)
   flat_map_same(margins, each => each.merges, pieces, piece => piece)
@@ -60,6 +60,28 @@ pub proof fn reports_merges(fit: Fit, margins: [Margin], records: [Record], grou
 
   prove every m, grouping in groupings { rules.merges_of(fit, grouping) == margins[m].merges } by {
     picks_piece(pieces, merge => merge.grouping == grouping.name, m)
+  }
+
+  prove every merge in fit.merges { rules.is_named(merge.grouping, groupings) }
+  prove every m, grouping in groupings {
+    every g, gap in rules.gaps_of(fit, grouping) {
+      rules.follows_merges(gap.target, margins[m].merges, grouping)
+    }
+  } by {
+    prove identical(gap.target, margins[m].groups[g].target)
+  }
+}
+
+proof fn reports_empty_groups(fit: Fit, gaps_by_margin: [List<Gap>], margins: [Margin]) {
+  require joins_gaps(fit, gaps_by_margin, margins)
+
+  claim every gap in fit.gaps { gap.records > 0 or is_of_empty_group(gap, margins) }
+
+  prove every m, gaps in gaps_by_margin {
+    every g, gap in gaps { gap.records > 0 or is_of_empty_group(gap, margins) }
+  } by {
+    group = margins[m].groups[g]
+    prove identical(gap.target, group.target) and rules.is_tally_of(gap, group.members, fit.weights)
   }
 }
 
