@@ -16,6 +16,8 @@ pub data Conflict { wanted: Target, limit: Target, most: F64 }
 // Returns the conflict between two margins, from whichever side takes fewer categories to state.
 // Each of their targets should be within reach by itself.
 pub fn between(a: Margin, b: Margin, ranges: [Range]) -> Conflict? {
+  proved require a.is_within(ranges.size), b.is_within(ranges.size)
+
   [shortage(a, b, ranges), shortage(b, a, ranges)]
     .filter_map(found => found)
     .min_by(found => found.wanted.categories.size + found.limit.categories.size)
@@ -24,7 +26,17 @@ pub fn between(a: Margin, b: Margin, ranges: [Range]) -> Conflict? {
 // The records that are in one group of each margin, and what they can weigh together.
 data Cell { row: Size, column: Size, reach: Range }
 
+spec fn are_cells_of(cells: [Cell], rows: Margin, columns: Margin) -> Bool {
+  every cell in cells {
+    cell.row < rows.groups.size and cell.column < columns.groups.size
+  }
+}
+
 fn shortage(rows: Margin, columns: Margin, ranges: [Range]) -> Conflict? {
+  proved require rows.is_within(ranges.size), columns.is_within(ranges.size)
+
+  if columns.groups.is_empty() { return none }  // A conflict needs a category to be its limit.
+
   cells = cross(rows, columns, ranges)
   is_cut_off = minimum_cut(rows, columns, cells)
   is_wanted = is_cut_off[..rows.groups.size]
@@ -43,14 +55,36 @@ fn shortage(rows: Margin, columns: Margin, ranges: [Range]) -> Conflict? {
 }
 
 fn cross(rows: Margin, columns: Margin, ranges: [Range]) -> List<Cell> {
+  proved require rows.is_within(ranges.size), columns.is_within(ranges.size)
+  proved require columns.groups.size > 0
+
+  claim are_cells_of(result, rows, columns)
+
   var column_of = List<Size>.filled(ranges.size, 0)
   for column, group in columns.groups {
+    invariant column_of.size == ranges.size
+      and every each in column_of { each < columns.groups.size }
+
     for record in group.members { column_of[record] = column }
   }
 
   var cells = List<Cell>()
   for row, group in rows.groups {
-    for column, members in group.members.group_by(record => column_of[record]) {
+    invariant are_cells_of(cells, rows, columns)
+
+    prove every record in group.members { record < column_of.size }
+    by_column = group.members.group_by(record => column_of[record])
+    prove every column, members in by_column {
+      column < columns.groups.size and every record in members { record < ranges.size }
+    } by {
+      prove members.size > 0
+        and members == group.members.filter(record => column_of[record] == column)
+      prove group.members.has(members[0]) and column_of[members[0]] == column
+    }
+
+    for column, members in by_column {
+      invariant are_cells_of(cells, rows, columns)
+
       cells.push(Cell { row, column, reach: margin.reach_of(members, ranges) })
     }
   }
@@ -63,6 +97,10 @@ const whole = 2e9
 
 // Says, for each row and then each column, whether it's on the source's side of a minimum cut.
 fn minimum_cut(rows: Margin, columns: Margin, cells: [Cell]) -> List<Bool> {
+  proved require are_cells_of(cells, rows, columns)
+
+  claim result.size == rows.groups.size + columns.groups.size
+
   first_column = rows.groups.size
   source = first_column + columns.groups.size
   sink = source + 1
@@ -88,7 +126,7 @@ fn minimum_cut(rows: Margin, columns: Margin, cells: [Cell]) -> List<Bool> {
     capacities.push(capacity(((cell.reach.high - cell.reach.low) / total * whole).ceil()))
   }
 
-  network = Network.from_edges(sink + 1, edges) else panic("each edge joins two of the nodes")
+  network = Network.from_edges(sink + 1, edges) else panic("there are at most 2^30 nodes and edges")
   network.max_flow(source, sink, capacities).is_source_side.first_items(source)
 }
 

@@ -7,7 +7,7 @@
 
 import math
 import ./input { Options }
-import ./margin { ByGroup, Group, Margin }
+import ./margin { ByGroup, Group, Margin, are_within, is_by_group }
 import ./problem { Problem }
 import ./scaling { Item, Range }
 import ./tangles
@@ -21,7 +21,7 @@ const stalled_share = 0.99
 pub fn fit(problem: Problem, options: Options) -> Solution {
   proved require problem.is_well_formed()
 
-  claim are_in_range(result.weights, problem.ranges)
+  claim are_in_range(result.weights, problem.ranges), is_by_group(result.pulls, problem.margins)
 
   Problem { margins, ranges, .. } = problem
   aims = margins.map(margin => margin.aims(ranges))
@@ -62,6 +62,7 @@ spec fn are_finite(numbers: [F64]) -> Bool {
 }
 
 fn capped(uncapped: [F64], ranges: [Range]) -> List<F64> {
+  proved require uncapped.size == ranges.size
   proved require are_finite(uncapped), every range in ranges { range.is_usable() }
 
   claim are_in_range(result, ranges)
@@ -71,7 +72,7 @@ fn capped(uncapped: [F64], ranges: [Range]) -> List<F64> {
 
 // Brings a group to its aim, and returns the factor that did so.
 fn rescale(group: Group, aim: F64, ranges: [Range], edit uncapped: [F64]) -> F64 {
-  proved require are_finite(uncapped)
+  proved require are_finite(uncapped), uncapped.size == ranges.size, group.is_within(ranges.size)
 
   claim are_finite(uncapped)
 
@@ -88,6 +89,8 @@ fn rescale(group: Group, aim: F64, ranges: [Range], edit uncapped: [F64]) -> F64
 
 // The furthest that any group is from its aim, as a share of that aim.
 fn largest_gap(margins: [Margin], aims: ByGroup, weights: [F64]) -> F64 {
+  proved require are_within(margins, weights.size), is_by_group(aims, margins)
+
   var largest = 0.0
   for m, margin in margins {
     for g, group in margin.groups {

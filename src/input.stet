@@ -176,7 +176,9 @@ fn grand_total(grouping: Grouping) -> GrandTotal {
 
 pub fn check_records(records: [Record], grouping_count: Size) {
   claim if succeeds {
-    every record in records { record.weight.is_finite() }
+    every record in records {
+      record.weight.is_finite() and record.categories.size == grouping_count
+    }
   }
 
   for index, record in records {
@@ -237,6 +239,9 @@ pub fn members_by_category(
   column: Size,
 ) -> List<List<Size>> {
   proved require has_distinct_categories(grouping)
+  proved require every record in records { column < record.categories.size }
+
+  claim if succeeds { result.sum(each => each.size) <= records.size }
 
   claim if succeeds {
     result.size == grouping.totals.size and every at, row in grouping.totals {
@@ -247,7 +252,7 @@ pub fn members_by_category(
   positions = grouping.positions()
   var members = List.filled(grouping.totals.size, List<Size>())
   for index, record in records {
-    invariant members.size == grouping.totals.size
+    invariant members.size == grouping.totals.size and members.sum(each => each.size) <= index
     invariant every at, row in grouping.totals {
       members[at] == range_list(0, index).filter(i => rules.is_in(records, i, column, row.0))
     }
@@ -264,12 +269,21 @@ pub fn members_by_category(
 
 // Returns where each category is among the totals.
 internal fn Grouping.positions(self) -> Map<Text, Size> {
+  proved require has_distinct_categories(self)
+
+  claim @totals.size < 1 << 32  // A Map has no room for more.
   claim every category, position in result {
     position < @totals.size and @totals[position].0 == category
   }
 
   var positions = Map<Text, Size>()
-  for position, (category, _) in @totals { positions[category] = position }
+  for position, (category, _) in @totals {
+    invariant positions.size == position
+    invariant every name, at in positions { at < position and @totals[at].0 == name }
+
+    positions[category] = position
+  }
+
   positions
 }
 

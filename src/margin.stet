@@ -28,10 +28,20 @@ pub data Margin { groups: List<Group>, merges: List<Merge> }
 pub type ByGroup = List<List<F64>>
 
 // Says whether the members can index a list that has an item for each of `record_count` records.
+pub spec fn Group.is_within(self, record_count: Int) -> Bool {
+  every record in @members { record < record_count }
+}
+
 pub spec fn Margin.is_within(self, record_count: Int) -> Bool {
-  every group in @groups {
-    every record in group.members { record < record_count }
-  }
+  every group in @groups { group.is_within(record_count) }
+}
+
+pub spec fn are_within(margins: [Margin], record_count: Int) -> Bool {
+  every each in margins { each.is_within(record_count) }
+}
+
+pub spec fn is_by_group(numbers: ByGroup, margins: [Margin]) -> Bool {
+  numbers.size == margins.size and every m, each in margins { numbers[m].size == each.groups.size }
 }
 
 // Says whether each category is in just one group, which has its total and its records, and the
@@ -59,6 +69,7 @@ pub spec fn stand_for(margins: [Margin], records: [Record], groupings: [Grouping
 // `column` is the grouping's position among each record's categories.
 pub fn Margin.new(records: [Record], grouping: Grouping, column: Size) -> Margin {
   proved require input.has_distinct_categories(grouping)
+  proved require every record in records { column < record.categories.size }
 
   claim if succeeds {
     result.stands_for(records, grouping, column) and result.is_within(records.size)
@@ -123,12 +134,16 @@ fn Group.new(grouping: Grouping, members: [List<Size>], set: [Size]) -> Group {
 
 // Adds up the members' weights, with no rounding until the end.
 pub fn Group.total(self, weights: [F64]) -> F64 {
+  proved require @is_within(weights.size)
+
   if @members.is_empty() { return 0.0 }  // `exact_sum` agrees, but has no claim that says so.
   math.exact_sum(@members.map(record => weights[record]))
 }
 
 // The least and the most that some records can weigh together.
 pub fn reach_of(members: [Size], ranges: [Range]) -> Range {
+  proved require every record in members { record < ranges.size }
+
   Range {
     low: math.exact_sum(members.map(record => ranges[record].low)),
     high: math.exact_sum(members.map(record => ranges[record].high)),
@@ -143,6 +158,8 @@ pub fn is_clearly_more(a: F64, b: F64) -> Bool { a - b > certainty * a }
 
 // Returns the sum of the chosen groups' targets, or none if no group is chosen.
 pub fn Margin.combined(self, is_chosen: [Bool]) -> Target? {
+  proved require is_chosen.size == @groups.size
+
   var chosen = List<Target>()
   for index, group in @groups {
     if is_chosen[index] { chosen.push(group.target) }
@@ -161,6 +178,10 @@ pub fn Margin.grand_total(self) -> F64 { math.exact_sum(@groups.map(group => gro
 // group's is out of reach. Then that group gets as near as it can, and the others make up the grand
 // total in proportion. Otherwise this margin would disagree with the rest, and spoil them all.
 pub fn Margin.aims(self, ranges: [Range]) -> List<F64> {
+  proved require @is_within(ranges.size)
+
+  claim result.size == @groups.size
+
   items = @groups.map(group => Item {
     uncapped: group.target.total,
     range: reach_of(group.members, ranges),

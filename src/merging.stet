@@ -45,6 +45,7 @@ fn Tally.is_thin(self, min_records: Int) -> Bool {
 // `counts` has the number of records in each category, in the order of the grouping's totals.
 pub fn plan(grouping: Grouping, counts: [Size]) -> Plan {
   proved require input.has_distinct_categories(grouping), counts.size == grouping.totals.size
+  proved require counts.sum() <= Size.max_items()
 
   claim if succeeds { is_partition(result.sets, counts.size) }
   claim if succeeds { rules.are_right_merges(result.merges, grouping, counts) }
@@ -101,6 +102,9 @@ pub fn plan(grouping: Grouping, counts: [Size]) -> Plan {
         == (from != into and tallies[from].is_thin(grouping.min_records))
       if from == into or not tallies[from].is_thin(grouping.min_records) { continue }
 
+      proof is_at_most_all(grouping, counts, merges, fallback.from)
+      proof is_at_most_all(grouping, counts, merges, fallback.into)
+      prove tallies[into].records == rules.joined_records(grouping, counts, merges, fallback.into)
       records = tallies[from].records
       merge = Merge { grouping: grouping.name, from: fallback.from, into: fallback.into, records }
       joined = Tally {
@@ -175,6 +179,9 @@ spec fn is_link(link: (Size, Size), from: Text, into: Text, grouping: Grouping) 
 
 // A misspelled name is refused even if its fallback isn't needed, as it may be for the next sample.
 fn fallback_positions(grouping: Grouping) -> List<(Size, Size)> {
+  proved require input.has_distinct_categories(grouping)
+
+  claim grouping.totals.size < 1 << 32
   claim if succeeds {
     result.size == grouping.fallbacks.size
       and every i, each in grouping.fallbacks { is_link(result[i], each.from, each.into, grouping) }

@@ -53,6 +53,8 @@ fn tidy(amount: F64) -> F64 {
 
 // `pulls` are those of the fit's last round.
 pub fn find(problem: Problem, pulls: ByGroup) -> List<Obstacle> {
+  proved require problem.is_well_formed(), margin.is_by_group(pulls, problem.margins)
+
   claim every each in problem.margins { names_empty_groups(result, each) }
 
   var found = List<Obstacle>(), sound = List<read Margin>()
@@ -89,6 +91,8 @@ spec fn names_empty_groups(found: [Obstacle], source: Margin) -> Bool {
 
 // Returns what keeps a group from its target even if no other positive target is considered.
 fn alone(group: Group, problem: Problem) -> Obstacle? {
+  proved require problem.is_well_formed(), group.is_within(problem.ranges.size)
+
   target = group.target
   if group.members.is_empty() and target.total > 0.0 { return :no_records(target) }
 

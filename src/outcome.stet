@@ -62,7 +62,7 @@ pub fn report(
   groupings: ProofOnly<[Grouping]>,
 ) -> Fit {
   proved require input.have_distinct_names(groupings), margin.stand_for(margins, records, groupings)
-  proved require every each in margins { each.is_within(weights.size) }
+  proved require margin.are_within(margins, weights.size)
 
   claim identical(result.weights, weights)
   claim rules.has_true_gaps(result, records, groupings)

@@ -16,7 +16,8 @@ pub data Problem {
 
 pub spec fn Problem.is_well_formed(self) -> Bool {
   @starts.size == @ranges.size
-    and every each in @margins { each.is_within(@ranges.size) }
+    and @is_pinned.size == @ranges.size
+    and margin.are_within(@margins, @ranges.size)
     and every start in @starts { start.is_finite() }
     and every range in @ranges { range.is_usable() }
 }
@@ -56,9 +57,13 @@ pub fn Problem.new(records: [Record], groupings: [Grouping], options: Options) -
 }
 
 fn under_zero_targets(margins: [Margin], record_count: Size) -> List<Bool> {
+  proved require margin.are_within(margins, record_count)
+
+  claim result.size == record_count
+
   var is_under = List.filled(record_count, false)
-  for margin in margins {
-    for group in margin.groups {
+  for each in margins {
+    for group in each.groups {
       if group.target.total > 0.0 { continue }
       for record in group.members { is_under[record] = true }
     }

@@ -7,25 +7,42 @@
 // that was merely slow can't produce a false alarm.
 
 import math { ExactSum }
-import ./margin { ByGroup, Margin, Target }
+import ./margin { ByGroup, Margin, Target, are_within, is_by_group }
 import ./scaling { Range }
 
 // A margin, with a total and a pull for each of its groups. A pull is the logarithm of a factor.
 data Strain { margin: read Margin, totals: [F64], pulls: List<F64> }
 
+spec fn Strain.is_complete(self) -> Bool {
+  @totals.size == @margin.groups.size and @pulls.size == @margin.groups.size
+}
+
+spec fn are_usable(strains: [Strain], record_count: Int) -> Bool {
+  every strain in strains {
+    strain.is_complete() and strain.margin.is_within(record_count)
+  }
+}
+
 // Says whether the pulls show that no weights within the ranges have these totals.
 pub fn rules_out(margins: [Margin], ranges: [Range], totals: ByGroup, pulls: ByGroup) -> Bool {
+  proved require are_within(margins, ranges.size)
+  proved require is_by_group(totals, margins), is_by_group(pulls, margins)
+
   is_overpriced(strains(margins, totals, pulls), ranges)
 }
 
 // If the pulls rule out the margins' targets, this returns the target that's pulled up hardest in
 // each margin that it takes to show that.
 pub fn find(margins: [Margin], ranges: [Range], pulls: ByGroup) -> List<Target>? {
+  proved require are_within(margins, ranges.size), is_by_group(pulls, margins)
+
   totals = margins.map(margin => margin.groups.map(group => group.target.total))
   var needed = strains(margins, totals, pulls)
   if not is_overpriced(needed, ranges) { return none }
 
   for index in reverse 0..margins.size {
+    invariant needed.size >= max(index, min(margins.size, 1)) and are_usable(needed, ranges.size)
+
     if needed.size == 1 { break }
     var fewer = copy needed
     leave_out(edit fewer, index)
@@ -36,6 +53,13 @@ pub fn find(margins: [Margin], ranges: [Range], pulls: ByGroup) -> List<Target>?
 }
 
 fn strains(margins: [Margin], totals: ByGroup, pulls: ByGroup) -> List<Strain> {
+  proved require is_by_group(totals, margins), is_by_group(pulls, margins)
+
+  claim result.size == margins.size
+  claim every m, strain in result {
+    strain.is_complete() and identical(strain.margin, margins[m])
+  }
+
   List.filled_by(margins.size, m => Strain {
     margin: margins[m],
     totals: totals[m],
@@ -44,6 +68,8 @@ fn strains(margins: [Margin], totals: ByGroup, pulls: ByGroup) -> List<Strain> {
 }
 
 fn is_overpriced(strains: [Strain], ranges: [Range]) -> Bool {
+  proved require are_usable(strains, ranges.size)
+
   var surplus = ExactSum.new(), scale = ExactSum.new()
   var prices = List.filled(ranges.size, 0.0), ceilings = ranges.map(range => range.high)
   for strain in strains {
@@ -72,12 +98,22 @@ fn is_overpriced(strains: [Strain], ranges: [Range]) -> Bool {
 
 // The margin that's left out hands its mean pull to another, since they share their grand total.
 fn leave_out(edit strains: List<Strain>, index: Size) {
+  proved require strains.size > 1, index < strains.size
+  proved require every strain in strains { strain.is_complete() }
+
+  claim strains.size == old strains.size - 1
+  claim every count: Int {
+    if are_usable(old strains, count) { are_usable(strains, count) }
+  }
+
   left_out = strains.remove(index)
   mean_pull = math.exact_dot(left_out.pulls, left_out.totals) / math.exact_sum(left_out.totals)
   for edit pull in strains[0].pulls { pull += mean_pull }
 }
 
 fn Strain.hardest(self) -> Target? {
+  proved require @is_complete()
+
   positive = List.filled_by(@totals.size, index => index).filter(index => @totals[index] > 0.0)
   @margin.groups[try positive.max_by(index => @pulls[index])].target
 }

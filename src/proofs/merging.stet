@@ -136,6 +136,18 @@ proof fn joins_tallies(
   }
 }
 
+proof fn is_at_most_all(grouping: Grouping, counts: [Size], merges: [Merge], category: Text) {
+  require counts.size == grouping.totals.size
+
+  claim 0 <= rules.joined_records(grouping, counts, merges, category) <= counts.sum()
+
+  prove every n in 0..=counts.size {
+    0
+      <= range_list(0, n).sum(at => rules.share(grouping, counts, merges, category, at))
+      <= counts[..n].sum()
+  }
+}
+
 proof fn filters_alike(a: [Size], f: fn(Size) -> Bool, b: [Int], g: fn(Int) -> Bool) {
   require a == b, every i in 0..a.size { f(a[i]) == g(b[i]) }
 
