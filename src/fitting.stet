@@ -13,7 +13,7 @@ import ./scaling { Item, Range }
 import ./tangles
 
 // `pulls` has the logarithm of each group's factor in the last round.
-pub data Solution { weights: List<F64>, rounds: Size, pulls: ByGroup }
+pub data Solution { weights: List<F64>, rounds: Int, pulls: ByGroup }
 
 // The fit has stalled when a round leaves more than this share of the largest gap.
 const stalled_share = 0.99
@@ -26,7 +26,7 @@ pub fn fit(problem: Problem, options: Options) -> Solution {
   Problem { margins, ranges, .. } = problem
   aims = margins.map(margin => margin.aims(ranges))
   var uncapped = copy problem.starts, weights = capped(uncapped, ranges)
-  var gap = largest_gap(margins, aims, weights), rounds: Size = 0
+  var gap = largest_gap(margins, aims, weights), rounds = 0
   var pulls = aims.map(row => List.filled(row.size, 0.0))
 
   // This asks for half the tolerance, so that the rounding in its sums can't stop a fit that the

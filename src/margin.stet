@@ -78,18 +78,18 @@ pub fn Margin.new(records: [Record], grouping: Grouping, column: Size) -> Margin
   members = input.members_by_category(records, grouping, column)
   plan = merging.plan(grouping, members.map(each => each.size))
   groups = plan.sets.map(set => Group(grouping, members, set))
+
   prove members.map(each => each.size) == rules.record_counts(records, grouping, column)
-  prove every group in groups { rules.follows_merges(group.target, plan.merges, grouping) }
-  prove every group in groups { rules.is_target_of(group.target, grouping) }
+  prove every group in groups {
+    rules.is_target_of(group.target, grouping)
+      and rules.follows_merges(group.target, plan.merges, grouping)
+  }
+
   prove every i, group in groups {
     group.members == rules.records_toward(records, column, group.target)
+      and group.is_within(records.size)
   } by {
-    flat_map_same(
-      plan.sets[i],
-      category => members[category],
-      group.target.categories,
-      category => rules.records_in(records, column, category),
-    )
+    has_its_records(group, plan.sets[i], members, records, grouping, column)
   }
 
   prove every k, row in grouping.totals {

@@ -3,7 +3,7 @@
 part proofs/merging
 
 import graph { UnionFind }
-import ./input { Grouping, Refusal }
+import ./input { Fallback, Grouping, Refusal }
 import ./rules
 
 // A fallback that was used. `records` is how many `from` had then, along with any categories that
@@ -69,42 +69,26 @@ pub fn plan(grouping: Grouping, counts: [Size]) -> Plan {
   proof starts_apart(tallies, grouping, counts)
 
   // A fallback that was passed over can apply later, once an empty category has been given a target
-  // or records. So the list is read again until nothing changes.
-  loop {
-    invariant roots.size == counts.size
-      and every k, root in roots { sets.smallest_in_set(k) == root }
-    invariant tracks(roots, tallies, merges, grouping, counts)
-    invariant rules.are_called_for(merges, grouping, counts)
-    invariant every merge in merges { merge.grouping == grouping.name }
-    invariant roots.sum() >= 0
-    decreases roots.sum()
+  // or records. So the list is read again until nothing changes. That comes before the passes run
+  // out, since each merge leaves one set fewer.
+  for pass in 0..counts.size {
+    invariant has_same_roots(sets, roots) and tracks(roots, tallies, merges, grouping, counts)
+    invariant merges.size >= pass
 
     merged_before = merges.size
-    spec sum_before = roots.sum()
     for index, fallback in grouping.fallbacks {
-      invariant roots.size == counts.size
-        and every k, root in roots { sets.smallest_in_set(k) == root }
-      invariant tracks(roots, tallies, merges, grouping, counts)
-      invariant rules.are_called_for(merges, grouping, counts)
-      invariant every merge in merges { merge.grouping == grouping.name }
+      invariant has_same_roots(sets, roots) and tracks(roots, tallies, merges, grouping, counts)
       invariant merges.size >= merged_before
-        and 0 <= roots.sum() <= sum_before - (merges.size - merged_before)
       invariant merges.size > merged_before or every each in grouping.fallbacks[..index] {
         not rules.needs_merge(grouping, counts, merges, each.from, each.into)
       }
 
+      proof reads_tallies(roots, tallies, merges, grouping, counts, fallback, links[index])
       from = sets.find(links[index].0)
       into = sets.find(links[index].1)
-      prove is_link(links[index], fallback.from, fallback.into, grouping)
       prove from == roots[links[index].0] and into == roots[links[index].1]
-      prove tallies[from].records == rules.joined_records(grouping, counts, merges, fallback.from)
-      prove rules.needs_merge(grouping, counts, merges, fallback.from, fallback.into)
-        == (from != into and tallies[from].is_thin(grouping.min_records))
       if from == into or not tallies[from].is_thin(grouping.min_records) { continue }
 
-      proof is_at_most_all(grouping, counts, merges, fallback.from)
-      proof is_at_most_all(grouping, counts, merges, fallback.into)
-      prove tallies[into].records == rules.joined_records(grouping, counts, merges, fallback.into)
       records = tallies[from].records
       merge = Merge { grouping: grouping.name, from: fallback.from, into: fallback.into, records }
       joined = Tally {
@@ -112,7 +96,6 @@ pub fn plan(grouping: Grouping, counts: [Size]) -> Plan {
         has_target: tallies[from].has_target or tallies[into].has_target,
       }
 
-      proof joins_roots(roots, merges, grouping, merge, links[index])
       proof joins_tallies(roots, tallies, merges, grouping, counts, merge, links[index], joined)
       spec roots = united(roots, from, into)
 
@@ -124,6 +107,7 @@ pub fn plan(grouping: Grouping, counts: [Size]) -> Plan {
     if merges.size == merged_before { break }
   }
 
+  proof has_spare_pass(roots, tallies, merges, grouping, counts)
   labels = sets.labels(counts.size)
   prove labels == roots
   prove has_roots(roots, merges, grouping)

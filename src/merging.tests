@@ -1,5 +1,3 @@
-import ./input { Fallback }
-
 // A grouping of the categories a to d. `fallbacks` is written as "ab bc".
 fn letters(fallbacks: Str, min_records: Int = 1, totals: [F64] = [1.0; 4]) -> Grouping {
   Grouping {

@@ -27,7 +27,7 @@ pub data Fit {
   // Every merge, in the order that they were made.
   merges: List<Merge>,
   effective_sample_size: F64,
-  rounds: Size,
+  rounds: Int,
 }
 
 // How near the weights came to one target. `records` leaves out those that started at zero.
@@ -57,7 +57,7 @@ pub fn Gap.is_within(self, tolerance: F64) -> Bool {
 pub fn report(
   margins: [Margin],
   take weights: List<F64>,
-  rounds: Size,
+  rounds: Int,
   records: ProofOnly<[Record]>,
   groupings: ProofOnly<[Grouping]>,
 ) -> Fit {

@@ -23,6 +23,8 @@ pub spec fn is_in(records: [Record], index: Int, column: Int, category: Text) ->
 }
 
 pub spec fn records_toward(records: [Record], column: Int, target: Target) -> [Int] {
+  claim every index in result { 0 <= index < records.size }
+
   target.categories.flat_map(category => records_in(records, column, category))
 }
 

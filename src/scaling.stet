@@ -22,12 +22,12 @@ pub fn factor_for(items: [Item], total: F64) -> F64 {
 
   var too_small = 0.0, too_large = F64.infinity()
   var factor = 1.0, trial = try_factor(items, 1.0)
-  loop {
-    invariant too_small >= 0.0 and 0.0 < factor < F64.infinity()
 
-    // Each pass leaves fewer floats in the bracket.
+  // Each pass leaves fewer floats in the bracket, so the search returns before the passes run out.
+  for pass in 0..F64.infinity().bits() {
+    invariant too_small >= 0.0 and 0.0 < factor < F64.infinity()
     invariant too_small.bits() < factor.bits() < too_large.bits()
-    decreases too_large.bits() - too_small.bits()
+    invariant too_large.bits() - too_small.bits() <= F64.infinity().bits() - pass
 
     if trial.total() < total and trial.can_rise > 0 {
       too_small = factor
@@ -47,6 +47,8 @@ pub fn factor_for(items: [Item], total: F64) -> F64 {
     if is_newton and next_trial.is_on_piece_of(trial) { return next }
     (factor, trial) = (next, next_trial)
   }
+
+  never
 }
 
 // The items at one factor. `held` is the sum of those at an end of their range, and `free` of the

@@ -28,3 +28,28 @@ pub proof fn counts_alike<A: Exact, B: Exact>(a: [A], f: fn(A) -> Bool, b: [B], 
 
   claim a.count(f) == b.count(g)
 }
+
+proof fn has_its_records(
+  group: Group,
+  set: [Size],
+  members: [List<Size>],
+  records: [Record],
+  grouping: Grouping,
+  column: Int,
+) {
+  require members.size == grouping.totals.size, every k in set { k < members.size }
+  require every k, row in grouping.totals { members[k] == rules.records_in(records, column, row.0) }
+  require group.target.categories == set.map(category => grouping.totals[category].0)
+  require group.members == set.flat_map(category => members[category])
+
+  claim group.members == rules.records_toward(records, column, group.target)
+  claim group.is_within(records.size)
+
+  flat_map_same(
+    set,
+    category => members[category],
+    group.target.categories,
+    category => rules.records_in(records, column, category),
+  )
+  prove group.members == rules.records_toward(records, column, group.target)
+}

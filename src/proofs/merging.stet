@@ -2,8 +2,12 @@
 
 part of merging
 
-// Says whether categories have the same root just when the merges join them, and each root has the
-// tally of its set.
+spec fn has_same_roots(sets: UnionFind, roots: [Int]) -> Bool {
+  every k, root in roots { sets.smallest_in_set(k) == root }
+}
+
+// Says whether the merges so far were called for, categories have the same root just when those
+// join them, and each root has the tally of its set.
 spec fn tracks(
   roots: [Int],
   tallies: [Tally],
@@ -13,7 +17,10 @@ spec fn tracks(
 ) -> Bool {
   opaque
 
-  has_roots(roots, merges, grouping)
+  rules.are_called_for(merges, grouping, counts)
+    and (every merge in merges { merge.grouping == grouping.name })
+    and has_roots(roots, merges, grouping)
+    and set_count(roots) + merges.size == roots.size
     and tallies.size == roots.size
     and every k, row in grouping.totals {
       tallies[roots[k]].records == rules.joined_records(grouping, counts, merges, row.0)
@@ -24,13 +31,15 @@ spec fn tracks(
 spec fn has_roots(roots: [Int], merges: [Merge], grouping: Grouping) -> Bool {
   rows = grouping.totals
   roots.size == rows.size
-    and (every k, root in roots { 0 <= root <= k })
+    and (every k, root in roots { 0 <= root <= k and roots[root] == root })
     and every a in 0..rows.size {
       every b in 0..rows.size {
         (roots[a] == roots[b]) == rules.are_joined(merges, rows[a].0, rows[b].0)
       }
     }
 }
+
+spec fn set_count(roots: [Int]) -> Int { range_list(0, roots.size).count(k => roots.get(k) == k) }
 
 // The roots once two sets are joined, under the smaller of their roots.
 spec fn united(roots: [Int], a: Int, b: Int) -> [Int] {
@@ -68,7 +77,52 @@ proof fn joins_roots(
 
   spec after = united(roots, roots[link.0], roots[link.1])
   claim has_roots(after, merges + [merge], grouping)
-  claim 0 <= after.sum() < roots.sum()
+  claim set_count(after) == set_count(roots) - 1
+
+  count_differs_at(
+    range_list(0, roots.size),
+    max(roots[link.0], roots[link.1]),
+    k => roots.get(k) == k,
+    k => after.get(k) == k,
+  )
+}
+
+proof fn has_spare_pass(
+  roots: [Int],
+  tallies: [Tally],
+  merges: [Merge],
+  grouping: Grouping,
+  counts: [Int],
+) {
+  require tracks(roots, tallies, merges, grouping, counts)
+
+  claim roots.size == 0 or merges.size < roots.size
+
+  if roots.size > 0 { prove roots[0] == 0 and range_list(0, roots.size)[0] == 0 }
+}
+
+proof fn reads_tallies(
+  roots: [Int],
+  tallies: [Tally],
+  merges: [Merge],
+  grouping: Grouping,
+  counts: [Size],
+  fallback: Fallback,
+  link: (Size, Size),
+) {
+  require tracks(roots, tallies, merges, grouping, counts), counts.size == grouping.totals.size
+  require is_link(link, fallback.from, fallback.into, grouping)
+
+  claim roots.size == counts.size and tallies.size == counts.size
+  claim 0 <= roots[link.0] <= link.0 and 0 <= roots[link.1] <= link.1
+
+  spec from = tallies[roots[link.0]]
+  claim 0 <= from.records <= counts.sum() and 0 <= tallies[roots[link.1]].records <= counts.sum()
+  claim rules.needs_merge(grouping, counts, merges, fallback.from, fallback.into)
+    == (roots[link.0] != roots[link.1] and from.is_thin(grouping.min_records))
+
+  is_at_most_all(grouping, counts, merges, fallback.from)
+  is_at_most_all(grouping, counts, merges, fallback.into)
 }
 
 proof fn joins_tallies(
@@ -87,7 +141,9 @@ proof fn joins_tallies(
   spec from = roots[link.0]
   spec into = roots[link.1]
 
-  require from != into
+  require rules.needs_merge(grouping, counts, merges, merge.from, merge.into)
+  require grouping.fallbacks.any(each => each.from == merge.from and each.into == merge.into)
+  require merge.grouping == grouping.name, merge.records == tallies[from].records
   require joined.records == tallies[from].records + tallies[into].records
   require joined.has_target == (tallies[from].has_target or tallies[into].has_target)
 
@@ -100,17 +156,33 @@ proof fn joins_tallies(
   )
 
   joins_roots(roots, merges, grouping, merge, link)
-  later = merges + [merge]
-  all = range_list(0, grouping.totals.size)
-  prove every k, row in grouping.totals {
+  joins_records(roots, merges, grouping, counts, merge, link)
+  joins_totals(roots, merges, grouping, merge, link)
+}
+
+proof fn joins_records(
+  roots: [Int],
+  merges: [Merge],
+  grouping: Grouping,
+  counts: [Int],
+  merge: Merge,
+  link: (Size, Size),
+) {
+  require has_roots(roots, merges, grouping), is_link(link, merge.from, merge.into, grouping)
+  require roots[link.0] != roots[link.1]
+
+  spec later = merges + [merge]
+  spec all = range_list(0, roots.size)
+  claim every k, row in grouping.totals {
     rules.joined_records(grouping, counts, later, row.0)
-      == if roots[k] == from or roots[k] == into {
-        joined.records
+      == if is_in_either(roots, k, link) {
+        rules.joined_records(grouping, counts, merges, merge.from)
+          + rules.joined_records(grouping, counts, merges, merge.into)
       } else {
-        tallies[roots[k]].records
+        rules.joined_records(grouping, counts, merges, row.0)
       }
   } by {
-    if roots[k] == from or roots[k] == into {
+    if is_in_either(roots, k, link) {
       sum_same(
         all,
         i => rules.share(grouping, counts, later, row.0, i),
@@ -125,15 +197,30 @@ proof fn joins_tallies(
       )
     }
   }
+}
 
-  prove every k, row in grouping.totals {
-    rules.has_joined_total(grouping, later, row.0)
-      == if roots[k] == from or roots[k] == into {
-        joined.has_target
+proof fn joins_totals(
+  roots: [Int],
+  merges: [Merge],
+  grouping: Grouping,
+  merge: Merge,
+  link: (Size, Size),
+) {
+  require has_roots(roots, merges, grouping), is_link(link, merge.from, merge.into, grouping)
+
+  claim every k, row in grouping.totals {
+    rules.has_joined_total(grouping, merges + [merge], row.0)
+      == if is_in_either(roots, k, link) {
+        rules.has_joined_total(grouping, merges, merge.from)
+          or rules.has_joined_total(grouping, merges, merge.into)
       } else {
-        tallies[roots[k]].has_target
+        rules.has_joined_total(grouping, merges, row.0)
       }
   }
+}
+
+spec fn is_in_either(roots: [Int], category: Int, link: (Size, Size)) -> Bool {
+  roots.get(category) == roots.get(link.0) or roots.get(category) == roots.get(link.1)
 }
 
 proof fn is_at_most_all(grouping: Grouping, counts: [Size], merges: [Merge], category: Text) {
