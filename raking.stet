@@ -14,6 +14,7 @@ import ./src/obstacles
 import ./src/outcome
 import ./src/problem { Problem }
 import ./src/rules
+import ./src/validity
 
 pub type Record = input.Record
 pub type Grouping = input.Grouping
@@ -46,6 +47,9 @@ pub fn rake(records: [Record], groupings: [Grouping], options: Options = Options
 
   // Nothing is fitted to grand totals that disagree.
   claim if succeeds { input.totals_agree(groupings) }
+
+  // Malformed input is refused, and all other input gets an outcome.
+  claim succeeds == validity.is_valid(records, groupings, options)
 
   // Each category has a gap, which is between its total and the weights of its records.
   claim if succeeds {

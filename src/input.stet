@@ -3,6 +3,7 @@
 import math
 import ./rules
 import ./scaling { Range }
+import ./validity
 
 pub data Record {
   // One category for each grouping, in the order of the groupings.
@@ -94,6 +95,8 @@ Refusal is Shown {
 const rounding_allowance = 1e-12
 
 pub fn check_options(options: Options) {
+  claim succeeds == validity.are_valid_options(options)
+
   // With a tolerance of 1, a category with no weight at all would meet its target.
   if not 0.0 <= options.tolerance < 1.0 { fail Refusal.bad_tolerance }
   if options.max_rounds < 1 { fail Refusal.bad_max_rounds }
@@ -128,10 +131,7 @@ pub spec fn has_distinct_categories(grouping: Grouping) -> Bool {
 }
 
 pub fn check_groupings(groupings: [Grouping]) {
-  claim if succeeds { totals_agree(groupings) and have_distinct_names(groupings) }
-  claim if succeeds {
-    every grouping in groupings { has_distinct_categories(grouping) }
-  }
+  claim succeeds == validity.are_valid_groupings(groupings)
 
   var names = Set<Str>()
   for grouping in groupings {
@@ -144,7 +144,7 @@ pub fn check_groupings(groupings: [Grouping]) {
 }
 
 fn check_totals(grouping: Grouping) {
-  claim if succeeds { has_distinct_categories(grouping) }
+  claim succeeds == validity.has_valid_totals(grouping)
 
   var categories = Set<Str>()
   for (category, total) in grouping.totals {
@@ -175,11 +175,7 @@ fn grand_total(grouping: Grouping) -> GrandTotal {
 }
 
 pub fn check_records(records: [Record], grouping_count: Size) {
-  claim if succeeds {
-    every record in records {
-      record.weight.is_finite() and record.categories.size == grouping_count
-    }
-  }
+  claim succeeds == validity.are_valid_records(records, grouping_count)
 
   for index, record in records {
     if not is_amount(record.weight) { fail Refusal.bad_weight(index) }
@@ -207,18 +203,25 @@ pub spec fn is_allowed_range(range: Range, start: F64, caps: Caps) -> Bool {
 pub fn allowed_ranges(records: [Record], caps: Caps) -> List<Range> {
   proved require caps.min_weight >= 0.0
 
+  claim succeeds == validity.leaves_room(caps, records)
   claim if succeeds { result.size == records.size }
   claim if succeeds {
     every index in 0..records.size { is_allowed_range(result[index], records[index].weight, caps) }
   }
 
   ranges = records.map(record => caps.range_for(record.weight))
+  prove every index, record in records {
+    is_allowed(validity.floor(caps, record), record.weight, caps)
+      == (ranges[index].low <= ranges[index].high and ranges[index].low.is_finite())
+  }
+
   if ranges.find_where(range => not range.low <= range.high) is some(index) {
     fail Refusal.caps_contradict(index)
   }
 
   // An infinite floor would make the sum infinite too, but `exact_sum` has no claim that says so.
   floors = ranges.map(range => range.low)
+  prove identical(floors, records.map(record => validity.floor(caps, record)))
   if not floors.all(floor => floor.is_finite()) or not math.exact_sum(floors).is_finite() {
     fail Refusal.floors_overflow
   }
@@ -241,8 +244,8 @@ pub fn members_by_category(
   proved require has_distinct_categories(grouping)
   proved require every record in records { column < record.categories.size }
 
+  claim succeeds == validity.knows_records(grouping, records, column)
   claim if succeeds { result.sum(each => each.size) <= records.size }
-
   claim if succeeds {
     result.size == grouping.totals.size and every at, row in grouping.totals {
       result[at] == rules.records_in(records, column, row.0)
@@ -272,6 +275,7 @@ internal fn Grouping.positions(self) -> Map<Text, Size> {
   proved require has_distinct_categories(self)
 
   claim @totals.size < 1 << 32  // A Map has no room for more.
+  claim every row in @totals { result.has(row.0) }
   claim every category, position in result {
     position < @totals.size and @totals[position].0 == category
   }

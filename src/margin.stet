@@ -8,6 +8,7 @@ import ./input { Grouping, Record }
 import ./merging { Merge }
 import ./rules
 import ./scaling { Item, Range }
+import ./validity
 
 // A known total, and the categories that it covers. There are several if they were merged.
 pub data Target { grouping: Text, categories: List<Text>, total: F64 }
@@ -71,6 +72,8 @@ pub fn Margin.new(records: [Record], grouping: Grouping, column: Size) -> Margin
   proved require input.has_distinct_categories(grouping)
   proved require every record in records { column < record.categories.size }
 
+  claim succeeds
+    == (validity.knows_records(grouping, records, column) and validity.knows_fallbacks(grouping))
   claim if succeeds {
     result.stands_for(records, grouping, column) and result.is_within(records.size)
   }

@@ -5,6 +5,7 @@ part proofs/merging
 import graph { UnionFind }
 import ./input { Fallback, Grouping, Refusal }
 import ./rules
+import ./validity
 
 // A fallback that was used. `records` is how many `from` had then, along with any categories that
 // had been merged with it before.
@@ -47,6 +48,7 @@ pub fn plan(grouping: Grouping, counts: [Size]) -> Plan {
   proved require input.has_distinct_categories(grouping), counts.size == grouping.totals.size
   proved require counts.sum() <= Size.max_items()
 
+  claim succeeds == validity.knows_fallbacks(grouping)
   claim if succeeds { is_partition(result.sets, counts.size) }
   claim if succeeds { rules.are_right_merges(result.merges, grouping, counts) }
   claim if succeeds {
@@ -165,6 +167,7 @@ spec fn is_link(link: (Size, Size), from: Text, into: Text, grouping: Grouping) 
 fn fallback_positions(grouping: Grouping) -> List<(Size, Size)> {
   proved require input.has_distinct_categories(grouping)
 
+  claim succeeds == validity.knows_fallbacks(grouping)
   claim grouping.totals.size < 1 << 32
   claim if succeeds {
     result.size == grouping.fallbacks.size

@@ -3,6 +3,7 @@
 import ./input { Grouping, Options, Record }
 import ./margin { Margin }
 import ./scaling { Range }
+import ./validity
 
 // `margins` has an item for each grouping, and the other lists have one for each record.
 pub data Problem {
@@ -23,11 +24,7 @@ pub spec fn Problem.is_well_formed(self) -> Bool {
 }
 
 pub fn Problem.new(records: [Record], groupings: [Grouping], options: Options) -> Problem {
-  claim if succeeds {
-    input.totals_agree(groupings) and input.have_distinct_names(groupings)
-  }
-
-  claim if succeeds { options.tolerance < 1.0 }
+  claim succeeds == validity.is_valid(records, groupings, options)
   claim if succeeds { margin.stand_for(result.margins, records, groupings) }
   claim if succeeds {
     result.is_well_formed() and result.ranges.size == records.size
