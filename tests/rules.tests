@@ -1,22 +1,8 @@
 // Tries the rules in NOTES.md on surveys of any kind, most of which can't be matched.
 
 import raking { Caps, Fallback, Fit, Options, Outcome, rake }
-import random { Rng }
+import random
 import ./surveys { Survey, least, most, names, total_of }
-
-fn any_survey(edit rng: Rng) -> Survey {
-  columns = rng.between(1, 3)
-  records = surveys.some_records(edit rng, rng.below(12), columns, [0.0, 0.5, 1.0, 2.0])
-  var groupings = surveys.any_totals(edit rng, columns, rng.below(24))
-  for edit grouping in groupings {
-    grouping.min_records = rng.between(1, 3)
-    for _ in 0..rng.below(4) {
-      grouping.fallbacks.push(Fallback { from: names[rng.below(3)], into: names[rng.below(3)] })
-    }
-  }
-
-  Survey { records, groupings, caps: surveys.some_caps(edit rng) }
-}
 
 fn expect_caps(survey: Survey, weights: [F64]) {
   expect weights.size == survey.records.size
@@ -83,7 +69,7 @@ fn expect_true_merges(survey: Survey, fit: Fit) {
 
 test "the rules hold, whatever the outcome" (seed: u32) {
   var rng = random.new(seed)
-  survey = any_survey(edit rng)
+  survey = surveys.any_survey(edit rng)
   outcome = rake(survey.records, survey.groupings, Options { caps: survey.caps, max_rounds: 100 })
   expect_caps(survey, outcome.best_effort().weights)
   expect_true_gaps(survey, outcome)

@@ -1,6 +1,6 @@
 // Made-up surveys, for the tests that try many.
 
-import raking { Caps, Grouping, Record }
+import raking { Caps, Fallback, Grouping, Record }
 import random { Rng }
 
 pub data Survey { records: List<Record>, groupings: List<Grouping>, caps: Caps }
@@ -64,4 +64,20 @@ pub fn any_totals(edit rng: Rng, columns: Size, total: Int) -> List<Grouping> {
     for _ in 0..total { totals[rng.below(names.size)].1 += 1.0 }
     Grouping { name: "g{column}", totals }
   })
+}
+
+// A survey with fallbacks, which most likely can't be matched.
+pub fn any_survey(edit rng: Rng) -> Survey {
+  columns = rng.between(1, 3)
+  records = some_records(edit rng, rng.below(12), columns, [0.0, 0.5, 1.0, 2.0])
+  var groupings = any_totals(edit rng, columns, rng.below(24))
+  for edit grouping in groupings { allow_merges(edit rng, edit grouping) }
+  Survey { records, groupings, caps: some_caps(edit rng) }
+}
+
+pub fn allow_merges(edit rng: Rng, edit grouping: Grouping) {
+  grouping.min_records = rng.between(1, 3)
+  for _ in 0..rng.below(4) {
+    grouping.fallbacks.push(Fallback { from: names[rng.below(3)], into: names[rng.below(3)] })
+  }
 }

@@ -1,0 +1,140 @@
+// Checks that what an obstacle says is true, and where the line between rounding and a real
+// shortfall falls.
+
+import raking { Caps, Fit, Grouping, Obstacle, Options, Record, Target, rake }
+import random
+import ./helpers { age, region, sample }
+import ./surveys { Survey, least, most }
+
+fn counts_toward(survey: Survey, record: Record, target: Target) -> Bool {
+  column =
+    survey.groupings.find_where(each => each.name == target.grouping) else panic("no grouping")
+  record.weight > 0.0 and target.categories.has(record.categories[column])
+}
+
+fn is_pinned(survey: Survey, fit: Fit, record: Record) -> Bool {
+  fit.gaps.any(gap => gap.target.total == 0.0 and counts_toward(survey, record, gap.target))
+}
+
+fn ceiling(survey: Survey, fit: Fit, record: Record) -> F64 {
+  if is_pinned(survey, fit, record) {
+    least(survey.caps, record.weight)
+  } else {
+    most(survey.caps, record.weight)
+  }
+}
+
+fn expect_true_total(survey: Survey, target: Target) {
+  grouping =
+    survey.groupings.first_where(each => each.name == target.grouping) else panic("no grouping")
+  rows = grouping.totals.filter(row => target.categories.has(row.0))
+  expect rows.size == target.categories.size and rows.sum(row => row.1) == target.total
+}
+
+// The weights and caps are halves and quarters, so these sums are exact.
+test "the numbers in an obstacle come from the caller's records, caps and totals" (seed: u32) {
+  var rng = random.new(seed)
+  for _ in 0..20 {
+    survey = surveys.any_survey(edit rng)
+    outcome = rake(survey.records, survey.groupings, Options { caps: survey.caps, max_rounds: 100 })
+    :unreachable(fit, obstacles) = outcome else continue
+    for obstacle in obstacles { expect_true_obstacle(survey, fit, obstacle) }
+    if obstacles.any(each => each is :tangle(_)) { expect obstacles.size == 1 }
+  }
+}
+
+fn expect_true_obstacle(survey: Survey, fit: Fit, obstacle: Obstacle) {
+  inside = survey.records.filter(record => record.weight > 0.0)
+  match obstacle {
+    :no_records(target) => {
+      expect_true_total(survey, target)
+      expect target.total > 0.0 and not inside.any(record => counts_toward(survey, record, target))
+    }
+    :too_high(target, reach, pinned) => {
+      expect_true_total(survey, target)
+      members = inside.filter(record => counts_toward(survey, record, target))
+      expect reach == members.sum(record => ceiling(survey, fit, record)) and reach < target.total
+      expect pinned == members.count(record => is_pinned(survey, fit, record))
+    }
+    :too_low(target, reach) => {
+      expect_true_total(survey, target)
+      members = inside.filter(record => counts_toward(survey, record, target))
+      expect reach == members.sum(record => least(survey.caps, record.weight))
+        and reach > target.total
+    }
+    :conflict(wanted, limit, reach) => {
+      expect_true_total(survey, wanted)
+      expect_true_total(survey, limit)
+      var bound = limit.total
+      for record in inside {
+        match (counts_toward(survey, record, wanted), counts_toward(survey, record, limit)) {
+          (true, false) => bound += ceiling(survey, fit, record)
+          (false, true) => bound -= least(survey.caps, record.weight)
+          else => {}
+        }
+      }
+
+      expect reach == bound and reach < wanted.total
+    }
+    :tangle(hardest) => for target in hardest {
+      expect_true_total(survey, target)
+      expect target.total > 0.0
+    }
+  }
+}
+
+const exactly = Options { tolerance: 0.0, max_rounds: 50 }
+
+test "a target that the caps only miss by rounding isn't called unreachable" {
+  // Three times 0.7 comes to just under 2.1, and three times 0.1 to just over 0.3.
+  (total, caps) = each((2.1, Caps { max_weight: 0.7 }), (0.3, Caps { min_weight: 0.1 }))
+  records = sample([("young", 1.0), ("young", 1.0), ("young", 1.0)])
+  expect rake(records, [age(total, 0.0)], Options { ..exactly, caps }) is :unconverged(_)
+  expect rake(records, [age(total, 0.0)], Options { caps }) is :matched(_)
+}
+
+test "grand totals that only differ by rounding aren't called unreachable" {
+  records = sample([("young north", 1.0), ("old south", 1.0)])
+  nudge = each(1.0 + 9e-13, 1.0 - 9e-13)
+  groupings = [age(1.0, 3.0), region(nudge, 3.0 * nudge)]
+  expect rake(records, groupings, exactly) is :unconverged(_)
+  expect rake(records, groupings) is :matched(_)
+}
+
+test "a shortfall of one in a hundred million is named" {
+  one = sample([("young", 1.0)])
+  capped = Options { ..exactly, caps: Caps { min_weight: 1e8, max_weight: 1e8 } }
+  expect rake(one, [age(1e8 + 1.0, 0.0)], capped) is :unreachable(_, [:too_high(..)])
+  expect rake(one, [age(1e8 - 1.0, 0.0)], capped) is :unreachable(_, [:too_low(..)])
+
+  records = sample([("young north", 1.0), ("old north", 1.0), ("old south", 1.0)])
+  groupings = [age(3e7 + 1.0, 7e7 - 1.0), region(3e7, 7e7)]
+  expect rake(records, groupings, exactly) is :unreachable(_, [:conflict(..)])
+}
+
+test "a conflict is found between groupings that aren't next to each other" {
+  records = sample([("young all north", 1.0), ("old all north", 1.0), ("old all south", 1.0)])
+  everyone = Grouping { name: "everyone", totals: [("all", 100.0)] }
+  outcome = rake(records, [age(60.0, 40.0), everyone, region(50.0, 50.0)])
+  expect outcome is :unreachable(_, [:conflict(wanted, limit, _)])
+    and (wanted.grouping, limit.grouping) == ("age", "region")
+}
+
+test "totals that some weights have are never called unreachable, at any scale or after merges" (
+  seed: u32,
+) {
+  var rng = random.new(seed)
+  for unit in [1e-290, 0.1, 1.0 / 3.0, 7e9, 1e290] {
+    var survey = surveys.reachable(edit rng, [0.0, 0.0, 0.1, 1.0, 1.0])
+    for edit record in survey.records { record.weight *= unit }
+    survey.caps.min_weight *= unit
+    survey.caps.max_weight *= unit
+    for edit grouping in survey.groupings {
+      for edit row in grouping.totals { row.1 *= unit }
+      surveys.allow_merges(edit rng, edit grouping)
+    }
+
+    options = Options { caps: survey.caps, tolerance: 0.0, max_rounds: rng.between(1, 60) }
+    expect rake(survey.records, survey.groupings, options) is not :unreachable(..)
+  }
+}
