@@ -65,3 +65,17 @@ test "a refusal says where the fault is" {
   expect "{Refusal.unknown_category(7, "age", "teen")}"
     == "record 7 is in age 'teen', which has no total"
 }
+
+fn message(refusal: Refusal) -> Text { "{refusal}" }
+
+test message {
+  :bad_total("age", "old")         => "the total for age 'old' is negative or isn't a finite number"
+  :total_overflows("age")          => "the totals for age add up to more than an F64 holds"
+  :repeated_grouping("age")        => "two groupings are named age"
+  :repeated_category("age", "old") => "age 'old' has two totals"
+  :unknown_fallback("age", "teen") => "a fallback names age 'teen', which has no total"
+  :bad_min_records("age")          => "min_records for age has to be at least 1"
+  :bad_weight(7)                   => "the weight of record 7 is negative or isn't a finite number"
+  :wrong_category_count(7)         => "record 7 doesn't have one category for each grouping"
+  :caps_contradict(7)              => "no weight for record 7 is within both the weight caps and the factor caps"
+}

@@ -2,6 +2,7 @@ expect effective_sample_size([]) == 0.0
 expect effective_sample_size([0.0, 0.0]) == 0.0
 expect effective_sample_size([1.0, 1.0, 0.0, 2.0]) == 16.0 / 6.0
 expect effective_sample_size([1.0, 0.9999999999999999, 0.0]) == 2.0
+expect effective_sample_size([1.0, 1e-6]).is_near(1.000002, 1e-9)
 
 test "equal weights count in full, however large or small they are" {
   weight = each(5e-324, 0.1, 7.0, F64.max_value())

@@ -82,3 +82,9 @@ test "a floor that's too large for an F64 is refused, even with no cap" {
   options = Options { caps: Caps { min_factor: 1e300 } }
   expect rake(sample([("", 1e300)]), [], options) fails :floors_overflow
 }
+
+test "with no groupings, the starting weights are only held to the caps" {
+  records = sample([("", 0.5), ("", 0.0), ("", 2.0), ("", 9.0)])
+  options = Options { caps: Caps { min_weight: 1.0, max_weight: 4.0 } }
+  expect matched(rake(records, [], options)).weights == [1.0, 0.0, 2.0, 4.0]
+}

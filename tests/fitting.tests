@@ -1,4 +1,4 @@
-import raking { Options, rake }
+import raking { Caps, Options, rake }
 import ./helpers { age, are_near, matched, region, sample, square }
 
 test "one grouping is rescaled in one round, and the records keep their order" {
@@ -61,4 +61,17 @@ test "bad input is refused" {
     "young",
   )
   expect rake([], [], Options { tolerance: 2.0 }) fails :bad_tolerance
+}
+
+// The claims take `math.exact_sum` to be the sum, so this tries it where plain addition goes wrong.
+test "a gap is worked out with no rounding until the end" {
+  records = sample([("young", 1e16), ("young", 1.0), ("young", 1.0)])
+  fit = matched(rake(records, [age(1e16, 0.0)]))
+  expect fit.rounds == 0 and fit.gaps[0].difference() == 2.0
+}
+
+test "a target of minus zero is a target of zero" {
+  outcome =
+    rake(sample([("young", 1.0)]), [age(-0.0, 0.0)], Options { caps: Caps { min_weight: 1.0 } })
+  expect outcome is :unreachable(_, [:too_low(..)])
 }

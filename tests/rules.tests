@@ -1,6 +1,6 @@
 // Tries the rules in NOTES.md on surveys of any kind, most of which can't be matched.
 
-import raking { Caps, Fallback, Fit, Options, Outcome, rake }
+import raking { Caps, Fallback, Fit, Merge, Options, Outcome, rake }
 import random
 import ./surveys { Survey, least, most, names, total_of }
 
@@ -67,6 +67,66 @@ fn expect_true_merges(survey: Survey, fit: Fit) {
   }
 }
 
+// Reads the fallback lists from the top, one grouping after another, until nothing changes.
+fn model_merges(survey: Survey) -> List<Merge> {
+  var merges = List<Merge>()
+  for column, grouping in survey.groupings {
+    var homes = Map.of(names, name => (name, name))
+    for _ in names {
+      for fallback in grouping.fallbacks {
+        (from, into) = (homes[fallback.from], homes[fallback.into])
+        set = names.filter(name => homes[name] == from)
+        records =
+          survey.records.count(each => each.weight > 0.0 and set.has(each.categories[column]))
+        is_wanted = records > 0 or grouping.totals.any(row => set.has(row.0) and row.1 > 0.0)
+        if from == into or records >= grouping.min_records or not is_wanted { continue }
+
+        for name in set { homes[name] = into }
+        merges.push(Merge {
+          grouping: grouping.name,
+          from: fallback.from,
+          into: fallback.into,
+          records,
+        })
+      }
+    }
+  }
+
+  merges
+}
+
+test "fallbacks are tried in order, and the report follows the order of the groupings" (seed: u32) {
+  var rng = random.new(seed)
+  for _ in 0..10 {
+    survey = surveys.any_survey(edit rng)
+    fit = rake(survey.records, survey.groupings, Options { max_rounds: 1 }).best_effort()
+    expect fit.merges == model_merges(survey)
+    expect fit.gaps.map(gap => (gap.target.grouping, gap.target.categories)).is_sorted()
+  }
+}
+
+test "a target of zero takes its records to their floors" (seed: u32) {
+  var rng = random.new(seed)
+  survey = surveys.any_survey(edit rng)
+  fit = rake(survey.records, survey.groupings, Options { caps: survey.caps, max_rounds: 1 })
+    .best_effort()
+  for column, grouping in survey.groupings {
+    zeros = fit.gaps.filter(gap => gap.target.grouping == grouping.name and gap.target.total == 0.0)
+    for index, record in survey.records {
+      if record.weight > 0.0
+          and zeros.any(gap => gap.target.categories.has(record.categories[column])) {
+        expect fit.weights[index] == least(survey.caps, record.weight)
+      }
+    }
+  }
+}
+
+fn expect_true_sample_size(fit: Fit) {
+  (total, squares) = (fit.weights.sum(), fit.weights.sum(weight => weight * weight))
+  expected = if total == 0.0 { 0.0 } else { total * total / squares }
+  expect fit.effective_sample_size.is_near(expected, 1e-12)
+}
+
 test "the rules hold, whatever the outcome" (seed: u32) {
   var rng = random.new(seed)
   survey = surveys.any_survey(edit rng)
@@ -74,6 +134,7 @@ test "the rules hold, whatever the outcome" (seed: u32) {
   expect_caps(survey, outcome.best_effort().weights)
   expect_true_gaps(survey, outcome)
   expect_true_merges(survey, outcome.best_effort())
+  expect_true_sample_size(outcome.best_effort())
 }
 
 const extremes = [0.0, -0.0, 5e-324, 1e-300, 1e-17, 1.0, 1e17, 1e300, F64.max_value()]

@@ -6,6 +6,16 @@ fn explanations(outcome: Outcome) -> List<Text> {
   obstacles.map(obstacle => "{obstacle}")
 }
 
+test "the smallest positive total is still positive once it's merged with a zero" {
+  ages = Grouping {
+    name: "age",
+    totals: [("teen", 5e-324), ("young", 0.0), ("old", 1.0)],
+    fallbacks: [Fallback { from: "teen", into: "young" }],
+  }
+
+  expect rake(sample([("old", 1.0)]), [ages]) is :unreachable(_, [:no_records(_)])
+}
+
 test "a positive target with no records is named, and the other groupings still match" {
   records = sample([("young north", 0.0), ("old north", 1.0), ("old south", 1.0)])
   outcome = rake(records, [age(40.0, 60.0), region(25.0, 75.0)])
