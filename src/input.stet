@@ -221,7 +221,6 @@ pub fn allowed_ranges(records: [Record], caps: Caps) -> List<Range> {
 
   // An infinite floor would make the sum infinite too, but `exact_sum` has no claim that says so.
   floors = ranges.map(range => range.low)
-  prove identical(floors, records.map(record => validity.floor(caps, record)))
   if not floors.all(floor => floor.is_finite()) or not math.exact_sum(floors).is_finite() {
     fail Refusal.floors_overflow
   }

@@ -82,7 +82,6 @@ pub fn Margin.new(records: [Record], grouping: Grouping, column: Size) -> Margin
   plan = merging.plan(grouping, members.map(each => each.size))
   groups = plan.sets.map(set => Group(grouping, members, set))
 
-  prove members.map(each => each.size) == rules.record_counts(records, grouping, column)
   prove every group in groups {
     rules.is_target_of(group.target, grouping)
       and rules.follows_merges(group.target, plan.merges, grouping)
@@ -122,12 +121,9 @@ fn Group.new(grouping: Grouping, members: [List<Size>], set: [Size]) -> Group {
 
   categories = set.map(category => grouping.totals[category].0)
   totals = set.map(category => grouping.totals[category].1)
-  prove every k, row in grouping.totals { categories.has(row.0) == set.has(k) }
   proof filters_by_position(grouping.totals, row => categories.has(row.0), set, members.size)
   spec rows = grouping.totals.filter(row => categories.has(row.0))
-  prove rows.size == set.size
   prove identical(totals, rows.map(row => row.1))
-  prove categories == rows.map(row => row.0)
 
   Group {
     target: Target { grouping: grouping.name, categories, total: math.exact_sum(totals) },

@@ -68,7 +68,6 @@ pub fn plan(grouping: Grouping, counts: [Size]) -> Plan {
 
   var sets = UnionFind.new(), merges = List<Merge>()
   spec var roots = range_list(0, counts.size)
-  proof starts_apart(tallies, grouping, counts)
 
   // A fallback that was passed over can apply later, once an empty category has been given a target
   // or records. So the list is read again until nothing changes. That comes before the passes run
@@ -80,7 +79,6 @@ pub fn plan(grouping: Grouping, counts: [Size]) -> Plan {
     merged_before = merges.size
     for index, fallback in grouping.fallbacks {
       invariant has_same_roots(sets, roots) and tracks(roots, tallies, merges, grouping, counts)
-      invariant merges.size >= merged_before
       invariant merges.size > merged_before or every each in grouping.fallbacks[..index] {
         not rules.needs_merge(grouping, counts, merges, each.from, each.into)
       }

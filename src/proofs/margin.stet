@@ -23,7 +23,7 @@ proof fn filters_by_position<T: Exact>(
 }
 
 // Two lists have the same count if their items pass their tests at the same positions.
-pub proof fn counts_alike<A: Exact, B: Exact>(a: [A], f: fn(A) -> Bool, b: [B], g: fn(B) -> Bool) {
+proof fn counts_alike<A: Exact, B: Exact>(a: [A], f: fn(A) -> Bool, b: [B], g: fn(B) -> Bool) {
   require a.size == b.size, every i in 0..a.size { f(a[i]) == g(b[i]) }
 
   claim a.count(f) == b.count(g)
@@ -51,5 +51,4 @@ proof fn has_its_records(
     group.target.categories,
     category => rules.records_in(records, column, category),
   )
-  prove group.members == rules.records_toward(records, column, group.target)
 }

@@ -46,25 +46,6 @@ spec fn united(roots: [Int], a: Int, b: Int) -> [Int] {
   roots.map(root => if root == max(a, b) { min(a, b) } else { root })
 }
 
-proof fn starts_apart(tallies: [Tally], grouping: Grouping, counts: [Int]) {
-  require input.has_distinct_categories(grouping)
-  require tallies.size == counts.size, counts.size == grouping.totals.size
-  require every k, tally in tallies {
-    tally.records == counts[k] and tally.has_target == (grouping.totals[k].1 > 0.0)
-  }
-
-  claim tracks(range_list(0, counts.size), tallies, [], grouping, counts)
-
-  prove every k, row in grouping.totals {
-    rules.joined_records(grouping, counts, [], row.0) == counts[k]
-  } by {
-    prove every n in 0..=counts.size {
-      range_list(0, n).sum(i => rules.share(grouping, counts, [], row.0, i))
-        == if k < n { counts[k] } else { 0 }
-    }
-  }
-}
-
 proof fn joins_roots(
   roots: [Int],
   merges: [Merge],
@@ -122,7 +103,6 @@ proof fn reads_tallies(
     == (roots[link.0] != roots[link.1] and from.is_thin(grouping.min_records))
 
   is_at_most_all(grouping, counts, merges, fallback.from)
-  is_at_most_all(grouping, counts, merges, fallback.into)
 }
 
 proof fn joins_tallies(
@@ -227,12 +207,6 @@ proof fn is_at_most_all(grouping: Grouping, counts: [Size], merges: [Merge], cat
   require counts.size == grouping.totals.size
 
   claim 0 <= rules.joined_records(grouping, counts, merges, category) <= counts.sum()
-
-  prove every n in 0..=counts.size {
-    0
-      <= range_list(0, n).sum(at => rules.share(grouping, counts, merges, category, at))
-      <= counts[..n].sum()
-  }
 }
 
 proof fn filters_alike(a: [Size], f: fn(Size) -> Bool, b: [Int], g: fn(Int) -> Bool) {
@@ -245,6 +219,4 @@ proof fn counts_one<T: Exact>(items: [T], test: fn(T) -> Bool, at: Int) {
   require 0 <= at < items.size, every i, item in items { test(item) == (i == at) }
 
   claim items.count(test) == 1
-
-  count_differs_at(items, at, test, _ => false)
 }

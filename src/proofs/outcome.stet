@@ -30,17 +30,11 @@ proof fn reports_gaps(
     gaps_are_true(gaps, margins[m], fit.weights, records, groupings[m], m)
   }
 
-  prove every m, gaps in gaps_by_margin {
-    every gap in gaps { gap.target.grouping == groupings[m].name }
-  }
-
   prove every m, grouping in groupings {
     identical(rules.gaps_of(fit, grouping), gaps_by_margin[m])
   } by {
     picks_piece(gaps_by_margin, gap => gap.target.grouping == grouping.name, m)
   }
-
-  prove every gap in fit.gaps { rules.is_named(gap.target.grouping, groupings) }
 }
 
 proof fn reports_merges(fit: Fit, margins: [Margin], records: [Record], groupings: [Grouping]) {
@@ -60,15 +54,6 @@ proof fn reports_merges(fit: Fit, margins: [Margin], records: [Record], grouping
 
   prove every m, grouping in groupings { rules.merges_of(fit, grouping) == margins[m].merges } by {
     picks_piece(pieces, merge => merge.grouping == grouping.name, m)
-  }
-
-  prove every merge in fit.merges { rules.is_named(merge.grouping, groupings) }
-  prove every m, grouping in groupings {
-    every g, gap in rules.gaps_of(fit, grouping) {
-      rules.follows_merges(gap.target, margins[m].merges, grouping)
-    }
-  } by {
-    prove identical(gap.target, margins[m].groups[g].target)
   }
 }
 
@@ -96,17 +81,6 @@ proof fn gaps_are_true(
   require source.stands_for(records, grouping, column), are_gaps_of(gaps, source, weights)
 
   claim rules.are_true_gaps(gaps, weights, records, grouping, column)
-
-  prove every row in grouping.totals {
-    gaps.count(gap => gap.target.categories.has(row.0)) == 1
-  } by {
-    margin.counts_alike(
-      gaps,
-      gap => gap.target.categories.has(row.0),
-      source.groups,
-      group => group.target.categories.has(row.0),
-    )
-  }
 }
 
 // A test that passes all of one piece, and none of the others, picks that piece out again.
@@ -124,7 +98,5 @@ proof fn picks_piece<T: Exact>(pieces: [List<T>], keeps: fn(T) -> Bool, at: Int)
   if pieces.last() is some(last) {
     earlier = pieces[..pieces.size - 1]
     picks_piece(earlier, keeps, at)
-    filter_join(earlier.flat_map(piece => piece), last, keeps)
-    if at == earlier.size { filter_all(last, keeps) } else { filter_none(last, keeps) }
   }
 }
