@@ -1,4 +1,4 @@
-import raking { Caps, Options, rake }
+import raking { Caps, Options, Record, rake }
 import ./helpers { age, are_near, matched, region, sample, square }
 
 test "one grouping is rescaled in one round, and the records keep their order" {
@@ -74,4 +74,13 @@ test "a target of minus zero is a target of zero" {
   outcome =
     rake(sample([("young", 1.0)]), [age(-0.0, 0.0)], Options { caps: Caps { min_weight: 1.0 } })
   expect outcome is :unreachable(_, [:too_low(..)])
+}
+
+test "a large sample meets a tight tolerance" {
+  records = List.filled_by(20_000, index => Record {
+    categories: [if index % 5 < 2 { "young" } else { "old" }, ["north", "south"][index % 3 / 2]],
+  })
+
+  options = Options { tolerance: 1e-14, max_rounds: 20 }
+  expect rake(records, [age(4e7, 2e7), region(2.5e7, 3.5e7)], options) is :matched(_)
 }
