@@ -116,3 +116,14 @@ test "two groupings are called unreachable exactly when no weights meet them" (s
   outcome = rake(records, groupings, Options { caps, max_rounds: 2 })
   expect (outcome is :unreachable(..)) != has_whole_answer(records, groupings, low, low + 2, [])
 }
+
+// Weights that are equal round the same way, so the errors in a plain sum of them don't cancel.
+test "how near the fit can come doesn't depend on the number of records" (seed: u32) {
+  var rng = random.new(seed)
+  columns = rng.between(1, 2)
+  records = surveys.some_records(edit rng, rng.between(200, 3_000), columns, [0.1, 1.0])
+  hidden = records.map(_ => F64(rng.between(1, 3)))
+  caps = if rng.chance(0.5) { Caps {} } else { Caps { min_weight: 0.7, max_weight: 3.3 } }
+  options = Options { caps, tolerance: 10.0 * F64.epsilon(), max_rounds: 50 }
+  expect rake(records, surveys.totals_of(records, hidden, columns), options) is :matched(_)
+}
