@@ -5,7 +5,6 @@
 // bring it back. That makes the answer the same for any order of the groupings, which it wouldn't
 // be if the weights themselves were trimmed.
 
-import math
 import ./input { Options }
 import ./margin { ByGroup, Group, Margin, are_within, is_by_group }
 import ./problem { Problem }
@@ -29,9 +28,7 @@ pub fn fit(problem: Problem, options: Options) -> Solution {
   var gap = largest_gap(margins, aims, weights), rounds = 0
   var pulls = aims.map(row => List.filled(row.size, 0.0))
 
-  // This asks for half the tolerance, so that the rounding in its sums can't stop a fit that the
-  // exact sums would then reject.
-  while rounds < options.max_rounds and gap > options.tolerance / 2.0 {
+  while rounds < options.max_rounds and gap > options.tolerance {
     for m, margin in margins {
       for g, group in margin.groups {
         pulls[m][g] = rescale(group, aims[m][g], ranges, edit uncapped).ln()
@@ -87,14 +84,15 @@ fn rescale(group: Group, aim: F64, ranges: [Range], edit uncapped: [F64]) -> F64
   factor
 }
 
-// The furthest that any group is from its aim, as a share of that aim.
+// The furthest that any group is from its aim, as a share of that aim. It uses the same sums as the
+// caller's gaps, so that the fit stops just when they show a match.
 fn largest_gap(margins: [Margin], aims: ByGroup, weights: [F64]) -> F64 {
   proved require are_within(margins, weights.size), is_by_group(aims, margins)
 
   var largest = 0.0
   for m, margin in margins {
     for g, group in margin.groups {
-      total = math.sum_of(group.members, record => weights[record])
+      total = group.total(weights)
       aim = aims[m][g]
       if total != aim { largest = max(largest, (total - aim).abs() / aim) }
     }

@@ -63,7 +63,7 @@ fn Trial.is_on_piece_of(self, other: Trial) -> Bool {
 }
 
 fn try_factor(items: [Item], factor: F64) -> Trial {
-  var trial = Trial {}
+  var trial = Trial {}, held = Sum {}, free = Sum {}
   for item in items {
     value = item.at(factor)
     can_rise = value < item.range.high
@@ -73,11 +73,27 @@ fn try_factor(items: [Item], factor: F64) -> Trial {
 
     // Which items are held is hard to predict, so this has no branch.
     is_free = can_rise & can_fall
-    trial.free += if is_free { value } else { 0.0 }
-    trial.held += if is_free { 0.0 } else { value }
+    free.add(if is_free { value } else { 0.0 })
+    held.add(if is_free { 0.0 } else { value })
   }
 
-  trial
+  Trial { ..trial, held: held.value(), free: free.value() }
+}
+
+// A sum that keeps what each addition rounds away (Knuth's two-sum). A plain sum of a million equal
+// weights is off by about 1e-11, and `math.ExactSum` makes a fit with tight caps a third slower.
+data Sum { rounded: F64 = 0.0, lost: F64 = 0.0 }
+
+fn Sum.add(edit self, value: F64) {
+  next = @rounded + value
+  added = next - @rounded
+  @lost += (@rounded - (next - added)) + (value - added)
+  @rounded = next
+}
+
+// Once the sum has overflowed, `lost` is NaN.
+fn Sum.value(self) -> F64 {
+  if @lost.is_nan() { @rounded } else { @rounded + @lost }
 }
 
 // The float with as many others below it as above, so that 64 halvings close any bracket.

@@ -124,6 +124,6 @@ test "how near the fit can come doesn't depend on the number of records" (seed: 
   records = surveys.some_records(edit rng, rng.between(200, 3_000), columns, [0.1, 1.0])
   hidden = records.map(_ => F64(rng.between(1, 3)))
   caps = if rng.chance(0.5) { Caps {} } else { Caps { min_weight: 0.7, max_weight: 3.3 } }
-  options = Options { caps, tolerance: 10.0 * F64.epsilon(), max_rounds: 50 }
+  options = Options { caps, tolerance: 10.0 * F64.epsilon() }
   expect rake(records, surveys.totals_of(records, hidden, columns), options) is :matched(_)
 }
