@@ -88,3 +88,16 @@ test "with no groupings, the starting weights are only held to the caps" {
   options = Options { caps: Caps { min_weight: 1.0, max_weight: 4.0 } }
   expect matched(rake(records, [], options)).weights == [1.0, 0.0, 2.0, 4.0]
 }
+
+test "a target that the caps allow within the tolerance doesn't spoil the rest of its grouping" {
+  // The young fall short by one part in ten million, which would be one in 100,000 of the old.
+  records = sample([("young", 1.0), ("young", 1.0), ("young", 1.0), ("old", 1.0)])
+  options = Options { caps: Caps { max_weight: 333.3333 } }
+  expect rake(records, [age(1_000.0, 10.0)], options) is :matched(fit) and fit.weights[3] == 10.0
+}
+
+test "nor does a shortfall that's too small to be an obstacle" {
+  records = sample([("young", 1.0), ("old", 1.0)])
+  options = Options { caps: Caps { max_weight: 1e9 - 0.05 } }
+  expect rake(records, [age(1e9, 1.0)], options) is :matched(fit) and fit.weights[1] == 1.0
+}
