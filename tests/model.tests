@@ -1,7 +1,7 @@
 // Compares the package with slow, plain ways to get the same answers.
 
 import raking { Caps, Grouping, Options, Record, rake }
-import random
+import random { Rng }
 import ./helpers { are_near, matched }
 import ./surveys { Survey, least, most, names, total_of }
 
@@ -126,4 +126,57 @@ test "how near the fit can come doesn't depend on the number of records" (seed: 
   caps = if rng.chance(0.5) { Caps {} } else { Caps { min_weight: 0.7, max_weight: 3.3 } }
   options = Options { caps, tolerance: 10.0 * F64.epsilon() }
   expect rake(records, surveys.totals_of(records, hidden, columns), options) is :matched(_)
+}
+
+// Groupings whose totals these weights meet within the tolerance, but not exactly.
+fn totals_near(
+  edit rng: Rng,
+  records: [Record],
+  weights: [F64],
+  columns: Size,
+  tolerance: F64,
+) -> List<Grouping> {
+  nudged = weights.map(weight => weight * (1.0 + 0.9 * tolerance * (2.0 * rng.float() - 1.0)))
+  surveys.totals_of(records, nudged, columns)
+}
+
+fn some_tolerance(edit rng: Rng) -> F64 { [1e-6, 1e-3, 0.01, 0.05][rng.below(4)] }
+
+test "starting weights that meet the targets are returned as they are" (seed: u32) {
+  var rng = random.new(seed)
+  for _ in 0..20 {
+    // Most of the weights are at a cap, so that the exact totals are often out of reach.
+    caps = Caps { min_weight: 1.0, max_weight: 100.0 }
+    columns = rng.between(1, 3)
+    records = surveys.some_records(edit rng, rng.below(8), columns, [1.0, 1.0, 2.0, 100.0])
+    starts = records.map(record => record.weight)
+    tolerance = some_tolerance(edit rng)
+    groupings = totals_near(edit rng, records, starts, columns, tolerance)
+    outcome = rake(records, groupings, Options { caps, tolerance })
+    expect outcome is :matched(fit) and fit.weights == starts
+  }
+}
+
+test "one grouping is matched exactly when the caps let each target be met" (seed: u32) {
+  var rng = random.new(seed)
+  for _ in 0..20 {
+    tolerance = some_tolerance(edit rng)
+    records = surveys.some_records(edit rng, rng.below(12), 1, [0.5, 1.0, 2.0])
+    caps = Caps { min_weight: 1.0, max_weight: 100.0 }
+
+    // Each target is up to twice the tolerance away from its floor, its cap or a total in between.
+    var totals = List<(Text, F64)>(), can_be_met = true
+    for name in names {
+      count = F64(records.count(record => record.categories[0] == name))
+      total =
+        count * [1.0, 2.0, 100.0][rng.below(3)] * (1.0 + tolerance * (4.0 * rng.float() - 2.0))
+      totals.push((name, total))
+      if (total.clamp(count, 100.0 * count) - total).abs() > tolerance * total {
+        can_be_met = false
+      }
+    }
+
+    outcome = rake(records, [Grouping { name: "g", totals }], Options { caps, tolerance })
+    expect (outcome is :matched(_)) == can_be_met
+  }
 }
