@@ -6,7 +6,7 @@
 // be if the weights themselves were trimmed.
 
 import ./input { Options }
-import ./margin { ByGroup, Group, Margin, are_within, is_by_group }
+import ./margin { ByGroup, Group, Margin, are_within, is_by_group, relative_gap }
 import ./problem { Problem }
 import ./scaling { Item, Range }
 import ./tangles
@@ -23,7 +23,11 @@ pub fn fit(problem: Problem, options: Options) -> Solution {
   claim are_in_range(result.weights, problem.ranges), is_by_group(result.pulls, problem.margins)
 
   Problem { margins, ranges, .. } = problem
-  aims = margins.map(margin => margin.aims(ranges))
+
+  // Making up for one target takes others off theirs, so it's only done if there can be no match.
+  may_match = margins.all(each => each.is_in_reach(ranges, options.tolerance))
+  aims = margins.map(each => if may_match { each.totals() } else { each.nearest_totals(ranges) })
+
   var uncapped = copy problem.starts, weights = capped(uncapped, ranges)
   var gap = largest_gap(margins, aims, weights), rounds = 0
   var pulls = aims.map(row => List.filled(row.size, 0.0))
@@ -92,9 +96,7 @@ fn largest_gap(margins: [Margin], aims: ByGroup, weights: [F64]) -> F64 {
   var largest = 0.0
   for m, margin in margins {
     for g, group in margin.groups {
-      total = group.total(weights)
-      aim = aims[m][g]
-      if total != aim { largest = max(largest, (total - aim).abs() / aim) }
+      largest = max(largest, relative_gap(group.total(weights), aims[m][g]))
     }
   }
 

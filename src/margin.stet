@@ -171,12 +171,33 @@ pub fn Margin.combined(self, is_chosen: [Bool]) -> Target? {
   }
 }
 
-pub fn Margin.grand_total(self) -> F64 { math.exact_sum(@groups.map(group => group.target.total)) }
+pub fn Margin.grand_total(self) -> F64 { math.exact_sum(@totals()) }
 
-// Returns the total that the fit should aim at for each group, which is its target unless some
-// group's is out of reach. Then that group gets as near as it can, and the others make up the grand
-// total in proportion. Otherwise this margin would disagree with the rest, and spoil them all.
-pub fn Margin.aims(self, ranges: [Range]) -> List<F64> {
+pub fn Margin.totals(self) -> List<F64> {
+  claim result.size == @groups.size
+
+  @groups.map(group => group.target.total)
+}
+
+// How far `achieved` is from `wanted`, as a share of that.
+pub fn relative_gap(achieved: F64, wanted: F64) -> F64 {
+  if achieved == wanted { 0.0 } else { (achieved - wanted).abs() / wanted }
+}
+
+// Says whether the ranges let each target, taken by itself, be met within the tolerance.
+pub fn Margin.is_in_reach(self, ranges: [Range], tolerance: F64) -> Bool {
+  proved require @is_within(ranges.size)
+
+  @groups.all(group => {
+    nearest = reach_of(group.members, ranges).hold(group.target.total)
+    relative_gap(nearest, group.target.total) <= tolerance
+  })
+}
+
+// Returns a total for each group that the ranges allow, which is its target unless some group's is
+// out of reach. Then that group gets as near as it can, and the others make up the grand total in
+// proportion. Otherwise this margin would disagree with the rest, and spoil them all.
+pub fn Margin.nearest_totals(self, ranges: [Range]) -> List<F64> {
   proved require @is_within(ranges.size)
 
   claim result.size == @groups.size

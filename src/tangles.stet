@@ -36,7 +36,7 @@ pub fn rules_out(margins: [Margin], ranges: [Range], totals: ByGroup, pulls: ByG
 pub fn find(margins: [Margin], ranges: [Range], pulls: ByGroup) -> List<Target>? {
   proved require are_within(margins, ranges.size), is_by_group(pulls, margins)
 
-  totals = margins.map(margin => margin.groups.map(group => group.target.total))
+  totals = margins.map(margin => margin.totals())
   var needed = strains(margins, totals, pulls)
   if not is_overpriced(needed, ranges) { return none }
 
