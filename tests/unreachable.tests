@@ -141,3 +141,10 @@ test "a fit stops once it has stalled short of targets that can't be met" {
   expect fit.rounds == 10
   expect 49.8 < fit.weights[0] < 50.0 and fit.weights[2].is_near(50.0, 1e-6)
 }
+
+test "a conflict that's within the tolerance doesn't stop the fit short of a match" {
+  // The young can only reach 50, which is near enough, and the fit takes 500 rounds to get there.
+  records = sample([("young north", 1.0), ("old north", 1.0), ("old south", 1.0)])
+  groupings = [age(50.001, 49.999), region(50.0, 50.0)]
+  expect rake(records, groupings, Options { tolerance: 1e-3 }) is :matched(_)
+}
