@@ -180,3 +180,21 @@ test "one grouping is matched exactly when the caps let each target be met" (see
     expect (outcome is :matched(_)) == can_be_met
   }
 }
+
+test "the fit never gives up early on totals that some weights meet within the tolerance" (
+  seed: u32,
+) {
+  var rng = random.new(seed)
+  for _ in 0..20 {
+    // Each hidden weight is at a cap, so the fit is slow, and the exact totals are often out of
+    // reach.
+    caps = Caps { min_weight: [0.0, 1.0][rng.below(2)], max_weight: 100.0 }
+    columns = rng.between(2, 4)
+    records = surveys.some_records(edit rng, rng.below(10), columns, [1.0, 2.0, 50.0])
+    hidden = records.map(_ => if rng.chance(0.5) { caps.min_weight } else { caps.max_weight })
+    tolerance = some_tolerance(edit rng)
+    groupings = totals_near(edit rng, records, hidden, columns, tolerance)
+    outcome = rake(records, groupings, Options { caps, tolerance, max_rounds: 150 })
+    expect outcome is :matched(_) or outcome.best_effort().rounds == 150
+  }
+}
