@@ -3,8 +3,10 @@
 // The factors are applied to an uncapped weight, and a record's real weight is that one held to its
 // range. So a record that reaches a cap in an early round leaves no trace of it if later rounds
 // bring it back. That makes the answer the same for any order of the groupings, which it wouldn't
-// be if the weights themselves were trimmed.
+// be if the weights themselves were trimmed. If no weights have the exact totals, there's no one
+// answer, and the fit takes the first that it finds within the tolerance.
 
+import math
 import ./input { Options }
 import ./margin { ByGroup, Group, Margin, are_within, is_by_group, relative_gap }
 import ./problem { Problem }
@@ -30,12 +32,12 @@ pub fn fit(problem: Problem, options: Options) -> Solution {
 
   var uncapped = copy problem.starts, weights = capped(uncapped, ranges)
   var gap = largest_gap(margins, aims, weights), rounds = 0
-  var pulls = aims.map(row => List.filled(row.size, 0.0))
+  var pulls = aims.map(row => List.filled(row.size, 0.0)), slack = 0.0
 
   while rounds < options.max_rounds and gap > options.tolerance {
     for m, margin in margins {
       for g, group in margin.groups {
-        pulls[m][g] = rescale(group, aims[m][g], ranges, edit uncapped).ln()
+        pulls[m][g] = rescale(group, aims[m][g], slack, ranges, edit uncapped).ln()
       }
     }
 
@@ -46,7 +48,12 @@ pub fn fit(problem: Problem, options: Options) -> Solution {
     // More rounds toward aims that can't be met would only drive more weights to their caps. But a
     // stall isn't proof, as weights can stand still while an uncapped one returns to its range.
     has_stalled = gap > stalled_share * gap_before
-    if has_stalled and tangles.rules_out(margins, ranges, aims, pulls) { break }
+    if not has_stalled or not tangles.rules_out(margins, ranges, aims, pulls, slack) { continue }
+    if not may_match or tangles.rules_out(margins, ranges, aims, pulls, options.tolerance) { break }
+
+    // There may still be weights within the tolerance. A margin that's met exactly leaves the whole
+    // gap to the others, so from here on each is let off more.
+    slack = (slack + options.tolerance) / 2.0
   }
 
   Solution { weights, rounds, pulls }
@@ -71,14 +78,20 @@ fn capped(uncapped: [F64], ranges: [Range]) -> List<F64> {
   List.filled_by(ranges.size, record => ranges[record].hold(uncapped[record]))
 }
 
-// Brings a group to its aim, and returns the factor that did so.
-fn rescale(group: Group, aim: F64, ranges: [Range], edit uncapped: [F64]) -> F64 {
+// Brings a group to within the share `slack` of its aim, and returns the factor that did so.
+fn rescale(group: Group, aim: F64, slack: F64, ranges: [Range], edit uncapped: [F64]) -> F64 {
   proved require are_finite(uncapped), uncapped.size == ranges.size, group.is_within(ranges.size)
 
   claim are_finite(uncapped)
 
   items = group.members.map(record => Item { uncapped: uncapped[record], range: ranges[record] })
-  factor = scaling.factor_for(items, aim)
+  wanted = if slack == 0.0 {
+    aim
+  } else {
+    math.exact_sum(items.map(item => item.at(1.0))).clamp(aim * (1.0 - slack), aim * (1.0 + slack))
+  }
+
+  factor = scaling.factor_for(items, wanted)
   for record in group.members {
     // Targets that can't be met push an uncapped weight further in every round. At zero or at
     // infinity, no factor could bring it back.

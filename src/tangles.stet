@@ -23,12 +23,19 @@ spec fn are_usable(strains: [Strain], record_count: Int) -> Bool {
   }
 }
 
-// Says whether the pulls show that no weights within the ranges have these totals.
-pub fn rules_out(margins: [Margin], ranges: [Range], totals: ByGroup, pulls: ByGroup) -> Bool {
+// Says whether the pulls show that no weights within the ranges come within `tolerance` of these
+// totals.
+pub fn rules_out(
+  margins: [Margin],
+  ranges: [Range],
+  totals: ByGroup,
+  pulls: ByGroup,
+  tolerance: F64,
+) -> Bool {
   proved require are_within(margins, ranges.size)
   proved require is_by_group(totals, margins), is_by_group(pulls, margins)
 
-  is_overpriced(strains(margins, totals, pulls), ranges)
+  is_overpriced(strains(margins, totals, pulls), ranges, tolerance)
 }
 
 // If the pulls rule out the margins' targets, this returns the target that's pulled up hardest in
@@ -67,7 +74,8 @@ fn strains(margins: [Margin], totals: ByGroup, pulls: ByGroup) -> List<Strain> {
   })
 }
 
-fn is_overpriced(strains: [Strain], ranges: [Range]) -> Bool {
+// Weights that miss each total by the share `tolerance` can be worth that share of `scale` less.
+fn is_overpriced(strains: [Strain], ranges: [Range], tolerance: F64 = 0.0) -> Bool {
   proved require are_usable(strains, ranges.size)
 
   var surplus = ExactSum.new(), scale = ExactSum.new()
@@ -84,7 +92,7 @@ fn is_overpriced(strains: [Strain], ranges: [Range]) -> Bool {
         prices[record] += price
 
         // Even with no cap, a record can't outweigh a group that it's in.
-        ceilings[record] = min(ceilings[record], total)
+        ceilings[record] = min(ceilings[record], total * (1.0 + tolerance))
       }
     }
   }
@@ -93,7 +101,7 @@ fn is_overpriced(strains: [Strain], ranges: [Range]) -> Bool {
     surplus.add_product(-price, if price > 0.0 { ceilings[record] } else { ranges[record].low })
   }
 
-  surplus.value() > margin.certainty * scale.value()
+  surplus.value() > (tolerance + margin.certainty) * scale.value()
 }
 
 // The margin that's left out hands its mean pull to another, since they share their grand total.

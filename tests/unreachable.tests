@@ -148,3 +148,12 @@ test "a conflict that's within the tolerance doesn't stop the fit short of a mat
   groupings = [age(50.001, 49.999), region(50.0, 50.0)]
   expect rake(records, groupings, Options { tolerance: 1e-3 }) is :matched(_)
 }
+
+test "groupings share a gap that's too much for one of them, and give up if it's too much for all" {
+  records = sample([("young north", 1.0), ("old north", 1.0), ("old south", 1.0)])
+  options = Options { tolerance: 0.01 }
+  expect rake(records, [age(50.8, 49.2), region(50.0, 50.0)], options) is :matched(_)
+  expect rake(records, [age(51.2, 48.8), region(50.0, 50.0)], options)
+      is :unreachable(fit, [:conflict(..)])
+    and fit.rounds < 300
+}
