@@ -157,3 +157,27 @@ test "groupings share a gap that's too much for one of them, and give up if it's
       is :unreachable(fit, [:conflict(..)])
     and fit.rounds < 300
 }
+
+test "a conflict says so when it's down to a target of zero" {
+  // Age and region could be matched, were it not that the only young southerner is a visitor.
+  records = sample([
+    ("young north yes", 1.0),
+    ("young south no", 1.0),
+    ("old north yes", 1.0),
+    ("old south yes", 1.0),
+  ])
+  groupings = [age(60.0, 40.0), region(50.0, 50.0), yes_no("resident", 100.0, 0.0)]
+  expect explanations(rake(records, groupings)) == [
+    "age 'young' needs 60, but can reach at most 50 while region 'north' totals 50, "
+      + "as a target of zero holds down 1 of its records",
+  ]
+}
+
+test "a tangle names a grouping whose target of zero is part of it" {
+  // The pets could be matched, were it not that the only person with all three is a visitor.
+  rows = ["yes no no yes", "no yes no yes", "no no yes yes", "no no no yes", "yes yes yes no"]
+  pets = ["cat", "dog", "fish"].map(pet => yes_no(pet, 40.0, 60.0))
+  outcome = rake(sample(rows.map(row => (row, 1.0))), pets + [yes_no("resident", 100.0, 0.0)])
+  expect outcome is :unreachable(_, [:tangle(hardest)])
+    and hardest.map(target => target.grouping) == ["cat", "dog", "fish", "resident"]
+}
