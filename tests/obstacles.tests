@@ -83,6 +83,31 @@ fn expect_true_obstacle(survey: Survey, fit: Fit, obstacle: Obstacle) {
   }
 }
 
+// The other groupings can be met together, so an obstacle that only speaks of them would be false.
+test "when one grouping spoils a survey, each obstacle points to it" (seed: u32) {
+  var rng = random.new(seed)
+  for _ in 0..20 {
+    columns = rng.between(3, 5)
+    records = surveys.some_records(edit rng, rng.between(8, 24), columns, [1.0])
+    hidden = records.map(_ => F64(rng.between(1, 9)))
+    var groupings = surveys.totals_of(records, hidden, columns)
+
+    // Half or all of one category's total moves to another.
+    edit spoiled = groupings[rng.below(columns)]
+    moved = spoiled.totals[0].1 * [0.5, 1.0][rng.below(2)]
+    spoiled.totals[0].1 -= moved
+    spoiled.totals[1].1 += moved
+    name = copy spoiled.name
+
+    caps = [Caps {}, Caps { max_weight: 12.0 }][rng.below(2)]
+    outcome = rake(records, groupings, Options { caps, max_rounds: 100 })
+    :unreachable(_, obstacles) = outcome else continue
+    for obstacle in obstacles {
+      expect "{obstacle}".contains(name) or "{obstacle}".contains("a target of zero")
+    }
+  }
+}
+
 const exactly = Options { tolerance: 0.0, max_rounds: 50 }
 
 test "a target that the caps only miss by rounding isn't called unreachable" {
