@@ -8,23 +8,30 @@
 import graph { Network }
 import math
 import ./margin { Margin, Target, is_clearly_more }
+import ./problem { Problem }
 import ./scaling { Range }
 
 // While the categories of `limit` add up to their total, those of `wanted` can't get past `most`.
-pub data Conflict { wanted: Target, limit: Target, most: F64 }
+// `pinned` counts the records of `wanted` outside `limit` that a target of zero holds down.
+pub data Conflict { wanted: Target, limit: Target, most: F64, pinned: Int }
 
 // Returns the conflict between two margins, from whichever side takes fewer categories to state.
 // Each of their targets should be within reach by itself.
-pub fn between(a: Margin, b: Margin, ranges: [Range]) -> Conflict? {
-  proved require a.is_within(ranges.size), b.is_within(ranges.size)
+pub fn between(a: Margin, b: Margin, problem: Problem) -> Conflict? {
+  proved require problem.is_well_formed()
+  proved require a.is_within(problem.ranges.size), b.is_within(problem.ranges.size)
 
-  [shortage(a, b, ranges), shortage(b, a, ranges)]
+  [
+    shortage(a, b, problem.ranges, problem.is_pinned),
+    shortage(b, a, problem.ranges, problem.is_pinned),
+  ]
     .filter_map(found => found)
     .min_by(found => found.wanted.categories.size + found.limit.categories.size)
 }
 
-// The records that are in one group of each margin, and what they can weigh together.
-data Cell { row: Size, column: Size, reach: Range }
+// The records that are in one group of each margin, what they can weigh together, and which of them
+// a target of zero holds down.
+data Cell { row: Size, column: Size, reach: Range, pinned: List<Size> }
 
 spec fn are_cells_of(cells: [Cell], rows: Margin, columns: Margin) -> Bool {
   every cell in cells {
@@ -32,12 +39,13 @@ spec fn are_cells_of(cells: [Cell], rows: Margin, columns: Margin) -> Bool {
   }
 }
 
-fn shortage(rows: Margin, columns: Margin, ranges: [Range]) -> Conflict? {
+fn shortage(rows: Margin, columns: Margin, ranges: [Range], is_pinned: [Bool]) -> Conflict? {
   proved require rows.is_within(ranges.size), columns.is_within(ranges.size)
+  proved require is_pinned.size == ranges.size
 
   if columns.groups.is_empty() { return none }  // A conflict needs a category to be its limit.
 
-  cells = cross(rows, columns, ranges)
+  cells = cross(rows, columns, ranges, is_pinned)
   is_cut_off = minimum_cut(rows, columns, cells)
   is_wanted = is_cut_off[..rows.groups.size]
   is_limit = is_cut_off[rows.groups.size..]
@@ -51,12 +59,14 @@ fn shortage(rows: Margin, columns: Margin, ranges: [Range]) -> Conflict? {
   gain = math.exact_sum(elsewhere.map(cell => cell.reach.high))
   loss = math.exact_sum(taken.map(cell => cell.reach.low))
   if not is_clearly_more(wanted.total + loss, limit.total + gain) { return none }
-  Conflict { wanted, limit, most: limit.total + gain - loss }
+
+  pinned = elsewhere.flat_map(cell => cell.pinned).size
+  Conflict { wanted, limit, most: limit.total + gain - loss, pinned }
 }
 
-fn cross(rows: Margin, columns: Margin, ranges: [Range]) -> List<Cell> {
+fn cross(rows: Margin, columns: Margin, ranges: [Range], is_pinned: [Bool]) -> List<Cell> {
   proved require rows.is_within(ranges.size), columns.is_within(ranges.size)
-  proved require columns.groups.size > 0
+  proved require is_pinned.size == ranges.size, columns.groups.size > 0
 
   claim are_cells_of(result, rows, columns)
 
@@ -85,7 +95,8 @@ fn cross(rows: Margin, columns: Margin, ranges: [Range]) -> List<Cell> {
     for column, members in by_column {
       invariant are_cells_of(cells, rows, columns)
 
-      cells.push(Cell { row, column, reach: margin.reach_of(members, ranges) })
+      pinned = members.filter(record => is_pinned[record])
+      cells.push(Cell { row, column, reach: margin.reach_of(members, ranges), pinned })
     }
   }
 

@@ -228,7 +228,7 @@ pub fn allowed_ranges(records: [Record], caps: Caps) -> List<Range> {
   ranges
 }
 
-fn Caps.range_for(self, start: F64) -> Range {
+internal fn Caps.range_for(self, start: F64) -> Range {
   if start == 0.0 { return Range { low: 0.0, high: 0.0 } }
   Range { low: max(@min_weight, @min_factor * start), high: min(@max_weight, @max_factor * start) }
 }

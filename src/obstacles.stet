@@ -17,8 +17,9 @@ pub type Obstacle =
   // The floors keep its records from weighing less than `least`.
   | too_low(target: Target, least: F64)
   // Two groupings disagree about the records that they share. While the categories of `limit` add
-  // up to their total, those of `wanted` can't weigh more than `most`.
-  | conflict(wanted: Target, limit: Target, most: F64)
+  // up to their total, those of `wanted` can't weigh more than `most`. Of their records outside
+  // `limit`, `pinned` are held at their floors by a target of zero.
+  | conflict(wanted: Target, limit: Target, most: F64, pinned: Int)
   // Several groupings can't be matched together, though no simpler obstacle was found. This has the
   // target that the fit had to push hardest in each, which is the first to consider merging.
   | tangle(hardest: List<Target>)
@@ -28,10 +29,12 @@ Obstacle is Shown {
     match self {
       :no_records(target) => "{needs(target)}, but has no records"
       :too_high(target, most, 0) => "{needs(target)}, but the caps allow at most {tidy(most)}"
-      :too_high(target, most, pinned) => "{needs(target)}, but can reach at most {tidy(most)}, "
-        + "as a target of zero holds down {pinned} of its records"
+      :too_high(target, most, pinned) =>
+        "{needs(target)}, but can reach at most {tidy(most)}{held_down(pinned)}"
       :too_low(target, least) => "{needs(target)}, but the caps allow no less than {tidy(least)}"
-      :conflict(wanted, limit, most) => "{needs(wanted)}, but can reach at most {tidy(most)} while {limit} totals {tidy(limit.total)}"
+      :conflict(wanted, limit, most, pinned) =>
+        "{needs(wanted)}, but can reach at most {tidy(most)} "
+          + "while {limit} totals {tidy(limit.total)}{held_down(pinned)}"
       :tangle(hardest) =>
         "the totals for {hardest.map(each => each.grouping).join(", ")} can't all be met together; "
           + "the hardest to reach are {hardest.map(each => "{each}").join(", ")}"
@@ -40,6 +43,10 @@ Obstacle is Shown {
 }
 
 fn needs(target: Target) -> Text { "{target} needs {tidy(target.total)}" }
+
+fn held_down(pinned: Int) -> Text {
+  if pinned == 0 { "" } else { ", as a target of zero holds down {pinned} of its records" }
+}
 
 // Rounds to 12 digits, which hides the noise of a sum, and still shows any shortfall that's
 // reported.
@@ -69,12 +76,14 @@ pub fn find(problem: Problem, pulls: ByGroup) -> List<Obstacle> {
   // A margin with an obstacle of its own would conflict with every other, for that same reason.
   for index, a in sound {
     for b in sound[index + 1..] {
-      conflict = conflicts.between(a, b, problem.ranges) else continue
-      found.push(:conflict(conflict.wanted, conflict.limit, conflict.most))
+      conflict = conflicts.between(a, b, problem) else continue
+      found.push(:conflict(conflict.wanted, conflict.limit, conflict.most, conflict.pinned))
     }
   }
 
-  if found.is_empty() and tangles.find(problem.margins, problem.ranges, pulls) is some(hardest) {
+  // With the pinned ranges, a target of zero would still count once its grouping had been left out.
+  if found.is_empty()
+      and tangles.find(problem.margins, problem.unpinned_ranges(), pulls) is some(hardest) {
     found.push(:tangle(hardest))
   }
 

@@ -1,6 +1,6 @@
 // The caller's input, checked and put in the form that the fit works on.
 
-import ./input { Grouping, Options, Record }
+import ./input { Caps, Grouping, Options, Record }
 import ./margin { Margin }
 import ./scaling { Range }
 import ./validity
@@ -8,6 +8,7 @@ import ./validity
 // `margins` has an item for each grouping, and the other lists have one for each record.
 pub data Problem {
   starts: List<F64>,
+  caps: Caps,
   ranges: List<Range>,
   // A target of zero leaves its records no choice but their floors, so their ranges are narrowed to
   // that. Scaling would only bring them near.
@@ -50,7 +51,14 @@ pub fn Problem.new(records: [Record], groupings: [Grouping], options: Options) -
   }
 
   starts = records.map(record => record.weight.abs())  // This turns -0.0 into 0.0.
-  Problem { starts, ranges, is_pinned, margins }
+  Problem { starts, caps: options.caps, ranges, is_pinned, margins }
+}
+
+// Returns what the caps alone allow each record.
+pub fn Problem.unpinned_ranges(self) -> List<Range> {
+  claim result.size == @starts.size
+
+  @starts.map(start => @caps.range_for(start))
 }
 
 fn under_zero_targets(margins: [Margin], record_count: Size) -> List<Bool> {

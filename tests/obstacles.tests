@@ -62,19 +62,22 @@ fn expect_true_obstacle(survey: Survey, fit: Fit, obstacle: Obstacle) {
       expect reach == members.sum(record => least(survey.caps, record.weight))
         and reach > target.total
     }
-    :conflict(wanted, limit, reach) => {
+    :conflict(wanted, limit, reach, pinned) => {
       expect_true_total(survey, wanted)
       expect_true_total(survey, limit)
-      var bound = limit.total
+      var bound = limit.total, held = 0
       for record in inside {
         match (counts_toward(survey, record, wanted), counts_toward(survey, record, limit)) {
-          (true, false) => bound += ceiling(survey, fit, record)
+          (true, false) => {
+            bound += ceiling(survey, fit, record)
+            held += Int(is_pinned(survey, fit, record))
+          }
           (false, true) => bound -= least(survey.caps, record.weight)
           else => {}
         }
       }
 
-      expect reach == bound and reach < wanted.total
+      expect reach == bound and reach < wanted.total and pinned == held
     }
     :tangle(hardest) => for target in hardest {
       expect_true_total(survey, target)
@@ -141,7 +144,7 @@ test "a conflict is found between groupings that aren't next to each other" {
   records = sample([("young all north", 1.0), ("old all north", 1.0), ("old all south", 1.0)])
   everyone = Grouping { name: "everyone", totals: [("all", 100.0)] }
   outcome = rake(records, [age(60.0, 40.0), everyone, region(50.0, 50.0)])
-  expect outcome is :unreachable(_, [:conflict(wanted, limit, _)])
+  expect outcome is :unreachable(_, [:conflict(wanted, limit, _, _)])
     and (wanted.grouping, limit.grouping) == ("age", "region")
 }
 
