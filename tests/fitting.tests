@@ -84,3 +84,9 @@ test "a large sample meets a tight tolerance" {
   options = Options { tolerance: 1e-14, max_rounds: 20 }
   expect rake(records, [age(4e7, 2e7), region(2.5e7, 3.5e7)], options) is :matched(_)
 }
+
+test "a weight that one grouping takes below the smallest F64 is brought back by the next" {
+  records = sample([("young north", 1e300), ("young south", 1e-300)])
+  fit = matched(rake(records, [age(2.0, 0.0), region(1.0, 1.0)]))
+  expect are_near(fit.weights, [1.0, 1.0])
+}

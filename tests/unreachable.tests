@@ -181,3 +181,62 @@ test "a tangle names a grouping whose target of zero is part of it" {
   expect outcome is :unreachable(_, [:tangle(hardest)])
     and hardest.map(target => target.grouping) == ["cat", "dog", "fish", "resident"]
 }
+
+test "categories that are only just met aren't dragged into a conflict" {
+  // Two ages fill one region, or one age fills two. Their shares of the grand total have to be
+  // rounded for the flow.
+  size = F64(each(1..=9))
+  (rows, ages, regions) = each(
+    (["a x", "b x"], [size, size], [2.0 * size, 0.0]),
+    (["a x", "a y"], [2.0 * size, 0.0], [size, size]),
+  )
+  records = sample([("young north", 1.0), ("old north", 1.0), ("old south", 1.0)])
+    + sample(rows.map(row => (row, 1.0)))
+  by_age = Grouping {
+    name: "age",
+    totals: age(60.0, 40.0).totals + [("a", ages[0]), ("b", ages[1])],
+  }
+
+  by_region = Grouping {
+    name: "region",
+    totals: region(50.0, 50.0).totals + [("x", regions[0]), ("y", regions[1])],
+  }
+
+  expect explanations(rake(records, [by_age, by_region]))
+    == ["age 'young' needs 60, but can reach at most 50 while region 'north' totals 50"]
+}
+
+test "nor is a category that just reaches its total at the cap" {
+  cap = F64(each(61..=69))
+  rows = ["young north", "old north", "old south", "a x", "a y", "b x", "b y"]
+  by_age = Grouping { name: "age", totals: age(60.0, 40.0).totals + [("a", 2.0 * cap), ("b", 2.0)] }
+  by_region = Grouping {
+    name: "region",
+    totals: region(50.0, 50.0).totals + [("x", cap + 1.0), ("y", cap + 1.0)],
+  }
+
+  options = Options { caps: Caps { max_weight: cap } }
+  expect explanations(rake(sample(rows.map(row => (row, 1.0))), [by_age, by_region], options))
+    == ["age 'young' needs 60, but can reach at most 50 while region 'north' totals 50"]
+}
+
+test "a tangle is found when the totals are only a little out" {
+  // Everyone has just one pet, so the three totals have to add up to 100.
+  records = sample([("yes no no", 1.0), ("no yes no", 1.0), ("no no yes", 1.0)])
+  pets = [yes_no("cat", 30.0, 70.0), yes_no("dog", 30.0, 70.0), yes_no("fish", 40.002, 59.998)]
+  expect rake(records, pets) is :unreachable(_, [:tangle(_)])
+}
+
+test "a grouping that the fit pushed on is left out of a tangle that doesn't need it" {
+  rows = ["north yes no no", "south no no yes", "north no yes yes", "south no yes no"]
+  pets = ["cat", "dog", "fish"].map(pet => yes_no(pet, 3.0, 7.0))
+  outcome = rake(sample(rows.map(row => (row, 1.0))), [region(6.0, 4.0)] + pets)
+  expect outcome is :unreachable(_, [:tangle(hardest)])
+    and hardest.map(target => target.grouping) == ["cat", "dog", "fish"]
+}
+
+test "the rest of a grouping takes up a shortfall that's only just over the tolerance" {
+  options = Options { caps: Caps { max_weight: 98.5 }, tolerance: 0.01 }
+  outcome = rake(sample([("young", 1.0), ("old", 1.0)]), [age(100.0, 1.0)], options)
+  expect outcome is :unreachable(fit, [:too_high(..)]) and are_near(fit.weights, [98.5, 2.5])
+}
