@@ -79,6 +79,9 @@ pub fn rake(records: [Record], groupings: [Grouping], options: Options = Options
 
   claim if succeeds and result is :unreachable(_, reasons) { reasons.size > 0 }
 
+  // The caller's limit on rounds is kept to.
+  claim if succeeds { 0 <= result.best_effort().rounds <= options.max_rounds }
+
   problem = Problem(records, groupings, options)
   solution = fitting.fit(problem, options)
   fit = outcome.report(

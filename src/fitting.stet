@@ -23,6 +23,7 @@ pub fn fit(problem: Problem, options: Options) -> Solution {
   proved require problem.is_well_formed()
 
   claim are_in_range(result.weights, problem.ranges), is_by_group(result.pulls, problem.margins)
+  claim 0 <= result.rounds <= max(options.max_rounds, 0)
 
   Problem { margins, ranges, .. } = problem
 

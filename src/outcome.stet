@@ -64,7 +64,7 @@ pub fn report(
   proved require input.have_distinct_names(groupings), margin.stand_for(margins, records, groupings)
   proved require margin.are_within(margins, weights.size)
 
-  claim identical(result.weights, weights)
+  claim identical(result.weights, weights), result.rounds == rounds
   claim rules.has_true_gaps(result, records, groupings)
   claim rules.has_true_merges(result, records, groupings)
   claim every gap in result.gaps { gap.records > 0 or is_of_empty_group(gap, margins) }
