@@ -1,23 +1,25 @@
 # Notes
 
 ## Open questions
-- **What kind of cap?** The spec doesn't say. There are both: on the weight itself, and on its ratio to the starting weight, each with a floor too.
-- **What is thin?** A category with fewer records than its grouping's `min_records`, which is 1 unless the caller raises it.
-- **May grand totals differ a little?** Only by floating-point rounding, which is taken as one part in 10^12. Published tables that differ by a few people are refused, and the caller has to reconcile them.
-- **Is "unreachable" about the exact totals, or the tolerance?** The exact totals. So a fit that runs out of rounds is called unreachable if no weights have those, even when more rounds would have come within the tolerance. The alternative is to call it unconverged, and give no explanation.
-- **Do records that a target of zero holds down count toward a category's size?** They do. So a category that has only such records is named as `:too_high`, and its fallback isn't used. The alternative is to call it thin, and merge it.
-- **May a category with a total of zero be merged?** Yes, if the fallbacks allow it. Its records then share the merged total, and so get weight. The alternative is to keep such a category out of every merge.
+- **What can the unanswered weigh?** Their target is only moved for the caps, with held-down records at their floors. It isn't moved for another grouping's positive totals, so it can be part of a conflict or a tangle, which then says so. The alternative is to move it until all the groupings agree, which has no one answer.
 
 ## Rules that must always hold
 1. I get one weight for each of my records, in the order that I gave them.
 2. A record that starts at zero ends at exactly zero.
 3. No other weight is infinite, negative or outside my caps, even if that means a target is missed.
 4. Targets whose grand totals disagree are refused, and I get no weights. So is malformed input, and nothing else is.
-5. I'm told that the totals match only if the weights that I get add up to them, and the gaps that I'm shown are those weights' gaps.
+5. I'm told that the totals match only if the weights that I get add up to the targets, and the gaps that I'm shown are those weights' gaps. The weights then add up to the grand total, and among those who answered a question, each category or merged set has its known share, as nearly as the tolerance implies.
 6. Categories are merged only when one is thin and my fallback list allows it, and I'm told of every merge.
-7. A positive target that's left with no records is named as unreachable, and totals that some weights have are never called unreachable.
+7. A positive known total that's left with no records is named as unreachable, however many are unanswered. Targets that some weights have are never called unreachable.
+8. If no record is unanswered, the targets are my known totals, and listing codes changes no weight, verdict or message.
 
 ## Other rules
+- Caps apply both to the weight itself and to its ratio to the starting weight, and each has a floor too.
+- A category is thin if it has fewer records than its grouping's `min_records`, which is 1 unless the caller raises it.
+- Grand totals may only differ by floating-point rounding, which is taken as one part in 10^12. Published tables that differ by a few people are refused.
+- "Unreachable" is about the exact targets. So a fit that runs out of rounds is called unreachable if no weights have those, even when more rounds would have come within the tolerance.
+- Records that a total of zero holds down count toward a category's size. So a category that has only such records is named as `:too_high`, and its fallback isn't used.
+- A category with a total of zero may be merged, if the fallbacks allow it. Its records then share the merged total, so they get weight, and aren't held down.
 - A record of weight zero doesn't count toward a category's size, and its categories need no totals.
 - A target of zero takes its records to their floors, which is to exactly zero if there are none.
 - A thin category that has some records and no usable fallback is fitted as it is.
@@ -31,3 +33,14 @@
 - Obstacles are given simplest first, so mending one can reveal another. A grouping with an obstacle of its own isn't searched for conflicts, and a tangle is only given if nothing else was found.
 - A tangle names a positive target of each of its groupings, even of one that's only there for its target of zero.
 - With no groupings, the starting weights are only held to the caps. With no weight at all, the effective sample size is 0.
+
+### The unanswered
+- A grouping's records with any of its codes for "no answer" are together its unanswered. A code that has a total is refused, and so is a fallback that names a code. A code that's listed twice counts once.
+- Their target is the grand total times their share of the starting weight. Records that a known total of zero holds down, in any grouping, are left out of both sides of that share. If that leaves no records at all, the share is zero.
+- If they can't weigh that much or that little, the target moves to the nearest total that they can have, unless that's the whole grand total or more.
+- The known totals are scaled by one factor to fill the rest of the grand total. A positive one never rounds to zero.
+- If nobody answered, apart from held-down records, the known totals aren't scaled, and the other groupings are still fitted. Each known total is named as unreachable, unless it's zero or its records' floors happen to meet it.
+- The unanswered count toward no category's size, and are never thin or merged.
+- They have one gap, last in their grouping, if any of them starts above zero. Each category's gap has both its target and its known total.
+- An obstacle that quotes a scaled target gives the known total too, and one that involves the unanswered says so.
+- When another target of their grouping is out of reach, the unanswered help to make up the grand total, as any category does.
