@@ -20,6 +20,9 @@ pub data Grouping {
   fallbacks: List<Fallback> = [],
   // A category is thin if it has fewer records than this, apart from those of weight zero.
   min_records: Int = 1,
+  // The codes that mean "no answer", such as "" and "refused". The records that have one keep their
+  // share of the sample, and the totals are scaled to fill the rest.
+  unanswered_codes: List<Text> = [],
 }
 
 // Allows the category `from`, if it's thin, to share its records and its total with `into`.
@@ -51,6 +54,7 @@ pub type Refusal =
   | total_overflows(grouping: Text)
   | repeated_grouping(grouping: Text)
   | repeated_category(grouping: Text, category: Text)
+  | code_has_total(grouping: Text, code: Text)
   | unknown_fallback(grouping: Text, category: Text)
   | bad_min_records(grouping: Text)
   | bad_weight(record: Int)
@@ -73,6 +77,7 @@ Refusal is Shown {
       :total_overflows(grouping) => "the totals for {grouping} add up to more than an F64 holds"
       :repeated_grouping(grouping) => "two groupings are named {grouping}"
       :repeated_category(grouping, category) => "{grouping} '{category}' has two totals"
+      :code_has_total(grouping, code) => "{grouping} '{code}' means no answer, but has a total"
       :unknown_fallback(grouping, category) =>
         "a fallback names {grouping} '{category}', which has no total"
       :bad_min_records(grouping) => "min_records for {grouping} has to be at least 1"
@@ -150,6 +155,10 @@ fn check_totals(grouping: Grouping) {
   for (category, total) in grouping.totals {
     if not categories.add(category) { fail Refusal.repeated_category(grouping.name, category) }
     if not is_amount(total) { fail Refusal.bad_total(grouping.name, category) }
+  }
+
+  for code in grouping.unanswered_codes {
+    if categories.has(code) { fail Refusal.code_has_total(grouping.name, code) }
   }
 }
 

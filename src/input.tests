@@ -43,6 +43,12 @@ test "a category can't have two totals" {
   expect check_groupings([repeated]) fails :repeated_category("age", "old")
 }
 
+test "a code for no answer can't have a total" {
+  age = Grouping { ..grouping("age", [1.0, 0.0]), unanswered_codes: ["", "c1"] }
+  expect check_groupings([age]) fails :code_has_total("age", "c1")
+  expect check_groupings([Grouping { ..age, unanswered_codes: ["", "refused", ""] }]) succeeds
+}
+
 test "a record's category needs a total, unless its weight is zero" {
   age = grouping("age", [1.0, 1.0, 1.0])
   var records: List<Record> = [
@@ -73,6 +79,7 @@ test message {
   :total_overflows("age")          => "the totals for age add up to more than an F64 holds"
   :repeated_grouping("age")        => "two groupings are named age"
   :repeated_category("age", "old") => "age 'old' has two totals"
+  :code_has_total("age", "old")    => "age 'old' means no answer, but has a total"
   :unknown_fallback("age", "teen") => "a fallback names age 'teen', which has no total"
   :bad_min_records("age")          => "min_records for age has to be at least 1"
   :bad_weight(7)                   => "the weight of record 7 is negative or isn't a finite number"

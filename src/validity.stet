@@ -33,6 +33,7 @@ pub spec fn are_valid_groupings(groupings: [Grouping]) -> Bool {
 pub spec fn has_valid_totals(grouping: Grouping) -> Bool {
   input.has_distinct_categories(grouping)
     and every row in grouping.totals { row.1.is_finite() and row.1 >= 0.0 }
+    and every code in grouping.unanswered_codes { not has_total(grouping, code) }
 }
 
 pub spec fn are_valid_records(records: [Record], grouping_count: Int) -> Bool {
