@@ -243,7 +243,8 @@ internal fn Caps.range_for(self, start: F64) -> Range {
 }
 
 // Returns the positions of each category's records, in the order of the grouping's totals. `column`
-// is the grouping's position. A record of weight zero is left out, so its category needs no total.
+// is the grouping's position. A record of weight zero is left out, so its category needs no total,
+// and so are the unanswered.
 pub fn members_by_category(
   records: [Record],
   grouping: Grouping,
@@ -261,6 +262,7 @@ pub fn members_by_category(
   }
 
   positions = grouping.positions()
+  codes = Set.of(grouping.unanswered_codes)
   var members = List.filled(grouping.totals.size, List<Size>())
   for index, record in records {
     invariant members.size == grouping.totals.size and members.sum(each => each.size) <= index
@@ -270,9 +272,11 @@ pub fn members_by_category(
 
     if record.weight == 0.0 { continue }
     category = record.categories[column]
-    position =
-      positions.get(category) else fail Refusal.unknown_category(index, grouping.name, category)
-    members[position].push(index)
+    if positions.get(category) is some(position) {
+      members[position].push(index)
+    } else if not codes.has(category) {
+      fail Refusal.unknown_category(index, grouping.name, category)
+    }
   }
 
   members

@@ -10,12 +10,24 @@ import ./rules
 import ./scaling { Item, Range }
 import ./validity
 
-// A known total, and the categories that it covers. There are several if they were merged.
-pub data Target { grouping: Text, categories: List<Text>, total: F64 }
+// A total for the weights to meet, and the records that it covers.
+pub data Target {
+  grouping: Text,
+  // There are several if they were merged, and none if the target is just for the unanswered.
+  categories: List<Text>,
+  // What's fitted. It's the known total, unless the grouping has unanswered records.
+  total: F64,
+  // The sum of the caller's totals for the categories.
+  known_total: F64,
+  // Only a conflict has targets that cover both categories and the unanswered.
+  includes_unanswered: Bool = false,
+}
 
 Target is Shown {
   fn text(self) -> Text {
-    "{@grouping} {@categories.map(name => "'{name}'").join(" + ")}"
+    var names = @categories.map(name => "'{name}'")
+    if @includes_unanswered { names.push("unanswered") }
+    "{@grouping} {names.join(" + ")}"
   }
 }
 
@@ -67,7 +79,8 @@ pub spec fn stand_for(margins: [Margin], records: [Record], groupings: [Grouping
   }
 }
 
-// `column` is the grouping's position among each record's categories.
+// Returns the margin of the records that answered. `column` is the grouping's position among each
+// record's categories.
 pub fn Margin.new(records: [Record], grouping: Grouping, column: Size) -> Margin {
   proved require input.has_distinct_categories(grouping)
   proved require every record in records { column < record.categories.size }
@@ -125,8 +138,9 @@ fn Group.new(grouping: Grouping, members: [List<Size>], set: [Size]) -> Group {
   spec rows = grouping.totals.filter(row => categories.has(row.0))
   prove identical(totals, rows.map(row => row.1))
 
+  total = math.exact_sum(totals)
   Group {
-    target: Target { grouping: grouping.name, categories, total: math.exact_sum(totals) },
+    target: Target { grouping: grouping.name, categories, total, known_total: total },
     members: set.flat_map(category => members[category]),
   }
 }
@@ -168,6 +182,8 @@ pub fn Margin.combined(self, is_chosen: [Bool]) -> Target? {
     grouping: (try chosen.first()).grouping,
     categories: chosen.flat_map(target => target.categories),
     total: math.exact_sum(chosen.map(target => target.total)),
+    known_total: math.exact_sum(chosen.map(target => target.known_total)),
+    includes_unanswered: chosen.any(target => target.includes_unanswered),
   }
 }
 

@@ -23,7 +23,7 @@ pub data Fit {
   // One for each record, in the records' order.
   weights: List<F64>,
   // One for each target, met or not, in the order of the groupings and their totals. Merged
-  // categories share one.
+  // categories share one. If a grouping has unanswered records, its last gap is theirs.
   gaps: List<Gap>,
   // Every merge, in the order that they were made.
   merges: List<Merge>,

@@ -10,7 +10,8 @@ test "equal weights count in full, however large or small they are" {
 }
 
 fn gap(total: F64, achieved: F64) -> Gap {
-  Gap { target: Target { grouping: "age", categories: ["old"], total }, achieved, records: 1 }
+  target = Target { grouping: "age", categories: ["old"], total, known_total: total }
+  Gap { target, achieved, records: 1 }
 }
 
 test "the tolerance is a share of the target" {

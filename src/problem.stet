@@ -3,6 +3,7 @@
 import ./input { Caps, Grouping, Options, Record }
 import ./margin { Margin }
 import ./scaling { Range }
+import ./unanswered { Split }
 import ./validity
 
 // `margins` has an item for each grouping, and the other lists have one for each record.
@@ -51,6 +52,13 @@ pub fn Problem.new(records: [Record], groupings: [Grouping], options: Options) -
   }
 
   starts = records.map(record => record.weight.abs())  // This turns -0.0 into 0.0.
+  for column, grouping in groupings {
+    members = unanswered.find(records, grouping, column)
+    if members.is_empty() { continue }
+    split = Split(margins[column], members, starts, is_pinned)
+    unanswered.make_room(edit margins[column], grouping.name, members, split)
+  }
+
   Problem { starts, caps: options.caps, ranges, is_pinned, margins }
 }
 

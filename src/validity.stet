@@ -60,7 +60,8 @@ pub spec fn knows_records(grouping: Grouping, records: [Record], column: Int) ->
 
   every record in records {
     record.weight == 0.0
-      or (record.categories.get(column) is some(name) and has_total(grouping, name))
+      or (record.categories.get(column) is some(name)
+        and (has_total(grouping, name) or grouping.unanswered_codes.has(name)))
   }
 }
 

@@ -1,0 +1,72 @@
+// Keeps the records that left a question unanswered. They keep their share of the sample, and the
+// known totals are scaled to fill the rest.
+
+import math
+import ./input { Grouping, Record }
+import ./margin { Group, Margin, Target }
+
+// Returns the positions of the records that have one of the grouping's codes, apart from those that
+// start at zero. `column` is the grouping's position.
+pub fn find(records: [Record], grouping: Grouping, column: Size) -> List<Size> {
+  proved require every record in records { column < record.categories.size }
+
+  var members = List<Size>()
+  if grouping.unanswered_codes.is_empty() { return members }
+
+  codes = Set.of(grouping.unanswered_codes)
+  for index, record in records {
+    if record.weight != 0.0 and codes.has(record.categories[column]) { members.push(index) }
+  }
+
+  members
+}
+
+// How a grand total is divided: the unanswered's target, and the factor for the known totals.
+pub data Split { unanswered: F64, factor: F64 }
+
+// `members` are the unanswered, and `answered` is the margin of the other records. Those that are
+// held down stand for nobody, so they count on neither side.
+pub fn Split.new(answered: Margin, members: [Size], starts: [F64], is_held_down: [Bool]) -> Split {
+  others = answered.groups.flat_map(group => group.members)
+  (share, rest) = shares(
+    members.filter(record => not is_held_down[record]).map(record => starts[record]),
+    others.filter(record => not is_held_down[record]).map(record => starts[record]),
+  )
+
+  Split { unanswered: answered.grand_total() * share, factor: rest }
+}
+
+// Returns each list's share of the two together, or zeros if both are empty. Neither is worked out
+// as 1 less the other, which would lose a small one to rounding.
+fn shares(first: [F64], second: [F64]) -> (F64, F64) {
+  largest = (first + second).max() else return (0.0, 0.0)
+
+  // The weights' own sums could overflow.
+  a = math.exact_sum(first.map(weight => weight / largest))
+  b = math.exact_sum(second.map(weight => weight / largest))
+  (a / (a + b), b / (a + b))
+}
+
+// Scales the margin's known totals, and adds a last group for the unanswered.
+pub fn make_room(edit answered: Margin, name: Text, take members: List<Size>, split: Split) {
+  for edit group in answered.groups {
+    group.target.total = scaled(group.target.known_total, split.factor)
+  }
+
+  target = Target {
+    grouping: name,
+    categories: [],
+    total: split.unanswered,
+    known_total: 0.0,
+    includes_unanswered: true,
+  }
+
+  answered.groups.push(Group { target, members })
+}
+
+// A positive total never rounds to zero, which would count as met even with no records.
+fn scaled(known_total: F64, factor: F64) -> F64 {
+  if known_total == 0.0 { return known_total }
+  total = known_total * factor
+  if total > 0.0 { total } else { 5e-324 }
+}

@@ -1,0 +1,141 @@
+import raking { Fallback, Fit, Grouping, Record, rake }
+import ./helpers { age, are_near, matched, region, sample }
+
+// Makes records that start at 1, from rows such as "young north". A "-" stands for "".
+fn people(rows: [Str]) -> List<Record> {
+  var records = sample(rows.map(row => (row, 1.0)))
+  for edit record in records {
+    for edit category in record.categories {
+      if category == "-" { category.clear() }
+    }
+  }
+
+  records
+}
+
+fn skippable(grouping: Grouping) -> Grouping { Grouping { ..grouping, unanswered_codes: [""] } }
+
+fn ages() -> Grouping { skippable(age(60.0, 40.0)) }
+
+fn residence() -> Grouping {
+  Grouping { name: "residence", totals: [("home", 100.0), ("abroad", 0.0)] }
+}
+
+// Each gap's name, target, known total and count of records.
+fn targets(fit: Fit) -> List<Text> {
+  fit.gaps.map(gap => {
+    "{gap.target} {gap.target.total.round_to(9)} {gap.target.known_total} {gap.records}"
+  })
+}
+
+test "the unanswered keep their share, and the known mix applies to the rest" {
+  fit = matched(rake(people(["young", "old", "old", "-"]), [ages()]))
+  expect are_near(fit.weights, [45.0, 15.0, 15.0, 25.0])
+  expect targets(fit) == ["age 'young' 45 60 1", "age 'old' 30 40 2", "age unanswered 25 0 1"]
+  expect fit.gaps.map(gap => gap.target.includes_unanswered) == [false, false, true]
+  expect are_near(fit.gaps.map(gap => gap.achieved), [45.0, 30.0, 25.0])
+}
+
+test "only a listed code stands for no answer, and it can't have a total or a fallback" {
+  records = people(["young", "old", "old", "-"])
+  expect rake(records, [age(60.0, 40.0)]) fails :unknown_category(3, "age", "")
+  expect rake(records + people(["teen"]), [ages()]) fails :unknown_category(4, "age", "teen")
+
+  clashing = Grouping { ..ages(), unanswered_codes: ["", "old"] }
+  expect rake(records, [clashing]) fails :code_has_total("age", "old")
+
+  fallback = each(Fallback { from: "", into: "old" }, Fallback { from: "old", into: "" })
+  expect rake(records, [Grouping { ..ages(), fallbacks: [fallback] }]) fails :unknown_fallback(
+    "age",
+    "",
+  )
+}
+
+test "several codes share one gap, and a record that starts at zero takes no part" {
+  records = people(["young", "old", "-"]) + sample([("refused", 2.0), ("refused", 0.0)])
+  fit = matched(rake(records, [Grouping { ..ages(), unanswered_codes: ["", "refused", ""] }]))
+  expect are_near(fit.weights, [24.0, 16.0, 20.0, 40.0, 0.0])
+  expect targets(fit) == ["age 'young' 24 60 1", "age 'old' 16 40 1", "age unanswered 60 0 2"]
+
+  expect matched(rake(records[..2] + records[4..], [
+    Grouping { ..ages(), unanswered_codes: ["refused"] },
+  ])).gaps.size == 2
+}
+
+test "a record that's unanswered in one grouping is fitted as usual in the others" {
+  records = people(["young north", "young south", "old north", "old south", "- north"])
+  fit = matched(rake(records, [ages(), skippable(region(50.0, 50.0))]))
+  expect are_near(fit.weights, [18.0, 30.0, 12.0, 20.0, 20.0])
+  expect targets(fit)[2..]
+    == ["age unanswered 20 0 1", "region 'north' 50 50 3", "region 'south' 50 50 2"]
+}
+
+test "a record may be unanswered in every grouping" {
+  records = people(["young north", "young south", "old north", "old south", "- -"])
+  fit = matched(rake(records, [ages(), skippable(region(50.0, 50.0))]))
+  expect are_near(fit.weights, [24.0, 24.0, 16.0, 16.0, 20.0])
+}
+
+test "records that a total of zero holds down count on neither side of the share" {
+  (row, count) = each(("- abroad", 2), ("old abroad", 1))
+  var records = people(["young home", "old home", "old home", "- home", row])
+  records[4].weight = 5.0
+  fit = matched(rake(records, [ages(), residence()]))
+  expect are_near(fit.weights, [45.0, 15.0, 15.0, 25.0, 0.0])
+  expect targets(fit)[2] == "age unanswered 25 0 {count}"
+}
+
+test "a total of zero that's merged with a positive one holds nobody down" {
+  fallbacks: List<Fallback> = [Fallback { from: "abroad", into: "home" }]
+  records = people(["young home", "old home", "old home", "- abroad"])
+  fit = matched(rake(records, [ages(), Grouping { ..residence(), fallbacks, min_records: 2 }]))
+  expect are_near(fit.weights, [45.0, 15.0, 15.0, 25.0])
+}
+
+test "the unanswered count toward no category's size, and are never merged" {
+  grouping = Grouping {
+    ..ages(),
+    totals: [("teen", 10.0), ("young", 50.0), ("old", 40.0)],
+    fallbacks: [Fallback { from: "teen", into: "young" }],
+    min_records: 2,
+  }
+
+  fit = matched(rake(people(["teen", "young", "old", "old", "-"]), [grouping]))
+  expect fit.merges.map(merge => "{merge}")
+    == ["age 'teen' had 1 record, and was merged with 'young'"]
+  expect are_near(fit.weights, [24.0, 24.0, 16.0, 16.0, 20.0])
+  expect targets(fit)
+    == ["age 'teen' + 'young' 48 60 2", "age 'old' 32 40 2", "age unanswered 20 0 1"]
+}
+
+test "no category can be taken for the unanswered" {
+  grouping = Grouping {
+    name: "age",
+    totals: [("", 60.0), ("unanswered", 40.0)],
+    unanswered_codes: ["refused"],
+  }
+
+  fit = matched(rake(people(["-", "unanswered", "unanswered", "refused"]), [grouping]))
+  expect fit.gaps.map(gap => gap.target.includes_unanswered) == [false, false, true]
+  expect targets(fit) == ["age '' 45 60 1", "age 'unanswered' 30 40 2", "age unanswered 25 0 1"]
+}
+
+test "the share is right for starting weights of any size" {
+  start = each(5e-324, 1e-300, F64.max_value())
+  var records = people(["young", "old", "old", "-"])
+  for edit record in records { record.weight = start }
+  expect are_near(matched(rake(records, [ages()])).weights, [45.0, 15.0, 15.0, 25.0])
+}
+
+test "those who answered keep the known mix, however little they weigh" {
+  var records = people(["young", "old", "-"])
+  records[2].weight = 2e20
+  expect are_near(matched(rake(records, [ages()])).weights, [6e-19, 4e-19, 100.0])
+}
+
+test "a positive known total with no records is named, however small it's scaled" {
+  (known, start) = each((5e-324, 3.0), (1e-300, 1e300), (60.0, F64.max_value()))
+  records = sample([("old", 1e-30)]) + [Record { categories: [""], weight: start }]
+  outcome = rake(records, [skippable(age(known, 40.0))])
+  expect outcome is :unreachable(_, [:no_records(target)]) and target.known_total == known
+}
