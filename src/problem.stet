@@ -55,7 +55,7 @@ pub fn Problem.new(records: [Record], groupings: [Grouping], options: Options) -
   for column, grouping in groupings {
     members = unanswered.find(records, grouping, column)
     if members.is_empty() { continue }
-    split = Split(margins[column], members, starts, is_pinned)
+    split = Split(margins[column], members, starts, is_pinned, ranges)
     unanswered.make_room(edit margins[column], grouping.name, members, split)
   }
 

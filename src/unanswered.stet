@@ -4,6 +4,7 @@
 import math
 import ./input { Grouping, Record }
 import ./margin { Group, Margin, Target }
+import ./scaling { Range }
 
 // Returns the positions of the records that have one of the grouping's codes, apart from those that
 // start at zero. `column` is the grouping's position.
@@ -26,14 +27,28 @@ pub data Split { unanswered: F64, factor: F64 }
 
 // `members` are the unanswered, and `answered` is the margin of the other records. Those that are
 // held down stand for nobody, so they count on neither side.
-pub fn Split.new(answered: Margin, members: [Size], starts: [F64], is_held_down: [Bool]) -> Split {
+pub fn Split.new(
+  answered: Margin,
+  members: [Size],
+  starts: [F64],
+  is_held_down: [Bool],
+  ranges: [Range],
+) -> Split {
   others = answered.groups.flat_map(group => group.members)
   (share, rest) = shares(
     members.filter(record => not is_held_down[record]).map(record => starts[record]),
     others.filter(record => not is_held_down[record]).map(record => starts[record]),
   )
 
-  Split { unanswered: answered.grand_total() * share, factor: rest }
+  // The caller didn't choose this target, so the caps shouldn't make it an obstacle.
+  grand_total = answered.grand_total()
+  wanted = grand_total * share
+  nearest = margin.reach_of(members, ranges).hold(wanted)
+  if nearest != wanted and nearest < grand_total {
+    Split { unanswered: nearest, factor: (grand_total - nearest) / grand_total }
+  } else {
+    Split { unanswered: wanted, factor: rest }
+  }
 }
 
 // Returns each list's share of the two together, or zeros if both are empty. Neither is worked out

@@ -1,4 +1,4 @@
-import raking { Fallback, Fit, Grouping, Record, rake }
+import raking { Caps, Fallback, Fit, Grouping, Options, Record, rake }
 import ./helpers { age, are_near, matched, region, sample }
 
 // Makes records that start at 1, from rows such as "young north". A "-" stands for "".
@@ -138,4 +138,34 @@ test "a positive known total with no records is named, however small it's scaled
   records = sample([("old", 1e-30)]) + [Record { categories: [""], weight: start }]
   outcome = rake(records, [skippable(age(known, 40.0))])
   expect outcome is :unreachable(_, [:no_records(target)]) and target.known_total == known
+}
+
+test "a share that's over the caps is moved down to them" {
+  var records = people(["young", "young", "old", "old", "-"])
+  records[4].weight = 4.0
+  fit = matched(rake(records, [ages()], Options { caps: Caps { max_weight: 30.0 } }))
+  expect targets(fit) == ["age 'young' 42 60 2", "age 'old' 28 40 2", "age unanswered 30 0 1"]
+  expect are_near(fit.weights, [21.0, 21.0, 14.0, 14.0, 30.0])
+}
+
+test "a share that's under the floors is moved up to them" {
+  var records = people(["young", "old", "-"])
+  records[2].weight = 0.01
+  fit = matched(rake(records, [ages()], Options { caps: Caps { min_weight: 10.0 } }))
+  expect are_near(fit.weights, [54.0, 36.0, 10.0])
+}
+
+test "a record that's held down adds only its floor to what the unanswered can weigh" {
+  var records = people(["young home", "young home", "old home", "old home", "- home", "- abroad"])
+  records[4].weight = 4.0
+  fit = matched(rake(records, [ages(), residence()], Options { caps: Caps { max_weight: 30.0 } }))
+  expect are_near(fit.weights, [21.0, 21.0, 14.0, 14.0, 30.0, 0.0])
+}
+
+test "a share isn't moved to the whole grand total, or past it" {
+  options = Options { caps: Caps { min_weight: each(50.0, 51.0) } }
+  outcome = rake(people(["young", "old", "-", "-"]), [ages()], options)
+  expect targets(outcome.best_effort())
+    == ["age 'young' 30 60 1", "age 'old' 20 40 1", "age unanswered 50 0 2"]
+  expect outcome is :unreachable(_, [_, _, :too_low(target, _)]) and target.includes_unanswered
 }
