@@ -187,7 +187,10 @@ pub fn Margin.combined(self, is_chosen: [Bool]) -> Target? {
   }
 }
 
-pub fn Margin.grand_total(self) -> F64 { math.exact_sum(@totals()) }
+// The targets add up to this too, unless nobody answered.
+pub fn Margin.grand_total(self) -> F64 {
+  math.exact_sum(@groups.map(group => group.target.known_total))
+}
 
 pub fn Margin.totals(self) -> List<F64> {
   claim result.size == @groups.size

@@ -46,19 +46,17 @@ pub fn Problem.new(records: [Record], groupings: [Grouping], options: Options) -
   var margins = List<Margin>()
   for column, grouping in groupings { margins.push(Margin(records, grouping, column)) }
 
-  is_pinned = under_zero_targets(margins, records.size)
-  for record, edit range in ranges {
-    if is_pinned[record] { range.high = range.low }
-  }
-
   starts = records.map(record => record.weight.abs())  // This turns -0.0 into 0.0.
+  is_held_down = pin_zero_targets(margins, edit ranges)
   for column, grouping in groupings {
     members = unanswered.find(records, grouping, column)
     if members.is_empty() { continue }
-    split = Split(margins[column], members, starts, is_pinned, ranges)
+    split = Split(margins[column], members, starts, is_held_down, ranges)
     unanswered.make_room(edit margins[column], grouping.name, members, split)
   }
 
+  // The unanswered can have a target of zero too, as when the grand total is zero.
+  is_pinned = pin_zero_targets(margins, edit ranges)
   Problem { starts, caps: options.caps, ranges, is_pinned, margins }
 }
 
@@ -67,6 +65,16 @@ pub fn Problem.unpinned_ranges(self) -> List<Range> {
   claim result.size == @starts.size
 
   @starts.map(start => @caps.range_for(start))
+}
+
+// Narrows the range of each record that's under a target of zero, and says which those are.
+fn pin_zero_targets(margins: [Margin], edit ranges: [Range]) -> List<Bool> {
+  is_pinned = under_zero_targets(margins, ranges.size)
+  for record, edit range in ranges {
+    if is_pinned[record] { range.high = range.low }
+  }
+
+  is_pinned
 }
 
 fn under_zero_targets(margins: [Margin], record_count: Size) -> List<Bool> {

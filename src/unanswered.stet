@@ -34,21 +34,25 @@ pub fn Split.new(
   is_held_down: [Bool],
   ranges: [Range],
 ) -> Split {
-  others = answered.groups.flat_map(group => group.members)
+  others =
+    answered.groups.flat_map(group => group.members).filter(record => not is_held_down[record])
   (share, rest) = shares(
     members.filter(record => not is_held_down[record]).map(record => starts[record]),
-    others.filter(record => not is_held_down[record]).map(record => starts[record]),
+    others.map(record => starts[record]),
   )
 
   // The caller didn't choose this target, so the caps shouldn't make it an obstacle.
   grand_total = answered.grand_total()
   wanted = grand_total * share
   nearest = margin.reach_of(members, ranges).hold(wanted)
-  if nearest != wanted and nearest < grand_total {
-    Split { unanswered: nearest, factor: (grand_total - nearest) / grand_total }
+  (unanswered, factor) = if nearest != wanted and nearest < grand_total {
+    (nearest, (grand_total - nearest) / grand_total)
   } else {
-    Split { unanswered: wanted, factor: rest }
+    (wanted, rest)
   }
+
+  // If nobody answered, the known totals stay as they are, to be named as unreachable.
+  Split { unanswered, factor: if others.is_empty() { 1.0 } else { factor } }
 }
 
 // Returns each list's share of the two together, or zeros if both are empty. Neither is worked out

@@ -26,6 +26,11 @@ pub fn matched(outcome: Outcome) -> Fit {
   fit
 }
 
+pub fn explanations(outcome: Outcome) -> List<Text> {
+  :unreachable(_, obstacles) = outcome else panic("expected obstacles, but got {outcome}")
+  obstacles.map(obstacle => "{obstacle}")
+}
+
 pub fn are_near(actual: [F64], expected: [F64], tolerance: F64 = 1e-4) -> Bool {
   if actual.size != expected.size { return false }
   for i, value in expected {

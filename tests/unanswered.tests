@@ -1,5 +1,5 @@
 import raking { Caps, Fallback, Fit, Grouping, Options, Record, rake }
-import ./helpers { age, are_near, matched, region, sample }
+import ./helpers { age, are_near, explanations, matched, region, sample }
 
 // Makes records that start at 1, from rows such as "young north". A "-" stands for "".
 fn people(rows: [Str]) -> List<Record> {
@@ -168,4 +168,45 @@ test "a share isn't moved to the whole grand total, or past it" {
   expect targets(outcome.best_effort())
     == ["age 'young' 30 60 1", "age 'old' 20 40 1", "age unanswered 50 0 2"]
   expect outcome is :unreachable(_, [_, _, :too_low(target, _)]) and target.includes_unanswered
+}
+
+test "if nobody answered, the known totals are named, and the other groupings are fitted" {
+  outcome = rake(people(["- north", "- south"]), [ages(), region(70.0, 30.0)])
+  expect explanations(outcome)
+    == ["age 'young' needs 60, but has no records", "age 'old' needs 40, but has no records"]
+
+  fit = outcome.best_effort()
+  expect are_near(fit.weights, [70.0, 30.0]) and fit.rounds == 1
+  expect targets(fit)[..3] == ["age 'young' 60 60 0", "age 'old' 40 40 0", "age unanswered 100 0 2"]
+}
+
+test "the other groupings are also fitted if they come first" {
+  outcome = rake(people(["north -", "south -"]), [region(70.0, 30.0), ages()])
+  expect are_near(outcome.best_effort().weights, [70.0, 30.0])
+}
+
+test "nobody answered if those who did are all held down" {
+  outcome = rake(people(["young abroad", "- home", "- home"]), [ages(), residence()])
+  expect explanations(outcome) == [
+    "age 'young' needs 60, but can reach at most 0, as a target of zero holds down 1 of its records",
+    "age 'old' needs 40, but has no records",
+  ]
+  expect are_near(outcome.best_effort().weights, [0.0, 50.0, 50.0])
+}
+
+test "if nobody answered, the known totals don't fill what the caps take from the unanswered" {
+  outcome = rake(people(["-", "-"]), [ages()], Options { caps: Caps { max_weight: 30.0 } })
+  expect explanations(outcome).size == 2
+  expect targets(outcome.best_effort())
+    == ["age 'young' 60 60 0", "age 'old' 40 40 0", "age unanswered 60 0 2"]
+}
+
+test "if every record is held down, the unanswered have no share" {
+  outcome = rake(people(["young abroad", "- abroad"]), [ages(), residence()])
+  expect targets(outcome.best_effort())[..3]
+    == ["age 'young' 60 60 1", "age 'old' 40 40 0", "age unanswered 0 0 1"]
+}
+
+test "a grand total of zero takes the unanswered to zero too" {
+  expect matched(rake(people(["young", "-"]), [skippable(age(0.0, 0.0))])).weights == [0.0, 0.0]
 }

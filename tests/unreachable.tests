@@ -1,10 +1,5 @@
-import raking { Caps, Fallback, Grouping, Options, Outcome, Record, rake }
-import ./helpers { age, are_near, region, sample, square }
-
-fn explanations(outcome: Outcome) -> List<Text> {
-  :unreachable(_, obstacles) = outcome else panic("expected obstacles, but got {outcome}")
-  obstacles.map(obstacle => "{obstacle}")
-}
+import raking { Caps, Fallback, Grouping, Options, Record, rake }
+import ./helpers { age, are_near, explanations, region, sample, square }
 
 test "the smallest positive total is still positive once it's merged with a zero" {
   ages = Grouping {
