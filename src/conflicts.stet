@@ -15,7 +15,7 @@ import ./scaling { Range }
 // `pinned` counts the records of `wanted` outside `limit` that a target of zero holds down.
 pub data Conflict { wanted: Target, limit: Target, most: F64, pinned: Int }
 
-// Returns the conflict between two margins, from whichever side takes fewer categories to state.
+// Returns the conflict between two margins, from whichever side takes fewer names to state.
 // Each of their targets should be within reach by itself.
 pub fn between(a: Margin, b: Margin, problem: Problem) -> Conflict? {
   proved require problem.is_well_formed()
@@ -26,8 +26,10 @@ pub fn between(a: Margin, b: Margin, problem: Problem) -> Conflict? {
     shortage(b, a, problem.ranges, problem.is_pinned),
   ]
     .filter_map(found => found)
-    .min_by(found => found.wanted.categories.size + found.limit.categories.size)
+    .min_by(found => name_count(found.wanted) + name_count(found.limit))
 }
+
+fn name_count(target: Target) -> Int { target.categories.size + Int(target.includes_unanswered) }
 
 // The records that are in one group of each margin, what they can weigh together, and which of them
 // a target of zero holds down.

@@ -21,7 +21,8 @@ pub type Obstacle =
   // `limit`, `pinned` are held at their floors by a target of zero.
   | conflict(wanted: Target, limit: Target, most: F64, pinned: Int)
   // Several groupings can't be matched together, though no simpler obstacle was found. This has the
-  // target that the fit had to push hardest in each, which is the first to consider merging.
+  // target that the fit had to push hardest in each. Unless it's the unanswered's, it's the first
+  // to consider merging.
   | tangle(hardest: List<Target>)
 
 Obstacle is Shown {
@@ -34,15 +35,41 @@ Obstacle is Shown {
       :too_low(target, least) => "{needs(target)}, but the caps allow no less than {tidy(least)}"
       :conflict(wanted, limit, most, pinned) =>
         "{needs(wanted)}, but can reach at most {tidy(most)} "
-          + "while {limit} totals {tidy(limit.total)}{held_down(pinned)}"
+          + "while {limit} totals {amount_of(limit)}{held_down(pinned)}"
       :tangle(hardest) =>
-        "the totals for {hardest.map(each => each.grouping).join(", ")} can't all be met together; "
-          + "the hardest to reach are {hardest.map(each => "{each}").join(", ")}"
+        "the totals for {hardest.map(each => each.grouping).join(", ")} can't all be met together"
+          + "{beside_unanswered(hardest)}; the hardest to reach are {hardest.map(each => "{each}").join(", ")}"
     }
   }
 }
 
-fn needs(target: Target) -> Text { "{target} needs {tidy(target.total)}" }
+fn needs(target: Target) -> Text { "{target} needs {amount_of(target)}" }
+
+// The caller wouldn't recognize a scaled target, so it comes with its known total.
+fn amount_of(target: Target) -> Text {
+  (total, known) = (tidy(target.total), tidy(target.known_total))
+  if target.categories.is_empty() or not allows_for_unanswered(target) {
+    "{total}"
+  } else if target.includes_unanswered {
+    "{total}, for the unanswered and a known total of {known}"
+  } else {
+    "{total}, of a known total of {known}"
+  }
+}
+
+// A tangle takes in all of each grouping's targets, and not just the one that it names.
+fn beside_unanswered(hardest: [Target]) -> Text {
+  names = hardest.filter(allows_for_unanswered).map(target => target.grouping)
+  if names.is_empty() {
+    ""
+  } else {
+    " while the unanswered in {names.join(", ")} keep their share"
+  }
+}
+
+fn allows_for_unanswered(target: Target) -> Bool {
+  target.includes_unanswered or target.total != target.known_total
+}
 
 fn held_down(pinned: Int) -> Text {
   if pinned == 0 { "" } else { ", as a target of zero holds down {pinned} of its records" }

@@ -82,17 +82,23 @@ fn is_overpriced(strains: [Strain], ranges: [Range], tolerance: F64 = 0.0) -> Bo
   var prices = List.filled(ranges.size, 0.0), ceilings = ranges.map(range => range.high)
   for strain in strains {
     for index, group in strain.margin.groups {
-      (pull, total) = (strain.pulls[index], strain.totals[index])
+      // The unanswered have no share if another grouping's target of zero holds them all down.
+      // Leaning on that could leave out the grouping that's to blame. So they get no ceiling, and
+      // the mean pull, at which the targets are worth the same whatever their share is.
+      total = strain.totals[index]
+      has_no_share = group.target.includes_unanswered and total == 0.0
+      pull = if has_no_share { strain.mean_pull() } else { strain.pulls[index] }
       surplus.add_product(pull, total)
       scale.add_product(pull.abs(), total)
 
       // This is raised by more than the sum can lose to rounding, so no record is undervalued.
       price = pull + pull.abs() * F64.epsilon() * F64(2 * strains.size)
+
+      // Even with no cap, a record can't outweigh a group that it's in.
+      ceiling = if has_no_share { F64.infinity() } else { total * (1.0 + tolerance) }
       for record in group.members {
         prices[record] += price
-
-        // Even with no cap, a record can't outweigh a group that it's in.
-        ceilings[record] = min(ceilings[record], total * (1.0 + tolerance))
+        ceilings[record] = min(ceilings[record], ceiling)
       }
     }
   }
@@ -114,9 +120,14 @@ fn leave_out(edit strains: List<Strain>, index: Size) {
     if are_usable(old strains, count) { are_usable(strains, count) }
   }
 
-  left_out = strains.remove(index)
-  mean_pull = math.exact_dot(left_out.pulls, left_out.totals) / math.exact_sum(left_out.totals)
+  mean_pull = strains.remove(index).mean_pull()
   for edit pull in strains[0].pulls { pull += mean_pull }
+}
+
+fn Strain.mean_pull(self) -> F64 {
+  proved require @is_complete()
+
+  math.exact_dot(@pulls, @totals) / math.exact_sum(@totals)
 }
 
 fn Strain.hardest(self) -> Target? {

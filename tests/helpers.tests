@@ -21,6 +21,10 @@ pub fn region(north: F64, south: F64) -> Grouping {
   Grouping { name: "region", totals: [("north", north), ("south", south)] }
 }
 
+pub fn yes_no(name: Str, yes: F64, no: F64) -> Grouping {
+  Grouping { name, totals: [("yes", yes), ("no", no)] }
+}
+
 pub fn matched(outcome: Outcome) -> Fit {
   :matched(fit) = outcome else panic("expected a match, but got {outcome}")
   fit

@@ -1,5 +1,5 @@
 import raking { Caps, Fallback, Fit, Grouping, Options, Record, rake }
-import ./helpers { age, are_near, explanations, matched, region, sample }
+import ./helpers { age, are_near, explanations, matched, region, sample, yes_no }
 
 // Makes records that start at 1, from rows such as "young north". A "-" stands for "".
 fn people(rows: [Str]) -> List<Record> {
@@ -209,4 +209,95 @@ test "if every record is held down, the unanswered have no share" {
 
 test "a grand total of zero takes the unanswered to zero too" {
   expect matched(rake(people(["young", "-"]), [skippable(age(0.0, 0.0))])).weights == [0.0, 0.0]
+}
+
+test "an obstacle gives a scaled target's known total" {
+  options = Options { caps: Caps { max_weight: 40.0 } }
+  outcome = rake(people(["young", "old", "old", "-"]), [ages()], options)
+  expect explanations(outcome)
+    == ["age 'young' needs 45, of a known total of 60, but the caps allow at most 40"]
+  expect outcome is :unreachable(fit, [:too_high(target, most, 0)])
+    and (target.total, target.known_total, most) == (45.0, 60.0, 40.0)
+    and are_near(fit.weights, [40.0, 180.0 / 11.0, 180.0 / 11.0, 300.0 / 11.0])
+}
+
+test "an obstacle says so if it's about the unanswered" {
+  outcome =
+    rake(people(["young", "-", "-", "-"]), [ages()], Options { caps: Caps { min_weight: 40.0 } })
+  expect explanations(outcome) == [
+    "age 'young' needs 15, of a known total of 60, but the caps allow no less than 40",
+    "age 'old' needs 10, of a known total of 40, but has no records",
+    "age unanswered needs 75, but the caps allow no less than 120",
+  ]
+}
+
+test "the unanswered can be on either side of a conflict" {
+  records = people(["young north", "old north", "old south", "- south"])
+  expect explanations(rake(records, [ages(), region(80.0, 20.0)]))
+    == ["age unanswered needs 25, but can reach at most 20 while region 'south' totals 20"]
+
+  apart = people(["north young", "north old", "north -", "south -"])
+  expect explanations(rake(apart, [region(40.0, 60.0), ages()]))
+    == ["region 'south' needs 60, but can reach at most 50 while age unanswered totals 50"]
+}
+
+test "a conflict gives the known totals of both its sides" {
+  records = people(["young north", "old north", "old south", "old -", "- south"])
+  expect explanations(rake(records, [ages(), skippable(region(50.0, 50.0))])) == [
+    "age 'young' needs 48, of a known total of 60, "
+      + "but can reach at most 40 while region 'north' totals 40, of a known total of 50",
+  ]
+}
+
+test "a conflict can take in both a category and the unanswered, who count as one name" {
+  records = people(["a north", "- north", "b north", "b south", "c south"])
+  types = skippable(Grouping { name: "type", totals: [("a", 50.0), ("b", 25.0), ("c", 25.0)] })
+  expect explanations(rake(records, [types, region(55.0, 45.0)])) == [
+    "type 'a' + unanswered needs 60, for the unanswered and a known total of 50, "
+      + "but can reach at most 55 while region 'north' totals 55",
+  ]
+
+  swapped = records.map(record => Record { categories: record.categories.reversed() })
+  expect explanations(rake(swapped, [region(55.0, 45.0), types])) == [
+    "region 'south' needs 45, "
+      + "but can reach at most 40 while type 'b' + 'c' totals 40, of a known total of 50",
+  ]
+}
+
+fn pets() -> List<Grouping> {
+  ["cat", "dog", "fish"].map(pet => skippable(yes_no(pet, 40.0, 60.0)))
+}
+
+test "a tangle says which of its groupings have unanswered records" {
+  records = people(["yes no no", "no yes no", "no no yes", "no no no", "- no no"])
+  expect explanations(rake(records, pets())) == [
+    "the totals for cat, dog, fish can't all be met together "
+      + "while the unanswered in cat keep their share; "
+      + "the hardest to reach are cat unanswered, dog 'yes', fish 'yes'",
+  ]
+}
+
+test "a tangle names the grouping that holds down all of the unanswered" {
+  // The pets could be matched, were it not that the only person with two of them is abroad.
+  rows = ["yes no no home", "no yes no home", "no no yes home", "no no no home"]
+  (records, groupings) = (people(rows), pets() + [residence()])
+  expect rake(records + people(["- yes yes home"]), groupings) is :matched(_)
+  expect rake(records + people(["- yes yes abroad"]), groupings)
+      is :unreachable(_, [:tangle(hardest)])
+    and hardest.map(target => target.grouping) == ["cat", "dog", "fish", "residence"]
+}
+
+test "it does so too when it's their share of zero that the other groupings can't meet" {
+  rows = ["no no no", "yes yes yes", "no no yes", "no yes no", "no no yes"]
+  records = people(rows).map(record => Record { categories: record.categories + ["home"] })
+    + people(["- yes yes abroad", "- - yes abroad"])
+  groupings = [
+    skippable(yes_no("cat", 20.0, 80.0)),
+    skippable(yes_no("dog", 90.0, 10.0)),
+    yes_no("fish", 50.0, 50.0),
+    residence(),
+  ]
+
+  expect rake(records, groupings) is :unreachable(_, [:tangle(hardest)])
+    and hardest.map(target => target.grouping) == ["cat", "dog", "fish", "residence"]
 }

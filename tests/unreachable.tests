@@ -1,5 +1,5 @@
 import raking { Caps, Fallback, Grouping, Options, Record, rake }
-import ./helpers { age, are_near, explanations, region, sample, square }
+import ./helpers { age, are_near, explanations, region, sample, square, yes_no }
 
 test "the smallest positive total is still positive once it's merged with a zero" {
   ages = Grouping {
@@ -106,10 +106,6 @@ test "targets that are only met in the limit aren't called unreachable" {
   groupings = [age(50.0, 50.0), region(50.0, 50.0)]
   expect rake(records, groupings) is :unconverged(_)
   expect rake(records, groupings, Options { tolerance: 1e-3 }) is :matched(_)
-}
-
-fn yes_no(name: Str, yes: F64, no: F64) -> Grouping {
-  Grouping { name, totals: [("yes", yes), ("no", no)] }
 }
 
 test "three groupings that only conflict all together are named, and a fourth isn't" {
