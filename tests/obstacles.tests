@@ -1,15 +1,18 @@
 // Checks that what an obstacle says is true, and where the line between rounding and a real
 // shortfall falls.
 
+import math
 import raking { Caps, Fit, Grouping, Obstacle, Options, Record, Target, rake }
 import random
 import ./helpers { age, region, sample }
-import ./surveys { Survey, least, most }
+import ./surveys { Survey, codes, least, most }
 
 fn counts_toward(survey: Survey, record: Record, target: Target) -> Bool {
   column =
     survey.groupings.find_where(each => each.name == target.grouping) else panic("no grouping")
-  record.weight > 0.0 and target.categories.has(record.categories[column])
+  category = record.categories[column]
+  record.weight > 0.0
+    and (target.categories.has(category) or (target.includes_unanswered and codes.has(category)))
 }
 
 fn is_pinned(survey: Survey, fit: Fit, record: Record) -> Bool {
@@ -24,18 +27,32 @@ fn ceiling(survey: Survey, fit: Fit, record: Record) -> F64 {
   }
 }
 
-fn expect_true_total(survey: Survey, target: Target) {
+fn expect_true_total(survey: Survey, fit: Fit, target: Target) {
   grouping =
     survey.groupings.first_where(each => each.name == target.grouping) else panic("no grouping")
   rows = grouping.totals.filter(row => target.categories.has(row.0))
-  expect rows.size == target.categories.size and rows.sum(row => row.1) == target.total
+  expect rows.size == target.categories.size and rows.sum(row => row.1) == target.known_total
+
+  gaps = fit.gaps.filter(gap => gap.target.grouping == grouping.name)
+  if gaps.any(gap => gap.target.includes_unanswered) {
+    covered = gaps.filter(gap => match gap.target.categories.first() {
+      some(category) => target.categories.has(category)
+      none => target.includes_unanswered
+    })
+
+    expect math.exact_sum(covered.map(gap => gap.target.total)) == target.total
+  } else {
+    expect target.total == target.known_total and not target.includes_unanswered
+  }
 }
 
 // The weights and caps are halves and quarters, so these sums are exact.
 test "the numbers in an obstacle come from the caller's records, caps and totals" (seed: u32) {
   var rng = random.new(seed)
+  has_skips = each(false, true)
   for _ in 0..20 {
-    survey = surveys.any_survey(edit rng)
+    var survey = surveys.any_survey(edit rng)
+    if has_skips { surveys.skip_questions(edit rng, edit survey) }
     outcome = rake(survey.records, survey.groupings, Options { caps: survey.caps, max_rounds: 100 })
     :unreachable(fit, obstacles) = outcome else continue
     for obstacle in obstacles { expect_true_obstacle(survey, fit, obstacle) }
@@ -47,40 +64,40 @@ fn expect_true_obstacle(survey: Survey, fit: Fit, obstacle: Obstacle) {
   inside = survey.records.filter(record => record.weight > 0.0)
   match obstacle {
     :no_records(target) => {
-      expect_true_total(survey, target)
+      expect_true_total(survey, fit, target)
       expect target.total > 0.0 and not inside.any(record => counts_toward(survey, record, target))
     }
     :too_high(target, reach, pinned) => {
-      expect_true_total(survey, target)
+      expect_true_total(survey, fit, target)
       members = inside.filter(record => counts_toward(survey, record, target))
       expect reach == members.sum(record => ceiling(survey, fit, record)) and reach < target.total
       expect pinned == members.count(record => is_pinned(survey, fit, record))
     }
     :too_low(target, reach) => {
-      expect_true_total(survey, target)
+      expect_true_total(survey, fit, target)
       members = inside.filter(record => counts_toward(survey, record, target))
       expect reach == members.sum(record => least(survey.caps, record.weight))
         and reach > target.total
     }
     :conflict(wanted, limit, reach, pinned) => {
-      expect_true_total(survey, wanted)
-      expect_true_total(survey, limit)
-      var bound = limit.total, held = 0
+      expect_true_total(survey, fit, wanted)
+      expect_true_total(survey, fit, limit)
+      var gain = 0.0, loss = 0.0, held = 0
       for record in inside {
         match (counts_toward(survey, record, wanted), counts_toward(survey, record, limit)) {
           (true, false) => {
-            bound += ceiling(survey, fit, record)
+            gain += ceiling(survey, fit, record)
             held += Int(is_pinned(survey, fit, record))
           }
-          (false, true) => bound -= least(survey.caps, record.weight)
+          (false, true) => loss += least(survey.caps, record.weight)
           else => {}
         }
       }
 
-      expect reach == bound and reach < wanted.total and pinned == held
+      expect reach == limit.total + gain - loss and reach < wanted.total and pinned == held
     }
     :tangle(hardest) => for target in hardest {
-      expect_true_total(survey, target)
+      expect_true_total(survey, fit, target)
       expect target.total > 0.0
     }
   }

@@ -52,7 +52,9 @@ fn expect_true_merges(survey: Survey, fit: Fit) {
       sets[sets.find_where(set => set.has(merge.into)) else panic("merged twice")].extend(from)
     }
 
-    gaps = fit.gaps.filter(gap => gap.target.grouping == grouping.name)
+    gaps = fit.gaps.filter(
+      gap => gap.target.grouping == grouping.name and not gap.target.includes_unanswered
+    )
     expect gaps.map(gap => gap.target.categories) == sets.map(set => set.sorted()).sorted()
 
     // Whatever is still thin has no fallback left.
@@ -137,6 +139,19 @@ test "the rules hold, whatever the outcome" (seed: u32) {
   expect_true_sample_size(outcome.best_effort())
 }
 
+// shares.tests checks these surveys' gaps.
+test "the rules for caps and merges hold when questions are skipped" (seed: u32) {
+  var rng = random.new(seed)
+  var survey = surveys.any_survey(edit rng)
+  surveys.skip_questions(edit rng, edit survey)
+  fit = rake(survey.records, survey.groupings, Options { caps: survey.caps, max_rounds: 100 })
+    .best_effort()
+  expect_caps(survey, fit.weights)
+  expect_true_merges(survey, fit)
+  expect fit.merges == model_merges(survey)
+  expect_true_sample_size(fit)
+}
+
 const extremes = [0.0, -0.0, 5e-324, 1e-300, 1e-17, 1.0, 1e17, 1e300, F64.max_value()]
 
 test "numbers at the ends of an F64's range give finite weights within the caps" (seed: u32) {
@@ -154,7 +169,10 @@ test "numbers at the ends of an F64's range give finite weights within the caps"
     Caps { max_weight: 1e17 },
     Caps { min_factor: 1e-17, max_factor: 1e300 },
   ][rng.below(3)]
-  fit = rake(records, groupings, Options { caps, max_rounds: 10 }).best_effort()
-  expect_caps(Survey { records, groupings, caps }, fit.weights)
+  var survey = Survey { records, groupings, caps }
+  if each(false, true) { surveys.skip_questions(edit rng, edit survey) }
+  fit = rake(survey.records, survey.groupings, Options { caps, max_rounds: 10 }).best_effort()
+  expect_caps(survey, fit.weights)
+  expect fit.gaps.all(gap => gap.target.total.is_finite() and gap.target.total >= 0.0)
   expect 0.0 <= fit.effective_sample_size <= F64(records.size)
 }

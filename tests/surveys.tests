@@ -6,6 +6,7 @@ import random { Rng }
 pub data Survey { records: List<Record>, groupings: List<Grouping>, caps: Caps }
 
 pub const names: List<Text> = ["a", "b", "c"]
+pub const codes: List<Text> = ["", "refused"]
 
 pub fn some_records(edit rng: Rng, count: Size, columns: Size, starts: [F64]) -> List<Record> {
   List.filled_by(count, _ => Record {
@@ -79,5 +80,16 @@ pub fn allow_merges(edit rng: Rng, edit grouping: Grouping) {
   grouping.min_records = rng.between(1, 3)
   for _ in 0..rng.below(4) {
     grouping.fallbacks.push(Fallback { from: names[rng.below(3)], into: names[rng.below(3)] })
+  }
+}
+
+// Leaves each question unanswered by none, some or all of the records.
+pub fn skip_questions(edit rng: Rng, edit survey: Survey) {
+  for column, edit grouping in survey.groupings {
+    grouping.unanswered_codes = codes
+    rate = [0.0, 0.1, 0.1, 0.2, 0.2, 0.5, 0.9, 1.0][rng.below(8)]
+    for edit record in survey.records {
+      if rng.chance(rate) { record.categories[column] = codes[rng.below(codes.size)] }
+    }
   }
 }
