@@ -51,7 +51,8 @@ pub fn rake(records: [Record], groupings: [Grouping], options: Options = Options
   // Malformed input is refused, and all other input gets an outcome.
   claim succeeds == validity.is_valid(records, groupings, options)
 
-  // Each category has a gap, which is between its total and the weights of its records.
+  // Each category has a gap, with its known total and the weights of its records, and so do each
+  // grouping's unanswered, if there are any. If there aren't, the targets are the known totals.
   claim if succeeds {
     rules.has_true_gaps(result.best_effort(), records, groupings)
   }
@@ -68,10 +69,11 @@ pub fn rake(records: [Record], groupings: [Grouping], options: Options = Options
       == every gap in result.best_effort().gaps { rules.is_met(gap, options.tolerance) }
   }
 
-  // A positive target with no records is never passed over, however wide the tolerance is.
+  // A positive target or known total with no records is never passed over, however wide the
+  // tolerance is, and however many are unanswered.
   claim if succeeds {
     every gap in result.best_effort().gaps {
-      if gap.records == 0 and gap.target.total > 0.0 {
+      if gap.records == 0 and (gap.target.total > 0.0 or gap.target.known_total > 0.0) {
         result is :unreachable(_, reasons) and rules.names_as_empty(reasons, gap.target)
       }
     }

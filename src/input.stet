@@ -152,7 +152,11 @@ fn check_totals(grouping: Grouping) {
   claim succeeds == validity.has_valid_totals(grouping)
 
   var categories = Set<Str>()
-  for (category, total) in grouping.totals {
+  for at, (category, total) in grouping.totals {
+    invariant every name in categories {
+      any row in grouping.totals[..at] { row.0 == name }
+    }
+
     if not categories.add(category) { fail Refusal.repeated_category(grouping.name, category) }
     if not is_amount(total) { fail Refusal.bad_total(grouping.name, category) }
   }

@@ -58,24 +58,42 @@ pub spec fn is_by_group(numbers: ByGroup, margins: [Margin]) -> Bool {
 }
 
 // Says whether each category is in just one group, which has its total and its records, and the
-// groups come from the merges that the grouping calls for.
-pub spec fn Margin.stands_for(self, records: [Record], grouping: Grouping, column: Int) -> Bool {
+// groups come from the merges that the grouping calls for. If `unanswered` has any records, one
+// more group comes last, which has just those.
+pub spec fn Margin.stands_for(
+  self,
+  records: [Record],
+  grouping: Grouping,
+  column: Int,
+  unanswered: [Int],
+) -> Bool {
   opaque
 
   rules.are_right_merges(@merges, grouping, rules.record_counts(records, grouping, column))
     and every row in grouping.totals {
       @groups.count(group => group.target.categories.has(row.0)) == 1
     }
-    and every group in @groups {
-      rules.is_target_of(group.target, grouping)
-        and rules.follows_merges(group.target, @merges, grouping)
-        and group.members == rules.records_toward(records, column, group.target)
+    and (unanswered.size == 0 or @groups.size > 0)
+    and every at, group in @groups {
+      rules.follows_merges(group.target, @merges, grouping)
+        and if unanswered.size > 0 and at == @groups.size - 1 {
+          rules.is_for_unanswered(group.target, grouping) and group.members == unanswered
+        } else {
+          rules.is_target_of(group.target, grouping)
+            and rules.follows_known_total(group.target, unanswered.size > 0)
+            and group.members == rules.records_toward(records, column, group.target)
+        }
     }
 }
 
 pub spec fn stand_for(margins: [Margin], records: [Record], groupings: [Grouping]) -> Bool {
   margins.size == groupings.size and every column, grouping in groupings {
-    margins[column].stands_for(records, grouping, column)
+    margins[column].stands_for(
+      records,
+      grouping,
+      column,
+      rules.unanswered_in(records, grouping, column),
+    )
   }
 }
 
@@ -88,7 +106,7 @@ pub fn Margin.new(records: [Record], grouping: Grouping, column: Size) -> Margin
   claim succeeds
     == (validity.knows_records(grouping, records, column) and validity.knows_fallbacks(grouping))
   claim if succeeds {
-    result.stands_for(records, grouping, column) and result.is_within(records.size)
+    result.stands_for(records, grouping, column, []) and result.is_within(records.size)
   }
 
   members = input.members_by_category(records, grouping, column)
@@ -127,7 +145,7 @@ fn Group.new(grouping: Grouping, members: [List<Size>], set: [Size]) -> Group {
   proved require input.has_distinct_categories(grouping), members.size == grouping.totals.size
   proved require merging.is_set(set, members.size)
 
-  claim rules.is_target_of(result.target, grouping)
+  claim rules.is_target_of(result.target, grouping), rules.follows_known_total(result.target, false)
   claim result.target.categories == set.map(category => grouping.totals[category].0)
   claim every k, row in grouping.totals { result.target.categories.has(row.0) == set.has(k) }
   claim result.members == set.flat_map(category => members[category])

@@ -2,6 +2,7 @@
 
 import ./input { Caps, Grouping, Options, Record }
 import ./margin { Margin }
+import ./rules
 import ./scaling { Range }
 import ./unanswered { Split }
 import ./validity
@@ -48,12 +49,7 @@ pub fn Problem.new(records: [Record], groupings: [Grouping], options: Options) -
 
   starts = records.map(record => record.weight.abs())  // This turns -0.0 into 0.0.
   is_held_down = pin_zero_targets(margins, edit ranges)
-  for column, grouping in groupings {
-    members = unanswered.find(records, grouping, column)
-    if members.is_empty() { continue }
-    split = Split(margins[column], members, starts, is_held_down, ranges)
-    unanswered.make_room(edit margins[column], grouping.name, members, split)
-  }
+  add_unanswered(edit margins, records, groupings, starts, is_held_down, ranges)
 
   // The unanswered can have a target of zero too, as when the grand total is zero.
   is_pinned = pin_zero_targets(margins, edit ranges)
@@ -67,8 +63,58 @@ pub fn Problem.unpinned_ranges(self) -> List<Range> {
   @starts.map(start => @caps.range_for(start))
 }
 
+// Gives each margin a group for its unanswered records, if it has any.
+fn add_unanswered(
+  edit margins: [Margin],
+  records: [Record],
+  groupings: [Grouping],
+  starts: [F64],
+  is_held_down: [Bool],
+  ranges: [Range],
+) {
+  proved require margins.size == groupings.size, margin.are_within(margins, records.size)
+  proved require every at, each in groupings { margins[at].stands_for(records, each, at, []) }
+  proved require every record in records { record.categories.size == groupings.size }
+  proved require starts.size == records.size,
+    is_held_down.size == records.size,
+    ranges.size == records.size
+
+  claim margin.stand_for(margins, records, groupings), margin.are_within(margins, records.size)
+
+  for column, grouping in groupings {
+    invariant margins.size == groupings.size and margin.are_within(margins, records.size)
+    invariant every at, each in groupings {
+      margins[at].stands_for(
+        records,
+        each,
+        at,
+        if at < column { rules.unanswered_in(records, each, at) } else { [] },
+      )
+    }
+
+    members = unanswered.find(records, grouping, column)
+    if members.is_empty() { continue }
+    split = Split(margins[column], members, starts, is_held_down, ranges)
+    unanswered.make_room(edit margins[column], grouping.name, members, split)
+  }
+}
+
 // Narrows the range of each record that's under a target of zero, and says which those are.
 fn pin_zero_targets(margins: [Margin], edit ranges: [Range]) -> List<Bool> {
+  proved require margin.are_within(margins, ranges.size)
+
+  claim result.size == ranges.size
+  claim every record, range in ranges {
+    identical(
+      range,
+      if result[record] {
+        Range { ..old ranges[record], high: old ranges[record].low }
+      } else {
+        old ranges[record]
+      },
+    )
+  }
+
   is_pinned = under_zero_targets(margins, ranges.size)
   for record, edit range in ranges {
     if is_pinned[record] { range.high = range.low }

@@ -28,6 +28,20 @@ pub spec fn records_toward(records: [Record], column: Int, target: Target) -> [I
   target.categories.flat_map(category => records_in(records, column, category))
 }
 
+// The positions of the grouping's unanswered, apart from those that start at zero.
+pub spec fn unanswered_in(records: [Record], grouping: Grouping, column: Int) -> [Int] {
+  claim every index in result { 0 <= index < records.size }
+
+  range_list(0, records.size).filter(index => is_unanswered(records, index, grouping, column))
+}
+
+pub spec fn is_unanswered(records: [Record], index: Int, grouping: Grouping, column: Int) -> Bool {
+  records.get(index) is some(record)
+    and record.weight != 0.0
+    and record.categories.get(column) is some(name)
+    and grouping.unanswered_codes.has(name)
+}
+
 // Says whether the target has some of the grouping's categories, each once and in their order, and
 // the sum of the caller's totals for them.
 pub spec fn is_target_of(target: Target, grouping: Grouping) -> Bool {
@@ -35,7 +49,23 @@ pub spec fn is_target_of(target: Target, grouping: Grouping) -> Bool {
   target.grouping == grouping.name
     and rows.size > 0
     and target.categories == rows.map(row => row.0)
-    and identical(target.total, math.exact_sum(rows.map(row => row.1)))
+    and identical(target.known_total, math.exact_sum(rows.map(row => row.1)))
+    and not target.includes_unanswered
+}
+
+pub spec fn is_for_unanswered(target: Target, grouping: Grouping) -> Bool {
+  target.grouping == grouping.name
+    and target.includes_unanswered
+    and target.categories.size == 0
+    and target.known_total == 0.0
+}
+
+// Says whether the target is its known total. Beside unanswered records it may be scaled, but not
+// to or from zero.
+pub spec fn follows_known_total(target: Target, has_unanswered: Bool) -> Bool {
+  if not has_unanswered { return identical(target.total, target.known_total) }
+  (if target.known_total > 0.0 { target.total > 0.0 })
+    and if target.known_total == 0.0 { target.total == 0.0 }
 }
 
 // Says whether each grouping's gaps are true, and there are no others.
@@ -57,7 +87,8 @@ pub spec fn gaps_of(fit: Fit, grouping: Grouping) -> [Gap] {
 }
 
 // Says whether each of the grouping's categories is in just one of the gaps, and each gap sets the
-// caller's totals against the weights of just those categories' records.
+// caller's totals against the weights of just those categories' records. If any are unanswered, one
+// more gap comes last, which has just their weights.
 pub spec fn are_true_gaps(
   gaps: [Gap],
   weights: [F64],
@@ -67,10 +98,17 @@ pub spec fn are_true_gaps(
 ) -> Bool {
   opaque
 
+  unanswered = unanswered_in(records, grouping, column)
   (every row in grouping.totals { gaps.count(gap => gap.target.categories.has(row.0)) == 1 })
-    and every gap in gaps {
-      is_target_of(gap.target, grouping)
-        and is_tally_of(gap, records_toward(records, column, gap.target), weights)
+    and (unanswered.size == 0 or gaps.size > 0)
+    and every at, gap in gaps {
+      if unanswered.size > 0 and at == gaps.size - 1 {
+        is_for_unanswered(gap.target, grouping) and is_tally_of(gap, unanswered, weights)
+      } else {
+        is_target_of(gap.target, grouping)
+          and follows_known_total(gap.target, unanswered.size > 0)
+          and is_tally_of(gap, records_toward(records, column, gap.target), weights)
+      }
     }
 }
 

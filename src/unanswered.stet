@@ -4,6 +4,7 @@
 import math
 import ./input { Grouping, Record }
 import ./margin { Group, Margin, Target }
+import ./rules
 import ./scaling { Range }
 
 // Returns the positions of the records that have one of the grouping's codes, apart from those that
@@ -11,11 +12,16 @@ import ./scaling { Range }
 pub fn find(records: [Record], grouping: Grouping, column: Size) -> List<Size> {
   proved require every record in records { column < record.categories.size }
 
+  claim result == rules.unanswered_in(records, grouping, column)
+
   var members = List<Size>()
   if grouping.unanswered_codes.is_empty() { return members }
 
   codes = Set.of(grouping.unanswered_codes)
   for index, record in records {
+    invariant members
+      == range_list(0, index).filter(i => rules.is_unanswered(records, i, grouping, column))
+
     if record.weight != 0.0 and codes.has(record.categories[column]) { members.push(index) }
   }
 
@@ -34,6 +40,9 @@ pub fn Split.new(
   is_held_down: [Bool],
   ranges: [Range],
 ) -> Split {
+  proved require starts.size == ranges.size, is_held_down.size == ranges.size
+  proved require answered.is_within(ranges.size), every record in members { record < ranges.size }
+
   others =
     answered.groups.flat_map(group => group.members).filter(record => not is_held_down[record])
   (share, rest) = shares(
@@ -68,6 +77,20 @@ fn shares(first: [F64], second: [F64]) -> (F64, F64) {
 
 // Scales the margin's known totals, and adds a last group for the unanswered.
 pub fn make_room(edit answered: Margin, name: Text, take members: List<Size>, split: Split) {
+  claim every count: Int {
+    if (old answered).is_within(count) and every record in members { record < count } {
+      answered.is_within(count)
+    }
+  }
+
+  claim every records: List<Record>, grouping: Grouping, column: Int {
+    if (old answered).stands_for(records, grouping, column, [])
+        and name == grouping.name
+        and members.size > 0 {
+      answered.stands_for(records, grouping, column, members)
+    }
+  }
+
   for edit group in answered.groups {
     group.target.total = scaled(group.target.known_total, split.factor)
   }

@@ -78,7 +78,13 @@ proof fn gaps_are_true(
   grouping: Grouping,
   column: Int,
 ) {
-  require source.stands_for(records, grouping, column), are_gaps_of(gaps, source, weights)
+  require source.stands_for(
+    records,
+    grouping,
+    column,
+    rules.unanswered_in(records, grouping, column),
+  )
+  require are_gaps_of(gaps, source, weights)
 
   claim rules.are_true_gaps(gaps, weights, records, grouping, column)
 }
