@@ -82,7 +82,6 @@ fn add_unanswered(
   claim margin.stand_for(margins, records, groupings), margin.are_within(margins, records.size)
 
   for column, grouping in groupings {
-    invariant margins.size == groupings.size and margin.are_within(margins, records.size)
     invariant every at, each in groupings {
       margins[at].stands_for(
         records,
