@@ -1,4 +1,5 @@
-// Rakes a large survey in five groupings, with caps that can be met and with caps that can't.
+// Rakes a large survey in five groupings, with caps that can be met and with caps that can't, and
+// then with some of its questions unanswered.
 
 import raking { Caps, Grouping, Options, Record, rake }
 import random
@@ -33,6 +34,27 @@ fn groupings() -> List<Grouping> {
   })
 }
 
+// Leaves from 1% to 5% of each question unanswered.
+fn rake_with_skips(take sample: List<Record>, take totals: List<Grouping>) {
+  var rng = random.new(2)
+  for column, edit grouping in totals {
+    grouping.unanswered_codes = ["", "refused"]
+    for edit record in sample {
+      if rng.chance(0.01 * F64(column + 1)) { record.categories[column] = "refused" }
+    }
+  }
+
+  outcome = rake(sample, totals, Options { caps: Caps { min_weight: 0.1, max_weight: 5.0 } })
+  :matched(fit) = outcome else panic("the unanswered should be kept")
+  if not fit.weights.sum().is_near(F64(record_count), 1e-6 * F64(record_count)) {
+    panic("the weights miss the grand total")
+  }
+
+  if fit.gaps.count(gap => gap.target.includes_unanswered) != totals.size {
+    panic("each grouping should have a gap for its unanswered")
+  }
+}
+
 fn main() {
   (sample, totals) = (records(), groupings())
   loose = rake(sample, totals, Options { caps: Caps { min_weight: 0.1, max_weight: 5.0 } })
@@ -43,4 +65,5 @@ fn main() {
   :unreachable(nearest, [:tangle(_)]) = tight else panic("tight caps should make a tangle")
   if nearest.rounds > 50 { panic("it took {nearest.rounds} rounds to give up") }
   Console.print("matched in {fit.rounds} rounds, and gave up in {nearest.rounds}")
+  rake_with_skips(sample, totals)
 }
