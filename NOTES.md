@@ -35,12 +35,12 @@
 - With no groupings, the starting weights are only held to the caps. With no weight at all, the effective sample size is 0.
 
 ### The unanswered
-- A grouping's records with any of its codes for "no answer" are together its unanswered. A code that has a total is refused, and so is a fallback that names a code. A code that's listed twice counts once.
-- Their target is the grand total times their share of the starting weight. Records that a known total of zero holds down, in any grouping, are left out of both sides of that share. If that leaves no records at all, the share is zero.
+- A code for "no answer" that has a total is refused as `:code_has_total`, and a fallback that names a code as `:unknown_fallback`. A code that's listed twice counts once.
+- The unanswered's target is the grand total times their share of the starting weight. Records that a known total of zero holds down, in any grouping, are left out of both sides of that share. If that leaves no records at all, the share is zero.
 - If they can't weigh that much or that little, the target moves to the nearest total that they can have, unless that's the whole grand total or more.
 - The known totals are scaled by one factor to fill the rest of the grand total. A positive one never rounds to zero.
 - If nobody answered, apart from held-down records, the known totals aren't scaled, and the other groupings are still fitted. Each known total is named as unreachable, unless it's zero or its records' floors happen to meet it.
 - The unanswered count toward no category's size, and are never thin or merged.
-- They have one gap, last in their grouping, if any of them starts above zero. Each category's gap has both its target and its known total.
-- An obstacle that quotes a scaled target gives the known total too, and one that involves the unanswered says so.
+- They only have a gap if one of them starts above zero.
+- A tangle says which of its groupings keep a share for the unanswered, and may name them as the hardest to reach.
 - When another target of their grouping is out of reach, the unanswered help to make up the grand total, as any category does.

@@ -13,7 +13,7 @@ import ./rules
 pub type Outcome =
   // Every target is met, within the tolerance.
   | matched(Fit)
-  // No weights have exactly these totals, for the reasons given, of which there's at least one.
+  // No weights have exactly these targets, for the reasons given, of which there's at least one.
   // None were found within the tolerance either.
   | unreachable(Fit, List<Obstacle>)
   // A target is still missed, but no obstacle was found. More rounds may help.
