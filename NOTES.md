@@ -1,17 +1,17 @@
 # Notes
 
 ## Open questions
-- **What can the unanswered weigh?** Their target is only moved for the caps, with held-down records at their floors. It isn't moved for another grouping's positive totals, so it can be part of a conflict or a tangle, which then says so. The alternative is to move it until all the groupings agree, which has no one answer.
+- **Should `average_one` scale the starting weights too, for the factor caps?** It doesn't, since rule 3 holds each weight that I get to the caps as I gave them. So starting weights in the thousands with a `min_factor` of 0.5 are unreachable, and have to be scaled down first. The alternative is to measure factors from starting weights that are scaled to a mean of 1, which would put the weights outside the caps as they're defined today.
 
 ## Rules that must always hold
 1. I get one weight for each of my records, in the order that I gave them.
 2. A record that starts at zero ends at exactly zero.
 3. No other weight is infinite, negative or outside my caps, even if that means a target is missed.
-4. Targets whose grand totals disagree are refused, and I get no weights. So is malformed input, and nothing else is.
-5. I'm told that the totals match only if the weights that I get add up to the targets, and the gaps that I'm shown are those weights' gaps. The weights then add up to the grand total, and among those who answered a question, each category or merged set has its known share, as nearly as the tolerance implies.
+4. Targets whose grand totals disagree are refused, and I get no weights. So is malformed input, and a call for weights that average 1 that has no groupings or a grand total of zero. Nothing else is.
+5. I'm told that the totals match only if the weights that I get add up to the targets, and the gaps that I'm shown are those weights' gaps. The weights then add up to the grand total, or with `average_one` the records that count have a mean weight of 1, and among those who answered a question, each category or merged set has its known share, as nearly as the tolerance implies.
 6. Categories are merged only when one is thin and my fallback list allows it, and I'm told of every merge.
 7. A positive known total that's left with no records is named as unreachable, however many are unanswered. Targets that some weights have are never called unreachable.
-8. If no record is unanswered, the targets are my known totals, and listing codes changes no weight, verdict or message.
+8. If no record is unanswered, the targets are my known totals, or with `average_one` their shares of the number of records that count, and listing codes changes no weight, verdict or message.
 
 ## Other rules
 - Caps apply both to the weight itself and to its ratio to the starting weight, and each has a floor too.
@@ -38,9 +38,19 @@
 - A code for "no answer" that has a total is refused as `:code_has_total`, and a fallback that names a code as `:unknown_fallback`. A code that's listed twice counts once.
 - The unanswered's target is the grand total times their share of the starting weight. Records that a known total of zero holds down, in any grouping, are left out of both sides of that share. If that leaves no records at all, the share is zero.
 - If they can't weigh that much or that little, the target moves to the nearest total that they can have, unless that's the whole grand total or more.
+- Their target is only moved for the caps, with held-down records at their floors. It isn't moved for another grouping's positive totals, so it can be part of a conflict or a tangle, which then says so.
 - The known totals are scaled by one factor to fill the rest of the grand total. A positive one never rounds to zero.
 - If nobody answered, apart from held-down records, the known totals aren't scaled, and the other groupings are still fitted. Each known total is named as unreachable, unless it's zero or its records' floors happen to meet it.
 - The unanswered count toward no category's size, and are never thin or merged.
 - They only have a gap if one of them starts above zero.
 - A tangle says which of its groupings keep a share for the unanswered, and may name them as the hardest to reach.
 - When another target of their grouping is out of reach, the unanswered help to make up the grand total, as any category does.
+
+### Weights that average 1
+- With `average_one`, the number of records that count takes the grand total's place in the rules above, and each known total's share of that number takes the known total's. Grand totals are still compared, and merges still decided, from the totals as they were given.
+- A record counts unless it starts at zero, or a known total of zero holds it down once the merges are made. A held-down record doesn't count even if a floor gives it weight.
+- The caps apply to the weights that are returned, so a `max_weight` of 5 is five times the mean.
+- A positive known total's share never rounds to zero.
+- An obstacle gives a known total beside its target, unless they're the same number.
+- A call with no groupings is refused as `:no_groupings`, and one with a grand total of zero as `:zero_grand_total`, even if it has no records. If only some of the grand totals are zero, they disagree.
+- Otherwise, if no record counts, the answer is the same as with the option off.
