@@ -34,6 +34,7 @@ pub type Obstacle = obstacles.Obstacle
 
 // Finds new weights for the records, so that each category of each grouping adds up to its total.
 // It fails, before any fitting, if the input is malformed or the groupings' grand totals disagree.
+// With `average_one`, it also fails if there are no groupings, or their grand total is zero.
 pub fn rake(records: [Record], groupings: [Grouping], options: Options = Options {}) -> Outcome
     fails Refusal {
   // Each record has the weight at its own position, which is zero if it started at zero, and
@@ -48,7 +49,8 @@ pub fn rake(records: [Record], groupings: [Grouping], options: Options = Options
   // Nothing is fitted to grand totals that disagree.
   claim if succeeds { input.totals_agree(groupings) }
 
-  // Malformed input is refused, and all other input gets an outcome.
+  // Malformed input is refused, as is `average_one` with no shares to go by. All other input gets
+  // an outcome.
   claim succeeds == validity.is_valid(records, groupings, options)
 
   // Each category has a gap, with its known total and the weights of its records, and so do each

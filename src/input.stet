@@ -43,6 +43,10 @@ pub data Options {
   tolerance: F64 = 1e-6,
   // A round rescales each grouping once. This is at least 1.
   max_rounds: Int = 1_000,
+  // Has the weights add up to the number of records that count, in place of the grand total. A
+  // record counts unless it starts at zero, or a known total of zero holds it down. The caps apply
+  // to the weights on that scale.
+  average_one: Bool = false,
 }
 
 pub data GrandTotal { grouping: Text, total: F64 }
@@ -65,6 +69,9 @@ pub type Refusal =
   | floors_overflow
   | bad_tolerance
   | bad_max_rounds
+  // These two are only refused with `average_one`.
+  | no_groupings
+  | zero_grand_total
 
 Refusal is Shown {
   fn text(self) -> Text {
@@ -91,6 +98,9 @@ Refusal is Shown {
       :floors_overflow => "the least weights that the caps allow add up to more than an F64 holds"
       :bad_tolerance => "the tolerance has to be at least 0 and less than 1"
       :bad_max_rounds => "max_rounds has to be at least 1"
+      :no_groupings => "weights that average 1 need shares to go by, but there are no groupings"
+      :zero_grand_total =>
+        "weights that average 1 need shares to go by, but the grand total is zero"
     }
   }
 }
@@ -119,7 +129,7 @@ pub spec fn totals_agree(groupings: [Grouping]) -> Bool {
   }
 }
 
-spec fn sum_of_totals(grouping: Grouping) -> F64 {
+pub spec fn sum_of_totals(grouping: Grouping) -> F64 {
   math.exact_sum(grouping.totals.map(each => each.1))
 }
 
@@ -178,6 +188,14 @@ fn check_agreement(groupings: [Grouping]) {
   too_large = totals.filter(each => each.total * (1.0 - rounding_allowance) > smallest.total)
   largest = too_large.max_by(each => each.total) else return
   fail Refusal.totals_disagree(smallest, largest)
+}
+
+// Weights that average 1 go by each total's share of its grand total.
+pub fn check_shares(groupings: [Grouping]) {
+  claim succeeds == validity.have_shares(groupings)
+
+  if groupings.is_empty() { fail Refusal.no_groupings }
+  if groupings.any(each => grand_total(each).total == 0.0) { fail Refusal.zero_grand_total }
 }
 
 fn grand_total(grouping: Grouping) -> GrandTotal {

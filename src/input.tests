@@ -86,3 +86,9 @@ test message {
   :wrong_category_count(7)         => "record 7 doesn't have one category for each grouping"
   :caps_contradict(7)              => "no weight for record 7 is within both the weight caps and the factor caps"
 }
+
+expect message(:no_groupings)
+  == "weights that average 1 need shares to go by, but there are no groupings"
+
+expect message(:zero_grand_total)
+  == "weights that average 1 need shares to go by, but the grand total is zero"

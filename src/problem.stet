@@ -41,6 +41,7 @@ pub fn Problem.new(records: [Record], groupings: [Grouping], options: Options) -
 
   input.check_options(options)
   input.check_groupings(groupings)
+  if options.average_one { input.check_shares(groupings) }
   input.check_records(records, groupings.size)
   var ranges = input.allowed_ranges(records, options.caps)
 

@@ -7,6 +7,7 @@ import ./input { Caps, Grouping, Options, Record }
 pub spec fn is_valid(records: [Record], groupings: [Grouping], options: Options) -> Bool {
   are_valid_options(options)
     and are_valid_groupings(groupings)
+    and (not options.average_one or have_shares(groupings))
     and are_valid_records(records, groupings.size)
     and leaves_room(options.caps, records)
     and every column, grouping in groupings {
@@ -34,6 +35,10 @@ pub spec fn has_valid_totals(grouping: Grouping) -> Bool {
   input.has_distinct_categories(grouping)
     and every row in grouping.totals { row.1.is_finite() and row.1 >= 0.0 }
     and every code in grouping.unanswered_codes { not has_total(grouping, code) }
+}
+
+pub spec fn have_shares(groupings: [Grouping]) -> Bool {
+  groupings.size > 0 and every grouping in groupings { input.sum_of_totals(grouping) != 0.0 }
 }
 
 pub spec fn are_valid_records(records: [Record], grouping_count: Int) -> Bool {
