@@ -126,7 +126,7 @@ fn minimum_cut(rows: Margin, columns: Margin, cells: [Cell]) -> List<Bool> {
   }
 
   // Supply is rounded down and all else up, so that rounding alone never blocks a row.
-  total = rows.grand_total()
+  total = rows.grand_total
   var edges = List<(Int, Int)>(), capacities = List<u32>()
   for node, amount in unmet {
     units = amount / total * whole

@@ -21,6 +21,14 @@ pub data Target {
   known_total: F64,
   // Only a conflict has targets that cover both categories and the unanswered.
   includes_unanswered: Bool = false,
+  // Whether `total` was made smaller to leave the unanswered their share.
+  makes_room_for_unanswered: Bool = false,
+}
+
+// A positive total never rounds to zero, which would count as met even with no records.
+internal fn Target.scale_to(edit self, total: F64) {
+  if @known_total == 0.0 { return }
+  @total = if total > 0.0 { total } else { 5e-324 }
 }
 
 Target is Shown {
@@ -35,7 +43,8 @@ Target is Shown {
 // zero are in no group.
 pub data Group { target: Target, members: List<Size> }
 
-pub data Margin { groups: List<Group>, merges: List<Merge> }
+// `grand_total` is what the weights should add up to. So do the targets, unless nobody answered.
+pub data Margin { groups: List<Group>, merges: List<Merge>, grand_total: F64 }
 
 // A number for each group of each margin.
 pub type ByGroup = List<List<F64>>
@@ -136,7 +145,8 @@ pub fn Margin.new(records: [Record], grouping: Grouping, column: Size) -> Margin
     )
   }
 
-  Margin { groups, merges: plan.merges }
+  grand_total = math.exact_sum(groups.map(group => group.target.known_total))
+  Margin { groups, merges: plan.merges, grand_total }
 }
 
 // `members` has the records of each of the grouping's categories, and `set` says which of those
@@ -202,12 +212,8 @@ pub fn Margin.combined(self, is_chosen: [Bool]) -> Target? {
     total: math.exact_sum(chosen.map(target => target.total)),
     known_total: math.exact_sum(chosen.map(target => target.known_total)),
     includes_unanswered: chosen.any(target => target.includes_unanswered),
+    makes_room_for_unanswered: chosen.any(target => target.makes_room_for_unanswered),
   }
-}
-
-// The targets add up to this too, unless nobody answered.
-pub fn Margin.grand_total(self) -> F64 {
-  math.exact_sum(@groups.map(group => group.target.known_total))
 }
 
 pub fn Margin.totals(self) -> List<F64> {
@@ -245,6 +251,6 @@ pub fn Margin.nearest_totals(self, ranges: [Range]) -> List<F64> {
   })
 
   are_in_reach = items.all(item => item.at(1.0) == item.uncapped)
-  factor = if are_in_reach { 1.0 } else { scaling.factor_for(items, @grand_total()) }
+  factor = if are_in_reach { 1.0 } else { scaling.factor_for(items, @grand_total) }
   items.map(item => item.at(factor))
 }

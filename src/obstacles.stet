@@ -48,7 +48,8 @@ fn needs(target: Target) -> Text { "{target} needs {amount_of(target)}" }
 // The caller wouldn't recognize a scaled target, so it comes with its known total.
 fn amount_of(target: Target) -> Text {
   (total, known) = (tidy(target.total), tidy(target.known_total))
-  if target.categories.is_empty() or not allows_for_unanswered(target) {
+  if target.categories.is_empty()
+      or (target.total == target.known_total and not target.includes_unanswered) {
     "{total}"
   } else if target.includes_unanswered {
     "{total}, for the unanswered and a known total of {known}"
@@ -68,7 +69,7 @@ fn beside_unanswered(hardest: [Target]) -> Text {
 }
 
 fn allows_for_unanswered(target: Target) -> Bool {
-  target.includes_unanswered or target.total != target.known_total
+  target.includes_unanswered or target.makes_room_for_unanswered
 }
 
 fn held_down(pinned: Int) -> Text {

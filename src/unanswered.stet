@@ -51,7 +51,7 @@ pub fn Split.new(
   )
 
   // The caller didn't choose this target, so the caps shouldn't make it an obstacle.
-  grand_total = answered.grand_total()
+  grand_total = answered.grand_total
   wanted = grand_total * share
   nearest = margin.reach_of(members, ranges).hold(wanted)
   (unanswered, factor) = if nearest != wanted and nearest < grand_total {
@@ -92,7 +92,9 @@ pub fn make_room(edit answered: Margin, name: Text, take members: List<Size>, sp
   }
 
   for edit group in answered.groups {
-    group.target.total = scaled(group.target.known_total, split.factor)
+    before = group.target.total
+    group.target.scale_to(before * split.factor)
+    group.target.makes_room_for_unanswered = group.target.total != before
   }
 
   target = Target {
@@ -104,11 +106,4 @@ pub fn make_room(edit answered: Margin, name: Text, take members: List<Size>, sp
   }
 
   answered.groups.push(Group { target, members })
-}
-
-// A positive total never rounds to zero, which would count as met even with no records.
-fn scaled(known_total: F64, factor: F64) -> F64 {
-  if known_total == 0.0 { return known_total }
-  total = known_total * factor
-  if total > 0.0 { total } else { 5e-324 }
 }

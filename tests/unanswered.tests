@@ -33,6 +33,7 @@ test "the unanswered keep their share, and the known mix applies to the rest" {
   expect are_near(fit.weights, [45.0, 15.0, 15.0, 25.0])
   expect targets(fit) == ["age 'young' 45 60 1", "age 'old' 30 40 2", "age unanswered 25 0 1"]
   expect fit.gaps.map(gap => gap.target.includes_unanswered) == [false, false, true]
+  expect fit.gaps.map(gap => gap.target.makes_room_for_unanswered) == [true, true, false]
   expect are_near(fit.gaps.map(gap => gap.achieved), [45.0, 30.0, 25.0])
 }
 
@@ -274,6 +275,15 @@ test "a tangle says which of its groupings have unanswered records" {
     "the totals for cat, dog, fish can't all be met together "
       + "while the unanswered in cat keep their share; "
       + "the hardest to reach are cat unanswered, dog 'yes', fish 'yes'",
+  ]
+}
+
+test "it says so too when it names one of their categories" {
+  records = people(["yes no no", "no yes no", "no no yes", "no no no", "- yes no"])
+  expect explanations(rake(records, pets())) == [
+    "the totals for cat, dog, fish can't all be met together "
+      + "while the unanswered in cat keep their share; "
+      + "the hardest to reach are cat 'yes', dog 'yes', fish 'yes'",
   ]
 }
 
