@@ -198,7 +198,7 @@ pub fn check_shares(groupings: [Grouping]) {
   if groupings.any(each => grand_total(each).total == 0.0) { fail Refusal.zero_grand_total }
 }
 
-fn grand_total(grouping: Grouping) -> GrandTotal {
+pub fn grand_total(grouping: Grouping) -> GrandTotal {
   claim identical(result.total, sum_of_totals(grouping))
 
   total = math.exact_sum(grouping.totals.map(((_, each)) => each))

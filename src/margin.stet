@@ -15,7 +15,8 @@ pub data Target {
   grouping: Text,
   // There are several if they were merged, and none if the target is just for the unanswered.
   categories: List<Text>,
-  // What's fitted. It's the known total, unless the grouping has unanswered records.
+  // What's fitted. It's the known total, unless the grouping has unanswered records or the weights
+  // are to average 1.
   total: F64,
   // The sum of the caller's totals for the categories.
   known_total: F64,

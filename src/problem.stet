@@ -1,5 +1,6 @@
 // The caller's input, checked and put in the form that the fit works on.
 
+import ./averaging
 import ./input { Caps, Grouping, Options, Record }
 import ./margin { Margin }
 import ./rules
@@ -50,6 +51,13 @@ pub fn Problem.new(records: [Record], groupings: [Grouping], options: Options) -
 
   starts = records.map(record => record.weight.abs())  // This turns -0.0 into 0.0.
   is_held_down = pin_zero_targets(margins, edit ranges)
+
+  // If no record counts, there's nothing to average, and the targets stay as they are.
+  counted = if options.average_one { averaging.count(starts, is_held_down) } else { 0 }
+  if counted > 0 {
+    for column, edit each in margins { averaging.share_out(edit each, groupings[column], counted) }
+  }
+
   add_unanswered(edit margins, records, groupings, starts, is_held_down, ranges)
 
   // The unanswered can have a target of zero too, as when the grand total is zero.

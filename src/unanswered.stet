@@ -28,7 +28,7 @@ pub fn find(records: [Record], grouping: Grouping, column: Size) -> List<Size> {
   members
 }
 
-// How a grand total is divided: the unanswered's target, and the factor for the known totals.
+// How a grand total is divided: the unanswered's target, and the factor for the other targets.
 pub data Split { unanswered: F64, factor: F64 }
 
 // `members` are the unanswered, and `answered` is the margin of the other records. Those that are
@@ -60,7 +60,7 @@ pub fn Split.new(
     (wanted, rest)
   }
 
-  // If nobody answered, the known totals stay as they are, to be named as unreachable.
+  // If nobody answered, the targets stay as they are, to be named as unreachable.
   Split { unanswered, factor: if others.is_empty() { 1.0 } else { factor } }
 }
 
@@ -75,7 +75,7 @@ fn shares(first: [F64], second: [F64]) -> (F64, F64) {
   (a / (a + b), b / (a + b))
 }
 
-// Scales the margin's known totals, and adds a last group for the unanswered.
+// Scales the margin's targets, and adds a last group for the unanswered.
 pub fn make_room(edit answered: Margin, name: Text, take members: List<Size>, split: Split) {
   claim every count: Int {
     if (old answered).is_within(count) and every record in members { record < count } {

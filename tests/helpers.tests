@@ -43,3 +43,24 @@ pub fn are_near(actual: [F64], expected: [F64], tolerance: F64 = 1e-4) -> Bool {
 
   true
 }
+
+// Makes records that start at 1, from rows such as "young north". A "-" stands for "".
+pub fn people(rows: [Str]) -> List<Record> {
+  var records = sample(rows.map(row => (row, 1.0)))
+  for edit record in records {
+    for edit category in record.categories {
+      if category == "-" { category.clear() }
+    }
+  }
+
+  records
+}
+
+pub fn skippable(grouping: Grouping) -> Grouping { Grouping { ..grouping, unanswered_codes: [""] } }
+
+// Each gap's name, target, known total and count of records.
+pub fn targets(fit: Fit) -> List<Text> {
+  fit.gaps.map(gap => {
+    "{gap.target} {gap.target.total.round_to(9)} {gap.target.known_total} {gap.records}"
+  })
+}

@@ -1,31 +1,12 @@
-import raking { Caps, Fallback, Fit, Grouping, Options, Record, rake }
-import ./helpers { age, are_near, explanations, matched, region, sample, yes_no }
-
-// Makes records that start at 1, from rows such as "young north". A "-" stands for "".
-fn people(rows: [Str]) -> List<Record> {
-  var records = sample(rows.map(row => (row, 1.0)))
-  for edit record in records {
-    for edit category in record.categories {
-      if category == "-" { category.clear() }
-    }
-  }
-
-  records
+import raking { Caps, Fallback, Grouping, Options, Record, rake }
+import ./helpers {
+  age, are_near, explanations, matched, people, region, sample, skippable, targets, yes_no,
 }
-
-fn skippable(grouping: Grouping) -> Grouping { Grouping { ..grouping, unanswered_codes: [""] } }
 
 fn ages() -> Grouping { skippable(age(60.0, 40.0)) }
 
 fn residence() -> Grouping {
   Grouping { name: "residence", totals: [("home", 100.0), ("abroad", 0.0)] }
-}
-
-// Each gap's name, target, known total and count of records.
-fn targets(fit: Fit) -> List<Text> {
-  fit.gaps.map(gap => {
-    "{gap.target} {gap.target.total.round_to(9)} {gap.target.known_total} {gap.records}"
-  })
 }
 
 test "the unanswered keep their share, and the known mix applies to the rest" {
