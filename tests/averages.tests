@@ -1,6 +1,6 @@
-import raking { Fallback, Grouping, Options, Record, rake }
+import raking { Caps, Fallback, Grouping, Options, Record, rake }
 import ./helpers {
-  age, are_near, explanations, matched, people, region, sample, skippable, square, targets,
+  age, are_near, explanations, matched, people, region, sample, skippable, square, targets, yes_no,
 }
 
 const averaged = Options { average_one: true }
@@ -88,4 +88,122 @@ test "nor has one with a grand total of zero" {
 test "grand totals still have to agree, though their shares would" {
   other = each(region(60.0, 40.0), region(0.0, 0.0))
   expect rake(square(), [age(600.0, 400.0), other], averaged) fails :totals_disagree(..)
+}
+
+fn capped(caps: Caps) -> Options { Options { ..averaged, caps } }
+
+test "the caps apply to the weights that are returned" {
+  records = sample([("young", 1.0), ("young", 9.0), ("old", 1.0), ("old", 1.0), ("old", 1.0)])
+  fit = matched(rake(records, [ages()], capped(Caps { min_weight: 0.5, max_weight: 2.0 })))
+  expect are_near(fit.weights, [1.0, 2.0, 2.0 / 3.0, 2.0 / 3.0, 2.0 / 3.0])
+}
+
+test "a factor is a multiple of the starting weight as it was given" {
+  options = capped(Caps { min_factor: 0.5, max_factor: 2.0 })
+  expect are_near(matched(rake(people(["young", "old"]), [ages()], options)).weights, [1.2, 0.8])
+  expect explanations(rake(sample([("young", 500.0), ("old", 1.0)]), [ages()], options))
+    == ["age 'young' needs 1.2, of a known total of 600, but the caps allow no less than 250"]
+}
+
+test "the rest of a grouping makes up the number of records, if a target is over the caps" {
+  records = people(["young", "old", "old", "old", "old"])
+  outcome = rake(records, [ages()], capped(Caps { max_weight: 2.0 }))
+  expect explanations(outcome)
+    == ["age 'young' needs 3, of a known total of 600, but the caps allow at most 2"]
+  expect are_near(outcome.best_effort().weights, [2.0, 0.75, 0.75, 0.75, 0.75])
+}
+
+test "a record that's held down doesn't count, even if it has a floor" {
+  records = people(["young home", "old home", "old abroad"])
+  outcome = rake(records, [ages(), residence()], capped(Caps { min_weight: 0.1 }))
+  expect explanations(outcome)
+    == ["residence 'abroad' needs 0, but the caps allow no less than 0.1"]
+  expect are_near(outcome.best_effort().weights, [1.2, 0.7, 0.1])
+}
+
+test "a record counts if its total of zero is merged with a positive one" {
+  fallbacks: List<Fallback> = [Fallback { from: "abroad", into: "home" }]
+  groupings = [ages(), Grouping { ..residence(), fallbacks, min_records: 2 }]
+  fit = matched(rake(people(["young home", "old home", "old abroad"]), groupings, averaged))
+  expect are_near(fit.weights, [1.8, 0.6, 0.6])
+}
+
+test "the unanswered's target is moved for the caps on the same scale" {
+  var records = people(["young", "young", "old", "old", "-"])
+  records[4].weight = 4.0
+  fit = matched(rake(records, [skippable(ages())], capped(Caps { max_weight: 1.5 })))
+  expect targets(fit) == ["age 'young' 2.1 600 2", "age 'old' 1.4 400 2", "age unanswered 1.5 0 1"]
+}
+
+test "the unanswered count even if their share rounds to zero" {
+  records =
+    sample([("young", 1e300), ("old", 1e300)]) + [Record { categories: [""], weight: 1e-300 }]
+  expect are_near(matched(rake(records, [skippable(ages())], averaged)).weights, [1.8, 1.2, 0.0])
+}
+
+test "if nobody answered, the known totals are named on the same scale as the weights" {
+  outcome =
+    rake(people(["- north", "- south"]), [skippable(ages()), region(700.0, 300.0)], averaged)
+  expect explanations(outcome) == [
+    "age 'young' needs 1.2, of a known total of 600, but has no records",
+    "age 'old' needs 0.8, of a known total of 400, but has no records",
+  ]
+  expect are_near(outcome.best_effort().weights, [1.4, 0.6])
+}
+
+test "a conflict is found on the same scale, however large the population is" {
+  unit = each(1.0, 1e12)
+  records = people(["young north", "old north", "old south"])
+  groupings = [age(600.0 * unit, 400.0 * unit), region(500.0 * unit, 500.0 * unit)]
+  expect explanations(rake(records, groupings, averaged)) == [
+    "age 'young' needs 1.8, of a known total of {600.0 * unit}, "
+      + "but can reach at most 1.5 while region 'north' totals 1.5, of a known total of {500.0 * unit}",
+  ]
+}
+
+test "a tangle only speaks of the unanswered where there are some" {
+  records = people(["yes no no", "no yes no", "no no yes", "no no no"])
+  pets = ["cat", "dog", "fish"].map(pet => skippable(yes_no(pet, 400.0, 600.0)))
+  expect explanations(rake(records, pets, averaged)) == [
+    "the totals for cat, dog, fish can't all be met together; "
+      + "the hardest to reach are cat 'yes', dog 'yes', fish 'yes'",
+  ]
+  expect explanations(rake(records + people(["- yes no"]), pets, averaged)) == [
+    "the totals for cat, dog, fish can't all be met together "
+      + "while the unanswered in cat keep their share; "
+      + "the hardest to reach are cat 'yes', dog 'yes', fish 'yes'",
+  ]
+}
+
+test "the shares are right for totals of any size" {
+  unit = each(5e-324, 1e-300, 1e300, 3e307)
+  fit = matched(rake(people(["young", "old", "old"]), [age(3.0 * unit, 2.0 * unit)], averaged))
+  expect are_near(fit.weights, [1.8, 0.6, 0.6], 1e-12)
+}
+
+test "so are they if a merge rounds up a grand total that only just fits" {
+  (half, step) = (F64(2).powi(1023), F64(2).powi(971))
+  grouping = Grouping {
+    name: "age",
+    totals: [("teen", 0.75 * step), ("young", half), ("old", half - 1.5 * step)],
+    fallbacks: [Fallback { from: "teen", into: "young" }],
+  }
+
+  fit = matched(rake(people(["young", "old", "old"]), [grouping], averaged))
+  expect are_near(fit.weights, [1.5, 0.75, 0.75])
+}
+
+test "a positive known total with no records is named, however small its share is" {
+  outcome = rake(people(["old"]), [age(1e-300, 1e300)], averaged)
+  expect outcome is :unreachable(_, [:no_records(target)]) and target.known_total == 1e-300
+}
+
+test "a record counts however small its category's share is" {
+  outcome = rake(people(["young", "old"]), [age(1e-300, 1e300)], averaged)
+  expect outcome.best_effort().weights[1] == 2.0
+}
+
+test "whole totals that add up to the number of records are left as they are" {
+  records = people(["young"]) + List.filled(48, Record { categories: ["old"] })
+  expect rake(records, [age(1.0, 48.0)], averaged) == rake(records, [age(1.0, 48.0)])
 }
