@@ -207,3 +207,10 @@ test "whole totals that add up to the number of records are left as they are" {
   records = people(["young"]) + List.filled(48, Record { categories: ["old"] })
   expect rake(records, [age(1.0, 48.0)], averaged) == rake(records, [age(1.0, 48.0)])
 }
+
+test "the unanswered's target isn't moved to the whole number of records" {
+  records = people(["young", "old", "-", "-"])
+  outcome = rake(records, [skippable(ages())], capped(Caps { min_weight: 2.0 }))
+  expect targets(outcome.best_effort())
+    == ["age 'young' 1.2 600 1", "age 'old' 0.8 400 1", "age unanswered 2 0 2"]
+}

@@ -34,7 +34,7 @@ fn expect_true_total(survey: Survey, fit: Fit, target: Target) {
   expect rows.size == target.categories.size and rows.sum(row => row.1) == target.known_total
 
   gaps = fit.gaps.filter(gap => gap.target.grouping == grouping.name)
-  if gaps.any(gap => gap.target.includes_unanswered) {
+  if survey.average_one or gaps.any(gap => gap.target.includes_unanswered) {
     covered = gaps.filter(gap => match gap.target.categories.first() {
       some(category) => target.categories.has(category)
       none => target.includes_unanswered
@@ -49,11 +49,13 @@ fn expect_true_total(survey: Survey, fit: Fit, target: Target) {
 // The weights and caps are halves and quarters, so these sums are exact.
 test "the numbers in an obstacle come from the caller's records, caps and totals" (seed: u32) {
   var rng = random.new(seed)
-  has_skips = each(false, true)
+  (has_skips, wants_average) = (each(false, true), each(false, true))
   for _ in 0..20 {
     var survey = surveys.any_survey(edit rng)
     if has_skips { surveys.skip_questions(edit rng, edit survey) }
-    outcome = rake(survey.records, survey.groupings, Options { caps: survey.caps, max_rounds: 100 })
+    survey.average_one = wants_average and survey.groupings[0].totals.any(row => row.1 > 0.0)
+    options = Options { caps: survey.caps, max_rounds: 100, average_one: survey.average_one }
+    outcome = rake(survey.records, survey.groupings, options)
     :unreachable(fit, obstacles) = outcome else continue
     for obstacle in obstacles { expect_true_obstacle(survey, fit, obstacle) }
     if obstacles.any(each => each is :tangle(_)) { expect obstacles.size == 1 }
@@ -180,6 +182,22 @@ test "totals that some weights have are never called unreachable, at any scale o
     }
 
     options = Options { caps: survey.caps, tolerance: 0.0, max_rounds: rng.between(1, 60) }
+    expect rake(survey.records, survey.groupings, options) is not :unreachable(..)
+  }
+}
+
+test "nor are their shares, when the weights are to average 1" (seed: u32) {
+  var rng = random.new(seed)
+  for unit in [1e-290, 0.1, 1.0 / 3.0, 7e9, 1e290] {
+    var survey = surveys.reachable(edit rng, [0.0, 0.0, 0.1, 1.0, 1.0])
+    if survey.groupings[0].totals.all(row => row.1 == 0.0) { continue }
+    for edit grouping in survey.groupings {
+      for edit row in grouping.totals { row.1 *= unit }
+      surveys.allow_merges(edit rng, edit grouping)
+    }
+
+    // The survey's caps are on the scale of its totals.
+    options = Options { tolerance: 0.0, max_rounds: rng.between(1, 60), average_one: true }
     expect rake(survey.records, survey.groupings, options) is not :unreachable(..)
   }
 }

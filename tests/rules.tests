@@ -171,7 +171,9 @@ test "numbers at the ends of an F64's range give finite weights within the caps"
   ][rng.below(3)]
   var survey = Survey { records, groupings, caps }
   if each(false, true) { surveys.skip_questions(edit rng, edit survey) }
-  fit = rake(survey.records, survey.groupings, Options { caps, max_rounds: 10 }).best_effort()
+  average_one = each(false, true) and totals.any(total => total > 0.0)
+  options = Options { caps, max_rounds: 10, average_one }
+  fit = rake(survey.records, survey.groupings, options).best_effort()
   expect_caps(survey, fit.weights)
   expect fit.gaps.all(gap => gap.target.total.is_finite() and gap.target.total >= 0.0)
   expect 0.0 <= fit.effective_sample_size <= F64(records.size)

@@ -1,6 +1,7 @@
-// Tries the rules for the unanswered on made-up surveys, against a plain model of the targets.
+// Tries the rules for the unanswered, and for weights that average 1, on made-up surveys, against a
+// plain model of the targets.
 
-import raking { Fit, Grouping, Options, Outcome, Record, rake }
+import raking { Caps, Fit, Grouping, Options, Outcome, Record, rake }
 import random { Rng }
 import ./helpers { are_near }
 import ./surveys { Survey, codes, least, most, names, total_of }
@@ -17,8 +18,18 @@ fn some_survey(edit rng: Rng) -> Survey {
   survey
 }
 
+// A survey that asks for weights that average 1, or none if it has no shares to go by.
+fn averaged_survey(edit rng: Rng) -> Survey? {
+  var survey = Survey { ..some_survey(edit rng), average_one: true }
+  if rng.chance(0.5) { survey.caps = Caps { max_weight: [2.0, 4.0][rng.below(2)] } }
+  if known_total(survey.groupings[0], names) > 0.0 { return survey }
+  expect raked(survey) fails :zero_grand_total
+  none
+}
+
 fn raked(survey: Survey) -> Outcome {
-  rake(survey.records, survey.groupings, Options { caps: survey.caps, max_rounds: 100 })
+  options = Options { caps: survey.caps, max_rounds: 100, average_one: survey.average_one }
+  rake(survey.records, survey.groupings, options)
 }
 
 fn known_total(grouping: Grouping, categories: [Text]) -> F64 {
@@ -42,10 +53,21 @@ fn is_held_down(survey: Survey, fit: Fit, record: Record) -> Bool {
   false
 }
 
+fn counts(survey: Survey, fit: Fit, record: Record) -> Bool {
+  record.weight > 0.0 and not is_held_down(survey, fit, record)
+}
+
 // Returns a grouping's targets, with the unanswered's last if there are any.
 fn model_targets(survey: Survey, fit: Fit, column: Size) -> List<F64> {
   grouping = survey.groupings[column]
-  known = merged_sets(fit, grouping).map(set => known_total(grouping, set))
+  var known = merged_sets(fit, grouping).map(set => known_total(grouping, set))
+  var grand_total = known.sum()
+  counted = survey.records.count(record => counts(survey, fit, record))
+  if survey.average_one and counted > 0 {
+    known = known.map(total => total / grand_total * F64(counted))
+    grand_total = F64(counted)
+  }
+
   var count = 0, unanswered = 0.0, answered = 0.0, low = 0.0, high = 0.0
   for record in survey.records.filter(each => each.weight > 0.0) {
     is_held = is_held_down(survey, fit, record)
@@ -65,7 +87,6 @@ fn model_targets(survey: Survey, fit: Fit, column: Size) -> List<F64> {
   }
 
   if count == 0 { return known }
-  grand_total = known.sum()
   var target = if unanswered == 0.0 {
     0.0
   } else {
@@ -77,29 +98,32 @@ fn model_targets(survey: Survey, fit: Fit, column: Size) -> List<F64> {
   known.map(total => total * (grand_total - target) / grand_total) + [target]
 }
 
-test "the targets are those of a plain model, and the gaps are true" (seed: u32) {
-  var rng = random.new(seed)
-  for _ in 0..10 {
-    survey = some_survey(edit rng)
-    fit = raked(survey).best_effort()
-    for column, grouping in survey.groupings {
-      gaps = fit.gaps.filter(gap => gap.target.grouping == grouping.name)
-      expect are_near(gaps.map(gap => gap.target.total), model_targets(survey, fit, column), 1e-11)
-      for index, gap in gaps {
-        is_theirs = gap.target.includes_unanswered
-        categories = if is_theirs { codes } else { gap.target.categories }
-        expect not is_theirs or (index == gaps.size - 1 and gap.target.categories.is_empty())
-        expect gap.target.known_total.is_near(known_total(grouping, categories), 1e-12)
-        expect gap.achieved.is_near(
-          total_of(survey.records, fit.weights, column, categories),
-          1e-11,
-        )
-        expect gap.records == survey.records.count(
-          each => each.weight > 0.0 and categories.has(each.categories[column])
-        )
-      }
+fn expect_true_gaps(survey: Survey) {
+  fit = raked(survey).best_effort()
+  for column, grouping in survey.groupings {
+    gaps = fit.gaps.filter(gap => gap.target.grouping == grouping.name)
+    expect are_near(gaps.map(gap => gap.target.total), model_targets(survey, fit, column), 1e-11)
+    for index, gap in gaps {
+      is_theirs = gap.target.includes_unanswered
+      categories = if is_theirs { codes } else { gap.target.categories }
+      expect not is_theirs or (index == gaps.size - 1 and gap.target.categories.is_empty())
+      expect gap.target.known_total.is_near(known_total(grouping, categories), 1e-12)
+      expect gap.achieved.is_near(total_of(survey.records, fit.weights, column, categories), 1e-11)
+      expect gap.records == survey.records.count(
+        each => each.weight > 0.0 and categories.has(each.categories[column])
+      )
     }
   }
+}
+
+test "the targets are those of a plain model, and the gaps are true" (seed: u32) {
+  var rng = random.new(seed)
+  for _ in 0..10 { expect_true_gaps(some_survey(edit rng)) }
+}
+
+test "so are they when the weights average 1" (seed: u32) {
+  var rng = random.new(seed)
+  for _ in 0..10 { expect_true_gaps(averaged_survey(edit rng) else continue) }
 }
 
 test "a match has the grand total, and the known mix among those who answered" (seed: u32) {
@@ -184,5 +208,66 @@ test "codes change nothing if only records that start at zero have them" (seed: 
     }
 
     expect raked(survey) == expected
+  }
+}
+
+test "in a match, the records that count average 1, and have the known mix" (seed: u32) {
+  var rng = random.new(seed)
+  for _ in 0..10 {
+    survey = averaged_survey(edit rng) else continue
+    :matched(fit) = raked(survey) else continue
+    var weights = List<F64>()
+    for index, record in survey.records {
+      if counts(survey, fit, record) {
+        weights.push(fit.weights[index])
+      } else {
+        expect fit.weights[index] == 0.0
+      }
+    }
+
+    expect (weights.sum() / F64(weights.size)).is_near(1.0, 1.001e-6)
+    for column, grouping in survey.groupings {
+      answered = total_of(survey.records, fit.weights, column, names)
+      for set in merged_sets(fit, grouping) {
+        share = known_total(grouping, set) / known_total(grouping, names)
+        expect (total_of(survey.records, fit.weights, column, set) / answered).is_near(
+          share,
+          2.001e-6 * share,
+        )
+      }
+    }
+  }
+}
+
+test "averaging 1 changes no merge, and nothing at all if no record counts" (seed: u32) {
+  var rng = random.new(seed)
+  for _ in 0..10 {
+    survey = averaged_survey(edit rng) else continue
+    (outcome, plain) = (raked(survey), raked(Survey { ..survey, average_one: false }))
+    fit = plain.best_effort()
+    expect outcome.best_effort().merges == fit.merges
+    if not survey.records.any(record => counts(survey, fit, record)) { expect outcome == plain }
+  }
+}
+
+test "averaging 1 gives the same answer as totals that are scaled down by hand" (seed: u32) {
+  var rng = random.new(seed)
+  for _ in 0..10 {
+    survey = averaged_survey(edit rng) else continue
+    outcome = raked(survey)
+    fit = outcome.best_effort()
+    counted = survey.records.count(record => counts(survey, fit, record))
+    if counted == 0 { continue }
+
+    var by_hand = Survey { ..survey, average_one: false }
+    for edit grouping in by_hand.groupings {
+      grand_total = known_total(grouping, names)
+      for edit row in grouping.totals { row.1 = row.1 / grand_total * F64(counted) }
+    }
+
+    expected = raked(by_hand)
+    expect (outcome is :matched(_)) == (expected is :matched(_))
+    expect (outcome is :unreachable(..)) == (expected is :unreachable(..))
+    if outcome is :matched(_) { expect are_near(fit.weights, expected.best_effort().weights) }
   }
 }

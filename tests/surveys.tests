@@ -3,7 +3,12 @@
 import raking { Caps, Fallback, Grouping, Record }
 import random { Rng }
 
-pub data Survey { records: List<Record>, groupings: List<Grouping>, caps: Caps }
+pub data Survey {
+  records: List<Record>,
+  groupings: List<Grouping>,
+  caps: Caps,
+  average_one: Bool = false,
+}
 
 pub const names: List<Text> = ["a", "b", "c"]
 pub const codes: List<Text> = ["", "refused"]
