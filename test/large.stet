@@ -1,5 +1,5 @@
 // Rakes a large survey in five groupings, with caps that can be met and with caps that can't, and
-// then with some of its questions unanswered.
+// then to a mean weight of 1, and with some of its questions unanswered.
 
 import raking { Caps, Grouping, Options, Record, rake }
 import random
@@ -34,6 +34,22 @@ fn groupings() -> List<Grouping> {
   })
 }
 
+// With a population 300 times the sample's size, the weights should be the `expected` ones.
+fn rake_to_average_one(sample: [Record], take totals: List<Grouping>, expected: [F64]) {
+  for edit grouping in totals {
+    for edit row in grouping.totals { row.1 *= 300.0 }
+  }
+
+  options = Options { caps: Caps { min_weight: 0.1, max_weight: 5.0 }, average_one: true }
+  :matched(fit) = rake(sample, totals, options) else panic("the shares should be met")
+  if not (fit.weights.sum() / F64(record_count)).is_near(1.0, 1e-6) { panic("the mean isn't 1") }
+  for index, weight in fit.weights {
+    if not weight.is_near(expected[index], 1e-4) {
+      panic("a weight depends on the population's size")
+    }
+  }
+}
+
 // Leaves from 1% to 5% of each question unanswered.
 fn rake_with_skips(take sample: List<Record>, take totals: List<Grouping>) {
   var rng = random.new(2)
@@ -65,5 +81,6 @@ fn main() {
   :unreachable(nearest, [:tangle(_)]) = tight else panic("tight caps should make a tangle")
   if nearest.rounds > 50 { panic("it took {nearest.rounds} rounds to give up") }
   Console.print("matched in {fit.rounds} rounds, and gave up in {nearest.rounds}")
+  rake_to_average_one(sample, totals, fit.weights)
   rake_with_skips(sample, totals)
 }
