@@ -54,9 +54,19 @@ pub fn rake(records: [Record], groupings: [Grouping], options: Options = Options
   claim succeeds == validity.is_valid(records, groupings, options)
 
   // Each category has a gap, with its known total and the weights of its records, and so do each
-  // grouping's unanswered, if there are any. If there aren't, the targets are the known totals.
+  // grouping's unanswered, if there are any. If there aren't, the targets are the known totals,
+  // or with `average_one` their shares of the number of records that count, if any do.
   claim if succeeds {
-    rules.has_true_gaps(result.best_effort(), records, groupings)
+    rules.has_true_gaps(
+      result.best_effort(),
+      records,
+      groupings,
+      if options.average_one {
+        rules.records_that_count(result.best_effort(), records, groupings)
+      } else {
+        0
+      },
+    )
   }
 
   // The merges that are reported are just those that the fallbacks call for, and categories share a
@@ -94,6 +104,7 @@ pub fn rake(records: [Record], groupings: [Grouping], options: Options = Options
     solution.rounds,
     proof_only(records),
     proof_only(groupings),
+    proof_only(options.average_one),
   )
   if fit.gaps.all(gap => gap.is_within(options.tolerance)) { return :matched(fit) }
 

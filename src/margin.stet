@@ -69,12 +69,14 @@ pub spec fn is_by_group(numbers: ByGroup, margins: [Margin]) -> Bool {
 
 // Says whether each category is in just one group, which has its total and its records, and the
 // groups come from the merges that the grouping calls for. If `unanswered` has any records, one
-// more group comes last, which has just those.
+// more group comes last, which has just those. `counted` is the number that takes the grand total's
+// place, or 0 if none does.
 pub spec fn Margin.stands_for(
   self,
   records: [Record],
   grouping: Grouping,
   column: Int,
+  counted: Int,
   unanswered: [Int],
 ) -> Bool {
   opaque
@@ -90,21 +92,54 @@ pub spec fn Margin.stands_for(
           rules.is_for_unanswered(group.target, grouping) and group.members == unanswered
         } else {
           rules.is_target_of(group.target, grouping)
-            and rules.follows_known_total(group.target, unanswered.size > 0)
+            and rules.follows_known_total(group.target, grouping, counted, unanswered.size > 0)
             and group.members == rules.records_toward(records, column, group.target)
         }
     }
 }
 
-pub spec fn stand_for(margins: [Margin], records: [Record], groupings: [Grouping]) -> Bool {
+pub spec fn stand_for(
+  margins: [Margin],
+  records: [Record],
+  groupings: [Grouping],
+  counted: Int,
+) -> Bool {
   margins.size == groupings.size and every column, grouping in groupings {
     margins[column].stands_for(
       records,
       grouping,
       column,
+      counted,
       rules.unanswered_in(records, grouping, column),
     )
   }
+}
+
+// Says whether the record is under a known total of zero.
+pub spec fn Margin.holds_down(self, record: Int) -> Bool {
+  any group in @groups { group.holds_down(record) }
+}
+
+pub spec fn Group.holds_down(self, record: Int) -> Bool {
+  not @target.includes_unanswered
+    and not @target.known_total > 0.0
+    and rules.is_among(record, @members)
+}
+
+pub spec fn hold_down(margins: [Margin], record: Int) -> Bool {
+  any each in margins { each.holds_down(record) }
+}
+
+// The number that takes the grand total's place, or 0 if none does.
+pub spec fn counted_in(margins: [Margin], records: [Record], average_one: Bool) -> Int {
+  opaque
+
+  claim average_one or result == 0
+
+  if not average_one { return 0 }
+  range_list(0, records.size).count(index => {
+    rules.starts_above_zero(records, index) and not hold_down(margins, index)
+  })
 }
 
 // Returns the margin of the records that answered. `column` is the grouping's position among each
@@ -116,7 +151,7 @@ pub fn Margin.new(records: [Record], grouping: Grouping, column: Size) -> Margin
   claim succeeds
     == (validity.knows_records(grouping, records, column) and validity.knows_fallbacks(grouping))
   claim if succeeds {
-    result.stands_for(records, grouping, column, []) and result.is_within(records.size)
+    result.stands_for(records, grouping, column, 0, []) and result.is_within(records.size)
   }
 
   members = input.members_by_category(records, grouping, column)
@@ -156,7 +191,8 @@ fn Group.new(grouping: Grouping, members: [List<Size>], set: [Size]) -> Group {
   proved require input.has_distinct_categories(grouping), members.size == grouping.totals.size
   proved require merging.is_set(set, members.size)
 
-  claim rules.is_target_of(result.target, grouping), rules.follows_known_total(result.target, false)
+  claim rules.is_target_of(result.target, grouping),
+    rules.follows_known_total(result.target, grouping, 0, false)
   claim result.target.categories == set.map(category => grouping.totals[category].0)
   claim every k, row in grouping.totals { result.target.categories.has(row.0) == set.has(k) }
   claim result.members == set.flat_map(category => members[category])

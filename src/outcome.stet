@@ -53,7 +53,7 @@ pub fn Gap.is_within(self, tolerance: F64) -> Bool {
   @achieved == @target.total or @difference().abs() / @target.total <= tolerance
 }
 
-// Reports how near the weights come to the margins' targets. `records` and `groupings` are what the
+// Reports how near the weights come to the margins' targets. The last three arguments are what the
 // margins were made from.
 pub fn report(
   margins: [Margin],
@@ -61,12 +61,20 @@ pub fn report(
   rounds: Int,
   records: ProofOnly<[Record]>,
   groupings: ProofOnly<[Grouping]>,
+  average_one: ProofOnly<Bool>,
 ) -> Fit {
-  proved require input.have_distinct_names(groupings), margin.stand_for(margins, records, groupings)
+  spec counted = margin.counted_in(margins, records, average_one)
+
+  proved require input.have_distinct_names(groupings),
+    margin.stand_for(margins, records, groupings, counted)
   proved require margin.are_within(margins, weights.size)
 
   claim identical(result.weights, weights), result.rounds == rounds
-  claim rules.has_true_gaps(result, records, groupings)
+  claim rules.has_true_gaps(result, records, groupings, counted)
+  claim if average_one {
+    counted == rules.records_that_count(result, records, groupings)
+  }
+
   claim rules.has_true_merges(result, records, groupings)
   claim every gap in result.gaps { gap.records > 0 or is_of_empty_group(gap, margins) }
 
@@ -79,8 +87,9 @@ pub fn report(
     rounds,
   }
 
-  proof reports_gaps(fit, gaps_by_margin, margins, records, groupings)
-  proof reports_merges(fit, margins, records, groupings)
+  proof reports_gaps(fit, gaps_by_margin, margins, records, groupings, counted)
+  proof reports_merges(fit, margins, records, groupings, counted)
+  proof reports_count(fit, margins, records, groupings, counted)
   proof reports_empty_groups(fit, gaps_by_margin, margins)
   fit
 }

@@ -1,8 +1,10 @@
 // The caller's input, checked and put in the form that the fit works on.
 
+part proofs/problem
+
 import ./averaging
 import ./input { Caps, Grouping, Options, Record }
-import ./margin { Margin }
+import ./margin { Group, Margin }
 import ./rules
 import ./scaling { Range }
 import ./unanswered { Split }
@@ -29,7 +31,15 @@ pub spec fn Problem.is_well_formed(self) -> Bool {
 
 pub fn Problem.new(records: [Record], groupings: [Grouping], options: Options) -> Problem {
   claim succeeds == validity.is_valid(records, groupings, options)
-  claim if succeeds { margin.stand_for(result.margins, records, groupings) }
+  claim if succeeds {
+    margin.stand_for(
+      result.margins,
+      records,
+      groupings,
+      margin.counted_in(result.margins, records, options.average_one),
+    )
+  }
+
   claim if succeeds {
     result.is_well_formed() and result.ranges.size == records.size
   }
@@ -54,11 +64,22 @@ pub fn Problem.new(records: [Record], groupings: [Grouping], options: Options) -
 
   // If no record counts, there's nothing to average, and the targets stay as they are.
   counted = if options.average_one { averaging.count(starts, is_held_down) } else { 0 }
+  proof counts_the_records(margins, records, starts, is_held_down)
+  spec before = margins
   if counted > 0 {
-    for column, edit each in margins { averaging.share_out(edit each, groupings[column], counted) }
+    share_out_all(edit margins, proof_only(records), groupings, counted)
   }
 
-  add_unanswered(edit margins, records, groupings, starts, is_held_down, ranges)
+  add_unanswered(
+    edit margins,
+    records,
+    groupings,
+    starts,
+    is_held_down,
+    ranges,
+    proof_only(counted),
+  )
+  proof count_is_kept(before, margins, records, options.average_one)
 
   // The unanswered can have a target of zero too, as when the grand total is zero.
   is_pinned = pin_zero_targets(margins, edit ranges)
@@ -72,6 +93,32 @@ pub fn Problem.unpinned_ranges(self) -> List<Range> {
   @starts.map(start => @caps.range_for(start))
 }
 
+// Gives each target its share of `counted`, in place of the grand total.
+fn share_out_all(
+  edit margins: [Margin],
+  records: ProofOnly<[Record]>,
+  groupings: [Grouping],
+  counted: Size,
+) {
+  proved require margins.size == groupings.size, margin.are_within(margins, records.size)
+  proved require every at, each in groupings { margins[at].stands_for(records, each, at, 0, []) }
+  proved require 0 < counted <= Size.max_items()
+
+  claim margin.are_within(margins, records.size)
+  claim every at, each in groupings { margins[at].stands_for(records, each, at, counted, []) }
+  claim every record: Int {
+    margin.hold_down(margins, record) == margin.hold_down(old margins, record)
+  }
+
+  for column, grouping in groupings {
+    invariant every at, each in groupings {
+      margins[at].stands_for(records, each, at, if at < column { counted } else { 0 }, [])
+    }
+
+    averaging.share_out(edit margins[column], grouping, counted)
+  }
+}
+
 // Gives each margin a group for its unanswered records, if it has any.
 fn add_unanswered(
   edit margins: [Margin],
@@ -80,15 +127,23 @@ fn add_unanswered(
   starts: [F64],
   is_held_down: [Bool],
   ranges: [Range],
+  counted: ProofOnly<Int>,
 ) {
   proved require margins.size == groupings.size, margin.are_within(margins, records.size)
-  proved require every at, each in groupings { margins[at].stands_for(records, each, at, []) }
+  proved require every at, each in groupings {
+    margins[at].stands_for(records, each, at, counted, [])
+  }
+
   proved require every record in records { record.categories.size == groupings.size }
   proved require starts.size == records.size,
     is_held_down.size == records.size,
     ranges.size == records.size
 
-  claim margin.stand_for(margins, records, groupings), margin.are_within(margins, records.size)
+  claim margin.stand_for(margins, records, groupings, counted),
+    margin.are_within(margins, records.size)
+  claim every record: Int {
+    margin.hold_down(margins, record) == margin.hold_down(old margins, record)
+  }
 
   for column, grouping in groupings {
     invariant every at, each in groupings {
@@ -96,6 +151,7 @@ fn add_unanswered(
         records,
         each,
         at,
+        counted,
         if at < column { rules.unanswered_in(records, each, at) } else { [] },
       )
     }
@@ -112,6 +168,7 @@ fn pin_zero_targets(margins: [Margin], edit ranges: [Range]) -> List<Bool> {
   proved require margin.are_within(margins, ranges.size)
 
   claim result.size == ranges.size
+  claim every record, is_under in result { is_under == is_under_zero(margins, record) }
   claim every record, range in ranges {
     identical(
       range,
@@ -135,12 +192,27 @@ fn under_zero_targets(margins: [Margin], record_count: Size) -> List<Bool> {
   proved require margin.are_within(margins, record_count)
 
   claim result.size == record_count
+  claim every record, is_under in result { is_under == is_under_zero(margins, record) }
 
   var is_under = List.filled(record_count, false)
-  for each in margins {
-    for group in each.groups {
+  for m, each in margins {
+    invariant every record, is_so in is_under { is_so == is_under_zero(margins[..m], record) }
+
+    spec before_margin = is_under
+    for g, group in each.groups {
+      invariant every record, is_so in is_under {
+        is_so == (before_margin[record] or has_under_zero(each.groups[..g], record))
+      }
+
       if group.target.total > 0.0 { continue }
-      for record in group.members { is_under[record] = true }
+      spec before_group = is_under
+      for at, member in group.members {
+        invariant every record, is_so in is_under {
+          is_so == (before_group[record] or rules.is_among(record, group.members[..at]))
+        }
+
+        is_under[member] = true
+      }
     }
   }
 

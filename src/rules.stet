@@ -60,21 +60,75 @@ pub spec fn is_for_unanswered(target: Target, grouping: Grouping) -> Bool {
     and target.known_total == 0.0
 }
 
-// Says whether the target is its known total. Beside unanswered records it may be scaled, but not
-// to or from zero.
-pub spec fn follows_known_total(target: Target, has_unanswered: Bool) -> Bool {
-  if not has_unanswered { return identical(target.total, target.known_total) }
-  (if target.known_total > 0.0 { target.total > 0.0 })
-    and if target.known_total == 0.0 { target.total == 0.0 }
+// Says whether the target is its known total, or that total's share of `counted` if that isn't 0.
+// Beside unanswered records it may be scaled further, but never to or from zero.
+pub spec fn follows_known_total(
+  target: Target,
+  grouping: Grouping,
+  counted: Int,
+  has_unanswered: Bool,
+) -> Bool {
+  if counted == 0 and not has_unanswered { return identical(target.total, target.known_total) }
+  if target.known_total == 0.0 { return target.total == 0.0 }
+  if has_unanswered { return not target.known_total > 0.0 or target.total > 0.0 }
+  0 < counted <= Size.max_items()
+    and target.total > 0.0
+    and target.total == share_of_count(target.known_total, grouping, counted)
 }
 
-// Says whether each grouping's gaps are true, and there are no others.
-pub spec fn has_true_gaps(fit: Fit, records: [Record], groupings: [Grouping]) -> Bool {
+// This is the count times the known total, over the grand total, unless that rounds to zero.
+pub spec fn share_of_count(known_total: F64, grouping: Grouping, counted: Size) -> F64 {
+  opaque
+
+  (count, grand_total) = (F64(counted), input.sum_of_totals(grouping))
+  amount = if (count * known_total).is_finite() {
+    count * known_total / grand_total
+  } else {
+    count * (known_total / grand_total)
+  }
+
+  if amount > 0.0 { amount } else { 5e-324 }
+}
+
+// How many records neither start at zero, nor are held down by a known total of zero.
+pub spec fn records_that_count(fit: Fit, records: [Record], groupings: [Grouping]) -> Int {
+  opaque
+
+  range_list(0, records.size).count(index => {
+    starts_above_zero(records, index) and not is_held_down(fit, records, groupings, index)
+  })
+}
+
+pub spec fn is_among(index: Int, members: [Int]) -> Bool { members.has(index) }
+
+pub spec fn starts_above_zero(records: [Record], index: Int) -> Bool {
+  records.get(index) is some(record) and record.weight != 0.0
+}
+
+pub spec fn is_held_down(fit: Fit, records: [Record], groupings: [Grouping], index: Int) -> Bool {
+  opaque
+
+  any column, grouping in groupings {
+    any gap in gaps_of(fit, grouping) {
+      not gap.target.known_total > 0.0
+        and is_among(index, records_toward(records, column, gap.target))
+    }
+  }
+}
+
+// Says whether each grouping's gaps are true, and there are no others. `counted` is the number that
+// takes the grand total's place, or 0 if none does.
+pub spec fn has_true_gaps(
+  fit: Fit,
+  records: [Record],
+  groupings: [Grouping],
+  counted: Int,
+) -> Bool {
   opaque
 
   (every gap in fit.gaps { is_named(gap.target.grouping, groupings) })
     and every column, grouping in groupings {
-      are_true_gaps(gaps_of(fit, grouping), fit.weights, records, grouping, column)
+      are_true_gaps(gaps_of(fit, grouping), fit.weights, records, grouping, column, counted)
     }
 }
 
@@ -95,6 +149,7 @@ pub spec fn are_true_gaps(
   records: [Record],
   grouping: Grouping,
   column: Int,
+  counted: Int,
 ) -> Bool {
   opaque
 
@@ -106,7 +161,7 @@ pub spec fn are_true_gaps(
         is_for_unanswered(gap.target, grouping) and is_tally_of(gap, unanswered, weights)
       } else {
         is_target_of(gap.target, grouping)
-          and follows_known_total(gap.target, unanswered.size > 0)
+          and follows_known_total(gap.target, grouping, counted, unanswered.size > 0)
           and is_tally_of(gap, records_toward(records, column, gap.target), weights)
       }
     }

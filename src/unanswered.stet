@@ -83,12 +83,16 @@ pub fn make_room(edit answered: Margin, name: Text, take members: List<Size>, sp
     }
   }
 
-  claim every records: List<Record>, grouping: Grouping, column: Int {
-    if (old answered).stands_for(records, grouping, column, [])
+  claim every records: List<Record>, grouping: Grouping, column: Int, counted: Int {
+    if (old answered).stands_for(records, grouping, column, counted, [])
         and name == grouping.name
         and members.size > 0 {
-      answered.stands_for(records, grouping, column, members)
+      answered.stands_for(records, grouping, column, counted, members)
     }
+  }
+
+  claim every record: Int {
+    answered.holds_down(record) == (old answered).holds_down(record)
   }
 
   for edit group in answered.groups {

@@ -14,20 +14,22 @@ proof fn reports_gaps(
   margins: [Margin],
   records: [Record],
   groupings: [Grouping],
+  counted: Int,
 ) {
-  require input.have_distinct_names(groupings), margin.stand_for(margins, records, groupings)
+  require input.have_distinct_names(groupings),
+    margin.stand_for(margins, records, groupings, counted)
   require joins_gaps(fit, gaps_by_margin, margins)
 
   claim every m, grouping in groupings {
     identical(rules.gaps_of(fit, grouping), gaps_by_margin[m])
   }
 
-  claim rules.has_true_gaps(fit, records, groupings)
+  claim rules.has_true_gaps(fit, records, groupings, counted)
 
   prove every m, gaps in gaps_by_margin {
-    rules.are_true_gaps(gaps, fit.weights, records, groupings[m], m)
+    rules.are_true_gaps(gaps, fit.weights, records, groupings[m], m, counted)
   } by {
-    gaps_are_true(gaps, margins[m], fit.weights, records, groupings[m], m)
+    gaps_are_true(gaps, margins[m], fit.weights, records, groupings[m], m, counted)
   }
 
   prove every m, grouping in groupings {
@@ -37,8 +39,15 @@ proof fn reports_gaps(
   }
 }
 
-proof fn reports_merges(fit: Fit, margins: [Margin], records: [Record], groupings: [Grouping]) {
-  require input.have_distinct_names(groupings), margin.stand_for(margins, records, groupings)
+proof fn reports_merges(
+  fit: Fit,
+  margins: [Margin],
+  records: [Record],
+  groupings: [Grouping],
+  counted: Int,
+) {
+  require input.have_distinct_names(groupings),
+    margin.stand_for(margins, records, groupings, counted)
   require fit.merges == margins.flat_map(each => each.merges)
   require every m, grouping in groupings {
     are_gaps_of(rules.gaps_of(fit, grouping), margins[m], fit.weights)
@@ -54,6 +63,26 @@ proof fn reports_merges(fit: Fit, margins: [Margin], records: [Record], grouping
 
   prove every m, grouping in groupings { rules.merges_of(fit, grouping) == margins[m].merges } by {
     picks_piece(pieces, merge => merge.grouping == grouping.name, m)
+  }
+}
+
+proof fn reports_count(
+  fit: Fit,
+  margins: [Margin],
+  records: [Record],
+  groupings: [Grouping],
+  counted: Int,
+) {
+  require margin.stand_for(margins, records, groupings, counted)
+  require every m, grouping in groupings {
+    are_gaps_of(rules.gaps_of(fit, grouping), margins[m], fit.weights)
+  }
+
+  claim rules.records_that_count(fit, records, groupings)
+    == margin.counted_in(margins, records, true)
+
+  prove every index in 0..records.size {
+    rules.is_held_down(fit, records, groupings, index) == margin.hold_down(margins, index)
   }
 }
 
@@ -77,16 +106,18 @@ proof fn gaps_are_true(
   records: [Record],
   grouping: Grouping,
   column: Int,
+  counted: Int,
 ) {
   require source.stands_for(
     records,
     grouping,
     column,
+    counted,
     rules.unanswered_in(records, grouping, column),
   )
   require are_gaps_of(gaps, source, weights)
 
-  claim rules.are_true_gaps(gaps, weights, records, grouping, column)
+  claim rules.are_true_gaps(gaps, weights, records, grouping, column, counted)
 }
 
 // A test that passes all of one piece, and none of the others, picks that piece out again.

@@ -1,0 +1,43 @@
+// Shows that the records that are counted are those that no known total of zero holds down.
+
+part of problem
+
+spec fn is_under_zero(margins: [Margin], record: Int) -> Bool {
+  any each in margins { has_under_zero(each.groups, record) }
+}
+
+spec fn has_under_zero(groups: [Group], record: Int) -> Bool {
+  any group in groups {
+    not group.target.total > 0.0 and rules.is_among(record, group.members)
+  }
+}
+
+proof fn counts_the_records(
+  margins: [Margin],
+  records: [Record],
+  starts: [F64],
+  is_held_down: [Bool],
+) {
+  require every each in margins {
+    every group in each.groups {
+      identical(group.target.total, group.target.known_total)
+        and not group.target.includes_unanswered
+    }
+  }
+
+  require starts.size == records.size, is_held_down.size == records.size
+  require every at, start in starts { (start != 0.0) == rules.starts_above_zero(records, at) }
+  require every at, is_held in is_held_down { is_held == is_under_zero(margins, at) }
+
+  claim margin.counted_in(margins, records, true)
+    == range_list(0, starts.size).count(at => averaging.counts(starts, is_held_down, at))
+}
+
+proof fn count_is_kept(before: [Margin], after: [Margin], records: [Record], average_one: Bool) {
+  require every record: Int {
+    margin.hold_down(before, record) == margin.hold_down(after, record)
+  }
+
+  claim margin.counted_in(before, records, average_one)
+    == margin.counted_in(after, records, average_one)
+}
