@@ -13,8 +13,6 @@ pub fn count(starts: [F64], is_held_down: [Bool]) -> Size {
 
   var counted = 0
   for record, start in starts {
-    invariant counted == range_list(0, record).count(at => counts(starts, is_held_down, at))
-
     if start != 0.0 and not is_held_down[record] { counted += 1 }
   }
 

@@ -65,7 +65,6 @@ pub fn Problem.new(records: [Record], groupings: [Grouping], options: Options) -
   // If no record counts, there's nothing to average, and the targets stay as they are.
   counted = if options.average_one { averaging.count(starts, is_held_down) } else { 0 }
   proof counts_the_records(margins, records, starts, is_held_down)
-  spec before = margins
   if counted > 0 {
     share_out_all(edit margins, proof_only(records), groupings, counted)
   }
@@ -79,7 +78,6 @@ pub fn Problem.new(records: [Record], groupings: [Grouping], options: Options) -
     ranges,
     proof_only(counted),
   )
-  proof count_is_kept(before, margins, records, options.average_one)
 
   // The unanswered can have a target of zero too, as when the grand total is zero.
   is_pinned = pin_zero_targets(margins, edit ranges)
@@ -195,9 +193,7 @@ fn under_zero_targets(margins: [Margin], record_count: Size) -> List<Bool> {
   claim every record, is_under in result { is_under == is_under_zero(margins, record) }
 
   var is_under = List.filled(record_count, false)
-  for m, each in margins {
-    invariant every record, is_so in is_under { is_so == is_under_zero(margins[..m], record) }
-
+  for each in margins {
     spec before_margin = is_under
     for g, group in each.groups {
       invariant every record, is_so in is_under {

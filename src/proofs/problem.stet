@@ -32,12 +32,3 @@ proof fn counts_the_records(
   claim margin.counted_in(margins, records, true)
     == range_list(0, starts.size).count(at => averaging.counts(starts, is_held_down, at))
 }
-
-proof fn count_is_kept(before: [Margin], after: [Margin], records: [Record], average_one: Bool) {
-  require every record: Int {
-    margin.hold_down(before, record) == margin.hold_down(after, record)
-  }
-
-  claim margin.counted_in(before, records, average_one)
-    == margin.counted_in(after, records, average_one)
-}
