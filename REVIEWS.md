@@ -1,5 +1,45 @@
 # Reviews
 
+## 2027-01-07, second review, at f4a4636
+I looked where the review below didn't: wide tolerances beside caps, groupings that nearly repeat each other, the weights that come with a miss, and the package as an importer gets it. I found two bugs, both of which miss a match. I found no wrong weights in a match, and no panic. Settings are the defaults, and records start at 1, unless a case says otherwise. The code hasn't changed since the review below, so its two bugs are still open.
+
+### Bugs
+**1. When people drop out of a survey, and so skip the same questions, the fit misses an easy match in either order.** This is like bug 1 below, but no groupings are nested. Income has totals low 600,000 and high 400,000, and education has school 700,000 and college 300,000. Both have the code "" for no answer.
+
+| Income | Education | Records | Right weight |
+|-|-|-|-|
+| low | school | 500 | 699.6 |
+| low | college | 500 | 300.0 |
+| high | school | 500 | 466.4 |
+| high | college | 500 | 200.0 |
+| "" | "" | 400 | 416.5 |
+| "" | school | 1 | 416.5 |
+
+- *Right answer:* `:matched`, with those weights. README.md says that the fit finds a match when there's room to. None of its reasons for a slow fit applies, as there are no caps, the starts are equal, no weight is near zero, and each target has 400 records or more. Without the last record, it matches in 1 round.
+- *What it did:* `:unconverged` after 1,000 rounds, with a gap of 3.6e-5, in both orders of the groupings. It needs 2,194 rounds. With 400 times the records in each row, it's `:unconverged` after 82 s, and matches in 0.25 s without the last row.
+- *How often:* I drew surveys of 10,000 records in five groupings, in which some people skip both of the last two questions, and 0.05% skip each by itself. With 10% dropping out, 5 of 20 were `:unconverged`, and with 20%, 14 of 20. All of them match if they're allowed the rounds, which took up to 3,059. With 10% dropping out and 0.2% skipping each, all 20 matched, in about 100 to 240 rounds.
+- *It also happens with nobody unanswered.* Take region totals north 500,000 and south 500,000, and state totals A 200,000, B 301,000, C 250,000 and D 249,000. The records are 300 (north, A), 300 (north, B), 200 (south, C), 200 (south, D) and one (south, B). `[state, region]` matches in 1 round, with weights of 666.7, 1,000, 1,250, 1,245 and 1,000. `[region, state]` is `:unconverged`, and needs 1,627.
+
+**2. With a target that's over the cap by less than the tolerance, the fit can stick for good, and call a match unreachable.** Age has totals young 300, mid 1,808 and old 1,005, and region has north 1,308 and south 1,805. The records are (young, north), (mid, north), (mid, south) and (old, south). Set `max_weight` to 1,000 and `tolerance` to 0.01.
+- *Right answer:* `:matched`. The weights 300, 1,000, 808 and 1,000 miss no target by more than 0.62%, and `[region, age]` finds them in 5 rounds. NOTES.md says that groupings which conflict by less than the tolerance share the gap. Its exception for a fit that runs out of rounds doesn't explain this, since more rounds don't help.
+- *What it did:* `[age, region]` is `:unreachable`, with weights of 308, 1,000, 805 and 1,000, which miss young by 2.7%. Its one obstacle is "age 'old' needs 1005, but the caps allow at most 1000", which is within the tolerance. The answer is the same with a `max_rounds` of 1,000,000, or a tolerance of 0.02.
+- It happens at the default tolerance too, with a cap of 10,000,000 and totals of 3,000,000, 18,000,008, 10,000,005, 13,000,008 and 18,000,005.
+- *How often:* rarely. It hit 20 of 117,226 surveys of 3 to 6 records, built from weights of which some were just over the cap, and none of 3,000 such surveys of 500 records.
+
+### For the owner to decide
+README.md or NOTES.md allows each of these, or doesn't speak of it, but they could hurt a user.
+- **A category that's plainly beyond the caps can take minutes to report.** A million records in three groupings, with caps of 0.5 to 1.5 times the mean, ran all 1,000 rounds in 144 s. With a `max_rounds` of 1, they give the same obstacle in 0.7 s. Of 288 unreachable surveys with tight caps, 2 ran all their rounds.
+- **A state with no records can pull its region's weight into other regions.** Take records (north, A), (north, B) and (south, C), with region totals of 500 each, and states A 200, B 300, C 400 and D 100. D is rightly named. But `[region, state]` gives weights that miss both regions by 11%, and no obstacle mentions region. `[state, region]` gives 200, 300 and 500, which meet every target but C's and D's. NOTES.md says that the shortfall is made up "so that the other groupings can still match".
+- **Separate conflicts between two groupings are added up into one.** With four regions that each hold one state, it says "region 'a' + 'c' needs 211, but can reach at most 200 while state 'A' + 'C' totals 200", and doesn't show that a is 10 short and c is 1. With 30,000 postcodes in 3,000 counties whose totals are each a little out, that's one message of 174 KB.
+- **An obstacle rounds my own totals to 12 digits.** A total of 1,234,567,890,123 prints as "needs 1234567890120".
+
+### What I tried
+- 30,000 surveys of 4 to 80 records, with caps, totals of zero, the unanswered and tolerances up to 0.05, each in both orders of the groupings. None stopped early without an obstacle, or stopped early with its last grouping missed against NOTES.md's rule. No obstacle's "at most" was negative or enough to meet its target. The two orders gave different verdicts 14 times, always with one of them out of rounds, which led to bug 2.
+- 4,200 surveys of up to 1,000 records, with loose or tight caps, factor caps on uneven starts, an empty category, skipped questions or dropouts. All 1,200 that were built from weights inside the caps matched within 11 rounds.
+- 800 surveys with nested groupings whose totals differ by a little. Those within the tolerance matched, and the others were called unreachable, all within 18 rounds.
+- README.md's three examples, from a program that adds the package, print what it shows. slow/importer.sh passes.
+- A chain of 100,000 fallbacks through empty categories with totals of zero, listed backward, takes 27 s, and one of 10,000 takes 0.4 s. I don't think that a real user would have one.
+
 ## 2027-01-07, at f4dcda9
 I found two bugs, and no wrong weights, targets or verdicts of "matched" or "unreachable". Settings are the defaults, and records start at 1, unless a case says otherwise.
 
