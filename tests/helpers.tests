@@ -1,4 +1,4 @@
-import raking { Fit, Grouping, Outcome, Record }
+import raking { Fit, Grouping, Options, Outcome, Record }
 
 // Makes records from rows such as ("young north", 1.5).
 pub fn sample(rows: [(Str, F64)]) -> List<Record> {
@@ -63,4 +63,21 @@ pub fn targets(fit: Fit) -> List<Text> {
   fit.gaps.map(gap => {
     "{gap.target} {gap.target.total.round_to(9)} {gap.target.known_total} {gap.records}"
   })
+}
+
+// Makes `count` records of each row, as `people` would.
+pub fn crowd(rows: [(Text, Size)]) -> List<Record> {
+  rows.flat_map(((row, count)) => List.filled(count, people([row])[0]))
+}
+
+// Rakes with the groupings in the opposite order, if `is_reversed`.
+pub fn rake_in_order(
+  records: [Record],
+  groupings: [Grouping],
+  options: Options,
+  is_reversed: Bool,
+) -> Outcome {
+  if not is_reversed { return raking.rake(records, groupings, options) }
+  swapped = records.map(record => Record { ..record, categories: record.categories.reversed() })
+  raking.rake(swapped, groupings.reversed(), options)
 }

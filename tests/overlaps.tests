@@ -1,0 +1,57 @@
+// Groupings that nearly repeat each other, so that only a few records tell them apart.
+
+import raking { Caps, Grouping, Options }
+import ./helpers { are_near, crowd, matched, rake_in_order, region, skippable }
+
+fn states(a: F64, b: F64, c: F64, d: F64) -> Grouping {
+  Grouping { name: "state", totals: [("A", a), ("B", b), ("C", c), ("D", d)] }
+}
+
+const state_rows: List<(Text, Size)> = [
+  ("north A", 300),
+  ("north B", 300),
+  ("south C", 200),
+  ("south D", 200),
+]
+
+// `expected` has the weight of each row's records.
+fn expect_quick_match(rows: [(Text, Size)], groupings: [Grouping], caps: Caps, expected: [F64]) {
+  options = Options { caps, max_rounds: 100 }
+  fit = matched(rake_in_order(crowd(rows), groupings, options, each(false, true)))
+  weights = List.filled_by(rows.size, row => List.filled(rows[row].1, expected[row]))
+  expect are_near(fit.weights, weights.flat_map(row => row), 0.005)
+}
+
+test "people who drop out, and one who skips a single question, don't spoil a match" {
+  rows: List<(Text, Size)> = [
+    ("low school", 500),
+    ("low college", 500),
+    ("high school", 500),
+    ("high college", 500),
+    ("- -", 400),
+    ("- school", 1),
+  ]
+
+  income = Grouping { name: "income", totals: [("low", 6e5), ("high", 4e5)] }
+  education = Grouping { name: "education", totals: [("school", 7e5), ("college", 3e5)] }
+  expected = [699.56, 300.02, 466.37, 200.02, 416.49, 416.49]
+  expect_quick_match(rows, [skippable(income), skippable(education)], Caps {}, expected)
+}
+
+test "nor do a few blanks in a grouping that lies inside another" {
+  expect_quick_match(
+    state_rows + [("north -", 1), ("south -", 1)],
+    [region(5e5, 5e5), skippable(states(2e5, 3e5, 2.5e5, 2.5e5))],
+    each(Caps {}, Caps { min_weight: 300.0, max_weight: 3_000.0 }),
+    [665.34, 998.0, 1_247.5, 1_247.5, 998.0, 998.0],
+  )
+}
+
+test "nor does one record of a state that's in another region" {
+  expect_quick_match(
+    state_rows + [("south B", 1)],
+    [region(5e5, 5e5), states(2e5, 3.01e5, 2.5e5, 2.49e5)],
+    Caps {},
+    [666.67, 1_000.0, 1_250.0, 1_245.0, 1_000.0],
+  )
+}
