@@ -1,7 +1,9 @@
 // Groupings that nearly repeat each other, so that only a few records tell them apart.
 
-import raking { Caps, Grouping, Options }
+import raking { Caps, Grouping, Options, Record, rake }
+import random { Rng }
 import ./helpers { are_near, crowd, matched, rake_in_order, region, skippable }
+import ./surveys { least, most }
 
 fn states(a: F64, b: F64, c: F64, d: F64) -> Grouping {
   Grouping { name: "state", totals: [("A", a), ("B", b), ("C", c), ("D", d)] }
@@ -54,4 +56,46 @@ test "nor does one record of a state that's in another region" {
     Caps {},
     [666.67, 1_000.0, 1_250.0, 1_245.0, 1_000.0],
   )
+}
+
+// Most groupings are bands of one trait, so they repeat or lie inside each other. A few light
+// records break that pattern, as a few records do in a large sample.
+fn overlapping_records(edit rng: Rng, columns: Size) -> List<Record> {
+  widths = List.filled_by(columns, _ => [1, 1, 2, 4, 6][rng.below(5)])
+  is_apart = widths.map(_ => rng.chance(0.2))
+  strays = rng.between(1, 5)
+  List.filled_by(rng.between(20, 50), index => {
+    is_stray = index < strays
+    level = rng.below(12)
+    categories = List.filled_by(columns, column => {
+      "c{(if is_stray or is_apart[column] { rng.below(12) } else { level }) / widths[column]}"
+    })
+
+    Record { categories, weight: (0.5 + rng.float()) * if is_stray { 0.002 } else { 1.0 } }
+  })
+}
+
+// Weights of this form are the raking answer for their own totals.
+fn raked_weights(edit rng: Rng, records: [Record], caps: Caps) -> List<F64> {
+  var factors = Map<(Int, Text), F64>()
+  records.map(record => {
+    var weight = record.weight
+    for column, category in record.categories {
+      weight *= factors.get_or_insert((column, category), 0.8 + 0.4 * rng.float())
+    }
+
+    weight.clamp(least(caps, record.weight), most(caps, record.weight))
+  })
+}
+
+test "however the groupings overlap, the raking answer is found within 100 rounds" (seed: u32) {
+  var rng = random.new(seed)
+  for caps in [Caps {}, Caps { min_factor: 0.25, max_factor: 3.0 }] {
+    columns = rng.between(2, 5)
+    records = overlapping_records(edit rng, columns)
+    expected = raked_weights(edit rng, records, caps)
+    groupings = surveys.totals_by_record(records, expected, columns)
+    fit = matched(rake(records, groupings, Options { caps, tolerance: 1e-10, max_rounds: 100 }))
+    expect are_near(fit.weights, expected)
+  }
 }

@@ -98,3 +98,12 @@ pub fn skip_questions(edit rng: Rng, edit survey: Survey) {
     }
   }
 }
+
+// The groupings that these weights match, with a total for each category that has records.
+pub fn totals_by_record(records: [Record], weights: [F64], columns: Size) -> List<Grouping> {
+  List.filled_by(columns, column => {
+    used = Set.of(records.map(record => record.categories[column])).keys()
+    totals = used.map(name => (name, total_of(records, weights, column, [name])))
+    Grouping { name: "g{column}", totals }
+  })
+}
