@@ -7,10 +7,11 @@
 // answer, and the fit takes the first that it finds within the tolerance.
 
 import math
+import ./by_group { largest_gap }
 import ./input { Options }
-import ./margin { ByGroup, Group, Margin, are_within, is_by_group, relative_gap }
+import ./margin { ByGroup, Group, is_by_group }
 import ./problem { Problem }
-import ./scaling { Item, Range }
+import ./scaling { Item, Range, are_finite, are_in_range, capped }
 import ./tangles
 
 // `pulls` has the logarithm of each group's factor in the last round.
@@ -32,8 +33,8 @@ pub fn fit(problem: Problem, options: Options) -> Solution {
   aims = margins.map(each => if may_match { each.totals() } else { each.nearest_totals(ranges) })
 
   var uncapped = copy problem.starts, weights = capped(uncapped, ranges)
-  var gap = largest_gap(margins, aims, weights), rounds = 0
-  var pulls = aims.map(row => List.filled(row.size, 0.0)), slack = 0.0
+  var gap = largest_gap(by_group.totals(margins, weights), aims), rounds = 0
+  var pulls = by_group.zeros(margins), slack = 0.0
 
   while rounds < options.max_rounds and gap > options.tolerance {
     for m, margin in margins {
@@ -44,7 +45,7 @@ pub fn fit(problem: Problem, options: Options) -> Solution {
 
     rounds += 1
     weights = capped(uncapped, ranges)
-    gap_before = replace(edit gap, largest_gap(margins, aims, weights))
+    gap_before = replace(edit gap, largest_gap(by_group.totals(margins, weights), aims))
 
     // More rounds toward aims that can't be met would only drive more weights to their caps. But a
     // stall isn't proof, as weights can stand still while an uncapped one returns to its range.
@@ -58,25 +59,6 @@ pub fn fit(problem: Problem, options: Options) -> Solution {
   }
 
   Solution { weights, rounds, pulls }
-}
-
-spec fn are_in_range(weights: [F64], ranges: [Range]) -> Bool {
-  weights.size == ranges.size
-    and are_finite(weights)
-    and every index in 0..ranges.size { ranges[index].low <= weights[index] <= ranges[index].high }
-}
-
-spec fn are_finite(numbers: [F64]) -> Bool {
-  every number in numbers { number.is_finite() }
-}
-
-fn capped(uncapped: [F64], ranges: [Range]) -> List<F64> {
-  proved require uncapped.size == ranges.size
-  proved require are_finite(uncapped), every range in ranges { range.is_usable() }
-
-  claim are_in_range(result, ranges)
-
-  List.filled_by(ranges.size, record => ranges[record].hold(uncapped[record]))
 }
 
 // Brings a group to within the share `slack` of its aim, and returns the factor that did so.
@@ -100,19 +82,4 @@ fn rescale(group: Group, aim: F64, slack: F64, ranges: [Range], edit uncapped: [
   }
 
   factor
-}
-
-// The furthest that any group is from its aim, as a share of that aim. It uses the same sums as the
-// caller's gaps, so that the fit stops just when they show a match.
-fn largest_gap(margins: [Margin], aims: ByGroup, weights: [F64]) -> F64 {
-  proved require are_within(margins, weights.size), is_by_group(aims, margins)
-
-  var largest = 0.0
-  for m, margin in margins {
-    for g, group in margin.groups {
-      largest = max(largest, relative_gap(group.total(weights), aims[m][g]))
-    }
-  }
-
-  largest
 }

@@ -7,6 +7,25 @@ pub spec fn Range.is_usable(self) -> Bool { @low.is_finite() and @low <= @high }
 
 pub fn Range.hold(self, value: F64) -> F64 { value.clamp(@low, @high) }
 
+pub spec fn are_in_range(weights: [F64], ranges: [Range]) -> Bool {
+  weights.size == ranges.size
+    and are_finite(weights)
+    and every index in 0..ranges.size { ranges[index].low <= weights[index] <= ranges[index].high }
+}
+
+pub spec fn are_finite(numbers: [F64]) -> Bool {
+  every number in numbers { number.is_finite() }
+}
+
+pub fn capped(uncapped: [F64], ranges: [Range]) -> List<F64> {
+  proved require uncapped.size == ranges.size
+  proved require are_finite(uncapped), every range in ranges { range.is_usable() }
+
+  claim are_in_range(result, ranges)
+
+  List.filled_by(ranges.size, record => ranges[record].hold(uncapped[record]))
+}
+
 // `uncapped` is finite and isn't negative. It may be outside the range.
 pub data Item { uncapped: F64, range: Range }
 

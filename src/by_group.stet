@@ -1,0 +1,42 @@
+// Arithmetic on a number for each group of each margin.
+
+import ./margin { ByGroup, Margin, are_within, is_by_group, relative_gap }
+
+pub spec fn are_alike(a: ByGroup, b: ByGroup) -> Bool {
+  a.size == b.size and every m, row in a { row.size == b[m].size }
+}
+
+pub fn zeros(margins: [Margin]) -> ByGroup {
+  claim is_by_group(result, margins)
+
+  margins.map(each => List.filled(each.groups.size, 0.0))
+}
+
+// Returns what each group weighs, by the same sums as the caller's gaps.
+pub fn totals(margins: [Margin], weights: [F64]) -> ByGroup {
+  proved require are_within(margins, weights.size)
+
+  claim is_by_group(result, margins)
+
+  margins.map(each => each.groups.map(group => group.total(weights)))
+}
+
+pub fn combine(a: ByGroup, b: ByGroup, f: pure fn(F64, F64) -> F64) -> ByGroup {
+  proved require are_alike(a, b)
+
+  claim are_alike(result, a)
+
+  List.filled_by(a.size, m => List.filled_by(a[m].size, g => f(a[m][g], b[m][g])))
+}
+
+// The furthest that any group is from its aim, as a share of that aim.
+pub fn largest_gap(achieved: ByGroup, aims: ByGroup) -> F64 {
+  proved require are_alike(achieved, aims)
+
+  var largest = 0.0
+  for row in combine(achieved, aims, relative_gap) {
+    for gap in row { largest = max(largest, gap) }
+  }
+
+  largest
+}
