@@ -1,5 +1,6 @@
 // Arithmetic on a number for each group of each margin.
 
+import math
 import ./margin { ByGroup, Margin, are_within, is_by_group, relative_gap }
 
 pub spec fn are_alike(a: ByGroup, b: ByGroup) -> Bool {
@@ -21,12 +22,43 @@ pub fn totals(margins: [Margin], weights: [F64]) -> ByGroup {
   margins.map(each => each.groups.map(group => group.total(weights)))
 }
 
+// Returns, for each record, the sum of its groups' numbers.
+pub fn spread(margins: [Margin], numbers: ByGroup, record_count: Size) -> List<F64> {
+  proved require are_within(margins, record_count), is_by_group(numbers, margins)
+
+  claim result.size == record_count
+
+  var sums = List.filled(record_count, 0.0)
+  for m, each in margins {
+    for g, group in each.groups {
+      number = numbers[m][g]
+      for record in group.members { sums[record] += number }
+    }
+  }
+
+  sums
+}
+
 pub fn combine(a: ByGroup, b: ByGroup, f: pure fn(F64, F64) -> F64) -> ByGroup {
   proved require are_alike(a, b)
 
   claim are_alike(result, a)
 
   List.filled_by(a.size, m => List.filled_by(a[m].size, g => f(a[m][g], b[m][g])))
+}
+
+pub fn plus(a: ByGroup, b: ByGroup, times: F64 = 1.0) -> ByGroup {
+  proved require are_alike(a, b)
+
+  claim are_alike(result, a)
+
+  combine(a, b, (x, y) => x + times * y)
+}
+
+pub fn dot(a: ByGroup, b: ByGroup) -> F64 {
+  proved require are_alike(a, b)
+
+  math.sum_of(combine(a, b, (x, y) => x * y), row => math.sum(row))
 }
 
 // The furthest that any group is from its aim, as a share of that aim.
