@@ -12,8 +12,10 @@
 6. Categories are merged only when one is thin and my fallback list allows it, and I'm told of every merge.
 7. A positive known total that's left with no records is named as unreachable, however many are unanswered. Targets that some weights have are never called unreachable.
 8. If no record is unanswered, the targets are my known totals, or with `average_one` their shares of the number of records that count, and listing codes changes no weight, verdict or message.
+9. When some weights have the exact targets, a match is the raking answer, as nearly as the tolerance implies.
 
 ## Other rules
+- Groupings that nearly repeat each other, as with dropouts, blanks in a nested grouping or a few stray records, match within 100 rounds in any order, if the caps leave room.
 - Caps apply both to the weight itself and to its ratio to the starting weight, and each has a floor too.
 - A category is thin if it has fewer records than its grouping's `min_records`, which is 1 unless the caller raises it.
 - Grand totals may only differ by floating-point rounding, which is taken as one part in 10^12. Published tables that differ by a few people are refused.

@@ -5,11 +5,15 @@
 // bring it back. That makes the answer the same for any order of the groupings, which it wouldn't
 // be if the weights themselves were trimmed. If no weights have the exact totals, there's no one
 // answer, and the fit takes the first that it finds within the tolerance.
+//
+// If the rounds are slow, a search by Newton's method runs beside them. It has its own copy of the
+// weights, so it can end the fit with a match, but can't spoil one that the rounds would find.
 
 import math
 import ./by_group { largest_gap }
 import ./input { Options }
 import ./margin { ByGroup, Group, is_by_group }
+import ./newton { Search }
 import ./problem { Problem }
 import ./scaling { Item, Range, are_finite, are_in_range, capped }
 import ./tangles
@@ -19,6 +23,9 @@ pub data Solution { weights: List<F64>, rounds: Int, pulls: ByGroup }
 
 // The fit has stalled when a round leaves more than this share of the largest gap.
 const stalled_share = 0.99
+
+// Most fits end within this many rounds, and have no need of the search.
+const rounds_before_search = 30
 
 pub fn fit(problem: Problem, options: Options) -> Solution {
   proved require problem.is_well_formed()
@@ -35,8 +42,11 @@ pub fn fit(problem: Problem, options: Options) -> Solution {
   var uncapped = copy problem.starts, weights = capped(uncapped, ranges)
   var gap = largest_gap(by_group.totals(margins, weights), aims), rounds = 0
   var pulls = by_group.zeros(margins), slack = 0.0
+  var search: Search? = none
 
   while rounds < options.max_rounds and gap > options.tolerance {
+    invariant if search is some(started) { started.is_for(problem) }
+
     for m, margin in margins {
       for g, group in margin.groups {
         pulls[m][g] = rescale(group, aims[m][g], slack, ranges, edit uncapped).ln()
@@ -46,6 +56,15 @@ pub fn fit(problem: Problem, options: Options) -> Solution {
     rounds += 1
     weights = capped(uncapped, ranges)
     gap_before = replace(edit gap, largest_gap(by_group.totals(margins, weights), aims))
+    if gap <= options.tolerance { break }
+
+    if may_match and rounds == rounds_before_search {
+      search = Search(problem, aims, options.tolerance, uncapped)
+    }
+
+    if edit search is some(started) and started.advance(rounds) is some(found) {
+      return Solution { weights: found, rounds, pulls }
+    }
 
     // More rounds toward aims that can't be met would only drive more weights to their caps. But a
     // stall isn't proof, as weights can stand still while an uncapped one returns to its range.

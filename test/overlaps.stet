@@ -17,7 +17,7 @@ fn survey(edit rng: Rng, trouble: Trouble) -> (List<Record>, List<Grouping>) {
     unanswered_codes: [""],
   })
 
-  var regions = Set<Int>()
+  var seen_in_region = [0; 4]
   records = List.filled_by(10_000, _ => {
     var answers = category_counts.map(count => rng.below(count))
     answers[0] = answers[1] / 12
@@ -25,10 +25,12 @@ fn survey(edit rng: Rng, trouble: Trouble) -> (List<Record>, List<Grouping>) {
     for column, answer in answers { groupings[column].totals[answer].1 += weight }
 
     var categories = answers.map(answer => "c{answer}")
-    is_first_of_region = regions.add(answers[0])
+    seen_in_region[answers[0]] += 1
     match trouble {
-      // Each region has a blank, as there would be no match otherwise.
-      :blank_states => if is_first_of_region or rng.chance(0.0016) { categories[1].clear() }
+      // A region's blanks have to carry 0.2% of its total, so with too few the caps leave no room.
+      :blank_states => if rng.chance(0.0008) or seen_in_region[answers[0]] <= 3 {
+        categories[1].clear()
+      }
       :dropouts => {
         has_left = rng.chance(0.2)
         for column in 3..5 {

@@ -104,7 +104,9 @@ test "targets that are only met in the limit aren't called unreachable" {
   // The second record has to go to zero, which each round only brings nearer.
   records = sample([("young north", 1.0), ("old north", 1.0), ("old south", 1.0)])
   groupings = [age(50.0, 50.0), region(50.0, 50.0)]
-  expect rake(records, groupings) is :unconverged(_)
+  expect rake(records, groupings, Options { max_rounds: 20 }) is :unconverged(_)
+  expect rake(records, groupings, Options { tolerance: 0.0 }) is not :unreachable(..)
+  expect rake(records, groupings) is :matched(_)
   expect rake(records, groupings, Options { tolerance: 1e-3 }) is :matched(_)
 }
 
