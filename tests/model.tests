@@ -2,7 +2,7 @@
 
 import raking { Caps, Grouping, Options, Record, rake }
 import random { Rng }
-import ./helpers { are_near, matched }
+import ./helpers { are_near, matched, rake_in_order }
 import ./surveys { Survey, least, most, names, total_of }
 
 // A weight is its start times one multiplier for each of its categories, held within the caps.
@@ -196,5 +196,24 @@ test "the fit never gives up early on totals that some weights meet within the t
     groupings = totals_near(edit rng, records, hidden, columns, tolerance)
     outcome = rake(records, groupings, Options { caps, tolerance, max_rounds: 150 })
     expect outcome is :matched(_) or outcome.best_effort().rounds == 150
+  }
+}
+
+test "totals that some weights meet well within the tolerance are matched, in either order" (
+  seed: u32,
+) {
+  var rng = random.new(seed)
+  for _ in 0..20 {
+    // Most of the hidden weights are at a cap, and the totals are a little beyond them.
+    caps = Caps { min_weight: [0.0, 1.0][rng.below(2)], max_weight: 100.0 }
+    columns = rng.between(2, 4)
+    records = surveys.some_records(edit rng, rng.between(3, 10), columns, [1.0, 2.0, 50.0])
+    hidden = records.map(_ => [caps.min_weight, 30.0, 100.0, 100.0][rng.below(4)])
+    tolerance = some_tolerance(edit rng)
+    groupings = totals_near(edit rng, records, hidden, columns, tolerance)
+    for is_reversed in [false, true] {
+      outcome = rake_in_order(records, groupings, Options { caps, tolerance }, is_reversed)
+      expect outcome is :matched(_)
+    }
   }
 }
