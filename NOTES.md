@@ -13,8 +13,10 @@
 7. A positive known total that's left with no records is named as unreachable, however many are unanswered. Targets that some weights have are never called unreachable.
 8. If no record is unanswered, the targets are my known totals, or with `average_one` their shares of the number of records that count, and listing codes changes no weight, verdict or message.
 9. When some weights have the exact targets, a match is the raking answer, as nearly as the tolerance implies.
+10. If some weights within my caps are well within the tolerance, enough rounds find a match, in any order of the groupings.
 
 ## Other rules
+- "Well within the tolerance" means within 99% of it.
 - Groupings that nearly repeat each other, as with dropouts, blanks in a nested grouping or a few stray records, match within 100 rounds in any order, if the caps leave room.
 - Caps apply both to the weight itself and to its ratio to the starting weight, and each has a floor too.
 - A category is thin if it has fewer records than its grouping's `min_records`, which is 1 unless the caller raises it.

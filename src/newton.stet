@@ -7,8 +7,11 @@
 //
 // The weights that it wants are at the lowest point of a convex function of the pulls, whose slope
 // for each group is that group's total less its aim. So each step goes downhill on that function.
+//
+// If no weights have the exact aims, there would be no lowest point. So a group's aim gives way as
+// it's pulled harder, by up to nearly the tolerance.
 
-import ./by_group { dot, largest_gap, plus }
+import ./by_group { combine, dot, largest_gap, plus }
 import ./margin { ByGroup, is_by_group }
 import ./problem { Problem }
 import ./response { Response }
@@ -35,6 +38,13 @@ const damping = 0.01
 // A gap this small may be nothing but rounding.
 const rounding = 10.0 * F64.epsilon()
 
+// An aim gives way by at most this share of the tolerance, so the lowest point is safely a match.
+const leeway = 0.99
+
+// An aim has given most of its way at this pull. It's large, so that aims that can be met barely
+// do.
+const hard_pull = 10.0
+
 // What the search is for. `origin` has the logarithms of the uncapped weights that it set out from.
 data Goal { problem: read Problem, aims: read ByGroup, tolerance: F64, origin: List<F64> }
 
@@ -44,7 +54,7 @@ spec fn Goal.is_well_formed(self) -> Bool {
     and @origin.size == @problem.ranges.size
 }
 
-// The weights at some pulls.
+// The weights at some pulls. `totals` has each group's weight, plus what its aim has given way.
 data Point {
   pulls: ByGroup,
   uncapped: List<F64>,
@@ -172,9 +182,17 @@ fn Goal.point_at(self, take pulls: ByGroup) -> Point {
   })
 
   weights = capped(uncapped, ranges)
-  totals = by_group.totals(margins, weights)
-  is_match = largest_gap(totals, @aims) <= @tolerance
-  Point { pulls, uncapped, weights, totals, is_match }
+  achieved = by_group.totals(margins, weights)
+  given = combine(@aims, pulls, (aim, pull) => aim * @give(pull))
+  is_match = largest_gap(achieved, @aims) <= @tolerance
+  Point { pulls, uncapped, weights, totals: plus(achieved, given), is_match }
+}
+
+// The share by which an aim gives way to a pull, and how fast that changes.
+fn Goal.give(self, pull: F64) -> F64 { leeway * @tolerance * pull / pull.hypot(hard_pull) }
+
+fn Goal.give_rate(self, pull: F64) -> F64 {
+  leeway * @tolerance * hard_pull.powi(2) / pull.hypot(hard_pull).powi(3)
 }
 
 fn Goal.slope(self, point: Point, direction: ByGroup) -> F64 {
@@ -192,7 +210,11 @@ fn Goal.response_at(self, point: Point, gap: F64) -> Response {
   Response {
     margins,
     record_rates: List.filled_by(ranges.size, at => rate(point.uncapped[at], ranges[at], gap)),
-    group_rates: @aims.map(row => row.map(aim => aim * damping * gap)),
+    group_rates: combine(
+      @aims,
+      point.pulls,
+      (aim, pull) => aim * (damping * gap + @give_rate(pull)),
+    ),
   }
 }
 
@@ -211,5 +233,5 @@ fn rate(uncapped: F64, range: Range, gap: F64) -> F64 {
 fn Goal.is_ruled_out_by(self, pulls: ByGroup) -> Bool {
   proved require @is_well_formed(), is_by_group(pulls, @problem.margins)
 
-  tangles.rules_out(@problem.margins, @problem.ranges, @aims, pulls, @tolerance)
+  tangles.rules_out(@problem.margins, @problem.ranges, @aims, pulls, leeway * @tolerance)
 }
