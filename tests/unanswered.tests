@@ -1,6 +1,6 @@
 import raking { Caps, Fallback, Grouping, Options, Record, rake }
 import ./helpers {
-  age, are_near, explanations, matched, people, region, sample, skippable, targets, yes_no,
+  age, are_near, crowd, explanations, matched, people, region, sample, skippable, targets, yes_no,
 }
 
 fn ages() -> Grouping { skippable(age(60.0, 40.0)) }
@@ -291,4 +291,35 @@ test "it does so too when it's their share of zero that the other groupings can'
 
   expect rake(records, groupings) is :unreachable(_, [:tangle(hardest)])
     and hardest.map(target => target.grouping) == ["cat", "dog", "fish", "residence"]
+}
+
+fn states() -> Grouping {
+  totals: List<(Text, F64)> = [("A", 2e5), ("B", 3e5), ("C", 2.5e5), ("D", 2.5e5)]
+  skippable(Grouping { name: "state", totals })
+}
+
+test "a conflict says so when it's the unanswered that made a target smaller" {
+  var records =
+    crowd([("north -", 1), ("north A", 300), ("north B", 300), ("south C", 200), ("south D", 200)])
+  expect explanations(rake(records, [region(5e5, 5e5), states()])) == [
+    "region 'south' needs 500000, but can reach at most 499500.4995 "
+      + "while state 'C' + 'D' totals 499500.4995, of a known total of 500000; "
+      + "the unanswered in state keep their share",
+  ]
+
+  // These are the ways out that README.md gives.
+  expect rake(records, [region(5e5, 5e5), states()], Options { tolerance: 0.001 }) is :matched(_)
+  by_state = records.map(record => Record { categories: [record.categories[1]] })
+  expect rake(by_state, [states()]) is :matched(_)
+  expect rake(people(["north A"]) + records[1..], [region(5e5, 5e5), states()]) is :matched(_)
+  records[0].weight = 0.0
+  expect rake(records, [region(5e5, 5e5), states()]) is :matched(_)
+}
+
+test "so does a target that they took below the floors" {
+  options = Options { caps: Caps { min_weight: 24.0 } }
+  expect explanations(rake(people(["young", "young", "old", "-"]), [ages()], options)) == [
+    "age 'young' needs 45, of a known total of 60, but the caps allow no less than 48; "
+      + "the unanswered in age keep their share",
+  ]
 }
