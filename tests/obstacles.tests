@@ -105,6 +105,38 @@ fn expect_true_obstacle(survey: Survey, fit: Fit, obstacle: Obstacle) {
   }
 }
 
+fn is_made_smaller(fit: Fit, target: Target) -> Bool {
+  fit.gaps.any(gap => {
+    gap.target.grouping == target.grouping
+      and gap.target.categories.any(category => target.categories.has(category))
+      and gap.target.total < gap.target.known_total
+  })
+}
+
+test "a conflict or a too-low target ends by naming just the groupings that made room" (seed: u32) {
+  var rng = random.new(seed)
+  for _ in 0..20 {
+    var survey = surveys.any_survey(edit rng)
+    surveys.skip_questions(edit rng, edit survey)
+    outcome = rake(survey.records, survey.groupings, Options { caps: survey.caps, max_rounds: 1 })
+    :unreachable(fit, obstacles) = outcome else continue
+    for obstacle in obstacles {
+      quoted: List<Target> = match obstacle {
+        :too_low(target, _) => [target]
+        :conflict(wanted, limit, _, _) => [wanted, limit]
+        :no_records(_) | :too_high(..) | :tangle(_) => []
+      }
+
+      names = quoted.filter(target => is_made_smaller(fit, target)).map(target => target.grouping)
+      if names.is_empty() {
+        expect not "{obstacle}".contains("; the unanswered")
+      } else {
+        expect "{obstacle}".ends_with("; the unanswered in {names.join(", ")} keep their share")
+      }
+    }
+  }
+}
+
 // The other groupings can be met together, so an obstacle that only speaks of them would be false.
 test "when one grouping spoils a survey, each obstacle points to it" (seed: u32) {
   var rng = random.new(seed)
