@@ -47,6 +47,7 @@
 - If nobody answered, apart from held-down records, the known totals aren't scaled, and the other groupings are still fitted. Each known total is named as unreachable, unless it's zero or its records' floors happen to meet it.
 - The unanswered count toward no category's size, and are never thin or merged.
 - They only have a gap if one of them starts above zero.
+- A conflict or a too-low obstacle ends by naming the grouping of each target that it quotes which was made smaller for the unanswered, in the order quoted. That includes a target that covers both such a category and the unanswered.
 - A tangle says which of its groupings keep a share for the unanswered, and may name them as the hardest to reach.
 - When another target of their grouping is out of reach, the unanswered help to make up the grand total, as any category does.
 

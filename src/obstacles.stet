@@ -32,10 +32,12 @@ Obstacle is Shown {
       :too_high(target, most, 0) => "{needs(target)}, but the caps allow at most {tidy(most)}"
       :too_high(target, most, pinned) =>
         "{needs(target)}, but can reach at most {tidy(most)}{held_down(pinned)}"
-      :too_low(target, least) => "{needs(target)}, but the caps allow no less than {tidy(least)}"
+      :too_low(target, least) =>
+        "{needs(target)}, but the caps allow no less than {tidy(least)}{made_room([target])}"
       :conflict(wanted, limit, most, pinned) =>
         "{needs(wanted)}, but can reach at most {tidy(most)} "
           + "while {limit} totals {amount_of(limit)}{held_down(pinned)}"
+          + made_room([wanted, limit])
       :tangle(hardest) =>
         "the totals for {hardest.map(each => each.grouping).join(", ")} can't all be met together"
           + "{beside_unanswered(hardest)}; the hardest to reach are {hardest.map(each => "{each}").join(", ")}"
@@ -58,14 +60,19 @@ fn amount_of(target: Target) -> Text {
   }
 }
 
+// The caller's own totals may have nothing wrong with them.
+fn made_room(quoted: [Target]) -> Text {
+  keep_their_share("; ", quoted.filter(target => target.makes_room_for_unanswered))
+}
+
 // A tangle takes in all of each grouping's targets, and not just the one that it names.
 fn beside_unanswered(hardest: [Target]) -> Text {
-  names = hardest.filter(allows_for_unanswered).map(target => target.grouping)
-  if names.is_empty() {
-    ""
-  } else {
-    " while the unanswered in {names.join(", ")} keep their share"
-  }
+  keep_their_share(" while ", hardest.filter(allows_for_unanswered))
+}
+
+fn keep_their_share(lead: Str, targets: [Target]) -> Text {
+  if targets.is_empty() { return "" }
+  "{lead}the unanswered in {targets.map(target => target.grouping).join(", ")} keep their share"
 }
 
 fn allows_for_unanswered(target: Target) -> Bool {

@@ -207,7 +207,8 @@ test "an obstacle says so if it's about the unanswered" {
   outcome =
     rake(people(["young", "-", "-", "-"]), [ages()], Options { caps: Caps { min_weight: 40.0 } })
   expect explanations(outcome) == [
-    "age 'young' needs 15, of a known total of 60, but the caps allow no less than 40",
+    "age 'young' needs 15, of a known total of 60, but the caps allow no less than 40; "
+      + "the unanswered in age keep their share",
     "age 'old' needs 10, of a known total of 40, but has no records",
     "age unanswered needs 75, but the caps allow no less than 120",
   ]
@@ -227,7 +228,8 @@ test "a conflict gives the known totals of both its sides" {
   records = people(["young north", "old north", "old south", "old -", "- south"])
   expect explanations(rake(records, [ages(), skippable(region(50.0, 50.0))])) == [
     "age 'young' needs 48, of a known total of 60, "
-      + "but can reach at most 40 while region 'north' totals 40, of a known total of 50",
+      + "but can reach at most 40 while region 'north' totals 40, of a known total of 50; "
+      + "the unanswered in age, region keep their share",
   ]
 }
 
@@ -236,13 +238,15 @@ test "a conflict can take in both a category and the unanswered, who count as on
   types = skippable(Grouping { name: "type", totals: [("a", 50.0), ("b", 25.0), ("c", 25.0)] })
   expect explanations(rake(records, [types, region(55.0, 45.0)])) == [
     "type 'a' + unanswered needs 60, for the unanswered and a known total of 50, "
-      + "but can reach at most 55 while region 'north' totals 55",
+      + "but can reach at most 55 while region 'north' totals 55; "
+      + "the unanswered in type keep their share",
   ]
 
   swapped = records.map(record => Record { categories: record.categories.reversed() })
   expect explanations(rake(swapped, [region(55.0, 45.0), types])) == [
     "region 'south' needs 45, "
-      + "but can reach at most 40 while type 'b' + 'c' totals 40, of a known total of 50",
+      + "but can reach at most 40 while type 'b' + 'c' totals 40, of a known total of 50; "
+      + "the unanswered in type keep their share",
   ]
 }
 
