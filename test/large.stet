@@ -1,5 +1,6 @@
 // Rakes a large survey in five groupings, with caps that can be met and with caps that can't, and
-// then to a mean weight of 1, and with some of its questions unanswered.
+// then to a mean weight of 1, and with some of its questions unanswered. It then rakes one whose
+// targets are plainly beyond the caps.
 
 import raking { Caps, Grouping, Options, Record, rake }
 import random
@@ -71,6 +72,25 @@ fn rake_with_skips(take sample: List<Record>, take totals: List<Grouping>) {
   }
 }
 
+fn rake_beyond_the_caps() {
+  counts = [10, 10, 5, 20, 20, 10, 1, 5]
+  cells = List.filled_by(counts.size, cell => {
+    categories = [4, 2, 1].map(place => "c{cell / place % 2}")
+    List.filled(1_000 * counts[cell], Record { categories })
+  })
+
+  totals = [("age", 900.0), ("region", 100.0), ("sex", 200.0)].map(((name, first)) => Grouping {
+    name,
+    totals: [("c0", first), ("c1", 1_000.0 - first)],
+  })
+
+  options = Options { caps: Caps { min_weight: 0.5, max_weight: 2.0 }, average_one: true }
+  outcome = rake(cells.flat_map(cell => cell), totals, options)
+  :unreachable(fit, [:too_low(..), :too_low(..), :too_high(..), :too_low(..)]) =
+    outcome else panic("four targets should be beyond the caps")
+  if fit.rounds > 100 { panic("it took {fit.rounds} rounds to say so") }
+}
+
 fn main() {
   (sample, totals) = (records(), groupings())
   loose = rake(sample, totals, Options { caps: Caps { min_weight: 0.1, max_weight: 5.0 } })
@@ -83,4 +103,5 @@ fn main() {
   Console.print("matched in {fit.rounds} rounds, and gave up in {nearest.rounds}")
   rake_to_average_one(sample, totals, fit.weights)
   rake_with_skips(sample, totals)
+  rake_beyond_the_caps()
 }

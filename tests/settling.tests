@@ -1,7 +1,9 @@
 // How long a fit goes on when a target is out of reach by itself.
 
 import raking { Caps, Fit, Grouping, Options, rake }
-import ./helpers { age, crowd, explanations, region, sample }
+import random { Rng }
+import ./helpers { age, are_near, crowd, explanations, region, sample }
+import ./surveys
 
 const cells: List<Text> = [
   "young north f",
@@ -57,4 +59,45 @@ test "weights that stand still for a while aren't taken as settled, if a groupin
 
   fit = rake(records, groupings, options).best_effort()
   expect is_met(fit, "region", 0.05) and is_met(fit, "sex", 0.05)
+}
+
+fn lopsided(edit rng: Rng) -> (F64, F64) {
+  first = [100.0, 200.0, 800.0, 900.0][rng.below(4)]
+  (first, 1_000.0 - first)
+}
+
+test "once the weights have settled and the other groupings match, the answer comes soon" (
+  seed: u32,
+) {
+  var rng = random.new(seed)
+  for _ in 0..10 {
+    records = crowd(cells.map(cell => (cell, Size([1, 2, 4, 8][rng.below(4)]))))
+    (a, b, c) = (lopsided(edit rng), lopsided(edit rng), lopsided(edit rng))
+    groupings = [age(a.0, a.1), region(b.0, b.1), sex(c.0, c.1)]
+    :unreachable(fit, obstacles) = rake(records, groupings, tight) else continue
+    blamed = obstacles.filter_map(obstacle => match obstacle {
+      :too_high(target, _, _) | :too_low(target, _) => target.grouping
+      else => none
+    })
+
+    if blamed.is_empty() { continue }
+    early = rake(records, groupings, Options { ..tight, max_rounds: 24 }).best_effort()
+    others_match = groupings.all(each => blamed.has(each.name) or is_met(early, each.name, 1e-6))
+    if others_match and are_near(early.weights, fit.weights, 1e-9) { expect fit.rounds <= 100 }
+  }
+}
+
+// The rest of the spoiled grouping makes up its grand total, which brings back the hidden totals.
+test "a category with no records doesn't keep the other groupings from matching" (seed: u32) {
+  var rng = random.new(seed)
+  for _ in 0..5 {
+    var survey = surveys.reachable(edit rng, [0.0, 0.1, 0.5, 1.0])
+    edit spoiled = survey.groupings[rng.below(survey.groupings.size)]
+    for edit row in spoiled.totals { row.1 /= 2.0 }
+    spoiled.totals.push(("nobody", spoiled.totals.sum(row => row.1)))
+    name = copy spoiled.name
+
+    fit = rake(survey.records, survey.groupings, Options { caps: survey.caps }).best_effort()
+    expect survey.groupings.all(each => each.name == name or is_met(fit, each.name, 1e-6))
+  }
 }
