@@ -32,6 +32,7 @@
 - A fallback that names an unknown category is refused, even if it wouldn't have been used.
 - If a record's weight caps and factor caps leave it no weight, the call is refused. So it is if the floors add up to more than an F64 holds.
 - When a target is out of reach by itself, by more than the tolerance, the rest of its grouping makes up the grand total in proportion, as far as the caps allow, so that the other groupings can still match. Those categories then show gaps too.
+- Such a fit stops soon after its weights have settled or begun to repeat, unless another grouping is still missed and the weights would move again in the rounds that are left.
 - When groupings conflict by less than the tolerance, they share the gap. The weights are the first match that's found, which depends on the order of the groupings.
 - When they conflict by more, the fit stops once it has stalled and can show that. The last grouping is then met, unless it has an obstacle of its own, and the gaps are in the others.
 - Obstacles are given simplest first, so mending one can reveal another. A grouping with an obstacle of its own isn't searched for conflicts, and a tangle is only given if nothing else was found.

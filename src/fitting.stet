@@ -16,6 +16,7 @@ import ./margin { ByGroup, Group, is_by_group }
 import ./newton { Search }
 import ./problem { Problem }
 import ./scaling { Item, Range, are_finite, are_in_range, capped }
+import ./settling
 import ./tangles
 
 // `pulls` has the logarithm of each group's factor in the last round.
@@ -42,7 +43,7 @@ pub fn fit(problem: Problem, options: Options) -> Solution {
   var uncapped = copy problem.starts, weights = capped(uncapped, ranges)
   var gap = largest_gap(by_group.totals(margins, weights), aims), rounds = 0
   var pulls = by_group.zeros(margins), slack = 0.0
-  var search: Search? = none
+  var search: Search? = none, earlier = copy uncapped
 
   while rounds < options.max_rounds and gap > options.tolerance {
     invariant if search is some(started) { started.is_for(problem) }
@@ -58,12 +59,23 @@ pub fn fit(problem: Problem, options: Options) -> Solution {
     gap_before = replace(edit gap, largest_gap(by_group.totals(margins, weights), aims))
     if gap <= options.tolerance { break }
 
-    if may_match and rounds == rounds_before_search {
-      search = Search(problem, aims, options.tolerance, uncapped)
+    if rounds == rounds_before_search {
+      tolerance = if may_match { options.tolerance } else { settling.precision(options) }
+      search = Search(problem, aims, tolerance, uncapped)
     }
 
     if edit search is some(started) and started.advance(rounds) is some(found) {
       return Solution { weights: found, rounds, pulls }
+    }
+
+    // Until the search is over, it may yet meet the aims, however still the weights are.
+    if not may_match and rounds % settling.span == 0 {
+      if search?.is_over == true
+          and settling.has_settled(problem, options, earlier, uncapped, rounds) {
+        break
+      }
+
+      earlier = uncapped
     }
 
     // More rounds toward aims that can't be met would only drive more weights to their caps. But a
