@@ -214,3 +214,9 @@ test "the unanswered's target isn't moved to the whole number of records" {
   expect targets(outcome.best_effort())
     == ["age 'young' 1.2 600 1", "age 'old' 0.8 400 1", "age unanswered 2 0 2"]
 }
+
+test "a known total that would read the same as its target is left out" {
+  grouping = Grouping { name: "age", totals: [("teen", 0.1), ("young", 0.9), ("old", 2.0)] }
+  expect explanations(rake(people(["young", "old", "old"]), [grouping], averaged))
+    == ["age 'teen' needs 0.1, but has no records"]
+}
