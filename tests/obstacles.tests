@@ -4,7 +4,7 @@
 import math
 import raking { Caps, Fit, Grouping, Obstacle, Options, Record, Target, rake }
 import random
-import ./helpers { age, region, sample }
+import ./helpers { age, explanations, region, sample }
 import ./surveys { Survey, codes, least, most }
 
 fn counts_toward(survey: Survey, record: Record, target: Target) -> Bool {
@@ -231,5 +231,25 @@ test "nor are their shares, when the weights are to average 1" (seed: u32) {
     // The survey's caps are on the scale of its totals.
     options = Options { tolerance: 0.0, max_rounds: rng.between(1, 60), average_one: true }
     expect rake(survey.records, survey.groupings, options) is not :unreachable(..)
+  }
+}
+
+test "an obstacle gives the known total just when it reads differently from the target" (
+  seed: u32,
+) {
+  var rng = random.new(seed)
+  for _ in 0..20 {
+    // The totals add up to the number of records, or nearly, or not at all.
+    count = rng.between(2, 9)
+    scale = [1.0, 1.0, 1.0 + 1e-14, 1.0 + 1e-9, 300.0][rng.below(5)]
+    young = F64(rng.between(1, 19)) / 10.0
+    records = sample([("old", 1.0)]).flat_map(record => List.filled(count, record))
+    grouping = age(young * scale, (F64(count) - young) * scale)
+    [text] = explanations(rake(records, [grouping], Options { average_one: true }))
+      else panic("expected one obstacle")
+
+    numbers = text.words().filter_map(word => word.trim_suffix(",").to_float())
+    expect numbers.size == if scale < 1.0 + 1e-12 { 1 } else { 2 }
+    expect numbers[0] == young and numbers[numbers.size - 1].is_near(young * scale, 1e-11 * scale)
   }
 }
