@@ -57,6 +57,6 @@
 - A record counts unless it starts at zero, or a known total of zero holds it down once the merges are made. A held-down record doesn't count even if a floor gives it weight.
 - The caps apply to the weights that are returned, so a `max_weight` of 5 is five times the mean.
 - A positive known total's share never rounds to zero.
-- An obstacle gives a known total beside its target, unless they're the same number.
+- An obstacle gives a known total beside its target, unless they would read the same. It always does for a target that covers both categories and the unanswered.
 - A call with no groupings is refused as `:no_groupings`, and one with a grand total of zero as `:zero_grand_total`, even if it has no records. If only some of the grand totals are zero, they disagree.
 - Otherwise, if no record counts, the answer is the same as with the option off.

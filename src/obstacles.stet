@@ -50,8 +50,7 @@ fn needs(target: Target) -> Text { "{target} needs {amount_of(target)}" }
 // The caller wouldn't recognize a scaled target, so it comes with its known total.
 fn amount_of(target: Target) -> Text {
   (total, known) = (tidy(target.total), tidy(target.known_total))
-  if target.categories.is_empty()
-      or (target.total == target.known_total and not target.includes_unanswered) {
+  if target.categories.is_empty() or (total == known and not target.includes_unanswered) {
     "{total}"
   } else if target.includes_unanswered {
     "{total}, for the unanswered and a known total of {known}"
