@@ -12,7 +12,7 @@
 import math
 import ./by_group { largest_gap }
 import ./input { Options }
-import ./margin { ByGroup, Group, is_by_group }
+import ./margin { ByGroup, Group, Margin, are_within, is_by_group }
 import ./newton { Search }
 import ./problem { Problem }
 import ./scaling { Item, Range, are_finite, are_in_range, capped }
@@ -48,12 +48,7 @@ pub fn fit(problem: Problem, options: Options) -> Solution {
   while rounds < options.max_rounds and gap > options.tolerance {
     invariant if search is some(started) { started.is_for(problem) }
 
-    for m, margin in margins {
-      for g, group in margin.groups {
-        pulls[m][g] = rescale(group, aims[m][g], slack, ranges, edit uncapped).ln()
-      }
-    }
-
+    pulls = run_round(margins, aims, slack, ranges, edit uncapped)
     rounds += 1
     weights = capped(uncapped, ranges)
     gap_before = replace(edit gap, largest_gap(by_group.totals(margins, weights), aims))
@@ -90,6 +85,29 @@ pub fn fit(problem: Problem, options: Options) -> Solution {
   }
 
   Solution { weights, rounds, pulls }
+}
+
+// Rescales each group in turn, and returns their pulls.
+fn run_round(
+  margins: [Margin],
+  aims: ByGroup,
+  slack: F64,
+  ranges: [Range],
+  edit uncapped: [F64],
+) -> ByGroup {
+  proved require are_finite(uncapped), uncapped.size == ranges.size
+  proved require are_within(margins, ranges.size), is_by_group(aims, margins)
+
+  claim are_finite(uncapped), is_by_group(result, margins)
+
+  var pulls = by_group.zeros(margins)
+  for m, margin in margins {
+    for g, group in margin.groups {
+      pulls[m][g] = rescale(group, aims[m][g], slack, ranges, edit uncapped).ln()
+    }
+  }
+
+  pulls
 }
 
 // Brings a group to within the share `slack` of its aim, and returns the factor that did so.

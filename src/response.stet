@@ -1,9 +1,8 @@
 // A linear model of how the groups' totals respond to their pulls, and a way to solve it. A pull is
 // the logarithm of a group's factor.
 
-import math
 import ./by_group { combine, dot, plus }
-import ./margin { ByGroup, Margin, are_within, is_by_group }
+import ./margin { ByGroup, Group, Margin, are_within, is_by_group }
 
 // A record gains its `record_rates` for each unit of its groups' pulls. A group also gains its
 // `group_rates` for each unit of its own, so there's a solution even if groupings repeat each
@@ -65,11 +64,19 @@ fn Response.gains(self, pulls: ByGroup) -> ByGroup {
   plus(@sums(gains), combine(@group_rates, pulls, (rate, pull) => rate * pull))
 }
 
-// These sums only steer a search, so they're fast rather than exact.
 fn Response.sums(self, amounts: [F64]) -> ByGroup {
   proved require are_within(@margins, amounts.size)
 
   claim is_by_group(result, @margins)
 
-  @margins.map(each => each.groups.map(group => math.sum_of(group.members, at => amounts[at])))
+  @margins.map(each => each.groups.map(group => rough_total(group, amounts)))
+}
+
+// It only steers a search, so it's fast rather than exact.
+fn rough_total(group: Group, amounts: [F64]) -> F64 {
+  proved require group.is_within(amounts.size)
+
+  var total = 0.0
+  for record in group.members { total += amounts[record] }
+  total
 }
