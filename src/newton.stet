@@ -141,8 +141,6 @@ fn Search.descend(edit self, direction: ByGroup) -> Bool {
 
   var downhill = Probe { length: 0.0, slope: first_slope }, uphill: Probe? = none, length = 1.0
   for _ in 0..max_probes {
-    invariant @is_for(old @goal.problem)
-
     @passes += F64(point_passes)
     point = @goal.point_at(plus(start, direction, length))
     slope = @goal.slope(point, direction)

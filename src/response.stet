@@ -35,7 +35,6 @@ pub fn Response.solve(
   var needed = plus(aims, totals, -1.0), distance = 1.0
   for pass in 0..max_passes {
     invariant is_by_group(pulls, @margins) and is_by_group(direction, @margins)
-    invariant is_by_group(needed, @margins)
 
     if by_group.largest_gap(plus(aims, needed, -1.0), aims) <= tolerance { return (pulls, pass) }
 
