@@ -1,7 +1,7 @@
 # Notes
 
 ## Open questions
-- **Should `average_one` scale the starting weights too, for the factor caps?** It doesn't, since rule 3 holds each weight that I get to the caps as I gave them. So starting weights in the thousands with a `min_factor` of 0.5 are unreachable, and have to be scaled down first. The alternative is to measure factors from starting weights that are scaled to a mean of 1, which would put the weights outside the caps as they're defined today.
+None.
 
 ## Rules that must always hold
 1. I get one weight for each of my records, in the order that I gave them.
@@ -56,6 +56,7 @@
 - With `average_one`, the number of records that count takes the grand total's place in the rules above, and each known total's share of that number takes the known total's. Grand totals are still compared, and merges still decided, from the totals as they were given.
 - A record counts unless it starts at zero, or a known total of zero holds it down once the merges are made. A held-down record doesn't count even if a floor gives it weight.
 - The caps apply to the weights that are returned, so a `max_weight` of 5 is five times the mean.
+- Factor caps are measured from the starting weights as they were given, which aren't scaled to average 1.
 - A positive known total's share never rounds to zero.
 - An obstacle gives a known total beside its target, unless they would read the same. It always does for a target that covers both categories and the unanswered.
 - A call with no groupings is refused as `:no_groupings`, and one with a grand total of zero as `:zero_grand_total`, even if it has no records. If only some of the grand totals are zero, they disagree.
