@@ -90,3 +90,18 @@ test "a weight that one grouping takes below the smallest F64 is brought back by
   fit = matched(rake(records, [age(2.0, 0.0), region(1.0, 1.0)]))
   expect are_near(fit.weights, [1.0, 1.0])
 }
+
+fn refusal_of(options: Options) -> Text {
+  _ = rake(sample([("", 1.0), ("", 1.0)]), [], options) catch refusal { return "{refusal}" }
+  "not refused"
+}
+
+test "a refusal of the options says what they have to be" {
+  expect refusal_of(Options { caps: Caps { min_weight: 2.0, max_weight: 1.0 } })
+    == "each minimum in the caps has to be finite, at least 0, and at most its maximum"
+  expect refusal_of(Options { caps: Caps { min_weight: 1e308 } })
+    == "the least weights that the caps allow add up to more than an F64 holds"
+  expect refusal_of(Options { tolerance: 1.0 })
+    == "the tolerance has to be at least 0 and less than 1"
+  expect refusal_of(Options { max_rounds: 0 }) == "max_rounds has to be at least 1"
+}

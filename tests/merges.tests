@@ -1,5 +1,5 @@
-import raking { Fallback, Grouping, rake }
-import ./helpers { are_near, matched, region, sample }
+import raking { Caps, Fallback, Grouping, Options, rake }
+import ./helpers { are_near, crowd, explanations, matched, people, region, sample }
 
 fn ages(min_records: Int = 1) -> Grouping {
   Grouping {
@@ -32,4 +32,36 @@ test "min_records says what's thin" {
   expect merged.gaps.map(gap => gap.records) == [2, 2]
   expect matched(rake(records, [ages(3)])).merges.map(merge => merge.from) == ["teen", "old"]
   expect rake(records, [ages(0)]) fails :bad_min_records("age")
+}
+
+fn teen_or_young(min_records: Int = 1) -> Grouping {
+  Grouping {
+    name: "age",
+    totals: [("teen", 100.0), ("young", 900.0)],
+    fallbacks: [Fallback { from: "teen", into: "young" }],
+    min_records,
+  }
+}
+
+test "a category whose records are all held down isn't thin, so it's named and not merged" {
+  residence = Grouping { name: "residence", totals: [("home", 1_000.0), ("abroad", 0.0)] }
+  outcome = rake(people(["teen abroad", "young home"]), [teen_or_young(), residence])
+  expect outcome.best_effort().merges.is_empty()
+  expect are_near(outcome.best_effort().weights, [0.0, 1_000.0])
+  expect explanations(outcome) == [
+    "age 'teen' needs 100, but can reach at most 0, as a target of zero holds down 1 of its records",
+  ]
+}
+
+test "a category that's beyond the caps is only merged if it's thin" {
+  records = crowd([("teen", 1), ("young", 19)])
+  options = Options { caps: Caps { max_weight: 60.0 } }
+  outcome = rake(records, [teen_or_young()], options)
+  expect outcome.best_effort().merges.is_empty()
+  expect explanations(outcome) == ["age 'teen' needs 100, but the caps allow at most 60"]
+
+  fit = matched(rake(records, [teen_or_young(min_records: 2)], options))
+  expect fit.merges.map(merge => "{merge}")
+    == ["age 'teen' had 1 record, and was merged with 'young'"]
+  expect are_near(fit.weights, [50.0; 20])
 }

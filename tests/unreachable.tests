@@ -1,5 +1,7 @@
 import raking { Caps, Fallback, Grouping, Options, Record, rake }
-import ./helpers { age, are_near, explanations, region, sample, square, yes_no }
+import ./helpers {
+  age, are_near, explanations, people, rake_in_order, region, sample, square, yes_no,
+}
 
 test "the smallest positive total is still positive once it's merged with a zero" {
   ages = Grouping {
@@ -232,4 +234,56 @@ test "the rest of a grouping takes up a shortfall that's only just over the tole
   options = Options { caps: Caps { max_weight: 98.5 }, tolerance: 0.01 }
   outcome = rake(sample([("young", 1.0), ("old", 1.0)]), [age(100.0, 1.0)], options)
   expect outcome is :unreachable(fit, [:too_high(..)]) and are_near(fit.weights, [98.5, 2.5])
+}
+
+test "an empty state leaves gaps in the regions around it too, unless the states come first" {
+  records = people(["north A", "north B", "south C"])
+  totals: List<(Text, F64)> = [("A", 200.0), ("B", 300.0), ("C", 400.0), ("D", 100.0)]
+  groupings = [region(500.0, 500.0), Grouping { name: "state", totals }]
+  (is_state_first, weights) = each((false, [222.22, 333.33, 444.44]), (true, [200.0, 300.0, 500.0]))
+  outcome = rake_in_order(records, groupings, Options {}, is_state_first)
+  expect explanations(outcome) == ["state 'D' needs 100, but has no records"]
+
+  fit = outcome.best_effort()
+  regions = fit.gaps.filter(gap => gap.target.grouping == "region")
+  expect are_near(fit.weights, weights)
+  expect regions.map(gap => gap.is_within(1e-6)) == [is_state_first, is_state_first]
+}
+
+test "a fit that runs out of rounds is unreachable if the exact targets are, though more would match" {
+  records = people(["young north", "old north", "old south"])
+  groupings = [age(50.8, 49.2), region(50.0, 50.0)]
+  outcome = rake(records, groupings, Options { tolerance: 0.01, max_rounds: 1 })
+  expect are_near(outcome.best_effort().weights, [33.687, 16.313, 50.0])
+  expect explanations(outcome)
+    == ["age 'young' needs 50.8, but can reach at most 50 while region 'north' totals 50"]
+  expect rake(records, groupings, Options { tolerance: 0.01 }) is :matched(_)
+}
+
+test "separate shortfalls between two groupings are added up into one conflict" {
+  regions = Grouping {
+    name: "region",
+    totals: [("a", 110.0), ("b", 90.0), ("c", 101.0), ("d", 99.0)],
+  }
+
+  totals: List<(Text, F64)> = [("A", 100.0), ("B", 100.0), ("C", 100.0), ("D", 100.0)]
+  outcome =
+    rake(people(["a A", "b B", "c C", "d D"]), [regions, Grouping { name: "state", totals }])
+  expect are_near(outcome.best_effort().weights, [100.0; 4])
+  expect explanations(outcome)
+    == ["region 'a' + 'c' needs 211, but can reach at most 200 while state 'A' + 'C' totals 200"]
+}
+
+test "a grouping with an obstacle of its own shows its conflict only once that's mended" {
+  records = people(["young north", "old north", "old south"])
+  apart = Grouping { name: "age", totals: [("teen", 5.0), ("young", 55.0), ("old", 40.0)] }
+  expect explanations(rake(records, [apart, region(50.0, 50.0)]))
+    == ["age 'teen' needs 5, but has no records"]
+
+  mended = Grouping { ..apart, fallbacks: [Fallback { from: "teen", into: "young" }] }
+  outcome = rake(records, [mended, region(50.0, 50.0)])
+  expect outcome.best_effort().merges.map(merge => "{merge}")
+    == ["age 'teen' had 0 records, and was merged with 'young'"]
+  expect explanations(outcome)
+    == ["region 'south' needs 50, but can reach at most 40 while age 'old' totals 40"]
 }
