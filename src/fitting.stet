@@ -1,32 +1,25 @@
-// Iterative proportional fitting: rescales each margin in turn, round after round.
+// Decides what a fit aims for, and when it stops.
 //
-// The factors are applied to an uncapped weight, and a record's real weight is that one held to its
-// range. So a record that reaches a cap in an early round leaves no trace of it if later rounds
-// bring it back. That makes the answer the same for any order of the groupings, which it wouldn't
-// be if the weights themselves were trimmed. If no weights have the exact totals, there's no one
-// answer, and the fit takes the first that it finds within the tolerance.
-//
-// If the rounds are slow, a search by Newton's method runs beside them. It has its own copy of the
-// weights, so it can end the fit with a match, but can't spoil one that the rounds would find.
+// There are two kinds of fit. Both make an Attempt at some aims, and stop once it meets them or
+// runs out of rounds. Each has its own reasons to give up before that.
 
-import math
-import ./by_group { largest_gap }
 import ./input { Options }
-import ./margin { ByGroup, Group, Margin, are_within, is_by_group }
+import ./margin { ByGroup, is_by_group }
 import ./newton { Search }
 import ./problem { Problem }
-import ./scaling { Item, Range, are_finite, are_in_range, capped }
+import ./rounds { Rounds }
+import ./scaling { are_in_range }
 import ./settling
 import ./tangles
 
 // `pulls` has the logarithm of each group's factor in the last round.
 pub data Solution { weights: List<F64>, rounds: Int, pulls: ByGroup }
 
-// The fit has stalled when a round leaves more than this share of the largest gap.
-const stalled_share = 0.99
-
-// Most fits end within this many rounds, and have no need of the search.
-const rounds_before_search = 30
+spec fn Solution.is_for(self, problem: Problem, options: Options) -> Bool {
+  are_in_range(@weights, problem.ranges)
+    and is_by_group(@pulls, problem.margins)
+    and 0 <= @rounds <= max(options.max_rounds, 0)
+}
 
 pub fn fit(problem: Problem, options: Options) -> Solution {
   proved require problem.is_well_formed()
@@ -34,101 +27,158 @@ pub fn fit(problem: Problem, options: Options) -> Solution {
   claim are_in_range(result.weights, problem.ranges), is_by_group(result.pulls, problem.margins)
   claim 0 <= result.rounds <= max(options.max_rounds, 0)
 
-  Problem { margins, ranges, .. } = problem
-
   // Making up for one target takes others off theirs, so it's only done if there can be no match.
-  may_match = margins.all(each => each.is_in_reach(ranges, options.tolerance))
-  aims = margins.map(each => if may_match { each.totals() } else { each.nearest_totals(ranges) })
+  if problem.margins.all(each => each.is_in_reach(problem.ranges, options.tolerance)) {
+    fit_to_targets(problem, options)
+  } else {
+    fit_to_nearest(problem, options)
+  }
+}
 
-  var uncapped = copy problem.starts, weights = capped(uncapped, ranges)
-  var gap = largest_gap(by_group.totals(margins, weights), aims), rounds = 0
-  var pulls = by_group.zeros(margins), slack = 0.0
-  var search: Search? = none, earlier = copy uncapped
+// Looks for a match, when each target is in reach by itself. It only gives up if the rounds show
+// that no weights are within the tolerance.
+//
+// If no weights have the exact targets, some may still be within the tolerance, and the fit takes
+// the first that it finds. The rounds give way to them by `slack`, and the search by its `leeway`.
+// Neither would do alone:
+// - Slack only grows once the rounds are stuck, and they can creep or cycle for good without
+//   showing that. The search gives way from its first step, so it doesn't wait for them.
+// - The search starts late, and leaves the last 1% of the tolerance unused. Slack works from the
+//   first stall, and comes ever nearer to the whole tolerance. If there's no match, it also helps
+//   the rounds to show that sooner.
+fn fit_to_targets(problem: Problem, options: Options) -> Solution {
+  proved require problem.is_well_formed()
 
-  while rounds < options.max_rounds and gap > options.tolerance {
-    invariant if search is some(started) { started.is_for(problem) }
+  claim result.is_for(problem, options)
 
-    pulls = run_round(margins, aims, slack, ranges, edit uncapped)
-    rounds += 1
-    weights = capped(uncapped, ranges)
-    gap_before = replace(edit gap, largest_gap(by_group.totals(margins, weights), aims))
-    if gap <= options.tolerance { break }
+  aims = problem.margins.map(each => each.totals())
+  var attempt = Attempt(problem, options, aims, search_tolerance: options.tolerance), slack = 0.0
+  while attempt.can_go_on() {
+    invariant attempt.is_for(problem, options)
+    decreases options.max_rounds - attempt.rounds.count
 
-    if rounds == rounds_before_search {
-      tolerance = if may_match { options.tolerance } else { settling.precision(options) }
-      search = Search(problem, aims, tolerance, uncapped)
-    }
+    if attempt.advance(slack) { break }
+    if not attempt.is_stuck(slack) { continue }
+    if attempt.is_stuck(options.tolerance) { break }
 
-    if edit search is some(started) and started.advance(rounds) is some(found) {
-      return Solution { weights: found, rounds, pulls }
-    }
-
-    // Until the search is over, it may yet meet the aims, however still the weights are.
-    if not may_match and rounds % settling.span == 0 {
-      if search?.is_over == true
-          and settling.has_settled(problem, options, earlier, uncapped, rounds) {
-        break
-      }
-
-      earlier = uncapped
-    }
-
-    // More rounds toward aims that can't be met would only drive more weights to their caps. But a
-    // stall isn't proof, as weights can stand still while an uncapped one returns to its range.
-    has_stalled = gap > stalled_share * gap_before
-    if not has_stalled or not tangles.rules_out(margins, ranges, aims, pulls, slack) { continue }
-    if not may_match or tangles.rules_out(margins, ranges, aims, pulls, options.tolerance) { break }
-
-    // There may still be weights within the tolerance. A margin that's met exactly leaves the whole
-    // gap to the others, so from here on each is let off more.
+    // A margin that's met exactly leaves the whole gap to the others, so each is let off more.
     slack = (slack + options.tolerance) / 2.0
   }
 
-  Solution { weights, rounds, pulls }
+  attempt.solution()
 }
 
-// Rescales each group in turn, and returns their pulls.
-fn run_round(
-  margins: [Margin],
-  aims: ByGroup,
-  slack: F64,
-  ranges: [Range],
-  edit uncapped: [F64],
-) -> ByGroup {
-  proved require are_finite(uncapped), uncapped.size == ranges.size
-  proved require are_within(margins, ranges.size), is_by_group(aims, margins)
+// Comes as near as it can, when a target is out of reach by itself. It gives up once the weights
+// have settled, or the rounds show that no weights have even the nearest totals. There's no match
+// to save, so the rounds get no slack.
+fn fit_to_nearest(problem: Problem, options: Options) -> Solution {
+  proved require problem.is_well_formed()
 
-  claim are_finite(uncapped), is_by_group(result, margins)
+  claim result.is_for(problem, options)
 
-  var pulls = by_group.zeros(margins)
-  for m, margin in margins {
-    for g, group in margin.groups {
-      pulls[m][g] = rescale(group, aims[m][g], slack, ranges, edit uncapped).ln()
+  // An aim can be nearly the tolerance away from its target, so a grouping that's only that near to
+  // its aims may still miss.
+  search_tolerance = options.tolerance / 100.0
+
+  aims = problem.margins.map(each => each.nearest_totals(problem.ranges))
+  var attempt = Attempt(problem, options, aims, search_tolerance), earlier = copy attempt.rounds
+  while attempt.can_go_on() {
+    invariant attempt.is_for(problem, options) and earlier.is_for(problem)
+    decreases options.max_rounds - attempt.rounds.count
+
+    if attempt.advance(slack: 0.0) { break }
+    if attempt.rounds.count % settling.span == 0 {
+      // Until the search is over, it may yet meet the aims, however still the weights are.
+      is_search_over = attempt.search?.is_over == true
+      if is_search_over and settling.has_settled(problem, options, earlier, attempt.rounds) {
+        break
+      }
+
+      earlier = attempt.rounds
     }
+
+    if attempt.is_stuck(0.0) { break }
   }
 
-  pulls
+  attempt.solution()
 }
 
-// Brings a group to within the share `slack` of its aim, and returns the factor that did so.
-fn rescale(group: Group, aim: F64, slack: F64, ranges: [Range], edit uncapped: [F64]) -> F64 {
-  proved require are_finite(uncapped), uncapped.size == ranges.size, group.is_within(ranges.size)
+// Most fits end within this many rounds, and have no need of the search.
+const rounds_before_search = 30
 
-  claim are_finite(uncapped)
+// Rounds toward some aims, and if they're slow, a search by Newton's method beside them. The search
+// has its own copy of the weights, so it can't spoil an answer that the rounds would find.
+type Attempt {
+  problem: read Problem,
+  options: Options,
+  aims: read ByGroup,
+  search_tolerance: F64,
+  rounds: Rounds,
+  search: Search? = none,
+  // The search's weights, if it was first to meet the aims.
+  found: List<F64>? = none,
+}
 
-  items = group.members.map(record => Item { uncapped: uncapped[record], range: ranges[record] })
-  wanted = if slack == 0.0 {
-    aim
-  } else {
-    math.exact_sum(items.map(item => item.at(1.0))).clamp(aim * (1.0 - slack), aim * (1.0 + slack))
+spec fn Attempt.is_for(self, problem: Problem, options: Options) -> Bool {
+  identical(@problem, problem)
+    and identical(@options, options)
+    and problem.is_well_formed()
+    and is_by_group(@aims, problem.margins)
+    and @rounds.is_for(problem)
+    and @rounds.count <= max(options.max_rounds, 0)
+    and (if @search is some(started) { started.is_for(problem) })
+    and (if @found is some(weights) { are_in_range(weights, problem.ranges) })
+}
+
+fn Attempt.new(
+  problem: Problem,
+  options: Options,
+  aims: ByGroup,
+  search_tolerance: F64,
+) -> Attempt {
+  proved require problem.is_well_formed(), is_by_group(aims, problem.margins)
+
+  claim result.is_for(problem, options)
+
+  Attempt { problem, options, aims, search_tolerance, rounds: Rounds(problem, aims) }
+}
+
+fn Attempt.can_go_on(self) -> Bool {
+  @rounds.count < @options.max_rounds and @rounds.gap > @options.tolerance
+}
+
+// Runs a round, and then lets the search take a step. Returns whether either has met the aims.
+fn Attempt.advance(edit self, slack: F64) -> Bool {
+  proved require @is_for(@problem, @options), @can_go_on()
+
+  claim @is_for(old @problem, old @options), @rounds.count == old @rounds.count + 1
+
+  @rounds.run(@problem, @aims, slack)
+  if @rounds.gap <= @options.tolerance { return true }
+
+  if @rounds.count == rounds_before_search {
+    @search = Search(@problem, @aims, @search_tolerance, @rounds.uncapped)
   }
 
-  factor = scaling.factor_for(items, wanted)
-  for record in group.members {
-    // Targets that can't be met push an uncapped weight further in every round. At zero or at
-    // infinity, no factor could bring it back.
-    uncapped[record] = (uncapped[record] * factor).clamp(F64.smallest_normal(), F64.max_value())
-  }
+  if edit @search is some(started) { @found = started.advance(@rounds.count) }
+  @found is not none
+}
 
-  factor
+// Says whether the rounds have stalled, and the last one shows that no weights come within the
+// share `allowance` of the aims. More rounds toward that would only drive more weights to their
+// caps. A stall alone isn't proof, as weights can stand still while an uncapped one returns to its
+// range.
+fn Attempt.is_stuck(self, allowance: F64) -> Bool {
+  proved require @is_for(@problem, @options)
+
+  @rounds.has_stalled
+    and tangles.rules_out(@problem.margins, @problem.ranges, @aims, @rounds.pulls, allowance)
+}
+
+fn Attempt.solution(self) -> Solution {
+  proved require @is_for(@problem, @options)
+
+  claim result.is_for(@problem, @options)
+
+  Solution { weights: @found else @rounds.weights, rounds: @rounds.count, pulls: @rounds.pulls }
 }

@@ -18,10 +18,10 @@ pub spec fn are_finite(numbers: [F64]) -> Bool {
 }
 
 pub fn capped(uncapped: [F64], ranges: [Range]) -> List<F64> {
-  proved require uncapped.size == ranges.size
-  proved require are_finite(uncapped), every range in ranges { range.is_usable() }
+  proved require uncapped.size == ranges.size, every range in ranges { range.is_usable() }
 
-  claim are_in_range(result, ranges)
+  claim result.size == ranges.size
+  claim if are_finite(uncapped) { are_in_range(result, ranges) }
 
   List.filled_by(ranges.size, record => ranges[record].hold(uncapped[record]))
 }

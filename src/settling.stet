@@ -6,48 +6,38 @@
 
 import ./by_group { largest_gap }
 import ./input { Options }
-import ./margin { ByGroup, Margin, is_by_group }
+import ./margin { ByGroup, is_by_group }
 import ./problem { Problem }
+import ./rounds { Rounds }
+import ./scaling { capped }
 
 // The weights are compared this many rounds apart, which finds a cycle of 1, 2, 3, 4 or 6.
 pub const span = 12
 
-// A fit that can't match works to this share of the tolerance. An aim can be nearly the tolerance
-// away from its target, so a grouping that's only that near to its aims may still miss.
-pub fn precision(options: Options) -> F64 { options.tolerance / 100.0 }
+// `earlier` is how things stood a span ago.
+pub fn has_settled(problem: Problem, options: Options, earlier: Rounds, now: Rounds) -> Bool {
+  proved require problem.is_well_formed(), earlier.is_for(problem), now.is_for(problem)
+  proved require now.count <= options.max_rounds
 
-// `earlier` has the uncapped weights of a span ago, and `rounds` is how many there have been.
-pub fn has_settled(
-  problem: Problem,
-  options: Options,
-  earlier: [F64],
-  uncapped: [F64],
-  rounds: Int,
-) -> Bool {
-  proved require problem.is_well_formed(), 0 <= rounds <= options.max_rounds
-  proved require earlier.size == problem.ranges.size, uncapped.size == problem.ranges.size
-
-  totals = totals_at(problem, uncapped)
-  if largest_gap(totals_at(problem, earlier), totals) > precision(options) { return false }
-  if meets_all_in_reach(problem, totals, options.tolerance) { return true }
+  if not are_still(earlier.totals, now.totals, options.tolerance) { return false }
+  if meets_all_in_reach(problem, now.totals, options.tolerance) { return true }
 
   // The weights can stand still while an uncapped one returns to its range, and another grouping
   // may match once it has. So this carries each one on at its pace, to the last round.
-  spans_left = F64(options.max_rounds - rounds) / F64(span)
-  last = List.filled_by(uncapped.size, at => {
-    uncapped[at] * (uncapped[at] / earlier[at]).pow(spans_left)
+  spans_left = F64(options.max_rounds - now.count) / F64(span)
+  last = List.filled_by(now.uncapped.size, at => {
+    now.uncapped[at] * (now.uncapped[at] / earlier.uncapped[at]).pow(spans_left)
   })
 
-  largest_gap(totals_at(problem, last), totals) <= precision(options)
+  last_totals = by_group.totals(problem.margins, capped(last, problem.ranges))
+  are_still(last_totals, now.totals, options.tolerance)
 }
 
-fn totals_at(problem: Problem, uncapped: [F64]) -> ByGroup {
-  proved require problem.is_well_formed(), uncapped.size == problem.ranges.size
+// Totals count as still if they differ by too little to matter to the tolerance.
+fn are_still(other: ByGroup, totals: ByGroup, tolerance: F64) -> Bool {
+  proved require by_group.are_alike(other, totals)
 
-  claim is_by_group(result, problem.margins)
-
-  weights = List.filled_by(uncapped.size, at => problem.ranges[at].hold(uncapped[at]))
-  by_group.totals(problem.margins, weights)
+  largest_gap(other, totals) <= tolerance / 100.0
 }
 
 // Says whether each margin is met, apart from those with a target that's out of reach.

@@ -153,6 +153,12 @@ test "groupings share a gap that's too much for one of them, and give up if it's
     and fit.rounds < 300
 }
 
+test "the rounds' slack shares a gap between groupings before the search would start" {
+  groupings = [age(50.8, 49.2), region(50.0, 50.0)]
+  options = Options { tolerance: 0.01, max_rounds: 20 }
+  expect rake(people(["young north", "old south"]), groupings, options) is :matched(_)
+}
+
 test "a conflict says so when it's down to a target of zero" {
   // Age and region could be matched, were it not that the only young southerner is a visitor.
   records = sample([
