@@ -27,7 +27,10 @@ pub spec fn counts(starts: [F64], is_held_down: [Bool], record: Int) -> Bool {
 pub fn share_out(edit answered: Margin, grouping: Grouping, counted: Size) {
   proved require 0 < counted <= Size.max_items()
 
-  claim every size: Int { answered.is_within(size) == (old answered).is_within(size) }
+  claim every size: Int {
+    answered.has_members_below(size) == (old answered).has_members_below(size)
+  }
+
   claim every record: Int {
     answered.holds_down(record) == (old answered).holds_down(record)
   }

@@ -1,7 +1,7 @@
 // Arithmetic on a number for each group of each margin.
 
 import math
-import ./margin { ByGroup, Margin, are_within, is_by_group, relative_gap }
+import ./margin { ByGroup, Margin, have_members_below, is_by_group, relative_gap }
 
 pub spec fn are_alike(a: ByGroup, b: ByGroup) -> Bool {
   a.size == b.size and every m, row in a { row.size == b[m].size }
@@ -15,7 +15,7 @@ pub fn zeros(margins: [Margin]) -> ByGroup {
 
 // Returns what each group weighs, by the same sums as the caller's gaps.
 pub fn totals(margins: [Margin], weights: [F64]) -> ByGroup {
-  proved require are_within(margins, weights.size)
+  proved require have_members_below(margins, weights.size)
 
   claim is_by_group(result, margins)
 
@@ -24,7 +24,7 @@ pub fn totals(margins: [Margin], weights: [F64]) -> ByGroup {
 
 // Returns, for each record, the sum of its groups' numbers.
 pub fn spread(margins: [Margin], numbers: ByGroup, record_count: Size) -> List<F64> {
-  proved require are_within(margins, record_count), is_by_group(numbers, margins)
+  proved require have_members_below(margins, record_count), is_by_group(numbers, margins)
 
   claim result.size == record_count
 

@@ -19,7 +19,7 @@ pub data Conflict { wanted: Target, limit: Target, most: F64, pinned: Int }
 // Each of their targets should be within reach by itself.
 pub fn between(a: Margin, b: Margin, problem: Problem) -> Conflict? {
   proved require problem.is_well_formed()
-  proved require a.is_within(problem.ranges.size), b.is_within(problem.ranges.size)
+  proved require a.has_members_below(problem.ranges.size), b.has_members_below(problem.ranges.size)
 
   [
     shortage(a, b, problem.ranges, problem.is_pinned),
@@ -42,7 +42,7 @@ spec fn are_cells_of(cells: [Cell], rows: Margin, columns: Margin) -> Bool {
 }
 
 fn shortage(rows: Margin, columns: Margin, ranges: [Range], is_pinned: [Bool]) -> Conflict? {
-  proved require rows.is_within(ranges.size), columns.is_within(ranges.size)
+  proved require rows.has_members_below(ranges.size), columns.has_members_below(ranges.size)
   proved require is_pinned.size == ranges.size
 
   if columns.groups.is_empty() { return none }  // A conflict needs a category to be its limit.
@@ -67,7 +67,7 @@ fn shortage(rows: Margin, columns: Margin, ranges: [Range], is_pinned: [Bool]) -
 }
 
 fn cross(rows: Margin, columns: Margin, ranges: [Range], is_pinned: [Bool]) -> List<Cell> {
-  proved require rows.is_within(ranges.size), columns.is_within(ranges.size)
+  proved require rows.has_members_below(ranges.size), columns.has_members_below(ranges.size)
   proved require is_pinned.size == ranges.size, columns.groups.size > 0
 
   claim are_cells_of(result, rows, columns)

@@ -51,7 +51,7 @@ fn fit_to_targets(problem: Problem, options: Options) -> Solution {
 
   claim result.is_for(problem, options)
 
-  aims = problem.margins.map(each => each.totals())
+  aims = problem.margins.map(each => each.target_totals())
   var attempt = Attempt(problem, options, aims, search_tolerance: options.tolerance), slack = 0.0
   while attempt.can_go_on() {
     invariant attempt.is_for(problem, options)

@@ -51,16 +51,16 @@ pub data Margin { groups: List<Group>, merges: List<Merge>, grand_total: F64 }
 pub type ByGroup = List<List<F64>>
 
 // Says whether the members can index a list that has an item for each of `record_count` records.
-pub spec fn Group.is_within(self, record_count: Int) -> Bool {
+pub spec fn Group.has_members_below(self, record_count: Int) -> Bool {
   every record in @members { record < record_count }
 }
 
-pub spec fn Margin.is_within(self, record_count: Int) -> Bool {
-  every group in @groups { group.is_within(record_count) }
+pub spec fn Margin.has_members_below(self, record_count: Int) -> Bool {
+  every group in @groups { group.has_members_below(record_count) }
 }
 
-pub spec fn are_within(margins: [Margin], record_count: Int) -> Bool {
-  every each in margins { each.is_within(record_count) }
+pub spec fn have_members_below(margins: [Margin], record_count: Int) -> Bool {
+  every each in margins { each.has_members_below(record_count) }
 }
 
 pub spec fn is_by_group(numbers: ByGroup, margins: [Margin]) -> Bool {
@@ -115,7 +115,7 @@ pub spec fn stand_for(
   }
 }
 
-// Says whether the record is under a known total of zero.
+// Says whether one of the margin's known totals is zero, and covers the record.
 pub spec fn Margin.holds_down(self, record: Int) -> Bool {
   any group in @groups { group.holds_down(record) }
 }
@@ -151,7 +151,7 @@ pub fn Margin.new(records: [Record], grouping: Grouping, column: Size) -> Margin
   claim succeeds
     == (validity.knows_records(grouping, records, column) and validity.knows_fallbacks(grouping))
   claim if succeeds {
-    result.stands_for(records, grouping, column, 0, []) and result.is_within(records.size)
+    result.stands_for(records, grouping, column, 0, []) and result.has_members_below(records.size)
   }
 
   members = input.members_by_category(records, grouping, column)
@@ -165,7 +165,7 @@ pub fn Margin.new(records: [Record], grouping: Grouping, column: Size) -> Margin
 
   prove every i, group in groups {
     group.members == rules.records_toward(records, column, group.target)
-      and group.is_within(records.size)
+      and group.has_members_below(records.size)
   } by {
     has_its_records(group, plan.sets[i], members, records, grouping, column)
   }
@@ -212,7 +212,7 @@ fn Group.new(grouping: Grouping, members: [List<Size>], set: [Size]) -> Group {
 
 // Adds up the members' weights, with no rounding until the end.
 pub fn Group.total(self, weights: [F64]) -> F64 {
-  proved require @is_within(weights.size)
+  proved require @has_members_below(weights.size)
 
   if @members.is_empty() { return 0.0 }  // `exact_sum` agrees, but has no claim that says so.
   math.exact_sum(@members.map(record => weights[record]))
@@ -253,7 +253,7 @@ pub fn Margin.combined(self, is_chosen: [Bool]) -> Target? {
   }
 }
 
-pub fn Margin.totals(self) -> List<F64> {
+pub fn Margin.target_totals(self) -> List<F64> {
   claim result.size == @groups.size
 
   @groups.map(group => group.target.total)
@@ -266,7 +266,7 @@ pub fn relative_gap(achieved: F64, wanted: F64) -> F64 {
 
 // Says whether the ranges let each target, taken by itself, be met within the tolerance.
 pub fn Margin.is_in_reach(self, ranges: [Range], tolerance: F64) -> Bool {
-  proved require @is_within(ranges.size)
+  proved require @has_members_below(ranges.size)
 
   @groups.all(group => {
     nearest = reach_of(group.members, ranges).hold(group.target.total)
@@ -278,7 +278,7 @@ pub fn Margin.is_in_reach(self, ranges: [Range], tolerance: F64) -> Bool {
 // out of reach. Then that group gets as near as it can, and the others make up the grand total in
 // proportion. Otherwise this margin would disagree with the rest, and spoil them all.
 pub fn Margin.nearest_totals(self, ranges: [Range]) -> List<F64> {
-  proved require @is_within(ranges.size)
+  proved require @has_members_below(ranges.size)
 
   claim result.size == @groups.size
 

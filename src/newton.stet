@@ -54,18 +54,19 @@ spec fn Goal.is_well_formed(self) -> Bool {
     and @origin.size == @problem.ranges.size
 }
 
-// The weights at some pulls. `totals` has each group's weight, plus what its aim has given way.
+// The weights at some pulls. `totals_with_give` has what each group weighs, plus the amount by
+// which its aim has given way.
 data Point {
   pulls: ByGroup,
   uncapped: List<F64>,
   weights: List<F64>,
-  totals: ByGroup,
+  totals_with_give: ByGroup,
   is_match: Bool,
 }
 
 spec fn Point.is_for(self, problem: Problem) -> Bool {
   is_by_group(@pulls, problem.margins)
-    and is_by_group(@totals, problem.margins)
+    and is_by_group(@totals_with_give, problem.margins)
     and @uncapped.size == problem.ranges.size
     and are_in_range(@weights, problem.ranges)
 }
@@ -108,9 +109,9 @@ pub fn Search.advance(edit self, rounds: Int) -> List<F64>? {
   allowance = F64(passes_per_round) * F64(rounds)
   if @is_over or @passes > allowance { return none }
 
-  gap = largest_gap(@point.totals, @goal.aims)
+  gap = largest_gap(@point.totals_with_give, @goal.aims)
   (direction, passes) = @goal.response_at(@point, gap).solve(
-    @point.totals,
+    @point.totals_with_give,
     @goal.aims,
     unsolved_share * gap,
     (allowance / 2.0).to_int_clamped(0, Size.max_items()),
@@ -183,7 +184,7 @@ fn Goal.point_at(self, take pulls: ByGroup) -> Point {
   achieved = by_group.totals(margins, weights)
   given = combine(@aims, pulls, (aim, pull) => aim * @give(pull))
   is_match = largest_gap(achieved, @aims) <= @tolerance
-  Point { pulls, uncapped, weights, totals: plus(achieved, given), is_match }
+  Point { pulls, uncapped, weights, totals_with_give: plus(achieved, given), is_match }
 }
 
 // The share by which an aim gives way to a pull, and how fast that changes.
@@ -196,7 +197,7 @@ fn Goal.give_rate(self, pull: F64) -> F64 {
 fn Goal.slope(self, point: Point, direction: ByGroup) -> F64 {
   proved require @is_well_formed(), point.is_for(@problem), is_by_group(direction, @problem.margins)
 
-  dot(direction, plus(point.totals, @aims, -1.0))
+  dot(direction, plus(point.totals_with_give, @aims, -1.0))
 }
 
 fn Goal.response_at(self, point: Point, gap: F64) -> Response {

@@ -134,7 +134,7 @@ spec fn names_empty_groups(found: [Obstacle], source: Margin) -> Bool {
 
 // Returns what keeps a group from its target even if no other positive target is considered.
 fn alone(group: Group, problem: Problem) -> Obstacle? {
-  proved require problem.is_well_formed(), group.is_within(problem.ranges.size)
+  proved require problem.is_well_formed(), group.has_members_below(problem.ranges.size)
 
   target = group.target
   if group.members.is_empty() and target.total > 0.0 { return :no_records(target) }

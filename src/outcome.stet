@@ -67,7 +67,7 @@ pub fn report(
 
   proved require input.have_distinct_names(groupings),
     margin.stand_for(margins, records, groupings, counted)
-  proved require margin.are_within(margins, weights.size)
+  proved require margin.have_members_below(margins, weights.size)
 
   claim identical(result.weights, weights), result.rounds == rounds
   claim rules.has_true_gaps(result, records, groupings, counted)
@@ -111,7 +111,7 @@ spec fn are_gaps_of(gaps: [Gap], source: Margin, weights: [F64]) -> Bool {
 }
 
 fn gaps_in(source: Margin, weights: [F64]) -> List<Gap> {
-  proved require source.is_within(weights.size)
+  proved require source.has_members_below(weights.size)
 
   claim are_gaps_of(result, source, weights)
 

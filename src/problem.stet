@@ -24,7 +24,7 @@ pub data Problem {
 pub spec fn Problem.is_well_formed(self) -> Bool {
   @starts.size == @ranges.size
     and @is_pinned.size == @ranges.size
-    and margin.are_within(@margins, @ranges.size)
+    and margin.have_members_below(@margins, @ranges.size)
     and every start in @starts { start.is_finite() }
     and every range in @ranges { range.is_usable() }
 }
@@ -98,11 +98,11 @@ fn share_out_all(
   groupings: [Grouping],
   counted: Size,
 ) {
-  proved require margins.size == groupings.size, margin.are_within(margins, records.size)
+  proved require margins.size == groupings.size, margin.have_members_below(margins, records.size)
   proved require every at, each in groupings { margins[at].stands_for(records, each, at, 0, []) }
   proved require 0 < counted <= Size.max_items()
 
-  claim margin.are_within(margins, records.size)
+  claim margin.have_members_below(margins, records.size)
   claim every at, each in groupings { margins[at].stands_for(records, each, at, counted, []) }
   claim every record: Int {
     margin.hold_down(margins, record) == margin.hold_down(old margins, record)
@@ -127,7 +127,7 @@ fn add_unanswered(
   ranges: [Range],
   counted: ProofOnly<Int>,
 ) {
-  proved require margins.size == groupings.size, margin.are_within(margins, records.size)
+  proved require margins.size == groupings.size, margin.have_members_below(margins, records.size)
   proved require every at, each in groupings {
     margins[at].stands_for(records, each, at, counted, [])
   }
@@ -138,7 +138,7 @@ fn add_unanswered(
     ranges.size == records.size
 
   claim margin.stand_for(margins, records, groupings, counted),
-    margin.are_within(margins, records.size)
+    margin.have_members_below(margins, records.size)
   claim every record: Int {
     margin.hold_down(margins, record) == margin.hold_down(old margins, record)
   }
@@ -163,7 +163,7 @@ fn add_unanswered(
 
 // Narrows the range of each record that's under a target of zero, and says which those are.
 fn pin_zero_targets(margins: [Margin], edit ranges: [Range]) -> List<Bool> {
-  proved require margin.are_within(margins, ranges.size)
+  proved require margin.have_members_below(margins, ranges.size)
 
   claim result.size == ranges.size
   claim every record, is_under in result { is_under == is_under_zero(margins, record) }
@@ -187,7 +187,7 @@ fn pin_zero_targets(margins: [Margin], edit ranges: [Range]) -> List<Bool> {
 }
 
 fn under_zero_targets(margins: [Margin], record_count: Size) -> List<Bool> {
-  proved require margin.are_within(margins, record_count)
+  proved require margin.have_members_below(margins, record_count)
 
   claim result.size == record_count
   claim every record, is_under in result { is_under == is_under_zero(margins, record) }

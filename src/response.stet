@@ -2,7 +2,7 @@
 // the logarithm of a group's factor.
 
 import ./by_group { combine, dot, plus }
-import ./margin { ByGroup, Group, Margin, are_within, is_by_group }
+import ./margin { ByGroup, Group, Margin, have_members_below, is_by_group }
 
 // A record gains its `record_rates` for each unit of its groups' pulls. A group also gains its
 // `group_rates` for each unit of its own, so there's a solution even if groupings repeat each
@@ -10,7 +10,7 @@ import ./margin { ByGroup, Group, Margin, are_within, is_by_group }
 pub data Response { margins: [Margin], record_rates: List<F64>, group_rates: ByGroup }
 
 pub spec fn Response.is_well_formed(self) -> Bool {
-  are_within(@margins, @record_rates.size) and is_by_group(@group_rates, @margins)
+  have_members_below(@margins, @record_rates.size) and is_by_group(@group_rates, @margins)
 }
 
 // Returns pulls that take the groups from their `totals` to within `tolerance` of their `aims`, or
@@ -64,7 +64,7 @@ fn Response.gains(self, pulls: ByGroup) -> ByGroup {
 }
 
 fn Response.sums(self, amounts: [F64]) -> ByGroup {
-  proved require are_within(@margins, amounts.size)
+  proved require have_members_below(@margins, amounts.size)
 
   claim is_by_group(result, @margins)
 
@@ -73,7 +73,7 @@ fn Response.sums(self, amounts: [F64]) -> ByGroup {
 
 // It only steers a search, so it's fast rather than exact.
 fn rough_total(group: Group, amounts: [F64]) -> F64 {
-  proved require group.is_within(amounts.size)
+  proved require group.has_members_below(amounts.size)
 
   var total = 0.0
   for record in group.members { total += amounts[record] }

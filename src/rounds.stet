@@ -7,7 +7,7 @@
 
 import math
 import ./by_group { largest_gap }
-import ./margin { ByGroup, Group, Margin, are_within, is_by_group }
+import ./margin { ByGroup, Group, Margin, have_members_below, is_by_group }
 import ./problem { Problem }
 import ./scaling { Item, Range, are_finite, are_in_range, capped }
 
@@ -79,7 +79,7 @@ fn rescale_all(
   edit uncapped: [F64],
 ) -> ByGroup {
   proved require are_finite(uncapped), uncapped.size == ranges.size
-  proved require are_within(margins, ranges.size), is_by_group(aims, margins)
+  proved require have_members_below(margins, ranges.size), is_by_group(aims, margins)
 
   claim are_finite(uncapped), is_by_group(result, margins)
 
@@ -95,7 +95,9 @@ fn rescale_all(
 
 // Brings a group to within the share `slack` of its aim, and returns the factor that did so.
 fn rescale(group: Group, aim: F64, slack: F64, ranges: [Range], edit uncapped: [F64]) -> F64 {
-  proved require are_finite(uncapped), uncapped.size == ranges.size, group.is_within(ranges.size)
+  proved require are_finite(uncapped),
+    uncapped.size == ranges.size,
+    group.has_members_below(ranges.size)
 
   claim are_finite(uncapped)
 

@@ -199,10 +199,12 @@ pub spec fn joined_records(
   merges: [Merge],
   category: Text,
 ) -> Int {
-  range_list(0, grouping.totals.size).sum(at => share(grouping, counts, merges, category, at))
+  range_list(0, grouping.totals.size)
+    .sum(at => count_if_joined(grouping, counts, merges, category, at))
 }
 
-pub spec fn share(
+// The count of the category at position `at`, or 0 if the merges don't join it to `category`.
+pub spec fn count_if_joined(
   grouping: Grouping,
   counts: [Int],
   merges: [Merge],

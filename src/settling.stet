@@ -45,7 +45,7 @@ fn meets_all_in_reach(problem: Problem, totals: ByGroup, tolerance: F64) -> Bool
   proved require problem.is_well_formed(), is_by_group(totals, problem.margins)
 
   for m, each in problem.margins {
-    is_met = largest_gap([totals[m]], [each.totals()]) <= tolerance
+    is_met = largest_gap([totals[m]], [each.target_totals()]) <= tolerance
     if not is_met and each.is_in_reach(problem.ranges, tolerance) { return false }
   }
 

@@ -7,7 +7,7 @@
 // that was merely slow can't produce a false alarm.
 
 import math { ExactSum }
-import ./margin { ByGroup, Margin, Target, are_within, is_by_group }
+import ./margin { ByGroup, Margin, Target, have_members_below, is_by_group }
 import ./scaling { Range }
 
 // A margin, with a total and a pull for each of its groups. A pull is the logarithm of a factor.
@@ -19,7 +19,7 @@ spec fn Strain.is_complete(self) -> Bool {
 
 spec fn are_usable(strains: [Strain], record_count: Int) -> Bool {
   every strain in strains {
-    strain.is_complete() and strain.margin.is_within(record_count)
+    strain.is_complete() and strain.margin.has_members_below(record_count)
   }
 }
 
@@ -32,7 +32,7 @@ pub fn rules_out(
   pulls: ByGroup,
   tolerance: F64,
 ) -> Bool {
-  proved require are_within(margins, ranges.size)
+  proved require have_members_below(margins, ranges.size)
   proved require is_by_group(totals, margins), is_by_group(pulls, margins)
 
   is_overpriced(strains(margins, totals, pulls), ranges, tolerance)
@@ -41,9 +41,9 @@ pub fn rules_out(
 // If the pulls rule out the margins' targets, this returns the target that's pulled up hardest in
 // each margin that it takes to show that.
 pub fn find(margins: [Margin], ranges: [Range], pulls: ByGroup) -> List<Target>? {
-  proved require are_within(margins, ranges.size), is_by_group(pulls, margins)
+  proved require have_members_below(margins, ranges.size), is_by_group(pulls, margins)
 
-  totals = margins.map(margin => margin.totals())
+  totals = margins.map(margin => margin.target_totals())
   var needed = strains(margins, totals, pulls)
   if not is_overpriced(needed, ranges) { return none }
 

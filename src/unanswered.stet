@@ -41,7 +41,8 @@ pub fn Split.new(
   ranges: [Range],
 ) -> Split {
   proved require starts.size == ranges.size, is_held_down.size == ranges.size
-  proved require answered.is_within(ranges.size), every record in members { record < ranges.size }
+  proved require answered.has_members_below(ranges.size),
+    every record in members { record < ranges.size }
 
   others =
     answered.groups.flat_map(group => group.members).filter(record => not is_held_down[record])
@@ -78,8 +79,8 @@ fn shares(first: [F64], second: [F64]) -> (F64, F64) {
 // Scales the margin's targets, and adds a last group for the unanswered.
 pub fn make_room(edit answered: Margin, name: Text, take members: List<Size>, split: Split) {
   claim every count: Int {
-    if (old answered).is_within(count) and every record in members { record < count } {
-      answered.is_within(count)
+    if (old answered).has_members_below(count) and every record in members { record < count } {
+      answered.has_members_below(count)
     }
   }
 

@@ -43,7 +43,7 @@ proof fn has_its_records(
   require group.members == set.flat_map(category => members[category])
 
   claim group.members == rules.records_toward(records, column, group.target)
-  claim group.is_within(records.size)
+  claim group.has_members_below(records.size)
 
   flat_map_same(
     set,

@@ -165,15 +165,15 @@ proof fn joins_records(
     if is_in_either(roots, k, link) {
       sum_same(
         all,
-        i => rules.share(grouping, counts, later, row.0, i),
-        i => rules.share(grouping, counts, merges, merge.from, i)
-          + rules.share(grouping, counts, merges, merge.into, i),
+        i => rules.count_if_joined(grouping, counts, later, row.0, i),
+        i => rules.count_if_joined(grouping, counts, merges, merge.from, i)
+          + rules.count_if_joined(grouping, counts, merges, merge.into, i),
       )
     } else {
       sum_same(
         all,
-        i => rules.share(grouping, counts, later, row.0, i),
-        i => rules.share(grouping, counts, merges, row.0, i),
+        i => rules.count_if_joined(grouping, counts, later, row.0, i),
+        i => rules.count_if_joined(grouping, counts, merges, row.0, i),
       )
     }
   }
