@@ -6,21 +6,24 @@ import ./margin { Margin, Target }
 import ./rules
 
 // Returns how many records count toward the mean.
-pub fn count(starts: [F64], is_held_down: [Bool]) -> Size {
-  proved require starts.size == is_held_down.size
+pub fn count(starts: [F64], is_held_down_by_known_total: [Bool]) -> Size {
+  proved require starts.size == is_held_down_by_known_total.size
 
-  claim result == range_list(0, starts.size).count(at => counts(starts, is_held_down, at))
+  claim result
+    == range_list(0, starts.size).count(at => counts(starts, is_held_down_by_known_total, at))
 
   var counted = 0
   for record, start in starts {
-    if start != 0.0 and not is_held_down[record] { counted += 1 }
+    if start != 0.0 and not is_held_down_by_known_total[record] { counted += 1 }
   }
 
   counted
 }
 
-pub spec fn counts(starts: [F64], is_held_down: [Bool], record: Int) -> Bool {
-  starts.get(record) is some(start) and start != 0.0 and is_held_down.get(record) == false
+pub spec fn counts(starts: [F64], is_held_down_by_known_total: [Bool], record: Int) -> Bool {
+  starts.get(record) is some(start)
+    and start != 0.0
+    and is_held_down_by_known_total.get(record) == false
 }
 
 // Gives each of the margin's targets its share of `counted`, in place of the grand total.
@@ -32,7 +35,7 @@ pub fn share_out(edit answered: Margin, grouping: Grouping, counted: Size) {
   }
 
   claim every record: Int {
-    answered.holds_down(record) == (old answered).holds_down(record)
+    answered.known_total_holds_down(record) == (old answered).known_total_holds_down(record)
   }
 
   claim every records: List<Record>, column: Int {

@@ -12,8 +12,8 @@ import ./problem { Problem }
 import ./scaling { Range }
 
 // While the categories of `limit` add up to their total, those of `wanted` can't get past `most`.
-// `pinned` counts the records of `wanted` outside `limit` that a target of zero holds down.
-pub data Conflict { wanted: Target, limit: Target, most: F64, pinned: Int }
+// `held_down` counts the records of `wanted` outside `limit` that a target of zero holds down.
+pub data Conflict { wanted: Target, limit: Target, most: F64, held_down: Int }
 
 // Returns the conflict between two margins, from whichever side takes fewer names to state.
 // Each of their targets should be within reach by itself.
@@ -21,10 +21,7 @@ pub fn between(a: Margin, b: Margin, problem: Problem) -> Conflict? {
   proved require problem.is_well_formed()
   proved require a.has_members_below(problem.ranges.size), b.has_members_below(problem.ranges.size)
 
-  [
-    shortage(a, b, problem.ranges, problem.is_pinned),
-    shortage(b, a, problem.ranges, problem.is_pinned),
-  ]
+  [shortage(a, b, problem), shortage(b, a, problem)]
     .filter_map(found => found)
     .min_by(found => name_count(found.wanted) + name_count(found.limit))
 }
@@ -33,7 +30,7 @@ fn name_count(target: Target) -> Int { target.categories.size + Int(target.inclu
 
 // The records that are in one group of each margin, what they can weigh together, and which of them
 // a target of zero holds down.
-data Cell { row: Size, column: Size, reach: Range, pinned: List<Size> }
+data Cell { row: Size, column: Size, reach: Range, held_down: List<Size> }
 
 spec fn are_cells_of(cells: [Cell], rows: Margin, columns: Margin) -> Bool {
   every cell in cells {
@@ -41,13 +38,14 @@ spec fn are_cells_of(cells: [Cell], rows: Margin, columns: Margin) -> Bool {
   }
 }
 
-fn shortage(rows: Margin, columns: Margin, ranges: [Range], is_pinned: [Bool]) -> Conflict? {
-  proved require rows.has_members_below(ranges.size), columns.has_members_below(ranges.size)
-  proved require is_pinned.size == ranges.size
+fn shortage(rows: Margin, columns: Margin, problem: Problem) -> Conflict? {
+  proved require rows.has_members_below(problem.ranges.size),
+    columns.has_members_below(problem.ranges.size)
+  proved require problem.is_well_formed()
 
   if columns.groups.is_empty() { return none }  // A conflict needs a category to be its limit.
 
-  cells = cross(rows, columns, ranges, is_pinned)
+  cells = cross(rows, columns, problem)
   is_cut_off = minimum_cut(rows, columns, cells)
   is_wanted = is_cut_off[..rows.groups.size]
   is_limit = is_cut_off[rows.groups.size..]
@@ -62,16 +60,18 @@ fn shortage(rows: Margin, columns: Margin, ranges: [Range], is_pinned: [Bool]) -
   loss = math.exact_sum(taken.map(cell => cell.reach.low))
   if not is_clearly_more(wanted.total + loss, limit.total + gain) { return none }
 
-  pinned = elsewhere.flat_map(cell => cell.pinned).size
-  Conflict { wanted, limit, most: limit.total + gain - loss, pinned }
+  held_down = elsewhere.flat_map(cell => cell.held_down).size
+  Conflict { wanted, limit, most: limit.total + gain - loss, held_down }
 }
 
-fn cross(rows: Margin, columns: Margin, ranges: [Range], is_pinned: [Bool]) -> List<Cell> {
-  proved require rows.has_members_below(ranges.size), columns.has_members_below(ranges.size)
-  proved require is_pinned.size == ranges.size, columns.groups.size > 0
+fn cross(rows: Margin, columns: Margin, problem: Problem) -> List<Cell> {
+  proved require rows.has_members_below(problem.ranges.size),
+    columns.has_members_below(problem.ranges.size)
+  proved require problem.is_well_formed(), columns.groups.size > 0
 
   claim are_cells_of(result, rows, columns)
 
+  Problem { ranges, is_held_down_by_target, .. } = problem
   var column_of = List<Size>.filled(ranges.size, 0)
   for column, group in columns.groups {
     invariant column_of.size == ranges.size
@@ -97,8 +97,8 @@ fn cross(rows: Margin, columns: Margin, ranges: [Range], is_pinned: [Bool]) -> L
     for column, members in by_column {
       invariant are_cells_of(cells, rows, columns)
 
-      pinned = members.filter(record => is_pinned[record])
-      cells.push(Cell { row, column, reach: margin.reach_of(members, ranges), pinned })
+      held_down = members.filter(record => is_held_down_by_target[record])
+      cells.push(Cell { row, column, reach: margin.reach_of(members, ranges), held_down })
     }
   }
 

@@ -116,18 +116,18 @@ pub spec fn stand_for(
 }
 
 // Says whether one of the margin's known totals is zero, and covers the record.
-pub spec fn Margin.holds_down(self, record: Int) -> Bool {
-  any group in @groups { group.holds_down(record) }
+pub spec fn Margin.known_total_holds_down(self, record: Int) -> Bool {
+  any group in @groups { group.known_total_holds_down(record) }
 }
 
-pub spec fn Group.holds_down(self, record: Int) -> Bool {
+pub spec fn Group.known_total_holds_down(self, record: Int) -> Bool {
   not @target.includes_unanswered
     and not @target.known_total > 0.0
     and rules.is_among(record, @members)
 }
 
-pub spec fn hold_down(margins: [Margin], record: Int) -> Bool {
-  any each in margins { each.holds_down(record) }
+pub spec fn known_totals_hold_down(margins: [Margin], record: Int) -> Bool {
+  any each in margins { each.known_total_holds_down(record) }
 }
 
 // The number that takes the grand total's place, or 0 if none does.
@@ -138,7 +138,7 @@ pub spec fn counted_in(margins: [Margin], records: [Record], average_one: Bool) 
 
   if not average_one { return 0 }
   range_list(0, records.size).count(index => {
-    rules.starts_above_zero(records, index) and not hold_down(margins, index)
+    rules.starts_above_zero(records, index) and not known_totals_hold_down(margins, index)
   })
 }
 

@@ -12,13 +12,13 @@ pub type Obstacle =
   // one.
   | no_records(target: Target)
   // Its records can't weigh more than `most`. That's because of the caps, or because `pinned` of
-  // them are held at their floors by a target of zero in another grouping.
+  // them are held down to their floors by a target of zero in another grouping.
   | too_high(target: Target, most: F64, pinned: Int)
   // The floors keep its records from weighing less than `least`.
   | too_low(target: Target, least: F64)
   // Two groupings disagree about the records that they share. While the categories of `limit` add
   // up to their total, those of `wanted` can't weigh more than `most`. Of their records outside
-  // `limit`, `pinned` are held at their floors by a target of zero.
+  // `limit`, `pinned` are held down by a target of zero.
   | conflict(wanted: Target, limit: Target, most: F64, pinned: Int)
   // Several groupings can't be matched together, though no simpler obstacle was found. This has the
   // target that the fit had to push hardest in each. Unless it's the unanswered's, it's the first
@@ -30,13 +30,13 @@ Obstacle is Shown {
     match self {
       :no_records(target) => "{needs(target)}, but has no records"
       :too_high(target, most, 0) => "{needs(target)}, but the caps allow at most {tidy(most)}"
-      :too_high(target, most, pinned) =>
-        "{needs(target)}, but can reach at most {tidy(most)}{held_down(pinned)}"
+      :too_high(target, most, held_down) =>
+        "{needs(target)}, but can reach at most {tidy(most)}{held_down_clause(held_down)}"
       :too_low(target, least) =>
         "{needs(target)}, but the caps allow no less than {tidy(least)}{made_room([target])}"
-      :conflict(wanted, limit, most, pinned) =>
+      :conflict(wanted, limit, most, held_down) =>
         "{needs(wanted)}, but can reach at most {tidy(most)} "
-          + "while {limit} totals {amount_of(limit)}{held_down(pinned)}"
+          + "while {limit} totals {amount_of(limit)}{held_down_clause(held_down)}"
           + made_room([wanted, limit])
       :tangle(hardest) =>
         "the totals for {hardest.map(each => each.grouping).join(", ")} can't all be met together"
@@ -78,8 +78,8 @@ fn allows_for_unanswered(target: Target) -> Bool {
   target.includes_unanswered or target.makes_room_for_unanswered
 }
 
-fn held_down(pinned: Int) -> Text {
-  if pinned == 0 { "" } else { ", as a target of zero holds down {pinned} of its records" }
+fn held_down_clause(count: Int) -> Text {
+  if count == 0 { "" } else { ", as a target of zero holds down {count} of its records" }
 }
 
 // Rounds to 12 digits, which hides the noise of a sum, and still shows any shortfall that's
@@ -111,13 +111,14 @@ pub fn find(problem: Problem, pulls: ByGroup) -> List<Obstacle> {
   for index, a in sound {
     for b in sound[index + 1..] {
       conflict = conflicts.between(a, b, problem) else continue
-      found.push(:conflict(conflict.wanted, conflict.limit, conflict.most, conflict.pinned))
+      found.push(:conflict(conflict.wanted, conflict.limit, conflict.most, conflict.held_down))
     }
   }
 
-  // With the pinned ranges, a target of zero would still count once its grouping had been left out.
+  // With the narrowed ranges, a target of zero would still hold records down once its grouping had
+  // been left out.
   if found.is_empty()
-      and tangles.find(problem.margins, problem.unpinned_ranges(), pulls) is some(hardest) {
+      and tangles.find(problem.margins, problem.ranges_from_caps(), pulls) is some(hardest) {
     found.push(:tangle(hardest))
   }
 
@@ -141,7 +142,11 @@ fn alone(group: Group, problem: Problem) -> Obstacle? {
 
   reach = reach_of(group.members, problem.ranges)
   if is_clearly_more(target.total, reach.high) {
-    :too_high(target, reach.high, group.members.count(record => problem.is_pinned[record]))
+    :too_high(
+      target,
+      reach.high,
+      group.members.count(record => problem.is_held_down_by_target[record]),
+    )
   } else if is_clearly_more(reach.low, target.total) {
     :too_low(target, reach.low)
   } else {

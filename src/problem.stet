@@ -1,4 +1,9 @@
 // The caller's input, checked and put in the form that the fit works on.
+//
+// A zero leaves its records no choice but their floors, and is said to hold them down. Those that a
+// known total holds down stand for nobody, so they're left out when the targets are worked out.
+// Those that a target holds down are the same ones, along with any unanswered whose target came to
+// zero.
 
 part proofs/problem
 
@@ -15,15 +20,14 @@ pub data Problem {
   starts: List<F64>,
   caps: Caps,
   ranges: List<Range>,
-  // A target of zero leaves its records no choice but their floors, so their ranges are narrowed to
-  // that. Scaling would only bring them near.
-  is_pinned: List<Bool>,
+  // These records' ranges are narrowed to their floors, which scaling would only bring them near.
+  is_held_down_by_target: List<Bool>,
   margins: List<Margin>,
 }
 
 pub spec fn Problem.is_well_formed(self) -> Bool {
   @starts.size == @ranges.size
-    and @is_pinned.size == @ranges.size
+    and @is_held_down_by_target.size == @ranges.size
     and margin.have_members_below(@margins, @ranges.size)
     and every start in @starts { start.is_finite() }
     and every range in @ranges { range.is_usable() }
@@ -60,11 +64,18 @@ pub fn Problem.new(records: [Record], groupings: [Grouping], options: Options) -
   for column, grouping in groupings { margins.push(Margin(records, grouping, column)) }
 
   starts = records.map(record => record.weight.abs())  // This turns -0.0 into 0.0.
-  is_held_down = pin_zero_targets(margins, edit ranges)
+
+  // So far, each target is its known total.
+  is_held_down_by_known_total = hold_down(margins, edit ranges)
 
   // If no record counts, there's nothing to average, and the targets stay as they are.
-  counted = if options.average_one { averaging.count(starts, is_held_down) } else { 0 }
-  proof counts_the_records(margins, records, starts, is_held_down)
+  counted = if options.average_one {
+    averaging.count(starts, is_held_down_by_known_total)
+  } else {
+    0
+  }
+
+  proof counts_the_records(margins, records, starts, is_held_down_by_known_total)
   if counted > 0 {
     share_out_all(edit margins, proof_only(records), groupings, counted)
   }
@@ -74,18 +85,18 @@ pub fn Problem.new(records: [Record], groupings: [Grouping], options: Options) -
     records,
     groupings,
     starts,
-    is_held_down,
+    is_held_down_by_known_total,
     ranges,
     proof_only(counted),
   )
 
   // The unanswered can have a target of zero too, as when the grand total is zero.
-  is_pinned = pin_zero_targets(margins, edit ranges)
-  Problem { starts, caps: options.caps, ranges, is_pinned, margins }
+  is_held_down_by_target = hold_down(margins, edit ranges)
+  Problem { starts, caps: options.caps, ranges, is_held_down_by_target, margins }
 }
 
-// Returns what the caps alone allow each record.
-pub fn Problem.unpinned_ranges(self) -> List<Range> {
+// Returns what the caps alone allow each record, as if none were held down.
+pub fn Problem.ranges_from_caps(self) -> List<Range> {
   claim result.size == @starts.size
 
   @starts.map(start => @caps.range_for(start))
@@ -105,7 +116,8 @@ fn share_out_all(
   claim margin.have_members_below(margins, records.size)
   claim every at, each in groupings { margins[at].stands_for(records, each, at, counted, []) }
   claim every record: Int {
-    margin.hold_down(margins, record) == margin.hold_down(old margins, record)
+    margin.known_totals_hold_down(margins, record)
+      == margin.known_totals_hold_down(old margins, record)
   }
 
   for column, grouping in groupings {
@@ -123,7 +135,7 @@ fn add_unanswered(
   records: [Record],
   groupings: [Grouping],
   starts: [F64],
-  is_held_down: [Bool],
+  is_held_down_by_known_total: [Bool],
   ranges: [Range],
   counted: ProofOnly<Int>,
 ) {
@@ -134,13 +146,14 @@ fn add_unanswered(
 
   proved require every record in records { record.categories.size == groupings.size }
   proved require starts.size == records.size,
-    is_held_down.size == records.size,
+    is_held_down_by_known_total.size == records.size,
     ranges.size == records.size
 
   claim margin.stand_for(margins, records, groupings, counted),
     margin.have_members_below(margins, records.size)
   claim every record: Int {
-    margin.hold_down(margins, record) == margin.hold_down(old margins, record)
+    margin.known_totals_hold_down(margins, record)
+      == margin.known_totals_hold_down(old margins, record)
   }
 
   for column, grouping in groupings {
@@ -156,17 +169,17 @@ fn add_unanswered(
 
     members = unanswered.find(records, grouping, column)
     if members.is_empty() { continue }
-    split = Split(margins[column], members, starts, is_held_down, ranges)
+    split = Split(margins[column], members, starts, is_held_down_by_known_total, ranges)
     unanswered.make_room(edit margins[column], grouping.name, members, split)
   }
 }
 
-// Narrows the range of each record that's under a target of zero, and says which those are.
-fn pin_zero_targets(margins: [Margin], edit ranges: [Range]) -> List<Bool> {
+// Narrows the range of each record that the targets so far hold down, and says which those are.
+fn hold_down(margins: [Margin], edit ranges: [Range]) -> List<Bool> {
   proved require margin.have_members_below(margins, ranges.size)
 
   claim result.size == ranges.size
-  claim every record, is_under in result { is_under == is_under_zero(margins, record) }
+  claim every record, is_so in result { is_so == targets_hold_down(margins, record) }
   claim every record, range in ranges {
     identical(
       range,
@@ -178,39 +191,39 @@ fn pin_zero_targets(margins: [Margin], edit ranges: [Range]) -> List<Bool> {
     )
   }
 
-  is_pinned = under_zero_targets(margins, ranges.size)
+  is_held_down = find_held_down(margins, ranges.size)
   for record, edit range in ranges {
-    if is_pinned[record] { range.high = range.low }
+    if is_held_down[record] { range.high = range.low }
   }
 
-  is_pinned
+  is_held_down
 }
 
-fn under_zero_targets(margins: [Margin], record_count: Size) -> List<Bool> {
+fn find_held_down(margins: [Margin], record_count: Size) -> List<Bool> {
   proved require margin.have_members_below(margins, record_count)
 
   claim result.size == record_count
-  claim every record, is_under in result { is_under == is_under_zero(margins, record) }
+  claim every record, is_so in result { is_so == targets_hold_down(margins, record) }
 
-  var is_under = List.filled(record_count, false)
+  var is_held_down = List.filled(record_count, false)
   for each in margins {
-    spec before_margin = is_under
+    spec before_margin = is_held_down
     for g, group in each.groups {
-      invariant every record, is_so in is_under {
-        is_so == (before_margin[record] or has_under_zero(each.groups[..g], record))
+      invariant every record, is_so in is_held_down {
+        is_so == (before_margin[record] or any_target_holds_down(each.groups[..g], record))
       }
 
       if group.target.total > 0.0 { continue }
-      spec before_group = is_under
+      spec before_group = is_held_down
       for at, member in group.members {
-        invariant every record, is_so in is_under {
+        invariant every record, is_so in is_held_down {
           is_so == (before_group[record] or rules.is_among(record, group.members[..at]))
         }
 
-        is_under[member] = true
+        is_held_down[member] = true
       }
     }
   }
 
-  is_under
+  is_held_down
 }

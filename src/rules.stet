@@ -95,7 +95,8 @@ pub spec fn records_that_count(fit: Fit, records: [Record], groupings: [Grouping
   opaque
 
   range_list(0, records.size).count(index => {
-    starts_above_zero(records, index) and not is_held_down(fit, records, groupings, index)
+    starts_above_zero(records, index)
+      and not is_held_down_by_known_total(fit, records, groupings, index)
   })
 }
 
@@ -105,7 +106,12 @@ pub spec fn starts_above_zero(records: [Record], index: Int) -> Bool {
   records.get(index) is some(record) and record.weight != 0.0
 }
 
-pub spec fn is_held_down(fit: Fit, records: [Record], groupings: [Grouping], index: Int) -> Bool {
+pub spec fn is_held_down_by_known_total(
+  fit: Fit,
+  records: [Record],
+  groupings: [Grouping],
+  index: Int,
+) -> Bool {
   opaque
 
   any column, grouping in groupings {

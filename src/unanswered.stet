@@ -31,23 +31,24 @@ pub fn find(records: [Record], grouping: Grouping, column: Size) -> List<Size> {
 // How a grand total is divided: the unanswered's target, and the factor for the other targets.
 pub data Split { unanswered: F64, factor: F64 }
 
-// `members` are the unanswered, and `answered` is the margin of the other records. Those that are
-// held down stand for nobody, so they count on neither side.
+// `members` are the unanswered, and `answered` is the margin of the other records. Those that a
+// known total holds down stand for nobody, so they count on neither side.
 pub fn Split.new(
   answered: Margin,
   members: [Size],
   starts: [F64],
-  is_held_down: [Bool],
+  is_held_down_by_known_total: [Bool],
   ranges: [Range],
 ) -> Split {
-  proved require starts.size == ranges.size, is_held_down.size == ranges.size
+  proved require starts.size == ranges.size, is_held_down_by_known_total.size == ranges.size
   proved require answered.has_members_below(ranges.size),
     every record in members { record < ranges.size }
 
-  others =
-    answered.groups.flat_map(group => group.members).filter(record => not is_held_down[record])
+  others = answered.groups
+    .flat_map(group => group.members)
+    .filter(record => not is_held_down_by_known_total[record])
   (share, rest) = shares(
-    members.filter(record => not is_held_down[record]).map(record => starts[record]),
+    members.filter(record => not is_held_down_by_known_total[record]).map(record => starts[record]),
     others.map(record => starts[record]),
   )
 
@@ -93,7 +94,7 @@ pub fn make_room(edit answered: Margin, name: Text, take members: List<Size>, sp
   }
 
   claim every record: Int {
-    answered.holds_down(record) == (old answered).holds_down(record)
+    answered.known_total_holds_down(record) == (old answered).known_total_holds_down(record)
   }
 
   for edit group in answered.groups {

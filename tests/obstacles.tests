@@ -15,12 +15,12 @@ fn counts_toward(survey: Survey, record: Record, target: Target) -> Bool {
     and (target.categories.has(category) or (target.includes_unanswered and codes.has(category)))
 }
 
-fn is_pinned(survey: Survey, fit: Fit, record: Record) -> Bool {
+fn is_held_down_by_target(survey: Survey, fit: Fit, record: Record) -> Bool {
   fit.gaps.any(gap => gap.target.total == 0.0 and counts_toward(survey, record, gap.target))
 }
 
 fn ceiling(survey: Survey, fit: Fit, record: Record) -> F64 {
-  if is_pinned(survey, fit, record) {
+  if is_held_down_by_target(survey, fit, record) {
     least(survey.caps, record.weight)
   } else {
     most(survey.caps, record.weight)
@@ -69,11 +69,11 @@ fn expect_true_obstacle(survey: Survey, fit: Fit, obstacle: Obstacle) {
       expect_true_total(survey, fit, target)
       expect target.total > 0.0 and not inside.any(record => counts_toward(survey, record, target))
     }
-    :too_high(target, reach, pinned) => {
+    :too_high(target, reach, held_down) => {
       expect_true_total(survey, fit, target)
       members = inside.filter(record => counts_toward(survey, record, target))
       expect reach == members.sum(record => ceiling(survey, fit, record)) and reach < target.total
-      expect pinned == members.count(record => is_pinned(survey, fit, record))
+      expect held_down == members.count(record => is_held_down_by_target(survey, fit, record))
     }
     :too_low(target, reach) => {
       expect_true_total(survey, fit, target)
@@ -81,22 +81,22 @@ fn expect_true_obstacle(survey: Survey, fit: Fit, obstacle: Obstacle) {
       expect reach == members.sum(record => least(survey.caps, record.weight))
         and reach > target.total
     }
-    :conflict(wanted, limit, reach, pinned) => {
+    :conflict(wanted, limit, reach, held_down) => {
       expect_true_total(survey, fit, wanted)
       expect_true_total(survey, fit, limit)
-      var gain = 0.0, loss = 0.0, held = 0
+      var gain = 0.0, loss = 0.0, count = 0
       for record in inside {
         match (counts_toward(survey, record, wanted), counts_toward(survey, record, limit)) {
           (true, false) => {
             gain += ceiling(survey, fit, record)
-            held += Int(is_pinned(survey, fit, record))
+            count += Int(is_held_down_by_target(survey, fit, record))
           }
           (false, true) => loss += least(survey.caps, record.weight)
           else => {}
         }
       }
 
-      expect reach == limit.total + gain - loss and reach < wanted.total and pinned == held
+      expect reach == limit.total + gain - loss and reach < wanted.total and held_down == count
     }
     :tangle(hardest) => for target in hardest {
       expect_true_total(survey, fit, target)

@@ -43,7 +43,7 @@ fn merged_sets(fit: Fit, grouping: Grouping) -> List<List<Text>> {
     .map(gap => gap.target.categories)
 }
 
-fn is_held_down(survey: Survey, fit: Fit, record: Record) -> Bool {
+fn is_held_down_by_known_total(survey: Survey, fit: Fit, record: Record) -> Bool {
   for column, grouping in survey.groupings {
     for set in merged_sets(fit, grouping) {
       if set.has(record.categories[column]) and known_total(grouping, set) == 0.0 { return true }
@@ -54,7 +54,7 @@ fn is_held_down(survey: Survey, fit: Fit, record: Record) -> Bool {
 }
 
 fn counts(survey: Survey, fit: Fit, record: Record) -> Bool {
-  record.weight > 0.0 and not is_held_down(survey, fit, record)
+  record.weight > 0.0 and not is_held_down_by_known_total(survey, fit, record)
 }
 
 // Returns a grouping's targets, with the unanswered's last if there are any.
@@ -70,13 +70,13 @@ fn model_targets(survey: Survey, fit: Fit, column: Size) -> List<F64> {
 
   var count = 0, unanswered = 0.0, answered = 0.0, low = 0.0, high = 0.0
   for record in survey.records.filter(each => each.weight > 0.0) {
-    is_held = is_held_down(survey, fit, record)
-    start = if is_held { 0.0 } else { record.weight }
+    is_held_down = is_held_down_by_known_total(survey, fit, record)
+    start = if is_held_down { 0.0 } else { record.weight }
     if codes.has(record.categories[column]) {
       count += 1
       unanswered += start
       low += least(survey.caps, record.weight)
-      high += if is_held {
+      high += if is_held_down {
         least(survey.caps, record.weight)
       } else {
         most(survey.caps, record.weight)

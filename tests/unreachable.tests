@@ -66,7 +66,7 @@ test "caps that can't carry the grand total leave every record at its cap" {
   expect outcome.best_effort().weights == [2.0, 2.0, 2.0, 2.0]
 }
 
-test "a target whose records are all under a target of zero is named" {
+test "a target whose records are all held down is named" {
   records = sample([("young north", 1.0), ("old south", 1.0)])
   expect explanations(rake(records, [age(0.0, 10.0), region(4.0, 6.0)])) == [
     "region 'north' needs 4, but can reach at most 0, as a target of zero holds down 1 of its records",

@@ -82,7 +82,8 @@ proof fn reports_count(
     == margin.counted_in(margins, records, true)
 
   prove every index in 0..records.size {
-    rules.is_held_down(fit, records, groupings, index) == margin.hold_down(margins, index)
+    rules.is_held_down_by_known_total(fit, records, groupings, index)
+      == margin.known_totals_hold_down(margins, index)
   }
 }
 

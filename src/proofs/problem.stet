@@ -2,11 +2,11 @@
 
 part of problem
 
-spec fn is_under_zero(margins: [Margin], record: Int) -> Bool {
-  any each in margins { has_under_zero(each.groups, record) }
+spec fn targets_hold_down(margins: [Margin], record: Int) -> Bool {
+  any each in margins { any_target_holds_down(each.groups, record) }
 }
 
-spec fn has_under_zero(groups: [Group], record: Int) -> Bool {
+spec fn any_target_holds_down(groups: [Group], record: Int) -> Bool {
   any group in groups {
     not group.target.total > 0.0 and rules.is_among(record, group.members)
   }
@@ -16,7 +16,7 @@ proof fn counts_the_records(
   margins: [Margin],
   records: [Record],
   starts: [F64],
-  is_held_down: [Bool],
+  is_held_down_by_known_total: [Bool],
 ) {
   require every each in margins {
     every group in each.groups {
@@ -25,10 +25,12 @@ proof fn counts_the_records(
     }
   }
 
-  require starts.size == records.size, is_held_down.size == records.size
+  require starts.size == records.size, is_held_down_by_known_total.size == records.size
   require every at, start in starts { (start != 0.0) == rules.starts_above_zero(records, at) }
-  require every at, is_held in is_held_down { is_held == is_under_zero(margins, at) }
+  require every at, is_held in is_held_down_by_known_total {
+    is_held == targets_hold_down(margins, at)
+  }
 
-  claim margin.counted_in(margins, records, true)
-    == range_list(0, starts.size).count(at => averaging.counts(starts, is_held_down, at))
+  claim margin.counted_in(margins, records, true) == range_list(0, starts.size)
+    .count(at => averaging.counts(starts, is_held_down_by_known_total, at))
 }
