@@ -8,12 +8,12 @@ must terminate
 
 import ./src/fitting
 import ./src/input
-import ./src/margin
 import ./src/merging
 import ./src/obstacles
 import ./src/outcome
 import ./src/problem { Problem }
 import ./src/rules
+import ./src/target
 import ./src/validity
 
 pub type Record = input.Record
@@ -28,7 +28,7 @@ pub type GrandTotal = input.GrandTotal
 pub type Outcome = outcome.Outcome
 pub type Fit = outcome.Fit
 pub type Gap = outcome.Gap
-pub type Target = margin.Target
+pub type Target = target.Target
 pub type Merge = merging.Merge
 pub type Obstacle = obstacles.Obstacle
 

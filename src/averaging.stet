@@ -2,8 +2,9 @@
 // the caps, the gaps and the obstacles are all about the weights that the caller gets.
 
 import ./input { Grouping, Record }
-import ./margin { Margin, Target }
+import ./margin { Margin }
 import ./rules
+import ./target { Target }
 
 // Returns how many records count toward the mean.
 pub fn count(starts: [F64], is_held_down_by_known_total: [Bool]) -> Size {

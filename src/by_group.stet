@@ -1,7 +1,13 @@
-// Arithmetic on a number for each group of each margin.
+// A number for each group of each margin, and arithmetic on those.
 
 import math
-import ./margin { ByGroup, Margin, have_members_below, is_by_group, relative_gap }
+import ./margin { Margin, have_members_below }
+
+pub type ByGroup = List<List<F64>>
+
+pub spec fn is_by_group(numbers: ByGroup, margins: [Margin]) -> Bool {
+  numbers.size == margins.size and every m, each in margins { numbers[m].size == each.groups.size }
+}
 
 pub spec fn are_alike(a: ByGroup, b: ByGroup) -> Bool {
   a.size == b.size and every m, row in a { row.size == b[m].size }
@@ -59,6 +65,11 @@ pub fn dot(a: ByGroup, b: ByGroup) -> F64 {
   proved require are_alike(a, b)
 
   math.sum_of(combine(a, b, (x, y) => x * y), row => math.sum(row))
+}
+
+// How far `achieved` is from `wanted`, as a share of that.
+pub fn relative_gap(achieved: F64, wanted: F64) -> F64 {
+  if achieved == wanted { 0.0 } else { (achieved - wanted).abs() / wanted }
 }
 
 // The furthest that any group is from its aim, as a share of that aim.

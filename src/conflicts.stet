@@ -7,9 +7,11 @@
 
 import graph { Network }
 import math
-import ./margin { Margin, Target, is_clearly_more }
+import ./margin { Margin }
 import ./problem { Problem }
 import ./scaling { Range }
+import ./shortfall { is_clearly_more }
+import ./target { Target }
 
 // While the categories of `limit` add up to their total, those of `wanted` can't get past `most`.
 // `held_down` counts the records of `wanted` outside `limit` that a target of zero holds down.
@@ -49,8 +51,8 @@ fn shortage(rows: Margin, columns: Margin, problem: Problem) -> Conflict? {
   is_cut_off = minimum_cut(rows, columns, cells)
   is_wanted = is_cut_off[..rows.groups.size]
   is_limit = is_cut_off[rows.groups.size..]
-  wanted = try rows.combined(is_wanted)
-  limit = try columns.combined(is_limit)
+  wanted = try combined(rows, is_wanted)
+  limit = try combined(columns, is_limit)
 
   // The wanted rows get at most all of the limiting columns, less what other rows have to take from
   // those, plus what they can find in other columns.
@@ -62,6 +64,25 @@ fn shortage(rows: Margin, columns: Margin, problem: Problem) -> Conflict? {
 
   held_down = elsewhere.flat_map(cell => cell.held_down).size
   Conflict { wanted, limit, most: limit.total + gain - loss, held_down }
+}
+
+// Returns the sum of the chosen groups' targets, or none if no group is chosen.
+fn combined(source: Margin, is_chosen: [Bool]) -> Target? {
+  proved require is_chosen.size == source.groups.size
+
+  var chosen = List<Target>()
+  for index, group in source.groups {
+    if is_chosen[index] { chosen.push(group.target) }
+  }
+
+  Target {
+    grouping: (try chosen.first()).grouping,
+    categories: chosen.flat_map(target => target.categories),
+    total: math.exact_sum(chosen.map(target => target.total)),
+    known_total: math.exact_sum(chosen.map(target => target.known_total)),
+    includes_unanswered: chosen.any(target => target.includes_unanswered),
+    makes_room_for_unanswered: chosen.any(target => target.makes_room_for_unanswered),
+  }
 }
 
 fn cross(rows: Margin, columns: Margin, problem: Problem) -> List<Cell> {

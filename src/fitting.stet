@@ -1,10 +1,11 @@
-// Decides what a fit aims for, and when it stops.
+// Runs a fit, and decides when it stops.
 //
 // There are two kinds of fit. Both make an Attempt at some aims, and stop once it meets them or
 // runs out of rounds. Each has its own reasons to give up before that.
 
+import ./aiming
+import ./by_group { ByGroup, is_by_group }
 import ./input { Options }
-import ./margin { ByGroup, is_by_group }
 import ./newton { Search }
 import ./problem { Problem }
 import ./rounds { Rounds }
@@ -28,7 +29,7 @@ pub fn fit(problem: Problem, options: Options) -> Solution {
   claim 0 <= result.rounds <= max(options.max_rounds, 0)
 
   // Making up for one target takes others off theirs, so it's only done if there can be no match.
-  if problem.margins.all(each => each.is_in_reach(problem.ranges, options.tolerance)) {
+  if problem.margins.all(each => aiming.is_in_reach(each, problem.ranges, options.tolerance)) {
     fit_to_targets(problem, options)
   } else {
     fit_to_nearest(problem, options)
@@ -80,7 +81,7 @@ fn fit_to_nearest(problem: Problem, options: Options) -> Solution {
   // its aims may still miss.
   search_tolerance = options.tolerance / 100.0
 
-  aims = problem.margins.map(each => each.nearest_totals(problem.ranges))
+  aims = problem.margins.map(each => aiming.nearest_totals(each, problem.ranges))
   var attempt = Attempt(problem, options, aims, search_tolerance), earlier = copy attempt.rounds
   while attempt.can_go_on() {
     invariant attempt.is_for(problem, options) and earlier.is_for(problem)

@@ -7,38 +7,9 @@ import math
 import ./input { Grouping, Record }
 import ./merging { Merge }
 import ./rules
-import ./scaling { Item, Range }
+import ./scaling { Range }
+import ./target { Target }
 import ./validity
-
-// A total for the weights to meet, and the records that it covers.
-pub data Target {
-  grouping: Text,
-  // There are several if they were merged, and none if the target is just for the unanswered.
-  categories: List<Text>,
-  // What's fitted. It's the known total, unless the grouping has unanswered records or the weights
-  // are to average 1.
-  total: F64,
-  // The sum of the caller's totals for the categories.
-  known_total: F64,
-  // Only a conflict has targets that cover both categories and the unanswered.
-  includes_unanswered: Bool = false,
-  // Whether `total` was made smaller to leave the unanswered their share.
-  makes_room_for_unanswered: Bool = false,
-}
-
-// A positive total never rounds to zero, which would count as met even with no records.
-internal fn Target.scale_to(edit self, total: F64) {
-  if @known_total == 0.0 { return }
-  @total = if total > 0.0 { total } else { 5e-324 }
-}
-
-Target is Shown {
-  fn text(self) -> Text {
-    var names = @categories.map(name => "'{name}'")
-    if @includes_unanswered { names.push("unanswered") }
-    "{@grouping} {names.join(" + ")}"
-  }
-}
 
 // `members` has the positions of the records that count toward the target. Records that start at
 // zero are in no group.
@@ -46,9 +17,6 @@ pub data Group { target: Target, members: List<Size> }
 
 // `grand_total` is what the weights should add up to. So do the targets, unless nobody answered.
 pub data Margin { groups: List<Group>, merges: List<Merge>, grand_total: F64 }
-
-// A number for each group of each margin.
-pub type ByGroup = List<List<F64>>
 
 // Says whether the members can index a list that has an item for each of `record_count` records.
 pub spec fn Group.has_members_below(self, record_count: Int) -> Bool {
@@ -61,10 +29,6 @@ pub spec fn Margin.has_members_below(self, record_count: Int) -> Bool {
 
 pub spec fn have_members_below(margins: [Margin], record_count: Int) -> Bool {
   every each in margins { each.has_members_below(record_count) }
-}
-
-pub spec fn is_by_group(numbers: ByGroup, margins: [Margin]) -> Bool {
-  numbers.size == margins.size and every m, each in margins { numbers[m].size == each.groups.size }
 }
 
 // Says whether each category is in just one group, which has its total and its records, and the
@@ -228,66 +192,8 @@ pub fn reach_of(members: [Size], ranges: [Range]) -> Range {
   }
 }
 
-// A shortfall has to be this share of the numbers that it comes from before it's called one. That's
-// far more than rounding, or the allowance for grand totals, can account for.
-pub const certainty = 1e-10
-
-pub fn is_clearly_more(a: F64, b: F64) -> Bool { a - b > certainty * a }
-
-// Returns the sum of the chosen groups' targets, or none if no group is chosen.
-pub fn Margin.combined(self, is_chosen: [Bool]) -> Target? {
-  proved require is_chosen.size == @groups.size
-
-  var chosen = List<Target>()
-  for index, group in @groups {
-    if is_chosen[index] { chosen.push(group.target) }
-  }
-
-  Target {
-    grouping: (try chosen.first()).grouping,
-    categories: chosen.flat_map(target => target.categories),
-    total: math.exact_sum(chosen.map(target => target.total)),
-    known_total: math.exact_sum(chosen.map(target => target.known_total)),
-    includes_unanswered: chosen.any(target => target.includes_unanswered),
-    makes_room_for_unanswered: chosen.any(target => target.makes_room_for_unanswered),
-  }
-}
-
 pub fn Margin.target_totals(self) -> List<F64> {
   claim result.size == @groups.size
 
   @groups.map(group => group.target.total)
-}
-
-// How far `achieved` is from `wanted`, as a share of that.
-pub fn relative_gap(achieved: F64, wanted: F64) -> F64 {
-  if achieved == wanted { 0.0 } else { (achieved - wanted).abs() / wanted }
-}
-
-// Says whether the ranges let each target, taken by itself, be met within the tolerance.
-pub fn Margin.is_in_reach(self, ranges: [Range], tolerance: F64) -> Bool {
-  proved require @has_members_below(ranges.size)
-
-  @groups.all(group => {
-    nearest = reach_of(group.members, ranges).hold(group.target.total)
-    relative_gap(nearest, group.target.total) <= tolerance
-  })
-}
-
-// Returns a total for each group that the ranges allow, which is its target unless some group's is
-// out of reach. Then that group gets as near as it can, and the others make up the grand total in
-// proportion. Otherwise this margin would disagree with the rest, and spoil them all.
-pub fn Margin.nearest_totals(self, ranges: [Range]) -> List<F64> {
-  proved require @has_members_below(ranges.size)
-
-  claim result.size == @groups.size
-
-  items = @groups.map(group => Item {
-    uncapped: group.target.total,
-    range: reach_of(group.members, ranges),
-  })
-
-  are_in_reach = items.all(item => item.at(1.0) == item.uncapped)
-  factor = if are_in_reach { 1.0 } else { scaling.factor_for(items, @grand_total) }
-  items.map(item => item.at(factor))
 }

@@ -11,8 +11,7 @@
 // If no weights have the exact aims, there would be no lowest point. So a group's aim gives way as
 // it's pulled harder, by up to nearly the tolerance.
 
-import ./by_group { combine, dot, largest_gap, plus }
-import ./margin { ByGroup, is_by_group }
+import ./by_group { ByGroup, combine, dot, is_by_group, largest_gap, plus }
 import ./problem { Problem }
 import ./response { Response }
 import ./scaling { Range, are_finite, are_in_range, capped }

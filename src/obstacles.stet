@@ -1,11 +1,14 @@
 // Explains why targets can't be reached. An obstacle is only reported if it rules out every set of
 // weights, so it never just means that the fit was slow.
 
+import ./by_group { ByGroup }
 import ./conflicts
-import ./margin { ByGroup, Group, Margin, Target, is_clearly_more, reach_of }
+import ./margin { Group, Margin, reach_of }
 import ./problem { Problem }
 import ./rules
+import ./shortfall { is_clearly_more }
 import ./tangles
+import ./target { Target }
 
 pub type Obstacle =
   // The target is positive, no record with any weight counts toward it, and no fallback gave it
@@ -94,7 +97,7 @@ fn tidy(amount: F64) -> F64 {
 
 // `pulls` are those of the fit's last round.
 pub fn find(problem: Problem, pulls: ByGroup) -> List<Obstacle> {
-  proved require problem.is_well_formed(), margin.is_by_group(pulls, problem.margins)
+  proved require problem.is_well_formed(), by_group.is_by_group(pulls, problem.margins)
 
   claim every each in problem.margins { names_empty_groups(result, each) }
 

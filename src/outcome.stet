@@ -4,10 +4,11 @@ part proofs/outcome
 
 import math
 import ./input { Grouping, Record }
-import ./margin { Margin, Target }
+import ./margin { Margin }
 import ./merging { Merge }
 import ./obstacles { Obstacle }
 import ./rules
+import ./target { Target }
 
 // The weights are inside a case, so that nobody uses them without seeing whether they match.
 pub type Outcome =

@@ -1,8 +1,8 @@
 // A linear model of how the groups' totals respond to their pulls, and a way to solve it. A pull is
 // the logarithm of a group's factor.
 
-import ./by_group { combine, dot, plus }
-import ./margin { ByGroup, Group, Margin, have_members_below, is_by_group }
+import ./by_group { ByGroup, combine, dot, is_by_group, plus }
+import ./margin { Group, Margin, have_members_below }
 
 // A record gains its `record_rates` for each unit of its groups' pulls. A group also gains its
 // `group_rates` for each unit of its own, so there's a solution even if groupings repeat each

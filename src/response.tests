@@ -1,4 +1,4 @@
-import ./margin { Target }
+import ./target { Target }
 
 fn margin_of(members: [List<Size>]) -> Margin {
   target = Target { grouping: "any", categories: [], total: 1.0, known_total: 1.0 }

@@ -6,8 +6,8 @@
 // be if the weights themselves were trimmed.
 
 import math
-import ./by_group { largest_gap }
-import ./margin { ByGroup, Group, Margin, have_members_below, is_by_group }
+import ./by_group { ByGroup, is_by_group, largest_gap }
+import ./margin { Group, Margin, have_members_below }
 import ./problem { Problem }
 import ./scaling { Item, Range, are_finite, are_in_range, capped }
 

@@ -3,10 +3,10 @@
 
 import math
 import ./input { Grouping, Record }
-import ./margin { Target }
 import ./merging { Merge }
 import ./obstacles { Obstacle }
 import ./outcome { Fit, Gap }
+import ./target { Target }
 
 // The positions of a category's records, apart from those that start at zero. `column` is the
 // grouping's position.

@@ -4,9 +4,9 @@
 // enough, so the weights can go around in a short cycle, in which no one round's pulls show that
 // the aims can't be met.
 
-import ./by_group { largest_gap }
+import ./aiming
+import ./by_group { ByGroup, is_by_group, largest_gap }
 import ./input { Options }
-import ./margin { ByGroup, is_by_group }
 import ./problem { Problem }
 import ./rounds { Rounds }
 import ./scaling { capped }
@@ -46,7 +46,7 @@ fn meets_all_in_reach(problem: Problem, totals: ByGroup, tolerance: F64) -> Bool
 
   for m, each in problem.margins {
     is_met = largest_gap([totals[m]], [each.target_totals()]) <= tolerance
-    if not is_met and each.is_in_reach(problem.ranges, tolerance) { return false }
+    if not is_met and aiming.is_in_reach(each, problem.ranges, tolerance) { return false }
   }
 
   true

@@ -7,8 +7,11 @@
 // that was merely slow can't produce a false alarm.
 
 import math { ExactSum }
-import ./margin { ByGroup, Margin, Target, have_members_below, is_by_group }
+import ./by_group { ByGroup, is_by_group }
+import ./margin { Margin, have_members_below }
 import ./scaling { Range }
+import ./shortfall
+import ./target { Target }
 
 // A margin, with a total and a pull for each of its groups. A pull is the logarithm of a factor.
 data Strain { margin: read Margin, totals: [F64], pulls: List<F64> }
@@ -107,7 +110,7 @@ fn is_overpriced(strains: [Strain], ranges: [Range], tolerance: F64 = 0.0) -> Bo
     surplus.add_product(-price, if price > 0.0 { ceilings[record] } else { ranges[record].low })
   }
 
-  surplus.value() > (tolerance + margin.certainty) * scale.value()
+  surplus.value() > (tolerance + shortfall.certainty) * scale.value()
 }
 
 // The margin that's left out hands its mean pull to another, since they share their grand total.

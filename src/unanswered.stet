@@ -3,9 +3,10 @@
 
 import math
 import ./input { Grouping, Record }
-import ./margin { Group, Margin, Target }
+import ./margin { Group, Margin }
 import ./rules
 import ./scaling { Range }
+import ./target { Target }
 
 // Returns the positions of the records that have one of the grouping's codes, apart from those that
 // start at zero. `column` is the grouping's position.
