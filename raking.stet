@@ -6,6 +6,7 @@ pub module
 must only panic explicitly
 must terminate
 
+import ./src/diagnosis
 import ./src/fitting
 import ./src/input
 import ./src/merging
@@ -108,6 +109,6 @@ pub fn rake(records: [Record], groupings: [Grouping], options: Options = Options
   )
   if fit.gaps.all(gap => gap.is_within(options.tolerance)) { return :matched(fit) }
 
-  found = obstacles.find(problem, solution.pulls)
+  found = diagnosis.find_obstacles(problem, solution.pulls)
   if found.is_empty() { :unconverged(fit) } else { :unreachable(fit, found) }
 }
