@@ -13,9 +13,8 @@ import ./src/merging
 import ./src/obstacles
 import ./src/outcome
 import ./src/problem { Problem }
-import ./src/rules
+import ./src/promises
 import ./src/target
-import ./src/validity
 
 pub type Record = input.Record
 pub type Grouping = input.Grouping
@@ -43,27 +42,24 @@ pub fn rake(records: [Record], groupings: [Grouping], options: Options = Options
   claim if succeeds { result.best_effort().weights.size == records.size }
   claim if succeeds {
     every index in 0..records.size {
-      input.is_allowed(result.best_effort().weights[index], records[index].weight, options.caps)
+      promises.is_allowed(result.best_effort().weights[index], records[index].weight, options.caps)
     }
   }
 
-  // Nothing is fitted to grand totals that disagree.
-  claim if succeeds { input.totals_agree(groupings) }
-
-  // Malformed input is refused, as is `average_one` with no shares to go by. All other input gets
-  // an outcome.
-  claim succeeds == validity.is_valid(records, groupings, options)
+  // Malformed input is refused, as are grand totals that disagree, and `average_one` with no shares
+  // to go by. All other input gets an outcome.
+  claim succeeds == promises.is_valid(records, groupings, options)
 
   // Each category has a gap, with its known total and the weights of its records, and so do each
   // grouping's unanswered, if there are any. If there aren't, the targets are the known totals,
   // or with `average_one` their shares of the number of records that count, if any do.
   claim if succeeds {
-    rules.has_true_gaps(
+    promises.has_true_gaps(
       result.best_effort(),
       records,
       groupings,
       if options.average_one {
-        rules.records_that_count(result.best_effort(), records, groupings)
+        promises.records_that_count(result.best_effort(), records, groupings)
       } else {
         0
       },
@@ -73,13 +69,13 @@ pub fn rake(records: [Record], groupings: [Grouping], options: Options = Options
   // The merges that are reported are just those that the fallbacks call for, and categories share a
   // target exactly when those merges join them.
   claim if succeeds {
-    rules.has_true_merges(result.best_effort(), records, groupings)
+    promises.has_true_merges(result.best_effort(), records, groupings)
   }
 
   // It's called a match exactly when no gap is over the tolerance.
   claim if succeeds {
     (result is :matched(_))
-      == every gap in result.best_effort().gaps { rules.is_met(gap, options.tolerance) }
+      == every gap in result.best_effort().gaps { promises.is_met(gap, options.tolerance) }
   }
 
   // A positive target or known total with no records is never passed over, however wide the
@@ -87,7 +83,7 @@ pub fn rake(records: [Record], groupings: [Grouping], options: Options = Options
   claim if succeeds {
     every gap in result.best_effort().gaps {
       if gap.records == 0 and (gap.target.total > 0.0 or gap.target.known_total > 0.0) {
-        result is :unreachable(_, reasons) and rules.names_as_empty(reasons, gap.target)
+        result is :unreachable(_, reasons) and promises.names_as_empty(reasons, gap.target)
       }
     }
   }

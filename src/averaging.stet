@@ -3,7 +3,7 @@
 
 import ./input { Grouping, Record }
 import ./margin { Margin }
-import ./rules
+import ./promises
 import ./target { Target }
 
 // Returns how many records count toward the mean.
@@ -55,12 +55,12 @@ pub fn share_out(edit answered: Margin, grouping: Grouping, counted: Size) {
 }
 
 fn give_share(edit target: Target, counted: Size, grand_total: F64, grouping: ProofOnly<Grouping>) {
-  proved require identical(grand_total, input.sum_of_totals(grouping))
+  proved require identical(grand_total, promises.sum_of_totals(grouping))
   proved require 0 < counted <= Size.max_items()
 
   claim identical(target, Target { ..old target, total: target.total })
   claim if identical(old target.total, target.known_total) {
-    rules.follows_known_total(target, grouping, counted, false)
+    promises.follows_known_total(target, grouping, counted, false)
   }
 
   // Multiplying first rounds a whole total only once, so 3 * 600 / 1,000 prints as 1.8.

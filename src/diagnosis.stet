@@ -6,7 +6,7 @@ import ./conflicts
 import ./margin { Group, Margin, reach_of }
 import ./obstacles { Obstacle }
 import ./problem { Problem }
-import ./rules
+import ./promises
 import ./shortfall { is_clearly_more }
 import ./tangles
 
@@ -46,7 +46,7 @@ pub fn find_obstacles(problem: Problem, pulls: ByGroup) -> List<Obstacle> {
 spec fn names_empty_groups(found: [Obstacle], source: Margin) -> Bool {
   every group in source.groups {
     if group.members.is_empty() and group.target.total > 0.0 {
-      rules.names_as_empty(found, group.target)
+      promises.names_as_empty(found, group.target)
     }
   }
 }

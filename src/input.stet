@@ -1,9 +1,10 @@
 // What a caller passes in, and the checks that it has to pass before any fitting starts.
 
+part proofs/input
+
 import math
-import ./rules
+import ./promises
 import ./scaling { Range }
-import ./validity
 
 pub data Record {
   // One category for each grouping, in the order of the groupings.
@@ -110,7 +111,7 @@ Refusal is Shown {
 const rounding_allowance = 1e-12
 
 pub fn check_options(options: Options) {
-  claim succeeds == validity.are_valid_options(options)
+  claim succeeds == promises.are_valid_options(options)
 
   // With a tolerance of 1, a category with no weight at all would meet its target.
   if not 0.0 <= options.tolerance < 1.0 { fail Refusal.bad_tolerance }
@@ -121,32 +122,8 @@ pub fn check_options(options: Options) {
   if not is_range(caps.min_factor, caps.max_factor) { fail Refusal.bad_caps }
 }
 
-// Says whether the grand totals are finite, and none is over another by more than rounding.
-pub spec fn totals_agree(groupings: [Grouping]) -> Bool {
-  every a in groupings {
-    sum_of_totals(a).is_finite()
-      and every b in groupings { not sum_of_totals(a) * (1.0 - 1e-12) > sum_of_totals(b) }
-  }
-}
-
-pub spec fn sum_of_totals(grouping: Grouping) -> F64 {
-  math.exact_sum(grouping.totals.map(each => each.1))
-}
-
-pub spec fn have_distinct_names(groupings: [Grouping]) -> Bool {
-  every j in 0..groupings.size {
-    every i in 0..j { groupings[i].name != groupings[j].name }
-  }
-}
-
-pub spec fn has_distinct_categories(grouping: Grouping) -> Bool {
-  every j in 0..grouping.totals.size {
-    every i in 0..j { grouping.totals[i].0 != grouping.totals[j].0 }
-  }
-}
-
 pub fn check_groupings(groupings: [Grouping]) {
-  claim succeeds == validity.are_valid_groupings(groupings)
+  claim succeeds == promises.are_valid_groupings(groupings)
 
   var names = Set<Str>()
   for grouping in groupings {
@@ -159,7 +136,7 @@ pub fn check_groupings(groupings: [Grouping]) {
 }
 
 fn check_totals(grouping: Grouping) {
-  claim succeeds == validity.has_valid_totals(grouping)
+  claim succeeds == promises.has_valid_totals(grouping)
 
   var categories = Set<Str>()
   for at, (category, total) in grouping.totals {
@@ -177,7 +154,7 @@ fn check_totals(grouping: Grouping) {
 }
 
 fn check_agreement(groupings: [Grouping]) {
-  claim succeeds == totals_agree(groupings)
+  claim succeeds == promises.totals_agree(groupings)
 
   totals = groupings.map(grand_total)
   if totals.first_where(each => not each.total.is_finite()) is some(huge) {
@@ -192,21 +169,21 @@ fn check_agreement(groupings: [Grouping]) {
 
 // Weights that average 1 go by each total's share of its grand total.
 pub fn check_shares(groupings: [Grouping]) {
-  claim succeeds == validity.have_shares(groupings)
+  claim succeeds == promises.have_shares(groupings)
 
   if groupings.is_empty() { fail Refusal.no_groupings }
   if groupings.any(each => grand_total(each).total == 0.0) { fail Refusal.zero_grand_total }
 }
 
 pub fn grand_total(grouping: Grouping) -> GrandTotal {
-  claim identical(result.total, sum_of_totals(grouping))
+  claim identical(result.total, promises.sum_of_totals(grouping))
 
   total = math.exact_sum(grouping.totals.map(((_, each)) => each))
   GrandTotal { grouping: grouping.name, total }
 }
 
 pub fn check_records(records: [Record], grouping_count: Size) {
-  claim succeeds == validity.are_valid_records(records, grouping_count)
+  claim succeeds == promises.are_valid_records(records, grouping_count)
 
   for index, record in records {
     if not is_amount(record.weight) { fail Refusal.bad_weight(index) }
@@ -214,27 +191,11 @@ pub fn check_records(records: [Record], grouping_count: Size) {
   }
 }
 
-// Says whether a record that starts at `start` may end at `weight`.
-pub spec fn is_allowed(weight: F64, start: F64, caps: Caps) -> Bool {
-  if start == 0.0 { return weight == 0.0 }
-  weight.is_finite()
-    and weight >= 0.0
-    and caps.min_weight <= weight <= caps.max_weight
-    and caps.min_factor * start <= weight <= caps.max_factor * start
-}
-
-// Says whether the range has some finite weight in it, and all such weights are allowed.
-pub spec fn is_allowed_range(range: Range, start: F64, caps: Caps) -> Bool {
-  range.low <= range.high
-    and is_allowed(range.low, start, caps)
-    and is_allowed(min(range.high, F64.max_value()), start, caps)
-}
-
 // Returns the weights that each record may have.
 pub fn allowed_ranges(records: [Record], caps: Caps) -> List<Range> {
   proved require caps.min_weight >= 0.0
 
-  claim succeeds == validity.leaves_room(caps, records)
+  claim succeeds == promises.leaves_room(caps, records)
   claim if succeeds { result.size == records.size }
   claim if succeeds {
     every index in 0..records.size { is_allowed_range(result[index], records[index].weight, caps) }
@@ -242,7 +203,7 @@ pub fn allowed_ranges(records: [Record], caps: Caps) -> List<Range> {
 
   ranges = records.map(record => caps.range_for(record.weight))
   prove every index, record in records {
-    is_allowed(validity.floor(caps, record), record.weight, caps)
+    promises.is_allowed(promises.floor(caps, record), record.weight, caps)
       == (ranges[index].low <= ranges[index].high and ranges[index].low.is_finite())
   }
 
@@ -272,14 +233,14 @@ pub fn members_by_category(
   grouping: Grouping,
   column: Size,
 ) -> List<List<Size>> {
-  proved require has_distinct_categories(grouping)
+  proved require promises.has_distinct_categories(grouping)
   proved require every record in records { column < record.categories.size }
 
-  claim succeeds == validity.knows_records(grouping, records, column)
+  claim succeeds == promises.knows_records(grouping, records, column)
   claim if succeeds { result.sum(each => each.size) <= records.size }
   claim if succeeds {
     result.size == grouping.totals.size and every at, row in grouping.totals {
-      result[at] == rules.records_in(records, column, row.0)
+      result[at] == promises.records_in(records, column, row.0)
     }
   }
 
@@ -289,7 +250,7 @@ pub fn members_by_category(
   for index, record in records {
     invariant members.size == grouping.totals.size and members.sum(each => each.size) <= index
     invariant every at, row in grouping.totals {
-      members[at] == range_list(0, index).filter(i => rules.is_in(records, i, column, row.0))
+      members[at] == range_list(0, index).filter(i => promises.is_in(records, i, column, row.0))
     }
 
     if record.weight == 0.0 { continue }
@@ -306,7 +267,7 @@ pub fn members_by_category(
 
 // Returns where each category is among the totals.
 internal fn Grouping.positions(self) -> Map<Text, Size> {
-  proved require has_distinct_categories(self)
+  proved require promises.has_distinct_categories(self)
 
   claim @totals.size < 1 << 32  // A Map has no room for more.
   claim every row in @totals { result.has(row.0) }

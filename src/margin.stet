@@ -6,10 +6,9 @@ part proofs/margin
 import math
 import ./input { Grouping, Record }
 import ./merging { Merge }
-import ./rules
+import ./promises
 import ./scaling { Range }
 import ./target { Target }
-import ./validity
 
 // `members` has the positions of the records that count toward the target. Records that start at
 // zero are in no group.
@@ -45,19 +44,19 @@ pub spec fn Margin.stands_for(
 ) -> Bool {
   opaque
 
-  rules.are_right_merges(@merges, grouping, rules.record_counts(records, grouping, column))
+  promises.are_right_merges(@merges, grouping, promises.record_counts(records, grouping, column))
     and every row in grouping.totals {
       @groups.count(group => group.target.categories.has(row.0)) == 1
     }
     and (unanswered.size == 0 or @groups.size > 0)
     and every at, group in @groups {
-      rules.follows_merges(group.target, @merges, grouping)
+      promises.follows_merges(group.target, @merges, grouping)
         and if unanswered.size > 0 and at == @groups.size - 1 {
-          rules.is_for_unanswered(group.target, grouping) and group.members == unanswered
+          promises.is_for_unanswered(group.target, grouping) and group.members == unanswered
         } else {
-          rules.is_target_of(group.target, grouping)
-            and rules.follows_known_total(group.target, grouping, counted, unanswered.size > 0)
-            and group.members == rules.records_toward(records, column, group.target)
+          promises.is_target_of(group.target, grouping)
+            and promises.follows_known_total(group.target, grouping, counted, unanswered.size > 0)
+            and group.members == promises.records_toward(records, column, group.target)
         }
     }
 }
@@ -74,7 +73,7 @@ pub spec fn stand_for(
       grouping,
       column,
       counted,
-      rules.unanswered_in(records, grouping, column),
+      promises.unanswered_in(records, grouping, column),
     )
   }
 }
@@ -87,7 +86,7 @@ pub spec fn Margin.known_total_holds_down(self, record: Int) -> Bool {
 pub spec fn Group.known_total_holds_down(self, record: Int) -> Bool {
   not @target.includes_unanswered
     and not @target.known_total > 0.0
-    and rules.is_among(record, @members)
+    and promises.is_among(record, @members)
 }
 
 pub spec fn known_totals_hold_down(margins: [Margin], record: Int) -> Bool {
@@ -102,18 +101,18 @@ pub spec fn counted_in(margins: [Margin], records: [Record], average_one: Bool) 
 
   if not average_one { return 0 }
   range_list(0, records.size).count(index => {
-    rules.starts_above_zero(records, index) and not known_totals_hold_down(margins, index)
+    promises.starts_above_zero(records, index) and not known_totals_hold_down(margins, index)
   })
 }
 
 // Returns the margin of the records that answered. `column` is the grouping's position among each
 // record's categories.
 pub fn Margin.new(records: [Record], grouping: Grouping, column: Size) -> Margin {
-  proved require input.has_distinct_categories(grouping)
+  proved require promises.has_distinct_categories(grouping)
   proved require every record in records { column < record.categories.size }
 
   claim succeeds
-    == (validity.knows_records(grouping, records, column) and validity.knows_fallbacks(grouping))
+    == (promises.knows_records(grouping, records, column) and promises.knows_fallbacks(grouping))
   claim if succeeds {
     result.stands_for(records, grouping, column, 0, []) and result.has_members_below(records.size)
   }
@@ -123,12 +122,12 @@ pub fn Margin.new(records: [Record], grouping: Grouping, column: Size) -> Margin
   groups = plan.sets.map(set => Group(grouping, members, set))
 
   prove every group in groups {
-    rules.is_target_of(group.target, grouping)
-      and rules.follows_merges(group.target, plan.merges, grouping)
+    promises.is_target_of(group.target, grouping)
+      and promises.follows_merges(group.target, plan.merges, grouping)
   }
 
   prove every i, group in groups {
-    group.members == rules.records_toward(records, column, group.target)
+    group.members == promises.records_toward(records, column, group.target)
       and group.has_members_below(records.size)
   } by {
     has_its_records(group, plan.sets[i], members, records, grouping, column)
@@ -152,11 +151,11 @@ pub fn Margin.new(records: [Record], grouping: Grouping, column: Size) -> Margin
 // `members` has the records of each of the grouping's categories, and `set` says which of those
 // categories make up the group.
 fn Group.new(grouping: Grouping, members: [List<Size>], set: [Size]) -> Group {
-  proved require input.has_distinct_categories(grouping), members.size == grouping.totals.size
+  proved require promises.has_distinct_categories(grouping), members.size == grouping.totals.size
   proved require merging.is_set(set, members.size)
 
-  claim rules.is_target_of(result.target, grouping),
-    rules.follows_known_total(result.target, grouping, 0, false)
+  claim promises.is_target_of(result.target, grouping),
+    promises.follows_known_total(result.target, grouping, 0, false)
   claim result.target.categories == set.map(category => grouping.totals[category].0)
   claim every k, row in grouping.totals { result.target.categories.has(row.0) == set.has(k) }
   claim result.members == set.flat_map(category => members[category])

@@ -4,8 +4,7 @@ part proofs/merging
 
 import graph { UnionFind }
 import ./input { Fallback, Grouping, Refusal }
-import ./rules
-import ./validity
+import ./promises
 
 // A fallback that was used. `records` is how many `from` had then, along with any categories that
 // had been merged with it before.
@@ -45,17 +44,17 @@ fn Tally.is_thin(self, min_records: Int) -> Bool {
 
 // `counts` has the number of records in each category, in the order of the grouping's totals.
 pub fn plan(grouping: Grouping, counts: [Size]) -> Plan {
-  proved require input.has_distinct_categories(grouping), counts.size == grouping.totals.size
+  proved require promises.has_distinct_categories(grouping), counts.size == grouping.totals.size
   proved require counts.sum() <= Size.max_items()
 
-  claim succeeds == validity.knows_fallbacks(grouping)
+  claim succeeds == promises.knows_fallbacks(grouping)
   claim if succeeds { is_partition(result.sets, counts.size) }
-  claim if succeeds { rules.are_right_merges(result.merges, grouping, counts) }
+  claim if succeeds { promises.are_right_merges(result.merges, grouping, counts) }
   claim if succeeds {
     every set in result.sets {
       every a in set {
         every b, row in grouping.totals {
-          holds(set, b) == rules.are_joined(result.merges, grouping.totals[a].0, row.0)
+          holds(set, b) == promises.are_joined(result.merges, grouping.totals[a].0, row.0)
         }
       }
     }
@@ -80,7 +79,7 @@ pub fn plan(grouping: Grouping, counts: [Size]) -> Plan {
     for index, fallback in grouping.fallbacks {
       invariant has_same_roots(sets, roots) and tracks(roots, tallies, merges, grouping, counts)
       invariant merges.size > merged_before or every each in grouping.fallbacks[..index] {
-        not rules.needs_merge(grouping, counts, merges, each.from, each.into)
+        not promises.needs_merge(grouping, counts, merges, each.from, each.into)
       }
 
       proof reads_tallies(roots, tallies, merges, grouping, counts, fallback, links[index])
@@ -163,9 +162,9 @@ spec fn is_link(link: (Size, Size), from: Text, into: Text, grouping: Grouping) 
 
 // A misspelled name is refused even if its fallback isn't needed, as it may be for the next sample.
 fn fallback_positions(grouping: Grouping) -> List<(Size, Size)> {
-  proved require input.has_distinct_categories(grouping)
+  proved require promises.has_distinct_categories(grouping)
 
-  claim succeeds == validity.knows_fallbacks(grouping)
+  claim succeeds == promises.knows_fallbacks(grouping)
   claim grouping.totals.size < 1 << 32
   claim if succeeds {
     result.size == grouping.fallbacks.size

@@ -7,7 +7,7 @@ import ./input { Grouping, Record }
 import ./margin { Margin }
 import ./merging { Merge }
 import ./obstacles { Obstacle }
-import ./rules
+import ./promises
 import ./target { Target }
 
 // The weights are inside a case, so that nobody uses them without seeing whether they match.
@@ -48,7 +48,7 @@ pub fn Gap.difference(self) -> F64 { @achieved - @target.total }
 // Says whether the gap is at most the share `tolerance` of its target. So a target of zero has to
 // be met exactly.
 pub fn Gap.is_within(self, tolerance: F64) -> Bool {
-  claim result == rules.is_met(self, tolerance)
+  claim result == promises.is_met(self, tolerance)
   claim if @achieved == 0.0 and @target.total > 0.0 and tolerance < 1.0 { not result }
 
   @achieved == @target.total or @difference().abs() / @target.total <= tolerance
@@ -66,17 +66,17 @@ pub fn report(
 ) -> Fit {
   spec counted = margin.counted_in(margins, records, average_one)
 
-  proved require input.have_distinct_names(groupings),
+  proved require promises.have_distinct_names(groupings),
     margin.stand_for(margins, records, groupings, counted)
   proved require margin.have_members_below(margins, weights.size)
 
   claim identical(result.weights, weights), result.rounds == rounds
-  claim rules.has_true_gaps(result, records, groupings, counted)
+  claim promises.has_true_gaps(result, records, groupings, counted)
   claim if average_one {
-    counted == rules.records_that_count(result, records, groupings)
+    counted == promises.records_that_count(result, records, groupings)
   }
 
-  claim rules.has_true_merges(result, records, groupings)
+  claim promises.has_true_merges(result, records, groupings)
   claim every gap in result.gaps { gap.records > 0 or is_of_empty_group(gap, margins) }
 
   gaps_by_margin = margins.map(each => gaps_in(each, weights))
@@ -107,7 +107,8 @@ spec fn are_gaps_of(gaps: [Gap], source: Margin, weights: [F64]) -> Bool {
   opaque
 
   gaps.size == source.groups.size and every g, group in source.groups {
-    identical(gaps[g].target, group.target) and rules.is_tally_of(gaps[g], group.members, weights)
+    identical(gaps[g].target, group.target)
+      and promises.is_tally_of(gaps[g], group.members, weights)
   }
 }
 

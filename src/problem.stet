@@ -10,10 +10,9 @@ part proofs/problem
 import ./averaging
 import ./input { Caps, Grouping, Options, Record }
 import ./margin { Group, Margin }
-import ./rules
+import ./promises
 import ./scaling { Range }
 import ./unanswered { Split }
-import ./validity
 
 // `margins` has an item for each grouping, and the other lists have one for each record.
 pub data Problem {
@@ -34,7 +33,7 @@ pub spec fn Problem.is_well_formed(self) -> Bool {
 }
 
 pub fn Problem.new(records: [Record], groupings: [Grouping], options: Options) -> Problem {
-  claim succeeds == validity.is_valid(records, groupings, options)
+  claim succeeds == promises.is_valid(records, groupings, options)
   claim if succeeds {
     margin.stand_for(
       result.margins,
@@ -163,7 +162,7 @@ fn add_unanswered(
         each,
         at,
         counted,
-        if at < column { rules.unanswered_in(records, each, at) } else { [] },
+        if at < column { promises.unanswered_in(records, each, at) } else { [] },
       )
     }
 
@@ -217,7 +216,7 @@ fn find_held_down(margins: [Margin], record_count: Size) -> List<Bool> {
       spec before_group = is_held_down
       for at, member in group.members {
         invariant every record, is_so in is_held_down {
-          is_so == (before_group[record] or rules.is_among(record, group.members[..at]))
+          is_so == (before_group[record] or promises.is_among(record, group.members[..at]))
         }
 
         is_held_down[member] = true

@@ -4,7 +4,7 @@
 import math
 import ./input { Grouping, Record }
 import ./margin { Group, Margin }
-import ./rules
+import ./promises
 import ./scaling { Range }
 import ./target { Target }
 
@@ -13,7 +13,7 @@ import ./target { Target }
 pub fn find(records: [Record], grouping: Grouping, column: Size) -> List<Size> {
   proved require every record in records { column < record.categories.size }
 
-  claim result == rules.unanswered_in(records, grouping, column)
+  claim result == promises.unanswered_in(records, grouping, column)
 
   var members = List<Size>()
   if grouping.unanswered_codes.is_empty() { return members }
@@ -21,7 +21,7 @@ pub fn find(records: [Record], grouping: Grouping, column: Size) -> List<Size> {
   codes = Set.of(grouping.unanswered_codes)
   for index, record in records {
     invariant members
-      == range_list(0, index).filter(i => rules.is_unanswered(records, i, grouping, column))
+      == range_list(0, index).filter(i => promises.is_unanswered(records, i, grouping, column))
 
     if record.weight != 0.0 and codes.has(record.categories[column]) { members.push(index) }
   }

@@ -38,17 +38,20 @@ proof fn has_its_records(
   column: Int,
 ) {
   require members.size == grouping.totals.size, every k in set { k < members.size }
-  require every k, row in grouping.totals { members[k] == rules.records_in(records, column, row.0) }
+  require every k, row in grouping.totals {
+    members[k] == promises.records_in(records, column, row.0)
+  }
+
   require group.target.categories == set.map(category => grouping.totals[category].0)
   require group.members == set.flat_map(category => members[category])
 
-  claim group.members == rules.records_toward(records, column, group.target)
+  claim group.members == promises.records_toward(records, column, group.target)
   claim group.has_members_below(records.size)
 
   flat_map_same(
     set,
     category => members[category],
     group.target.categories,
-    category => rules.records_in(records, column, category),
+    category => promises.records_in(records, column, category),
   )
 }

@@ -17,14 +17,14 @@ spec fn tracks(
 ) -> Bool {
   opaque
 
-  rules.are_called_for(merges, grouping, counts)
+  promises.are_called_for(merges, grouping, counts)
     and (every merge in merges { merge.grouping == grouping.name })
     and has_roots(roots, merges, grouping)
     and set_count(roots) + merges.size == roots.size
     and tallies.size == roots.size
     and every k, row in grouping.totals {
-      tallies[roots[k]].records == rules.joined_records(grouping, counts, merges, row.0)
-        and tallies[roots[k]].has_target == rules.has_joined_total(grouping, merges, row.0)
+      tallies[roots[k]].records == promises.joined_records(grouping, counts, merges, row.0)
+        and tallies[roots[k]].has_target == promises.has_joined_total(grouping, merges, row.0)
     }
 }
 
@@ -34,7 +34,7 @@ spec fn has_roots(roots: [Int], merges: [Merge], grouping: Grouping) -> Bool {
     and (every k, root in roots { 0 <= root <= k and roots[root] == root })
     and every a in 0..rows.size {
       every b in 0..rows.size {
-        (roots[a] == roots[b]) == rules.are_joined(merges, rows[a].0, rows[b].0)
+        (roots[a] == roots[b]) == promises.are_joined(merges, rows[a].0, rows[b].0)
       }
     }
 }
@@ -99,7 +99,7 @@ proof fn reads_tallies(
 
   spec from = tallies[roots[link.0]]
   claim 0 <= from.records <= counts.sum() and 0 <= tallies[roots[link.1]].records <= counts.sum()
-  claim rules.needs_merge(grouping, counts, merges, fallback.from, fallback.into)
+  claim promises.needs_merge(grouping, counts, merges, fallback.from, fallback.into)
     == (roots[link.0] != roots[link.1] and from.is_thin(grouping.min_records))
 
   is_at_most_all(grouping, counts, merges, fallback.from)
@@ -121,7 +121,7 @@ proof fn joins_tallies(
   spec from = roots[link.0]
   spec into = roots[link.1]
 
-  require rules.needs_merge(grouping, counts, merges, merge.from, merge.into)
+  require promises.needs_merge(grouping, counts, merges, merge.from, merge.into)
   require grouping.fallbacks.any(each => each.from == merge.from and each.into == merge.into)
   require merge.grouping == grouping.name, merge.records == tallies[from].records
   require joined.records == tallies[from].records + tallies[into].records
@@ -154,26 +154,26 @@ proof fn joins_records(
   spec later = merges + [merge]
   spec all = range_list(0, roots.size)
   claim every k, row in grouping.totals {
-    rules.joined_records(grouping, counts, later, row.0)
+    promises.joined_records(grouping, counts, later, row.0)
       == if is_in_either(roots, k, link) {
-        rules.joined_records(grouping, counts, merges, merge.from)
-          + rules.joined_records(grouping, counts, merges, merge.into)
+        promises.joined_records(grouping, counts, merges, merge.from)
+          + promises.joined_records(grouping, counts, merges, merge.into)
       } else {
-        rules.joined_records(grouping, counts, merges, row.0)
+        promises.joined_records(grouping, counts, merges, row.0)
       }
   } by {
     if is_in_either(roots, k, link) {
       sum_same(
         all,
-        i => rules.count_if_joined(grouping, counts, later, row.0, i),
-        i => rules.count_if_joined(grouping, counts, merges, merge.from, i)
-          + rules.count_if_joined(grouping, counts, merges, merge.into, i),
+        i => promises.count_if_joined(grouping, counts, later, row.0, i),
+        i => promises.count_if_joined(grouping, counts, merges, merge.from, i)
+          + promises.count_if_joined(grouping, counts, merges, merge.into, i),
       )
     } else {
       sum_same(
         all,
-        i => rules.count_if_joined(grouping, counts, later, row.0, i),
-        i => rules.count_if_joined(grouping, counts, merges, row.0, i),
+        i => promises.count_if_joined(grouping, counts, later, row.0, i),
+        i => promises.count_if_joined(grouping, counts, merges, row.0, i),
       )
     }
   }
@@ -189,12 +189,12 @@ proof fn joins_totals(
   require has_roots(roots, merges, grouping), is_link(link, merge.from, merge.into, grouping)
 
   claim every k, row in grouping.totals {
-    rules.has_joined_total(grouping, merges + [merge], row.0)
+    promises.has_joined_total(grouping, merges + [merge], row.0)
       == if is_in_either(roots, k, link) {
-        rules.has_joined_total(grouping, merges, merge.from)
-          or rules.has_joined_total(grouping, merges, merge.into)
+        promises.has_joined_total(grouping, merges, merge.from)
+          or promises.has_joined_total(grouping, merges, merge.into)
       } else {
-        rules.has_joined_total(grouping, merges, row.0)
+        promises.has_joined_total(grouping, merges, row.0)
       }
   }
 }
@@ -206,7 +206,7 @@ spec fn is_in_either(roots: [Int], category: Int, link: (Size, Size)) -> Bool {
 proof fn is_at_most_all(grouping: Grouping, counts: [Size], merges: [Merge], category: Text) {
   require counts.size == grouping.totals.size
 
-  claim 0 <= rules.joined_records(grouping, counts, merges, category) <= counts.sum()
+  claim 0 <= promises.joined_records(grouping, counts, merges, category) <= counts.sum()
 }
 
 proof fn filters_alike(a: [Size], f: fn(Size) -> Bool, b: [Int], g: fn(Int) -> Bool) {

@@ -16,24 +16,24 @@ proof fn reports_gaps(
   groupings: [Grouping],
   counted: Int,
 ) {
-  require input.have_distinct_names(groupings),
+  require promises.have_distinct_names(groupings),
     margin.stand_for(margins, records, groupings, counted)
   require joins_gaps(fit, gaps_by_margin, margins)
 
   claim every m, grouping in groupings {
-    identical(rules.gaps_of(fit, grouping), gaps_by_margin[m])
+    identical(promises.gaps_of(fit, grouping), gaps_by_margin[m])
   }
 
-  claim rules.has_true_gaps(fit, records, groupings, counted)
+  claim promises.has_true_gaps(fit, records, groupings, counted)
 
   prove every m, gaps in gaps_by_margin {
-    rules.are_true_gaps(gaps, fit.weights, records, groupings[m], m, counted)
+    promises.are_true_gaps(gaps, fit.weights, records, groupings[m], m, counted)
   } by {
     gaps_are_true(gaps, margins[m], fit.weights, records, groupings[m], m, counted)
   }
 
   prove every m, grouping in groupings {
-    identical(rules.gaps_of(fit, grouping), gaps_by_margin[m])
+    identical(promises.gaps_of(fit, grouping), gaps_by_margin[m])
   } by {
     picks_piece(gaps_by_margin, gap => gap.target.grouping == grouping.name, m)
   }
@@ -46,14 +46,14 @@ proof fn reports_merges(
   groupings: [Grouping],
   counted: Int,
 ) {
-  require input.have_distinct_names(groupings),
+  require promises.have_distinct_names(groupings),
     margin.stand_for(margins, records, groupings, counted)
   require fit.merges == margins.flat_map(each => each.merges)
   require every m, grouping in groupings {
-    are_gaps_of(rules.gaps_of(fit, grouping), margins[m], fit.weights)
+    are_gaps_of(promises.gaps_of(fit, grouping), margins[m], fit.weights)
   }
 
-  claim rules.has_true_merges(fit, records, groupings)
+  claim promises.has_true_merges(fit, records, groupings)
 
   pieces = margins.map(each => each.merges)
   flat_map_same(margins, each => each.merges, pieces, piece => piece)
@@ -61,7 +61,9 @@ proof fn reports_merges(
     every merge in piece { merge.grouping == groupings[m].name }
   }
 
-  prove every m, grouping in groupings { rules.merges_of(fit, grouping) == margins[m].merges } by {
+  prove every m, grouping in groupings {
+    promises.merges_of(fit, grouping) == margins[m].merges
+  } by {
     picks_piece(pieces, merge => merge.grouping == grouping.name, m)
   }
 }
@@ -75,14 +77,14 @@ proof fn reports_count(
 ) {
   require margin.stand_for(margins, records, groupings, counted)
   require every m, grouping in groupings {
-    are_gaps_of(rules.gaps_of(fit, grouping), margins[m], fit.weights)
+    are_gaps_of(promises.gaps_of(fit, grouping), margins[m], fit.weights)
   }
 
-  claim rules.records_that_count(fit, records, groupings)
+  claim promises.records_that_count(fit, records, groupings)
     == margin.counted_in(margins, records, true)
 
   prove every index in 0..records.size {
-    rules.is_held_down_by_known_total(fit, records, groupings, index)
+    promises.is_held_down_by_known_total(fit, records, groupings, index)
       == margin.known_totals_hold_down(margins, index)
   }
 }
@@ -96,7 +98,8 @@ proof fn reports_empty_groups(fit: Fit, gaps_by_margin: [List<Gap>], margins: [M
     every g, gap in gaps { gap.records > 0 or is_of_empty_group(gap, margins) }
   } by {
     group = margins[m].groups[g]
-    prove identical(gap.target, group.target) and rules.is_tally_of(gap, group.members, fit.weights)
+    prove identical(gap.target, group.target)
+      and promises.is_tally_of(gap, group.members, fit.weights)
   }
 }
 
@@ -114,11 +117,11 @@ proof fn gaps_are_true(
     grouping,
     column,
     counted,
-    rules.unanswered_in(records, grouping, column),
+    promises.unanswered_in(records, grouping, column),
   )
   require are_gaps_of(gaps, source, weights)
 
-  claim rules.are_true_gaps(gaps, weights, records, grouping, column, counted)
+  claim promises.are_true_gaps(gaps, weights, records, grouping, column, counted)
 }
 
 // A test that passes all of one piece, and none of the others, picks that piece out again.

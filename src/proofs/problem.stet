@@ -8,7 +8,7 @@ spec fn targets_hold_down(margins: [Margin], record: Int) -> Bool {
 
 spec fn any_target_holds_down(groups: [Group], record: Int) -> Bool {
   any group in groups {
-    not group.target.total > 0.0 and rules.is_among(record, group.members)
+    not group.target.total > 0.0 and promises.is_among(record, group.members)
   }
 }
 
@@ -26,7 +26,7 @@ proof fn counts_the_records(
   }
 
   require starts.size == records.size, is_held_down_by_known_total.size == records.size
-  require every at, start in starts { (start != 0.0) == rules.starts_above_zero(records, at) }
+  require every at, start in starts { (start != 0.0) == promises.starts_above_zero(records, at) }
   require every at, is_held in is_held_down_by_known_total {
     is_held == targets_hold_down(margins, at)
   }

@@ -1,12 +1,130 @@
-// The terms in which `rake` claims that its report is true. They only read what the caller passed
-// in and got back, and share no code with the fit.
+// All the terms in which `rake` makes its claims, in the order of those claims. They only read what
+// the caller passed in and got back. They take types from the other modules, but share no code with
+// the checks or the fit, so that one slip can't change both.
 
 import math
-import ./input { Grouping, Record }
+import ./input { Caps, Grouping, Options, Record }
 import ./merging { Merge }
 import ./obstacles { Obstacle }
 import ./outcome { Fit, Gap }
 import ./target { Target }
+
+// The weights
+
+// Says whether a record that starts at `start` may end at `weight`.
+pub spec fn is_allowed(weight: F64, start: F64, caps: Caps) -> Bool {
+  if start == 0.0 { return weight == 0.0 }
+  weight.is_finite()
+    and weight >= 0.0
+    and caps.min_weight <= weight <= caps.max_weight
+    and caps.min_factor * start <= weight <= caps.max_factor * start
+}
+
+// The input that gets an outcome
+
+pub spec fn is_valid(records: [Record], groupings: [Grouping], options: Options) -> Bool {
+  are_valid_options(options)
+    and are_valid_groupings(groupings)
+    and (not options.average_one or have_shares(groupings))
+    and are_valid_records(records, groupings.size)
+    and leaves_room(options.caps, records)
+    and every column, grouping in groupings {
+      knows_records(grouping, records, column) and knows_fallbacks(grouping)
+    }
+}
+
+pub spec fn are_valid_options(options: Options) -> Bool {
+  caps = options.caps
+  0.0 <= options.tolerance < 1.0
+    and options.max_rounds >= 1
+    and caps.min_weight.is_finite()
+    and caps.min_factor.is_finite()
+    and 0.0 <= caps.min_weight <= caps.max_weight
+    and 0.0 <= caps.min_factor <= caps.max_factor
+}
+
+pub spec fn are_valid_groupings(groupings: [Grouping]) -> Bool {
+  have_distinct_names(groupings)
+    and totals_agree(groupings)
+    and every grouping in groupings { grouping.min_records >= 1 and has_valid_totals(grouping) }
+}
+
+// Says whether the grand totals are finite, and none is over another by more than rounding.
+pub spec fn totals_agree(groupings: [Grouping]) -> Bool {
+  every a in groupings {
+    sum_of_totals(a).is_finite()
+      and every b in groupings { not sum_of_totals(a) * (1.0 - 1e-12) > sum_of_totals(b) }
+  }
+}
+
+pub spec fn sum_of_totals(grouping: Grouping) -> F64 {
+  math.exact_sum(grouping.totals.map(each => each.1))
+}
+
+pub spec fn have_distinct_names(groupings: [Grouping]) -> Bool {
+  every j in 0..groupings.size {
+    every i in 0..j { groupings[i].name != groupings[j].name }
+  }
+}
+
+pub spec fn has_distinct_categories(grouping: Grouping) -> Bool {
+  every j in 0..grouping.totals.size {
+    every i in 0..j { grouping.totals[i].0 != grouping.totals[j].0 }
+  }
+}
+
+pub spec fn has_valid_totals(grouping: Grouping) -> Bool {
+  has_distinct_categories(grouping)
+    and every row in grouping.totals { row.1.is_finite() and row.1 >= 0.0 }
+    and every code in grouping.unanswered_codes { not has_total(grouping, code) }
+}
+
+pub spec fn have_shares(groupings: [Grouping]) -> Bool {
+  groupings.size > 0 and every grouping in groupings { sum_of_totals(grouping) != 0.0 }
+}
+
+pub spec fn are_valid_records(records: [Record], grouping_count: Int) -> Bool {
+  every record in records {
+    record.weight.is_finite() and record.weight >= 0.0 and record.categories.size == grouping_count
+  }
+}
+
+// Says whether each record's floor is an allowed weight for it, and the floors have a finite sum.
+pub spec fn leaves_room(caps: Caps, records: [Record]) -> Bool {
+  opaque
+
+  (every record in records { is_allowed(floor(caps, record), record.weight, caps) })
+    and records.size <= Size.max_items()
+    and math.exact_sum(records.map(record => floor(caps, record))).is_finite()
+}
+
+pub spec fn floor(caps: Caps, record: Record) -> F64 {
+  if record.weight == 0.0 { 0.0 } else { max(caps.min_weight, caps.min_factor * record.weight) }
+}
+
+pub spec fn knows_records(grouping: Grouping, records: [Record], column: Int) -> Bool {
+  opaque
+
+  every record in records {
+    record.weight == 0.0
+      or (record.categories.get(column) is some(name)
+        and (has_total(grouping, name) or grouping.unanswered_codes.has(name)))
+  }
+}
+
+pub spec fn knows_fallbacks(grouping: Grouping) -> Bool {
+  opaque
+
+  every each in grouping.fallbacks {
+    has_total(grouping, each.from) and has_total(grouping, each.into)
+  }
+}
+
+pub spec fn has_total(grouping: Grouping, category: Text) -> Bool {
+  any row in grouping.totals { row.0 == category }
+}
+
+// The gaps and their targets
 
 // The positions of a category's records, apart from those that start at zero. `column` is the
 // grouping's position.
@@ -80,7 +198,7 @@ pub spec fn follows_known_total(
 pub spec fn share_of_count(known_total: F64, grouping: Grouping, counted: Size) -> F64 {
   opaque
 
-  (count, grand_total) = (F64(counted), input.sum_of_totals(grouping))
+  (count, grand_total) = (F64(counted), sum_of_totals(grouping))
   amount = if (count * known_total).is_finite() {
     count * known_total / grand_total
   } else {
@@ -188,6 +306,8 @@ pub spec fn is_met(gap: Gap, tolerance: F64) -> Bool {
   gap.achieved == total or (gap.achieved - total).abs() / total <= tolerance
 }
 
+// The merges
+
 // Says whether some chain of the merges leads from one category to the other.
 pub spec fn are_joined(merges: [Merge], a: Text, b: Text) -> Bool {
   last = merges.last() else return a == b
@@ -293,6 +413,8 @@ pub spec fn follows_merges(target: Target, merges: [Merge], grouping: Grouping) 
     }
   }
 }
+
+// The obstacles
 
 pub spec fn names_as_empty(obstacles: [Obstacle], target: Target) -> Bool {
   any obstacle in obstacles { obstacle is :no_records(named) and identical(named, target) }
