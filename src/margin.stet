@@ -30,81 +30,6 @@ pub spec fn have_members_below(margins: [Margin], record_count: Int) -> Bool {
   every each in margins { each.has_members_below(record_count) }
 }
 
-// Says whether each category is in just one group, which has its total and its records, and the
-// groups come from the merges that the grouping calls for. If `unanswered` has any records, one
-// more group comes last, which has just those. `counted` is the number that takes the grand total's
-// place, or 0 if none does.
-pub spec fn Margin.stands_for(
-  self,
-  records: [Record],
-  grouping: Grouping,
-  column: Int,
-  counted: Int,
-  unanswered: [Int],
-) -> Bool {
-  opaque
-
-  promises.are_right_merges(@merges, grouping, promises.record_counts(records, grouping, column))
-    and every row in grouping.totals {
-      @groups.count(group => group.target.categories.has(row.0)) == 1
-    }
-    and (unanswered.size == 0 or @groups.size > 0)
-    and every at, group in @groups {
-      promises.follows_merges(group.target, @merges, grouping)
-        and if unanswered.size > 0 and at == @groups.size - 1 {
-          promises.is_for_unanswered(group.target, grouping) and group.members == unanswered
-        } else {
-          promises.is_target_of(group.target, grouping)
-            and promises.follows_known_total(group.target, grouping, counted, unanswered.size > 0)
-            and group.members == promises.records_toward(records, column, group.target)
-        }
-    }
-}
-
-pub spec fn stand_for(
-  margins: [Margin],
-  records: [Record],
-  groupings: [Grouping],
-  counted: Int,
-) -> Bool {
-  margins.size == groupings.size and every column, grouping in groupings {
-    margins[column].stands_for(
-      records,
-      grouping,
-      column,
-      counted,
-      promises.unanswered_in(records, grouping, column),
-    )
-  }
-}
-
-// Says whether one of the margin's known totals is zero, and covers the record.
-pub spec fn Margin.known_total_holds_down(self, record: Int) -> Bool {
-  any group in @groups { group.known_total_holds_down(record) }
-}
-
-pub spec fn Group.known_total_holds_down(self, record: Int) -> Bool {
-  not @target.includes_unanswered
-    and not @target.known_total > 0.0
-    and promises.is_among(record, @members)
-}
-
-pub spec fn known_totals_hold_down(margins: [Margin], record: Int) -> Bool {
-  any each in margins { each.known_total_holds_down(record) }
-}
-
-// The number that takes the grand total's place, or 0 if none does.
-pub spec fn counted_in(margins: [Margin], records: [Record], average_one: Bool) -> Int {
-  opaque
-
-  claim average_one or result == 0
-
-  if not average_one { return 0 }
-  range_list(0, records.size).count(index => {
-    promises.starts_above_zero(records, index) and not known_totals_hold_down(margins, index)
-  })
-}
-
 // Returns the margin of the records that answered. `column` is the grouping's position among each
 // record's categories.
 pub fn Margin.new(records: [Record], grouping: Grouping, column: Size) -> Margin {
