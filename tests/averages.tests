@@ -1,57 +1,58 @@
-import raking { Caps, Fallback, Grouping, Options, Record, rake }
+import raking { Caps, Grouping, Options, Record, rake }
 import ./helpers {
-  age, are_near, explanations, matched, people, region, sample, skippable, square, targets, yes_no,
+  age, are_near, explanations, matched, people, pet_rows, pets, region, residence, sample,
+  skippable, square, targets, three_ages, triangle, with_fallback,
 }
 
 const averaged = Options { average_one: true }
 
-fn ages() -> Grouping { age(600.0, 400.0) }
-
-fn residence() -> Grouping {
-  Grouping { name: "residence", totals: [("home", 1_000.0), ("abroad", 0.0)] }
-}
-
 test "the weights add up to the number of records, and the gaps keep the known totals" {
   records = people(["young", "old", "old", "old", "old"])
-  fit = matched(rake(records, [ages()], averaged))
+  fit = matched(rake(records, [age(600.0, 400.0)], averaged))
   expect are_near(fit.weights, [3.0, 0.5, 0.5, 0.5, 0.5])
   expect fit.effective_sample_size.is_near(2.5, 1e-9)
   expect targets(fit) == ["age 'young' 3 600 1", "age 'old' 2 400 4"]
   expect are_near(fit.gaps.map(gap => gap.achieved), [3.0, 2.0])
 
-  plain = matched(rake(records, [ages()]))
+  plain = matched(rake(records, [age(600.0, 400.0)]))
   expect are_near(plain.weights, [600.0, 100.0, 100.0, 100.0, 100.0])
   expect plain.effective_sample_size.is_near(2.5, 1e-9)
 }
 
 test "a record that starts at zero doesn't count" {
   records = sample([("young", 10.0), ("young", 30.0), ("old", 20.0), ("old", 20.0), ("old", 0.0)])
-  expect are_near(matched(rake(records, [ages()], averaged)).weights, [0.6, 1.8, 0.8, 0.8, 0.0])
+  expect are_near(matched(rake(records, [age(600.0, 400.0)], averaged)).weights, [
+    0.6, 1.8, 0.8, 0.8, 0.0,
+  ])
 }
 
 test "each grouping shares out the same number" {
-  fit = matched(rake(square(), [ages(), region(750.0, 250.0)], averaged))
+  fit = matched(rake(square(), [age(600.0, 400.0), region(750.0, 250.0)], averaged))
   expect are_near(fit.weights, [1.8, 0.6, 1.2, 0.4])
   expect fit.gaps.map(gap => gap.target.total) == [2.4, 1.6, 3.0, 1.0]
 }
 
 test "the unanswered count, and have their share" {
-  fit = matched(rake(people(["young", "old", "old", "-"]), [skippable(ages())], averaged))
+  fit = matched(
+    rake(people(["young", "old", "old", "-"]), [skippable(age(600.0, 400.0))], averaged)
+  )
   expect are_near(fit.weights, [1.8, 0.6, 0.6, 1.0])
   expect targets(fit) == ["age 'young' 1.8 600 1", "age 'old' 1.2 400 2", "age unanswered 1 0 1"]
 }
 
 test "a record that a known total of zero holds down doesn't count" {
-  (row, grouping) = each(("old abroad", ages()), ("- abroad", skippable(ages())))
-  fit = matched(rake(people(["young home", "old home", row]), [grouping, residence()], averaged))
+  (row, grouping) =
+    each(("old abroad", age(600.0, 400.0)), ("- abroad", skippable(age(600.0, 400.0))))
+  fit = matched(
+    rake(people(["young home", "old home", row]), [grouping, residence(1_000.0)], averaged)
+  )
   expect are_near(fit.weights, [1.2, 0.8, 0.0])
 }
 
 test "a merged set has its share, and a category with no records is named with its own" {
   records = people(["young", "old"])
-  grouping = Grouping { name: "age", totals: [("teen", 100.0), ("young", 500.0), ("old", 400.0)] }
-  fallbacks: List<Fallback> = [Fallback { from: "teen", into: "young" }]
-  fit = matched(rake(records, [Grouping { ..grouping, fallbacks }], averaged))
+  grouping = three_ages(100.0, 500.0, 400.0)
+  fit = matched(rake(records, [with_fallback(grouping, "teen", "young")], averaged))
   expect fit.merges.map(merge => "{merge}")
     == ["age 'teen' had 0 records, and was merged with 'young'"]
   expect are_near(fit.weights, [1.2, 0.8])
@@ -66,7 +67,7 @@ test "a merged set has its share, and a category with no records is named with i
 test "if no record counts, the answer is the same as with the option off" {
   records =
     each(List<Record>(), sample([("young home", 0.0)]), people(["young abroad", "- abroad"]))
-  groupings = [skippable(ages()), residence()]
+  groupings = [skippable(age(600.0, 400.0)), residence(1_000.0)]
   expect rake(records, groupings, averaged) == rake(records, groupings)
 }
 
@@ -94,20 +95,26 @@ fn capped(caps: Caps) -> Options { Options { ..averaged, caps } }
 
 test "the caps apply to the weights that are returned" {
   records = sample([("young", 1.0), ("young", 9.0), ("old", 1.0), ("old", 1.0), ("old", 1.0)])
-  fit = matched(rake(records, [ages()], capped(Caps { min_weight: 0.5, max_weight: 2.0 })))
+  fit = matched(rake(records, [age(600.0, 400.0)], capped(Caps {
+    min_weight: 0.5,
+    max_weight: 2.0,
+  })))
+
   expect are_near(fit.weights, [1.0, 2.0, 2.0 / 3.0, 2.0 / 3.0, 2.0 / 3.0])
 }
 
 test "a factor is a multiple of the starting weight as it was given" {
   options = capped(Caps { min_factor: 0.5, max_factor: 2.0 })
-  expect are_near(matched(rake(people(["young", "old"]), [ages()], options)).weights, [1.2, 0.8])
-  expect explanations(rake(sample([("young", 500.0), ("old", 1.0)]), [ages()], options))
+  expect are_near(matched(rake(people(["young", "old"]), [age(600.0, 400.0)], options)).weights, [
+    1.2, 0.8,
+  ])
+  expect explanations(rake(sample([("young", 500.0), ("old", 1.0)]), [age(600.0, 400.0)], options))
     == ["age 'young' needs 1.2, of a known total of 600, but the caps allow no less than 250"]
 }
 
 test "the rest of a grouping makes up the number of records, if a target is over the caps" {
   records = people(["young", "old", "old", "old", "old"])
-  outcome = rake(records, [ages()], capped(Caps { max_weight: 2.0 }))
+  outcome = rake(records, [age(600.0, 400.0)], capped(Caps { max_weight: 2.0 }))
   expect explanations(outcome)
     == ["age 'young' needs 3, of a known total of 600, but the caps allow at most 2"]
   expect are_near(outcome.best_effort().weights, [2.0, 0.75, 0.75, 0.75, 0.75])
@@ -115,15 +122,17 @@ test "the rest of a grouping makes up the number of records, if a target is over
 
 test "a record that's held down doesn't count, even if it has a floor" {
   records = people(["young home", "old home", "old abroad"])
-  outcome = rake(records, [ages(), residence()], capped(Caps { min_weight: 0.1 }))
+  outcome = rake(records, [age(600.0, 400.0), residence(1_000.0)], capped(Caps { min_weight: 0.1 }))
   expect explanations(outcome)
     == ["residence 'abroad' needs 0, but the caps allow no less than 0.1"]
   expect are_near(outcome.best_effort().weights, [1.2, 0.7, 0.1])
 }
 
 test "a record counts if its total of zero is merged with a positive one" {
-  fallbacks: List<Fallback> = [Fallback { from: "abroad", into: "home" }]
-  groupings = [ages(), Grouping { ..residence(), fallbacks, min_records: 2 }]
+  groupings = [
+    age(600.0, 400.0),
+    with_fallback(residence(1_000.0), "abroad", "home", min_records: 2),
+  ]
   fit = matched(rake(people(["young home", "old home", "old abroad"]), groupings, averaged))
   expect are_near(fit.weights, [1.8, 0.6, 0.6])
 }
@@ -131,19 +140,24 @@ test "a record counts if its total of zero is merged with a positive one" {
 test "the unanswered's target is moved for the caps on the same scale" {
   var records = people(["young", "young", "old", "old", "-"])
   records[4].weight = 4.0
-  fit = matched(rake(records, [skippable(ages())], capped(Caps { max_weight: 1.5 })))
+  fit = matched(rake(records, [skippable(age(600.0, 400.0))], capped(Caps { max_weight: 1.5 })))
   expect targets(fit) == ["age 'young' 2.1 600 2", "age 'old' 1.4 400 2", "age unanswered 1.5 0 1"]
 }
 
 test "the unanswered count even if their share rounds to zero" {
   records =
     sample([("young", 1e300), ("old", 1e300)]) + [Record { categories: [""], weight: 1e-300 }]
-  expect are_near(matched(rake(records, [skippable(ages())], averaged)).weights, [1.8, 1.2, 0.0])
+  expect are_near(matched(rake(records, [skippable(age(600.0, 400.0))], averaged)).weights, [
+    1.8, 1.2, 0.0,
+  ])
 }
 
 test "if nobody answered, the known totals are named on the same scale as the weights" {
-  outcome =
-    rake(people(["- north", "- south"]), [skippable(ages()), region(700.0, 300.0)], averaged)
+  outcome = rake(
+    people(["- north", "- south"]),
+    [skippable(age(600.0, 400.0)), region(700.0, 300.0)],
+    averaged,
+  )
   expect explanations(outcome) == [
     "age 'young' needs 1.2, of a known total of 600, but has no records",
     "age 'old' needs 0.8, of a known total of 400, but has no records",
@@ -153,7 +167,7 @@ test "if nobody answered, the known totals are named on the same scale as the we
 
 test "a conflict is found on the same scale, however large the population is" {
   unit = each(1.0, 1e12)
-  records = people(["young north", "old north", "old south"])
+  records = triangle()
   groupings = [age(600.0 * unit, 400.0 * unit), region(500.0 * unit, 500.0 * unit)]
   expect explanations(rake(records, groupings, averaged)) == [
     "age 'young' needs 1.8, of a known total of {600.0 * unit}, "
@@ -162,13 +176,13 @@ test "a conflict is found on the same scale, however large the population is" {
 }
 
 test "a tangle only speaks of the unanswered where there are some" {
-  records = people(["yes no no", "no yes no", "no no yes", "no no no"])
-  pets = ["cat", "dog", "fish"].map(pet => skippable(yes_no(pet, 400.0, 600.0)))
-  expect explanations(rake(records, pets, averaged)) == [
+  records = people(pet_rows)
+  groupings = pets(400.0, 600.0).map(skippable)
+  expect explanations(rake(records, groupings, averaged)) == [
     "the totals for cat, dog, fish can't all be met together; "
       + "the hardest to reach are cat 'yes', dog 'yes', fish 'yes'",
   ]
-  expect explanations(rake(records + people(["- yes no"]), pets, averaged)) == [
+  expect explanations(rake(records + people(["- yes no"]), groupings, averaged)) == [
     "the totals for cat, dog, fish can't all be met together "
       + "while the unanswered in cat keep their share; "
       + "the hardest to reach are cat 'yes', dog 'yes', fish 'yes'",
@@ -183,11 +197,7 @@ test "the shares are right for totals of any size" {
 
 test "so are they if a merge rounds up a grand total that only just fits" {
   (half, step) = (F64(2).powi(1023), F64(2).powi(971))
-  grouping = Grouping {
-    name: "age",
-    totals: [("teen", 0.75 * step), ("young", half), ("old", half - 1.5 * step)],
-    fallbacks: [Fallback { from: "teen", into: "young" }],
-  }
+  grouping = with_fallback(three_ages(0.75 * step, half, half - 1.5 * step), "teen", "young")
 
   fit = matched(rake(people(["young", "old", "old"]), [grouping], averaged))
   expect are_near(fit.weights, [1.5, 0.75, 0.75])
@@ -210,13 +220,13 @@ test "whole totals that add up to the number of records are left as they are" {
 
 test "the unanswered's target isn't moved to the whole number of records" {
   records = people(["young", "old", "-", "-"])
-  outcome = rake(records, [skippable(ages())], capped(Caps { min_weight: 2.0 }))
+  outcome = rake(records, [skippable(age(600.0, 400.0))], capped(Caps { min_weight: 2.0 }))
   expect targets(outcome.best_effort())
     == ["age 'young' 1.2 600 1", "age 'old' 0.8 400 1", "age unanswered 2 0 2"]
 }
 
 test "a known total that would read the same as its target is left out" {
-  grouping = Grouping { name: "age", totals: [("teen", 0.1), ("young", 0.9), ("old", 2.0)] }
+  grouping = three_ages(0.1, 0.9, 2.0)
   expect explanations(rake(people(["young", "old", "old"]), [grouping], averaged))
     == ["age 'teen' needs 0.1, but has no records"]
 }

@@ -109,9 +109,9 @@ test "a target that's over the cap by less than the tolerance doesn't lose the m
   )
 
   records = people(["young north", "mid north", "mid south", "old south"])
-  ages = Grouping { name: "age", totals: [("young", young), ("mid", mid), ("old", elderly)] }
+  by_age = Grouping { name: "age", totals: [("young", young), ("mid", mid), ("old", elderly)] }
   options = Options { caps: Caps { max_weight }, tolerance }
-  expect rake_in_order(records, [ages, region(north, south)], options, each(false, true))
+  expect rake_in_order(records, [by_age, region(north, south)], options, each(false, true))
     is :matched(_)
 }
 

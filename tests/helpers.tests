@@ -1,4 +1,4 @@
-import raking { Fit, Grouping, Options, Outcome, Record }
+import raking { Fallback, Fit, Grouping, Options, Outcome, Record }
 
 // Makes records from rows such as ("young north", 1.5).
 pub fn sample(rows: [(Str, F64)]) -> List<Record> {
@@ -7,6 +7,9 @@ pub fn sample(rows: [(Str, F64)]) -> List<Record> {
     weight,
   })
 }
+
+// All of the young are in the north, so they can't outweigh it.
+pub fn triangle() -> List<Record> { people(["young north", "old north", "old south"]) }
 
 // One record of weight 1 for each combination of age and region.
 pub fn square() -> List<Record> {
@@ -17,13 +20,46 @@ pub fn age(young: F64, elderly: F64) -> Grouping {
   Grouping { name: "age", totals: [("young", young), ("old", elderly)] }
 }
 
+pub fn three_ages(teen: F64, young: F64, elderly: F64) -> Grouping {
+  Grouping { name: "age", totals: [("teen", teen), ("young", young), ("old", elderly)] }
+}
+
+pub fn with_fallback(grouping: Grouping, from: Str, into: Str, min_records: Int = 1) -> Grouping {
+  Grouping { ..grouping, fallbacks: grouping.fallbacks + [Fallback { from, into }], min_records }
+}
+
 pub fn region(north: F64, south: F64) -> Grouping {
   Grouping { name: "region", totals: [("north", north), ("south", south)] }
+}
+
+pub fn state(a: F64, b: F64, c: F64, d: F64) -> Grouping {
+  Grouping { name: "state", totals: [("A", a), ("B", b), ("C", c), ("D", d)] }
+}
+
+// Rows for `crowd`, in which each state lies inside one region.
+pub const state_rows: List<(Text, Size)> = [
+  ("north A", 300),
+  ("north B", 300),
+  ("south C", 200),
+  ("south D", 200),
+]
+
+// Its total of zero holds down whoever is abroad.
+pub fn residence(home: F64) -> Grouping {
+  Grouping { name: "residence", totals: [("home", home), ("abroad", 0.0)] }
 }
 
 pub fn yes_no(name: Str, yes: F64, no: F64) -> Grouping {
   Grouping { name, totals: [("yes", yes), ("no", no)] }
 }
+
+pub fn pets(yes: F64, no: F64) -> List<Grouping> {
+  ["cat", "dog", "fish"].map(pet => yes_no(pet, yes, no))
+}
+
+// Rows for `pets`, in which nobody has more than one. If 40% are to have each kind, any two kinds
+// fit in the grand total, but three don't.
+pub const pet_rows: List<Text> = ["yes no no", "no yes no", "no no yes", "no no no"]
 
 pub fn matched(outcome: Outcome) -> Fit {
   :matched(fit) = outcome else panic("expected a match, but got {outcome}")
@@ -57,6 +93,8 @@ pub fn people(rows: [Str]) -> List<Record> {
 }
 
 pub fn skippable(grouping: Grouping) -> Grouping { Grouping { ..grouping, unanswered_codes: [""] } }
+
+pub fn skippable_age() -> Grouping { skippable(age(60.0, 40.0)) }
 
 // Each gap's name, target, known total and count of records.
 pub fn targets(fit: Fit) -> List<Text> {

@@ -1,7 +1,7 @@
 import raking { Caps, Fallback, Grouping, Options, rake }
-import ./helpers { are_near, crowd, explanations, matched, people, region, sample }
+import ./helpers { are_near, crowd, explanations, matched, people, region, residence, sample }
 
-fn ages(min_records: Int = 1) -> Grouping {
+fn mergeable_age(min_records: Int = 1) -> Grouping {
   Grouping {
     name: "age",
     totals: [("teen", 10.0), ("old", 60.0), ("young", 30.0)],
@@ -14,7 +14,7 @@ test "a target with no records joins its fallback, and the merge is reported" {
   // The only teen has a weight of zero, which can't carry a target.
   records =
     sample([("teen north", 0.0), ("young north", 1.0), ("old north", 1.0), ("old south", 1.0)])
-  fit = matched(rake(records, [ages(), region(75.0, 25.0)]))
+  fit = matched(rake(records, [mergeable_age(), region(75.0, 25.0)]))
   expect are_near(fit.weights, [0.0, 40.0, 35.0, 25.0])
   expect fit.merges.map(merge => "{merge}")
     == ["age 'teen' had 0 records, and was merged with 'young'"]
@@ -24,14 +24,15 @@ test "a target with no records joins its fallback, and the merge is reported" {
 
 test "min_records says what's thin" {
   records = sample([("teen", 1.0), ("young", 3.0), ("old", 1.0), ("old", 1.0)])
-  apart = matched(rake(records, [ages()]))
+  apart = matched(rake(records, [mergeable_age()]))
   expect apart.weights == [10.0, 30.0, 30.0, 30.0] and apart.merges.is_empty()
 
-  merged = matched(rake(records, [ages(2)]))
+  merged = matched(rake(records, [mergeable_age(2)]))
   expect merged.merges.map(merge => merge.from) == ["teen"]
   expect merged.gaps.map(gap => gap.records) == [2, 2]
-  expect matched(rake(records, [ages(3)])).merges.map(merge => merge.from) == ["teen", "old"]
-  expect rake(records, [ages(0)]) fails :bad_min_records("age")
+  expect matched(rake(records, [mergeable_age(3)])).merges.map(merge => merge.from)
+    == ["teen", "old"]
+  expect rake(records, [mergeable_age(0)]) fails :bad_min_records("age")
 }
 
 fn teen_or_young(min_records: Int = 1) -> Grouping {
@@ -44,8 +45,7 @@ fn teen_or_young(min_records: Int = 1) -> Grouping {
 }
 
 test "a category whose records are all held down isn't thin, so it's named and not merged" {
-  residence = Grouping { name: "residence", totals: [("home", 1_000.0), ("abroad", 0.0)] }
-  outcome = rake(people(["teen abroad", "young home"]), [teen_or_young(), residence])
+  outcome = rake(people(["teen abroad", "young home"]), [teen_or_young(), residence(1_000.0)])
   expect outcome.best_effort().merges.is_empty()
   expect are_near(outcome.best_effort().weights, [0.0, 1_000.0])
   expect explanations(outcome) == [

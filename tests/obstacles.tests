@@ -4,7 +4,7 @@
 import math
 import raking { Caps, Fit, Grouping, Obstacle, Options, Record, Target, rake }
 import random
-import ./helpers { age, explanations, region, sample }
+import ./helpers { age, explanations, region, sample, triangle }
 import ./surveys { Survey, codes, least, most }
 
 fn counts_toward(survey: Survey, record: Record, target: Target) -> Bool {
@@ -186,7 +186,7 @@ test "a shortfall of one in a hundred million is named" {
   expect rake(one, [age(1e8 + 1.0, 0.0)], capped) is :unreachable(_, [:too_high(..)])
   expect rake(one, [age(1e8 - 1.0, 0.0)], capped) is :unreachable(_, [:too_low(..)])
 
-  records = sample([("young north", 1.0), ("old north", 1.0), ("old south", 1.0)])
+  records = triangle()
   groupings = [age(3e7 + 1.0, 7e7 - 1.0), region(3e7, 7e7)]
   expect rake(records, groupings, exactly) is :unreachable(_, [:conflict(..)])
 }

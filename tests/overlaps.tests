@@ -2,19 +2,8 @@
 
 import raking { Caps, Grouping, Options, Record, rake }
 import random { Rng }
-import ./helpers { are_near, crowd, matched, rake_in_order, region, skippable }
+import ./helpers { are_near, crowd, matched, rake_in_order, region, skippable, state, state_rows }
 import ./surveys { least, most }
-
-fn states(a: F64, b: F64, c: F64, d: F64) -> Grouping {
-  Grouping { name: "state", totals: [("A", a), ("B", b), ("C", c), ("D", d)] }
-}
-
-const state_rows: List<(Text, Size)> = [
-  ("north A", 300),
-  ("north B", 300),
-  ("south C", 200),
-  ("south D", 200),
-]
 
 // `expected` has the weight of each row's records.
 fn expect_quick_match(rows: [(Text, Size)], groupings: [Grouping], caps: Caps, expected: [F64]) {
@@ -43,7 +32,7 @@ test "people who drop out, and one who skips a single question, don't spoil a ma
 test "nor do a few blanks in a grouping that lies inside another" {
   expect_quick_match(
     state_rows + [("north -", 1), ("south -", 1)],
-    [region(5e5, 5e5), skippable(states(2e5, 3e5, 2.5e5, 2.5e5))],
+    [region(5e5, 5e5), skippable(state(2e5, 3e5, 2.5e5, 2.5e5))],
     each(Caps {}, Caps { min_weight: 300.0, max_weight: 3_000.0 }),
     [665.34, 998.0, 1_247.5, 1_247.5, 998.0, 998.0],
   )
@@ -52,7 +41,7 @@ test "nor do a few blanks in a grouping that lies inside another" {
 test "nor does one record of a state that's in another region" {
   expect_quick_match(
     state_rows + [("south B", 1)],
-    [region(5e5, 5e5), states(2e5, 3.01e5, 2.5e5, 2.49e5)],
+    [region(5e5, 5e5), state(2e5, 3.01e5, 2.5e5, 2.49e5)],
     Caps {},
     [666.67, 1_000.0, 1_250.0, 1_245.0, 1_000.0],
   )

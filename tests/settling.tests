@@ -51,8 +51,8 @@ test "weights that stand still for a while aren't taken as settled, if a groupin
     ("young north f", 1.0),
   ])
 
-  ages = Grouping { name: "age", totals: [("young", 116.7), ("mid", 111.4), ("old", 344.3)] }
-  groupings = [ages, region(455.3, 117.1), sex(341.1, 231.3)]
+  by_age = Grouping { name: "age", totals: [("young", 116.7), ("mid", 111.4), ("old", 344.3)] }
+  groupings = [by_age, region(455.3, 117.1), sex(341.1, 231.3)]
   options = Options { caps: Caps { min_weight: 1.0, max_weight: 100.0 }, tolerance: 0.05 }
   early = rake(records, groupings, Options { ..options, max_rounds: 100 }).best_effort()
   expect not is_met(early, "region", 0.05)

@@ -1,16 +1,11 @@
 import raking { Caps, Fallback, Grouping, Options, Record, rake }
 import ./helpers {
-  age, are_near, crowd, explanations, matched, people, region, sample, skippable, targets, yes_no,
-}
-
-fn ages() -> Grouping { skippable(age(60.0, 40.0)) }
-
-fn residence() -> Grouping {
-  Grouping { name: "residence", totals: [("home", 100.0), ("abroad", 0.0)] }
+  age, are_near, crowd, explanations, matched, people, pet_rows, pets, region, residence, sample,
+  skippable, skippable_age, state, state_rows, targets, three_ages, with_fallback, yes_no,
 }
 
 test "the unanswered keep their share, and the known mix applies to the rest" {
-  fit = matched(rake(people(["young", "old", "old", "-"]), [ages()]))
+  fit = matched(rake(people(["young", "old", "old", "-"]), [skippable_age()]))
   expect are_near(fit.weights, [45.0, 15.0, 15.0, 25.0])
   expect targets(fit) == ["age 'young' 45 60 1", "age 'old' 30 40 2", "age unanswered 25 0 1"]
   expect fit.gaps.map(gap => gap.target.includes_unanswered) == [false, false, true]
@@ -21,32 +16,37 @@ test "the unanswered keep their share, and the known mix applies to the rest" {
 test "only a listed code stands for no answer, and it can't have a total or a fallback" {
   records = people(["young", "old", "old", "-"])
   expect rake(records, [age(60.0, 40.0)]) fails :unknown_category(3, "age", "")
-  expect rake(records + people(["teen"]), [ages()]) fails :unknown_category(4, "age", "teen")
+  expect rake(records + people(["teen"]), [skippable_age()]) fails :unknown_category(
+    4,
+    "age",
+    "teen",
+  )
 
-  clashing = Grouping { ..ages(), unanswered_codes: ["", "old"] }
+  clashing = Grouping { ..skippable_age(), unanswered_codes: ["", "old"] }
   expect rake(records, [clashing]) fails :code_has_total("age", "old")
 
   fallback = each(Fallback { from: "", into: "old" }, Fallback { from: "old", into: "" })
-  expect rake(records, [Grouping { ..ages(), fallbacks: [fallback] }]) fails :unknown_fallback(
-    "age",
-    "",
-  )
+  expect rake(records, [
+    Grouping { ..skippable_age(), fallbacks: [fallback] },
+  ]) fails :unknown_fallback("age", "")
 }
 
 test "several codes share one gap, and a record that starts at zero takes no part" {
   records = people(["young", "old", "-"]) + sample([("refused", 2.0), ("refused", 0.0)])
-  fit = matched(rake(records, [Grouping { ..ages(), unanswered_codes: ["", "refused", ""] }]))
+  fit = matched(rake(records, [
+    Grouping { ..skippable_age(), unanswered_codes: ["", "refused", ""] },
+  ]))
   expect are_near(fit.weights, [24.0, 16.0, 20.0, 40.0, 0.0])
   expect targets(fit) == ["age 'young' 24 60 1", "age 'old' 16 40 1", "age unanswered 60 0 2"]
 
   expect matched(rake(records[..2] + records[4..], [
-    Grouping { ..ages(), unanswered_codes: ["refused"] },
+    Grouping { ..skippable_age(), unanswered_codes: ["refused"] },
   ])).gaps.size == 2
 }
 
 test "a record that's unanswered in one grouping is fitted as usual in the others" {
   records = people(["young north", "young south", "old north", "old south", "- north"])
-  fit = matched(rake(records, [ages(), skippable(region(50.0, 50.0))]))
+  fit = matched(rake(records, [skippable_age(), skippable(region(50.0, 50.0))]))
   expect are_near(fit.weights, [18.0, 30.0, 12.0, 20.0, 20.0])
   expect targets(fit)[2..]
     == ["age unanswered 20 0 1", "region 'north' 50 50 3", "region 'south' 50 50 2"]
@@ -54,7 +54,7 @@ test "a record that's unanswered in one grouping is fitted as usual in the other
 
 test "a record may be unanswered in every grouping" {
   records = people(["young north", "young south", "old north", "old south", "- -"])
-  fit = matched(rake(records, [ages(), skippable(region(50.0, 50.0))]))
+  fit = matched(rake(records, [skippable_age(), skippable(region(50.0, 50.0))]))
   expect are_near(fit.weights, [24.0, 24.0, 16.0, 16.0, 20.0])
 }
 
@@ -62,26 +62,22 @@ test "records that a total of zero holds down count on neither side of the share
   (row, count) = each(("- abroad", 2), ("old abroad", 1))
   var records = people(["young home", "old home", "old home", "- home", row])
   records[4].weight = 5.0
-  fit = matched(rake(records, [ages(), residence()]))
+  fit = matched(rake(records, [skippable_age(), residence(100.0)]))
   expect are_near(fit.weights, [45.0, 15.0, 15.0, 25.0, 0.0])
   expect targets(fit)[2] == "age unanswered 25 0 {count}"
 }
 
 test "a total of zero that's merged with a positive one holds nobody down" {
-  fallbacks: List<Fallback> = [Fallback { from: "abroad", into: "home" }]
   records = people(["young home", "old home", "old home", "- abroad"])
-  fit = matched(rake(records, [ages(), Grouping { ..residence(), fallbacks, min_records: 2 }]))
+  fit = matched(rake(records, [
+    skippable_age(),
+    with_fallback(residence(100.0), "abroad", "home", min_records: 2),
+  ]))
   expect are_near(fit.weights, [45.0, 15.0, 15.0, 25.0])
 }
 
 test "the unanswered count toward no category's size, and are never merged" {
-  grouping = Grouping {
-    ..ages(),
-    totals: [("teen", 10.0), ("young", 50.0), ("old", 40.0)],
-    fallbacks: [Fallback { from: "teen", into: "young" }],
-    min_records: 2,
-  }
-
+  grouping = skippable(with_fallback(three_ages(10.0, 50.0, 40.0), "teen", "young", min_records: 2))
   fit = matched(rake(people(["teen", "young", "old", "old", "-"]), [grouping]))
   expect fit.merges.map(merge => "{merge}")
     == ["age 'teen' had 1 record, and was merged with 'young'"]
@@ -106,13 +102,13 @@ test "the share is right for starting weights of any size" {
   start = each(5e-324, 1e-300, F64.max_value())
   var records = people(["young", "old", "old", "-"])
   for edit record in records { record.weight = start }
-  expect are_near(matched(rake(records, [ages()])).weights, [45.0, 15.0, 15.0, 25.0])
+  expect are_near(matched(rake(records, [skippable_age()])).weights, [45.0, 15.0, 15.0, 25.0])
 }
 
 test "those who answered keep the known mix, however little they weigh" {
   var records = people(["young", "old", "-"])
   records[2].weight = 2e20
-  expect are_near(matched(rake(records, [ages()])).weights, [6e-19, 4e-19, 100.0])
+  expect are_near(matched(rake(records, [skippable_age()])).weights, [6e-19, 4e-19, 100.0])
 }
 
 test "a positive known total with no records is named, however small it's scaled" {
@@ -125,7 +121,7 @@ test "a positive known total with no records is named, however small it's scaled
 test "a share that's over the caps is moved down to them" {
   var records = people(["young", "young", "old", "old", "-"])
   records[4].weight = 4.0
-  fit = matched(rake(records, [ages()], Options { caps: Caps { max_weight: 30.0 } }))
+  fit = matched(rake(records, [skippable_age()], Options { caps: Caps { max_weight: 30.0 } }))
   expect targets(fit) == ["age 'young' 42 60 2", "age 'old' 28 40 2", "age unanswered 30 0 1"]
   expect are_near(fit.weights, [21.0, 21.0, 14.0, 14.0, 30.0])
 }
@@ -133,27 +129,30 @@ test "a share that's over the caps is moved down to them" {
 test "a share that's under the floors is moved up to them" {
   var records = people(["young", "old", "-"])
   records[2].weight = 0.01
-  fit = matched(rake(records, [ages()], Options { caps: Caps { min_weight: 10.0 } }))
+  fit = matched(rake(records, [skippable_age()], Options { caps: Caps { min_weight: 10.0 } }))
   expect are_near(fit.weights, [54.0, 36.0, 10.0])
 }
 
 test "a record that's held down adds only its floor to what the unanswered can weigh" {
   var records = people(["young home", "young home", "old home", "old home", "- home", "- abroad"])
   records[4].weight = 4.0
-  fit = matched(rake(records, [ages(), residence()], Options { caps: Caps { max_weight: 30.0 } }))
+  fit = matched(rake(records, [skippable_age(), residence(100.0)], Options {
+    caps: Caps { max_weight: 30.0 },
+  }))
+
   expect are_near(fit.weights, [21.0, 21.0, 14.0, 14.0, 30.0, 0.0])
 }
 
 test "a share isn't moved to the whole grand total, or past it" {
   options = Options { caps: Caps { min_weight: each(50.0, 51.0) } }
-  outcome = rake(people(["young", "old", "-", "-"]), [ages()], options)
+  outcome = rake(people(["young", "old", "-", "-"]), [skippable_age()], options)
   expect targets(outcome.best_effort())
     == ["age 'young' 30 60 1", "age 'old' 20 40 1", "age unanswered 50 0 2"]
   expect outcome is :unreachable(_, [_, _, :too_low(target, _)]) and target.includes_unanswered
 }
 
 test "if nobody answered, the known totals are named, and the other groupings are fitted" {
-  outcome = rake(people(["- north", "- south"]), [ages(), region(70.0, 30.0)])
+  outcome = rake(people(["- north", "- south"]), [skippable_age(), region(70.0, 30.0)])
   expect explanations(outcome)
     == ["age 'young' needs 60, but has no records", "age 'old' needs 40, but has no records"]
 
@@ -163,12 +162,12 @@ test "if nobody answered, the known totals are named, and the other groupings ar
 }
 
 test "the other groupings are also fitted if they come first" {
-  outcome = rake(people(["north -", "south -"]), [region(70.0, 30.0), ages()])
+  outcome = rake(people(["north -", "south -"]), [region(70.0, 30.0), skippable_age()])
   expect are_near(outcome.best_effort().weights, [70.0, 30.0])
 }
 
 test "nobody answered if those who did are all held down" {
-  outcome = rake(people(["young abroad", "- home", "- home"]), [ages(), residence()])
+  outcome = rake(people(["young abroad", "- home", "- home"]), [skippable_age(), residence(100.0)])
   expect explanations(outcome) == [
     "age 'young' needs 60, but can reach at most 0, as a target of zero holds down 1 of its records",
     "age 'old' needs 40, but has no records",
@@ -177,14 +176,14 @@ test "nobody answered if those who did are all held down" {
 }
 
 test "if nobody answered, the known totals don't fill what the caps take from the unanswered" {
-  outcome = rake(people(["-", "-"]), [ages()], Options { caps: Caps { max_weight: 30.0 } })
+  outcome = rake(people(["-", "-"]), [skippable_age()], Options { caps: Caps { max_weight: 30.0 } })
   expect explanations(outcome).size == 2
   expect targets(outcome.best_effort())
     == ["age 'young' 60 60 0", "age 'old' 40 40 0", "age unanswered 60 0 2"]
 }
 
 test "if every record is held down, the unanswered have no share" {
-  outcome = rake(people(["young abroad", "- abroad"]), [ages(), residence()])
+  outcome = rake(people(["young abroad", "- abroad"]), [skippable_age(), residence(100.0)])
   expect targets(outcome.best_effort())[..3]
     == ["age 'young' 60 60 1", "age 'old' 40 40 0", "age unanswered 0 0 1"]
 }
@@ -195,7 +194,7 @@ test "a grand total of zero takes the unanswered to zero too" {
 
 test "an obstacle gives a scaled target's known total" {
   options = Options { caps: Caps { max_weight: 40.0 } }
-  outcome = rake(people(["young", "old", "old", "-"]), [ages()], options)
+  outcome = rake(people(["young", "old", "old", "-"]), [skippable_age()], options)
   expect explanations(outcome)
     == ["age 'young' needs 45, of a known total of 60, but the caps allow at most 40"]
   expect outcome is :unreachable(fit, [:too_high(target, most, 0)])
@@ -204,8 +203,10 @@ test "an obstacle gives a scaled target's known total" {
 }
 
 test "an obstacle says so if it's about the unanswered" {
-  outcome =
-    rake(people(["young", "-", "-", "-"]), [ages()], Options { caps: Caps { min_weight: 40.0 } })
+  outcome = rake(people(["young", "-", "-", "-"]), [skippable_age()], Options {
+    caps: Caps { min_weight: 40.0 },
+  })
+
   expect explanations(outcome) == [
     "age 'young' needs 15, of a known total of 60, but the caps allow no less than 40; "
       + "the unanswered in age keep their share",
@@ -216,17 +217,17 @@ test "an obstacle says so if it's about the unanswered" {
 
 test "the unanswered can be on either side of a conflict" {
   records = people(["young north", "old north", "old south", "- south"])
-  expect explanations(rake(records, [ages(), region(80.0, 20.0)]))
+  expect explanations(rake(records, [skippable_age(), region(80.0, 20.0)]))
     == ["age unanswered needs 25, but can reach at most 20 while region 'south' totals 20"]
 
   apart = people(["north young", "north old", "north -", "south -"])
-  expect explanations(rake(apart, [region(40.0, 60.0), ages()]))
+  expect explanations(rake(apart, [region(40.0, 60.0), skippable_age()]))
     == ["region 'south' needs 60, but can reach at most 50 while age unanswered totals 50"]
 }
 
 test "a conflict gives the known totals of both its sides" {
   records = people(["young north", "old north", "old south", "old -", "- south"])
-  expect explanations(rake(records, [ages(), skippable(region(50.0, 50.0))])) == [
+  expect explanations(rake(records, [skippable_age(), skippable(region(50.0, 50.0))])) == [
     "age 'young' needs 48, of a known total of 60, "
       + "but can reach at most 40 while region 'north' totals 40, of a known total of 50; "
       + "the unanswered in age, region keep their share",
@@ -250,13 +251,9 @@ test "a conflict can take in both a category and the unanswered, who count as on
   ]
 }
 
-fn pets() -> List<Grouping> {
-  ["cat", "dog", "fish"].map(pet => skippable(yes_no(pet, 40.0, 60.0)))
-}
-
 test "a tangle says which of its groupings have unanswered records" {
-  records = people(["yes no no", "no yes no", "no no yes", "no no no", "- no no"])
-  expect explanations(rake(records, pets())) == [
+  records = people(pet_rows + ["- no no"])
+  expect explanations(rake(records, pets(40.0, 60.0).map(skippable))) == [
     "the totals for cat, dog, fish can't all be met together "
       + "while the unanswered in cat keep their share; "
       + "the hardest to reach are cat unanswered, dog 'yes', fish 'yes'",
@@ -264,8 +261,8 @@ test "a tangle says which of its groupings have unanswered records" {
 }
 
 test "it says so too when it names one of their categories" {
-  records = people(["yes no no", "no yes no", "no no yes", "no no no", "- yes no"])
-  expect explanations(rake(records, pets())) == [
+  records = people(pet_rows + ["- yes no"])
+  expect explanations(rake(records, pets(40.0, 60.0).map(skippable))) == [
     "the totals for cat, dog, fish can't all be met together "
       + "while the unanswered in cat keep their share; "
       + "the hardest to reach are cat 'yes', dog 'yes', fish 'yes'",
@@ -274,8 +271,8 @@ test "it says so too when it names one of their categories" {
 
 test "a tangle names the grouping that holds down all of the unanswered" {
   // The pets could be matched, were it not that the only person with two of them is abroad.
-  rows = ["yes no no home", "no yes no home", "no no yes home", "no no no home"]
-  (records, groupings) = (people(rows), pets() + [residence()])
+  rows = pet_rows.map(row => "{row} home")
+  (records, groupings) = (people(rows), pets(40.0, 60.0).map(skippable) + [residence(100.0)])
   expect rake(records + people(["- yes yes home"]), groupings) is :matched(_)
   expect rake(records + people(["- yes yes abroad"]), groupings)
       is :unreachable(_, [:tangle(hardest)])
@@ -290,39 +287,34 @@ test "it does so too when it's their share of zero that the other groupings can'
     skippable(yes_no("cat", 20.0, 80.0)),
     skippable(yes_no("dog", 90.0, 10.0)),
     yes_no("fish", 50.0, 50.0),
-    residence(),
+    residence(100.0),
   ]
 
   expect rake(records, groupings) is :unreachable(_, [:tangle(hardest)])
     and hardest.map(target => target.grouping) == ["cat", "dog", "fish", "residence"]
 }
 
-fn states() -> Grouping {
-  totals: List<(Text, F64)> = [("A", 2e5), ("B", 3e5), ("C", 2.5e5), ("D", 2.5e5)]
-  skippable(Grouping { name: "state", totals })
-}
-
 test "a conflict says so when it's the unanswered that made a target smaller" {
-  var records =
-    crowd([("north -", 1), ("north A", 300), ("north B", 300), ("south C", 200), ("south D", 200)])
-  expect explanations(rake(records, [region(5e5, 5e5), states()])) == [
+  var records = people(["north -"]) + crowd(state_rows)
+  states = skippable(state(2e5, 3e5, 2.5e5, 2.5e5))
+  expect explanations(rake(records, [region(5e5, 5e5), states])) == [
     "region 'south' needs 500000, but can reach at most 499500.4995 "
       + "while state 'C' + 'D' totals 499500.4995, of a known total of 500000; "
       + "the unanswered in state keep their share",
   ]
 
   // These are the ways out that README.md gives.
-  expect rake(records, [region(5e5, 5e5), states()], Options { tolerance: 0.001 }) is :matched(_)
+  expect rake(records, [region(5e5, 5e5), states], Options { tolerance: 0.001 }) is :matched(_)
   by_state = records.map(record => Record { categories: [record.categories[1]] })
-  expect rake(by_state, [states()]) is :matched(_)
-  expect rake(people(["north A"]) + records[1..], [region(5e5, 5e5), states()]) is :matched(_)
+  expect rake(by_state, [states]) is :matched(_)
+  expect rake(people(["north A"]) + records[1..], [region(5e5, 5e5), states]) is :matched(_)
   records[0].weight = 0.0
-  expect rake(records, [region(5e5, 5e5), states()]) is :matched(_)
+  expect rake(records, [region(5e5, 5e5), states]) is :matched(_)
 }
 
 test "so does a target that they took below the floors" {
   options = Options { caps: Caps { min_weight: 24.0 } }
-  expect explanations(rake(people(["young", "young", "old", "-"]), [ages()], options)) == [
+  expect explanations(rake(people(["young", "young", "old", "-"]), [skippable_age()], options)) == [
     "age 'young' needs 45, of a known total of 60, but the caps allow no less than 48; "
       + "the unanswered in age keep their share",
   ]

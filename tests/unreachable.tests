@@ -1,16 +1,13 @@
-import raking { Caps, Fallback, Grouping, Options, Record, rake }
+import raking { Caps, Grouping, Options, rake }
 import ./helpers {
-  age, are_near, explanations, people, rake_in_order, region, sample, square, yes_no,
+  age, are_near, explanations, people, pet_rows, pets, rake_in_order, region, sample, square, state,
+  three_ages, triangle, with_fallback, yes_no,
 }
 
 test "the smallest positive total is still positive once it's merged with a zero" {
-  ages = Grouping {
-    name: "age",
-    totals: [("teen", 5e-324), ("young", 0.0), ("old", 1.0)],
-    fallbacks: [Fallback { from: "teen", into: "young" }],
-  }
+  by_age = with_fallback(three_ages(5e-324, 0.0, 1.0), "teen", "young")
 
-  expect rake(sample([("old", 1.0)]), [ages]) is :unreachable(_, [:no_records(_)])
+  expect rake(sample([("old", 1.0)]), [by_age]) is :unreachable(_, [:no_records(_)])
 }
 
 test "a positive target with no records is named, and the other groupings still match" {
@@ -33,21 +30,17 @@ test "with no records at all, every positive target is named" {
 }
 
 test "a merge that finds no records is reported, and both its categories are named" {
-  ages = Grouping {
-    name: "age",
-    totals: [("teen", 1.0), ("young", 2.0), ("old", 3.0)],
-    fallbacks: [Fallback { from: "teen", into: "young" }],
-  }
+  by_age = with_fallback(three_ages(1.0, 2.0, 3.0), "teen", "young")
 
-  outcome = rake(sample([("old", 1.0)]), [ages])
+  outcome = rake(sample([("old", 1.0)]), [by_age])
   expect explanations(outcome) == ["age 'teen' + 'young' needs 3, but has no records"]
   expect outcome.best_effort().merges.size == 1
 }
 
 test "a target above the caps is named, and the rest of its grouping takes up the shortfall" {
-  ages = Grouping { name: "age", totals: [("teen", 16.0), ("young", 1.0), ("old", 3.0)] }
+  by_age = three_ages(16.0, 1.0, 3.0)
   records = sample([("teen", 1.0), ("young", 1.0), ("old", 1.0)])
-  outcome = rake(records, [ages], Options { caps: Caps { max_weight: 12.0 } })
+  outcome = rake(records, [by_age], Options { caps: Caps { max_weight: 12.0 } })
   expect explanations(outcome) == ["age 'teen' needs 16, but the caps allow at most 12"]
   expect outcome.best_effort().weights == [12.0, 2.0, 6.0]
 }
@@ -75,7 +68,7 @@ test "a target whose records are all held down is named" {
 
 test "targets of two groupings that the same records have to carry are named together" {
   // All the young are in the north, which has too little for them.
-  records = sample([("young north", 1.0), ("old north", 1.0), ("old south", 1.0)])
+  records = triangle()
   expect explanations(rake(records, [age(60.0, 40.0), region(50.0, 50.0)]))
     == ["age 'young' needs 60, but can reach at most 50 while region 'north' totals 50"]
 }
@@ -104,7 +97,7 @@ test "a conflict can take several categories, and is told from its shorter side"
 
 test "targets that are only met in the limit aren't called unreachable" {
   // The second record has to go to zero, which each round only brings nearer.
-  records = sample([("young north", 1.0), ("old north", 1.0), ("old south", 1.0)])
+  records = triangle()
   groupings = [age(50.0, 50.0), region(50.0, 50.0)]
   expect rake(records, groupings, Options { max_rounds: 20 }) is :unconverged(_)
   expect rake(records, groupings, Options { tolerance: 0.0 }) is not :unreachable(..)
@@ -113,16 +106,8 @@ test "targets that are only met in the limit aren't called unreachable" {
 }
 
 test "three groupings that only conflict all together are named, and a fourth isn't" {
-  // Nobody has more than one pet, so any two kinds fit in the total of 100, but three don't.
-  var records = List<Record>()
-  for place in ["north", "south"] {
-    for pets in ["yes no no", "no yes no", "no no yes", "no no no"] {
-      records.append(sample([("{place} {pets}", 1.0)]))
-    }
-  }
-
-  pets = ["cat", "dog", "fish"].map(pet => yes_no(pet, 40.0, 60.0))
-  outcome = rake(records, [region(30.0, 70.0)] + pets)
+  rows = ["north", "south"].flat_map(place => pet_rows.map(row => "{place} {row}"))
+  outcome = rake(people(rows), [region(30.0, 70.0)] + pets(40.0, 60.0))
   expect explanations(outcome) == [
     "the totals for cat, dog, fish can't all be met together; "
       + "the hardest to reach are cat 'yes', dog 'yes', fish 'yes'",
@@ -131,7 +116,7 @@ test "three groupings that only conflict all together are named, and a fourth is
 
 test "a fit stops once it has stalled short of targets that can't be met" {
   // Each round matches the regions, and takes the young nearer to the 50 that they can reach.
-  records = sample([("young north", 1.0), ("old north", 1.0), ("old south", 1.0)])
+  records = triangle()
   fit = rake(records, [age(60.0, 40.0), region(50.0, 50.0)]).best_effort()
   expect fit.rounds == 10
   expect 49.8 < fit.weights[0] < 50.0 and fit.weights[2].is_near(50.0, 1e-6)
@@ -139,13 +124,13 @@ test "a fit stops once it has stalled short of targets that can't be met" {
 
 test "a conflict that's within the tolerance doesn't stop the fit short of a match" {
   // The young can only reach 50, which is near enough, and the fit takes 500 rounds to get there.
-  records = sample([("young north", 1.0), ("old north", 1.0), ("old south", 1.0)])
+  records = triangle()
   groupings = [age(50.001, 49.999), region(50.0, 50.0)]
   expect rake(records, groupings, Options { tolerance: 1e-3 }) is :matched(_)
 }
 
 test "groupings share a gap that's too much for one of them, and give up if it's too much for all" {
-  records = sample([("young north", 1.0), ("old north", 1.0), ("old south", 1.0)])
+  records = triangle()
   options = Options { tolerance: 0.01 }
   expect rake(records, [age(50.8, 49.2), region(50.0, 50.0)], options) is :matched(_)
   expect rake(records, [age(51.2, 48.8), region(50.0, 50.0)], options)
@@ -176,9 +161,8 @@ test "a conflict says so when it's down to a target of zero" {
 
 test "a tangle names a grouping whose target of zero is part of it" {
   // The pets could be matched, were it not that the only person with all three is a visitor.
-  rows = ["yes no no yes", "no yes no yes", "no no yes yes", "no no no yes", "yes yes yes no"]
-  pets = ["cat", "dog", "fish"].map(pet => yes_no(pet, 40.0, 60.0))
-  outcome = rake(sample(rows.map(row => (row, 1.0))), pets + [yes_no("resident", 100.0, 0.0)])
+  rows = pet_rows.map(row => "{row} yes") + ["yes yes yes no"]
+  outcome = rake(people(rows), pets(40.0, 60.0) + [yes_no("resident", 100.0, 0.0)])
   expect outcome is :unreachable(_, [:tangle(hardest)])
     and hardest.map(target => target.grouping) == ["cat", "dog", "fish", "resident"]
 }
@@ -187,20 +171,19 @@ test "categories that are only just met aren't dragged into a conflict" {
   // Two ages fill one region, or one age fills two. Their shares of the grand total have to be
   // rounded for the flow.
   size = F64(each(1..=9))
-  (rows, ages, regions) = each(
+  (rows, age_totals, region_totals) = each(
     (["a x", "b x"], [size, size], [2.0 * size, 0.0]),
     (["a x", "a y"], [2.0 * size, 0.0], [size, size]),
   )
-  records = sample([("young north", 1.0), ("old north", 1.0), ("old south", 1.0)])
-    + sample(rows.map(row => (row, 1.0)))
+  records = triangle() + people(rows)
   by_age = Grouping {
     name: "age",
-    totals: age(60.0, 40.0).totals + [("a", ages[0]), ("b", ages[1])],
+    totals: age(60.0, 40.0).totals + [("a", age_totals[0]), ("b", age_totals[1])],
   }
 
   by_region = Grouping {
     name: "region",
-    totals: region(50.0, 50.0).totals + [("x", regions[0]), ("y", regions[1])],
+    totals: region(50.0, 50.0).totals + [("x", region_totals[0]), ("y", region_totals[1])],
   }
 
   expect explanations(rake(records, [by_age, by_region]))
@@ -217,21 +200,19 @@ test "nor is a category that just reaches its total at the cap" {
   }
 
   options = Options { caps: Caps { max_weight: cap } }
-  expect explanations(rake(sample(rows.map(row => (row, 1.0))), [by_age, by_region], options))
+  expect explanations(rake(people(rows), [by_age, by_region], options))
     == ["age 'young' needs 60, but can reach at most 50 while region 'north' totals 50"]
 }
 
 test "a tangle is found when the totals are only a little out" {
   // Everyone has just one pet, so the three totals have to add up to 100.
-  records = sample([("yes no no", 1.0), ("no yes no", 1.0), ("no no yes", 1.0)])
-  pets = [yes_no("cat", 30.0, 70.0), yes_no("dog", 30.0, 70.0), yes_no("fish", 40.002, 59.998)]
-  expect rake(records, pets) is :unreachable(_, [:tangle(_)])
+  groupings = pets(30.0, 70.0)[..2] + [yes_no("fish", 40.002, 59.998)]
+  expect rake(people(pet_rows[..3]), groupings) is :unreachable(_, [:tangle(_)])
 }
 
 test "a grouping that the fit pushed on is left out of a tangle that doesn't need it" {
   rows = ["north yes no no", "south no no yes", "north no yes yes", "south no yes no"]
-  pets = ["cat", "dog", "fish"].map(pet => yes_no(pet, 3.0, 7.0))
-  outcome = rake(sample(rows.map(row => (row, 1.0))), [region(6.0, 4.0)] + pets)
+  outcome = rake(people(rows), [region(6.0, 4.0)] + pets(3.0, 7.0))
   expect outcome is :unreachable(_, [:tangle(hardest)])
     and hardest.map(target => target.grouping) == ["cat", "dog", "fish"]
 }
@@ -244,8 +225,7 @@ test "the rest of a grouping takes up a shortfall that's only just over the tole
 
 test "an empty state leaves gaps in the regions around it too, unless the states come first" {
   records = people(["north A", "north B", "south C"])
-  totals: List<(Text, F64)> = [("A", 200.0), ("B", 300.0), ("C", 400.0), ("D", 100.0)]
-  groupings = [region(500.0, 500.0), Grouping { name: "state", totals }]
+  groupings = [region(500.0, 500.0), state(200.0, 300.0, 400.0, 100.0)]
   (is_state_first, weights) = each((false, [222.22, 333.33, 444.44]), (true, [200.0, 300.0, 500.0]))
   outcome = rake_in_order(records, groupings, Options {}, is_state_first)
   expect explanations(outcome) == ["state 'D' needs 100, but has no records"]
@@ -257,7 +237,7 @@ test "an empty state leaves gaps in the regions around it too, unless the states
 }
 
 test "a fit that runs out of rounds is unreachable if the exact targets are, though more would match" {
-  records = people(["young north", "old north", "old south"])
+  records = triangle()
   groupings = [age(50.8, 49.2), region(50.0, 50.0)]
   outcome = rake(records, groupings, Options { tolerance: 0.01, max_rounds: 1 })
   expect are_near(outcome.best_effort().weights, [33.687, 16.313, 50.0])
@@ -272,21 +252,19 @@ test "separate shortfalls between two groupings are added up into one conflict" 
     totals: [("a", 110.0), ("b", 90.0), ("c", 101.0), ("d", 99.0)],
   }
 
-  totals: List<(Text, F64)> = [("A", 100.0), ("B", 100.0), ("C", 100.0), ("D", 100.0)]
-  outcome =
-    rake(people(["a A", "b B", "c C", "d D"]), [regions, Grouping { name: "state", totals }])
+  outcome = rake(people(["a A", "b B", "c C", "d D"]), [regions, state(100.0, 100.0, 100.0, 100.0)])
   expect are_near(outcome.best_effort().weights, [100.0; 4])
   expect explanations(outcome)
     == ["region 'a' + 'c' needs 211, but can reach at most 200 while state 'A' + 'C' totals 200"]
 }
 
 test "a grouping with an obstacle of its own shows its conflict only once that's mended" {
-  records = people(["young north", "old north", "old south"])
-  apart = Grouping { name: "age", totals: [("teen", 5.0), ("young", 55.0), ("old", 40.0)] }
+  records = triangle()
+  apart = three_ages(5.0, 55.0, 40.0)
   expect explanations(rake(records, [apart, region(50.0, 50.0)]))
     == ["age 'teen' needs 5, but has no records"]
 
-  mended = Grouping { ..apart, fallbacks: [Fallback { from: "teen", into: "young" }] }
+  mended = with_fallback(apart, "teen", "young")
   outcome = rake(records, [mended, region(50.0, 50.0)])
   expect outcome.best_effort().merges.map(merge => "{merge}")
     == ["age 'teen' had 0 records, and was merged with 'young'"]
