@@ -48,8 +48,7 @@ fn model(survey: Survey) -> List<F64> {
 const inside = [0.2, 0.35, 0.5, 0.8]
 
 fn close_fit(survey: Survey) -> List<F64> {
-  options = Options { caps: survey.caps, tolerance: 1e-10, max_rounds: 20_000 }
-  matched(rake(survey.records, survey.groupings, options)).weights
+  matched(survey.rake(max_rounds: 20_000, tolerance: 1e-10)).weights
 }
 
 test "the weights are those of a plain model" (seed: u32) {
@@ -76,8 +75,7 @@ test "totals that some weights have are never called unreachable" (seed: u32) {
   // Most hidden weights are at a cap or at zero, so that the totals are only just in reach.
   var rng = random.new(seed)
   survey = surveys.reachable(edit rng, [0.0, 0.0, 0.1, 1.0, 1.0])
-  options = Options { caps: survey.caps, tolerance: 0.0, max_rounds: rng.between(1, 60) }
-  expect rake(survey.records, survey.groupings, options) is not :unreachable(..)
+  expect survey.rake(max_rounds: rng.between(1, 60), tolerance: 0.0) is not :unreachable(..)
 }
 
 // Tries every whole weight from `low` to `high` for each record after those in `weights`.

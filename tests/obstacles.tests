@@ -54,9 +54,7 @@ test "the numbers in an obstacle come from the caller's records, caps and totals
     var survey = surveys.any_survey(edit rng)
     if has_skips { surveys.skip_questions(edit rng, edit survey) }
     survey.average_one = wants_average and survey.groupings[0].totals.any(row => row.1 > 0.0)
-    options = Options { caps: survey.caps, max_rounds: 100, average_one: survey.average_one }
-    outcome = rake(survey.records, survey.groupings, options)
-    :unreachable(fit, obstacles) = outcome else continue
+    :unreachable(fit, obstacles) = survey.rake() else continue
     for obstacle in obstacles { expect_true_obstacle(survey, fit, obstacle) }
     if obstacles.any(each => each is :tangle(_)) { expect obstacles.size == 1 }
   }
@@ -118,8 +116,7 @@ test "a conflict or a too-low target ends by naming just the groupings that made
   for _ in 0..20 {
     var survey = surveys.any_survey(edit rng)
     surveys.skip_questions(edit rng, edit survey)
-    outcome = rake(survey.records, survey.groupings, Options { caps: survey.caps, max_rounds: 1 })
-    :unreachable(fit, obstacles) = outcome else continue
+    :unreachable(fit, obstacles) = survey.rake(max_rounds: 1) else continue
     for obstacle in obstacles {
       quoted: List<Target> = match obstacle {
         :too_low(target, _) => [target]
@@ -213,8 +210,7 @@ test "totals that some weights have are never called unreachable, at any scale o
       surveys.allow_merges(edit rng, edit grouping)
     }
 
-    options = Options { caps: survey.caps, tolerance: 0.0, max_rounds: rng.between(1, 60) }
-    expect rake(survey.records, survey.groupings, options) is not :unreachable(..)
+    expect survey.rake(max_rounds: rng.between(1, 60), tolerance: 0.0) is not :unreachable(..)
   }
 }
 
@@ -229,8 +225,8 @@ test "nor are their shares, when the weights are to average 1" (seed: u32) {
     }
 
     // The survey's caps are on the scale of its totals.
-    options = Options { tolerance: 0.0, max_rounds: rng.between(1, 60), average_one: true }
-    expect rake(survey.records, survey.groupings, options) is not :unreachable(..)
+    averaged = Survey { ..survey, caps: Caps {}, average_one: true }
+    expect averaged.rake(max_rounds: rng.between(1, 60), tolerance: 0.0) is not :unreachable(..)
   }
 }
 

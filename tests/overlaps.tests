@@ -83,7 +83,7 @@ test "however the groupings overlap, the raking answer is found within 100 round
     columns = rng.between(2, 5)
     records = overlapping_records(edit rng, columns)
     expected = raked_weights(edit rng, records, caps)
-    groupings = surveys.totals_by_record(records, expected, columns)
+    groupings = surveys.totals_of(records, expected, columns, listed: [])
     fit = matched(rake(records, groupings, Options { caps, tolerance: 1e-10, max_rounds: 100 }))
     expect are_near(fit.weights, expected)
   }

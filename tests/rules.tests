@@ -1,6 +1,6 @@
 // Tries the rules in NOTES.md on surveys of any kind, most of which can't be matched.
 
-import raking { Caps, Fallback, Fit, Merge, Options, Outcome, rake }
+import raking { Caps, Fallback, Fit, Merge, Outcome }
 import random
 import ./surveys { Survey, least, most, names, total_of }
 
@@ -100,8 +100,8 @@ fn model_merges(survey: Survey) -> List<Merge> {
 test "fallbacks are tried in order, and the report follows the order of the groupings" (seed: u32) {
   var rng = random.new(seed)
   for _ in 0..10 {
-    survey = surveys.any_survey(edit rng)
-    fit = rake(survey.records, survey.groupings, Options { max_rounds: 1 }).best_effort()
+    survey = Survey { ..surveys.any_survey(edit rng), caps: Caps {} }
+    fit = survey.rake(max_rounds: 1).best_effort()
     expect fit.merges == model_merges(survey)
     expect fit.gaps.map(gap => (gap.target.grouping, gap.target.categories)).is_sorted()
   }
@@ -110,8 +110,7 @@ test "fallbacks are tried in order, and the report follows the order of the grou
 test "a target of zero takes its records to their floors" (seed: u32) {
   var rng = random.new(seed)
   survey = surveys.any_survey(edit rng)
-  fit = rake(survey.records, survey.groupings, Options { caps: survey.caps, max_rounds: 1 })
-    .best_effort()
+  fit = survey.rake(max_rounds: 1).best_effort()
   for column, grouping in survey.groupings {
     zeros = fit.gaps.filter(gap => gap.target.grouping == grouping.name and gap.target.total == 0.0)
     for index, record in survey.records {
@@ -132,7 +131,7 @@ fn expect_true_sample_size(fit: Fit) {
 test "the rules hold, whatever the outcome" (seed: u32) {
   var rng = random.new(seed)
   survey = surveys.any_survey(edit rng)
-  outcome = rake(survey.records, survey.groupings, Options { caps: survey.caps, max_rounds: 100 })
+  outcome = survey.rake()
   expect_caps(survey, outcome.best_effort().weights)
   expect_true_gaps(survey, outcome)
   expect_true_merges(survey, outcome.best_effort())
@@ -144,8 +143,7 @@ test "the rules for caps and merges hold when questions are skipped" (seed: u32)
   var rng = random.new(seed)
   var survey = surveys.any_survey(edit rng)
   surveys.skip_questions(edit rng, edit survey)
-  fit = rake(survey.records, survey.groupings, Options { caps: survey.caps, max_rounds: 100 })
-    .best_effort()
+  fit = survey.rake().best_effort()
   expect_caps(survey, fit.weights)
   expect_true_merges(survey, fit)
   expect fit.merges == model_merges(survey)
@@ -171,9 +169,8 @@ test "numbers at the ends of an F64's range give finite weights within the caps"
   ][rng.below(3)]
   var survey = Survey { records, groupings, caps }
   if each(false, true) { surveys.skip_questions(edit rng, edit survey) }
-  average_one = each(false, true) and totals.any(total => total > 0.0)
-  options = Options { caps, max_rounds: 10, average_one }
-  fit = rake(survey.records, survey.groupings, options).best_effort()
+  survey.average_one = each(false, true) and totals.any(total => total > 0.0)
+  fit = survey.rake(max_rounds: 10).best_effort()
   expect_caps(survey, fit.weights)
   expect fit.gaps.all(gap => gap.target.total.is_finite() and gap.target.total >= 0.0)
   expect 0.0 <= fit.effective_sample_size <= F64(records.size)

@@ -97,7 +97,7 @@ test "a category with no records doesn't keep the other groupings from matching"
     spoiled.totals.push(("nobody", spoiled.totals.sum(row => row.1)))
     name = copy spoiled.name
 
-    fit = rake(survey.records, survey.groupings, Options { caps: survey.caps }).best_effort()
+    fit = survey.rake(max_rounds: 1_000).best_effort()
     expect survey.groupings.all(each => each.name == name or is_met(fit, each.name, 1e-6))
   }
 }

@@ -1,7 +1,7 @@
 // Tries the rules for the unanswered, and for weights that average 1, on made-up surveys, against a
 // plain model of the targets.
 
-import raking { Caps, Fit, Grouping, Options, Outcome, Record, rake }
+import raking { Caps, Fit, Grouping, Record }
 import random { Rng }
 import ./helpers { are_near }
 import ./surveys { Survey, codes, least, most, names, total_of }
@@ -23,13 +23,8 @@ fn averaged_survey(edit rng: Rng) -> Survey? {
   var survey = Survey { ..some_survey(edit rng), average_one: true }
   if rng.chance(0.5) { survey.caps = Caps { max_weight: [2.0, 4.0][rng.below(2)] } }
   if known_total(survey.groupings[0], names) > 0.0 { return survey }
-  expect raked(survey) fails :zero_grand_total
+  expect survey.rake() fails :zero_grand_total
   none
-}
-
-fn raked(survey: Survey) -> Outcome {
-  options = Options { caps: survey.caps, max_rounds: 100, average_one: survey.average_one }
-  rake(survey.records, survey.groupings, options)
 }
 
 fn known_total(grouping: Grouping, categories: [Text]) -> F64 {
@@ -99,7 +94,7 @@ fn model_targets(survey: Survey, fit: Fit, column: Size) -> List<F64> {
 }
 
 fn expect_true_gaps(survey: Survey) {
-  fit = raked(survey).best_effort()
+  fit = survey.rake().best_effort()
   for column, grouping in survey.groupings {
     gaps = fit.gaps.filter(gap => gap.target.grouping == grouping.name)
     expect are_near(gaps.map(gap => gap.target.total), model_targets(survey, fit, column), 1e-11)
@@ -130,7 +125,7 @@ test "a match has the grand total, and the known mix among those who answered" (
   var rng = random.new(seed)
   for _ in 0..10 {
     survey = some_survey(edit rng)
-    :matched(fit) = raked(survey) else continue
+    :matched(fit) = survey.rake() else continue
     for column, grouping in survey.groupings {
       grand_total = known_total(grouping, names)
       expect fit.weights.sum().is_near(grand_total, 1.001e-6 * grand_total)
@@ -152,7 +147,7 @@ test "a match has the grand total, and the known mix among those who answered" (
 test "a positive known total with no records is named, however many are unanswered" (seed: u32) {
   var rng = random.new(seed)
   for _ in 0..10 {
-    outcome = raked(some_survey(edit rng))
+    outcome = some_survey(edit rng).rake()
     for gap in outcome.best_effort().gaps {
       if gap.records == 0 and gap.target.known_total > 0.0 {
         expect outcome is :unreachable(_, obstacles) and obstacles.has(:no_records(gap.target))
@@ -166,7 +161,7 @@ test "the unanswered are fitted as one more category would be" (seed: u32) {
   for _ in 0..5 {
     var survey = surveys.reachable(edit rng, [0.2, 0.5])
     surveys.skip_questions(edit rng, edit survey)
-    outcome = raked(survey)
+    outcome = survey.rake()
     fit = outcome.best_effort()
 
     var plain = copy survey
@@ -190,7 +185,7 @@ test "the unanswered are fitted as one more category would be" (seed: u32) {
       grouping = Grouping { name: grouping.name, totals }
     }
 
-    expected = raked(plain)
+    expected = plain.rake()
     expect (outcome is :matched(_)) == (expected is :matched(_))
     expect (outcome is :unreachable(..)) == (expected is :unreachable(..))
     if outcome is :matched(_) { expect are_near(fit.weights, expected.best_effort().weights) }
@@ -201,13 +196,13 @@ test "codes change nothing if only records that start at zero have them" (seed: 
   var rng = random.new(seed)
   for _ in 0..10 {
     var survey = surveys.any_survey(edit rng)
-    expected = raked(survey)
+    expected = survey.rake()
     for edit grouping in survey.groupings { grouping.unanswered_codes = codes }
     for edit record in survey.records {
       if record.weight == 0.0 { record.categories[0] = codes[0] }
     }
 
-    expect raked(survey) == expected
+    expect survey.rake() == expected
   }
 }
 
@@ -215,7 +210,7 @@ test "in a match, the records that count average 1, and have the known mix" (see
   var rng = random.new(seed)
   for _ in 0..10 {
     survey = averaged_survey(edit rng) else continue
-    :matched(fit) = raked(survey) else continue
+    :matched(fit) = survey.rake() else continue
     var weights = List<F64>()
     for index, record in survey.records {
       if counts(survey, fit, record) {
@@ -243,7 +238,7 @@ test "averaging 1 changes no merge, and nothing at all if no record counts" (see
   var rng = random.new(seed)
   for _ in 0..10 {
     survey = averaged_survey(edit rng) else continue
-    (outcome, plain) = (raked(survey), raked(Survey { ..survey, average_one: false }))
+    (outcome, plain) = (survey.rake(), Survey { ..survey, average_one: false }.rake())
     fit = plain.best_effort()
     expect outcome.best_effort().merges == fit.merges
     if not survey.records.any(record => counts(survey, fit, record)) { expect outcome == plain }
@@ -254,7 +249,7 @@ test "averaging 1 gives the same answer as totals that are scaled down by hand" 
   var rng = random.new(seed)
   for _ in 0..10 {
     survey = averaged_survey(edit rng) else continue
-    outcome = raked(survey)
+    outcome = survey.rake()
     fit = outcome.best_effort()
     counted = survey.records.count(record => counts(survey, fit, record))
     if counted == 0 { continue }
@@ -265,7 +260,7 @@ test "averaging 1 gives the same answer as totals that are scaled down by hand" 
       for edit row in grouping.totals { row.1 = row.1 / grand_total * F64(counted) }
     }
 
-    expected = raked(by_hand)
+    expected = by_hand.rake()
     expect (outcome is :matched(_)) == (expected is :matched(_))
     expect (outcome is :unreachable(..)) == (expected is :unreachable(..))
     if outcome is :matched(_) { expect are_near(fit.weights, expected.best_effort().weights) }

@@ -1,6 +1,6 @@
 // Made-up surveys, for the tests that try many.
 
-import raking { Caps, Fallback, Grouping, Record }
+import raking { Caps, Fallback, Grouping, Options, Outcome, Record }
 import random { Rng }
 
 pub data Survey {
@@ -8,6 +8,12 @@ pub data Survey {
   groupings: List<Grouping>,
   caps: Caps,
   average_one: Bool = false,
+}
+
+// Many of these surveys can't be matched, so they get fewer rounds than a caller's would.
+pub fn Survey.rake(self, max_rounds: Int = 100, tolerance: F64 = Options {}.tolerance) -> Outcome {
+  options = Options { caps: @caps, tolerance, max_rounds, average_one: @average_one }
+  raking.rake(@records, @groupings, options)
 }
 
 pub const names: List<Text> = ["a", "b", "c"]
@@ -41,11 +47,18 @@ pub fn total_of(records: [Record], weights: [F64], column: Size, categories: [Te
   total
 }
 
-// The groupings that these weights match.
-pub fn totals_of(records: [Record], weights: [F64], columns: Size) -> List<Grouping> {
-  List.filled_by(columns, column => Grouping {
-    name: "g{column}",
-    totals: names.map(name => (name, total_of(records, weights, column, [name]))),
+// The groupings that these weights match. Each has a total for the `listed` categories, and for any
+// others that its records are in.
+pub fn totals_of(
+  records: [Record],
+  weights: [F64],
+  columns: Size,
+  listed: [Text] = names,
+) -> List<Grouping> {
+  List.filled_by(columns, column => {
+    categories = Set.of(listed + records.map(record => record.categories[column])).keys()
+    totals = categories.map(name => (name, total_of(records, weights, column, [name])))
+    Grouping { name: "g{column}", totals }
   })
 }
 
@@ -97,13 +110,4 @@ pub fn skip_questions(edit rng: Rng, edit survey: Survey) {
       if rng.chance(rate) { record.categories[column] = codes[rng.below(codes.size)] }
     }
   }
-}
-
-// The groupings that these weights match, with a total for each category that has records.
-pub fn totals_by_record(records: [Record], weights: [F64], columns: Size) -> List<Grouping> {
-  List.filled_by(columns, column => {
-    used = Set.of(records.map(record => record.categories[column])).keys()
-    totals = used.map(name => (name, total_of(records, weights, column, [name])))
-    Grouping { name: "g{column}", totals }
-  })
 }
