@@ -3,47 +3,8 @@
 import raking { Caps, Grouping, Options, Record, rake }
 import random { Rng }
 import ./helpers { are_near, matched, rake_in_order }
-import ./surveys { Survey, least, most, names, total_of }
-
-// A weight is its start times one multiplier for each of its categories, held within the caps.
-fn model_weights(survey: Survey, multipliers: [List<F64>]) -> List<F64> {
-  survey.records.map(record => {
-    if record.weight == 0.0 { return 0.0 }
-    var weight = record.weight
-    for column, category in record.categories {
-      weight *= multipliers[column][names.find(category) else panic("a known category")]
-    }
-
-    weight.clamp(least(survey.caps, record.weight), most(survey.caps, record.weight))
-  })
-}
-
-// Each multiplier is found in turn by bisection, until a round changes nothing.
-fn model(survey: Survey) -> List<F64> {
-  var multipliers = survey.groupings.map(_ => names.map(_ => 1.0))
-  loop {
-    var has_changed = false
-    for column, grouping in survey.groupings {
-      for position, (name, target) in grouping.totals {
-        var low = multipliers[column][position] / 4.0, high = low * 16.0
-        for _ in 0..40 {
-          total = total_of(survey.records, model_weights(survey, multipliers), column, [name])
-          if total.is_near(target, 1e-7) { break }
-          if total < target {
-            low = multipliers[column][position]
-          } else {
-            high = multipliers[column][position]
-          }
-
-          multipliers[column][position] = (low + high) / 2.0
-          has_changed = true
-        }
-      }
-    }
-
-    if not has_changed { return model_weights(survey, multipliers) }
-  }
-}
+import ./models { has_whole_answer, model_weights }
+import ./surveys { Survey, names }
 
 const inside = [0.2, 0.35, 0.5, 0.8]
 
@@ -55,7 +16,7 @@ test "the weights are those of a plain model" (seed: u32) {
   set_time_limit(120s)
   var rng = random.new(seed)
   survey = surveys.reachable(edit rng, inside)
-  expect are_near(close_fit(survey), model(survey))
+  expect are_near(close_fit(survey), model_weights(survey))
 }
 
 test "reversing the records and the groupings only reverses the weights" (seed: u32) {
@@ -76,25 +37,6 @@ test "totals that some weights have are never called unreachable" (seed: u32) {
   var rng = random.new(seed)
   survey = surveys.reachable(edit rng, [0.0, 0.0, 0.1, 1.0, 1.0])
   expect survey.rake(max_rounds: rng.between(1, 60), tolerance: 0.0) is not :unreachable(..)
-}
-
-// Tries every whole weight from `low` to `high` for each record after those in `weights`.
-fn has_whole_answer(
-  records: [Record],
-  groupings: [Grouping],
-  low: Int,
-  high: Int,
-  weights: [F64],
-) -> Bool {
-  if weights.size == records.size {
-    return surveys.totals_of(records, weights, groupings.size) == groupings
-  }
-
-  for weight in low..=high {
-    if has_whole_answer(records, groupings, low, high, weights + [F64(weight)]) { return true }
-  }
-
-  false
 }
 
 // With two groupings and whole caps and totals, there's a whole answer if there's any at all.

@@ -1,7 +1,8 @@
 // Tries the rules in NOTES.md on surveys of any kind, most of which can't be matched.
 
-import raking { Caps, Fallback, Fit, Merge, Outcome }
+import raking { Caps, Fallback, Fit, Outcome }
 import random
+import ./models { model_merges }
 import ./surveys { Survey, least, most, names, total_of }
 
 fn expect_caps(survey: Survey, weights: [F64]) {
@@ -67,34 +68,6 @@ fn expect_true_merges(survey: Survey, fit: Fit) {
       expect grouping.fallbacks.all(each => inside.has(each.into) or not inside.has(each.from))
     }
   }
-}
-
-// Reads the fallback lists from the top, one grouping after another, until nothing changes.
-fn model_merges(survey: Survey) -> List<Merge> {
-  var merges = List<Merge>()
-  for column, grouping in survey.groupings {
-    var homes = Map.of(names, name => (name, name))
-    for _ in names {
-      for fallback in grouping.fallbacks {
-        (from, into) = (homes[fallback.from], homes[fallback.into])
-        set = names.filter(name => homes[name] == from)
-        records =
-          survey.records.count(each => each.weight > 0.0 and set.has(each.categories[column]))
-        is_wanted = records > 0 or grouping.totals.any(row => set.has(row.0) and row.1 > 0.0)
-        if from == into or records >= grouping.min_records or not is_wanted { continue }
-
-        for name in set { homes[name] = into }
-        merges.push(Merge {
-          grouping: grouping.name,
-          from: fallback.from,
-          into: fallback.into,
-          records,
-        })
-      }
-    }
-  }
-
-  merges
 }
 
 test "fallbacks are tried in order, and the report follows the order of the groupings" (seed: u32) {

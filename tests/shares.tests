@@ -1,97 +1,11 @@
 // Tries the rules for the unanswered, and for weights that average 1, on made-up surveys, against a
 // plain model of the targets.
 
-import raking { Caps, Fit, Grouping, Record }
-import random { Rng }
+import raking { Grouping }
+import random
 import ./helpers { are_near }
-import ./surveys { Survey, codes, least, most, names, total_of }
-
-// Half of these could be matched before their questions were skipped.
-fn some_survey(edit rng: Rng) -> Survey {
-  var survey = if rng.chance(0.5) {
-    surveys.any_survey(edit rng)
-  } else {
-    surveys.reachable(edit rng, [0.2, 0.5])
-  }
-
-  surveys.skip_questions(edit rng, edit survey)
-  survey
-}
-
-// A survey that asks for weights that average 1, or none if it has no shares to go by.
-fn averaged_survey(edit rng: Rng) -> Survey? {
-  var survey = Survey { ..some_survey(edit rng), average_one: true }
-  if rng.chance(0.5) { survey.caps = Caps { max_weight: [2.0, 4.0][rng.below(2)] } }
-  if known_total(survey.groupings[0], names) > 0.0 { return survey }
-  expect survey.rake() fails :zero_grand_total
-  none
-}
-
-fn known_total(grouping: Grouping, categories: [Text]) -> F64 {
-  grouping.totals.sum(((name, total)) => if categories.has(name) { total } else { 0.0 })
-}
-
-// The categories that share each target. rules.tests checks the merges that these come from.
-fn merged_sets(fit: Fit, grouping: Grouping) -> List<List<Text>> {
-  fit.gaps
-    .filter(gap => gap.target.grouping == grouping.name and not gap.target.includes_unanswered)
-    .map(gap => gap.target.categories)
-}
-
-fn is_held_down_by_known_total(survey: Survey, fit: Fit, record: Record) -> Bool {
-  for column, grouping in survey.groupings {
-    for set in merged_sets(fit, grouping) {
-      if set.has(record.categories[column]) and known_total(grouping, set) == 0.0 { return true }
-    }
-  }
-
-  false
-}
-
-fn counts(survey: Survey, fit: Fit, record: Record) -> Bool {
-  record.weight > 0.0 and not is_held_down_by_known_total(survey, fit, record)
-}
-
-// Returns a grouping's targets, with the unanswered's last if there are any.
-fn model_targets(survey: Survey, fit: Fit, column: Size) -> List<F64> {
-  grouping = survey.groupings[column]
-  var known = merged_sets(fit, grouping).map(set => known_total(grouping, set))
-  var grand_total = known.sum()
-  counted = survey.records.count(record => counts(survey, fit, record))
-  if survey.average_one and counted > 0 {
-    known = known.map(total => total / grand_total * F64(counted))
-    grand_total = F64(counted)
-  }
-
-  var count = 0, unanswered = 0.0, answered = 0.0, low = 0.0, high = 0.0
-  for record in survey.records.filter(each => each.weight > 0.0) {
-    is_held_down = is_held_down_by_known_total(survey, fit, record)
-    start = if is_held_down { 0.0 } else { record.weight }
-    if codes.has(record.categories[column]) {
-      count += 1
-      unanswered += start
-      low += least(survey.caps, record.weight)
-      high += if is_held_down {
-        least(survey.caps, record.weight)
-      } else {
-        most(survey.caps, record.weight)
-      }
-    } else {
-      answered += start
-    }
-  }
-
-  if count == 0 { return known }
-  var target = if unanswered == 0.0 {
-    0.0
-  } else {
-    grand_total * unanswered / (unanswered + answered)
-  }
-
-  if target.clamp(low, high) < grand_total { target = target.clamp(low, high) }
-  if answered == 0.0 or grand_total == 0.0 { return known + [target] }
-  known.map(total => total * (grand_total - target) / grand_total) + [target]
-}
+import ./models { counts, merged_sets, model_targets }
+import ./surveys { Survey, averaged_survey, codes, known_total, names, survey_with_skips, total_of }
 
 fn expect_true_gaps(survey: Survey) {
   fit = survey.rake().best_effort()
@@ -113,7 +27,7 @@ fn expect_true_gaps(survey: Survey) {
 
 test "the targets are those of a plain model, and the gaps are true" (seed: u32) {
   var rng = random.new(seed)
-  for _ in 0..10 { expect_true_gaps(some_survey(edit rng)) }
+  for _ in 0..10 { expect_true_gaps(survey_with_skips(edit rng)) }
 }
 
 test "so are they when the weights average 1" (seed: u32) {
@@ -124,7 +38,7 @@ test "so are they when the weights average 1" (seed: u32) {
 test "a match has the grand total, and the known mix among those who answered" (seed: u32) {
   var rng = random.new(seed)
   for _ in 0..10 {
-    survey = some_survey(edit rng)
+    survey = survey_with_skips(edit rng)
     :matched(fit) = survey.rake() else continue
     for column, grouping in survey.groupings {
       grand_total = known_total(grouping, names)
@@ -147,7 +61,7 @@ test "a match has the grand total, and the known mix among those who answered" (
 test "a positive known total with no records is named, however many are unanswered" (seed: u32) {
   var rng = random.new(seed)
   for _ in 0..10 {
-    outcome = some_survey(edit rng).rake()
+    outcome = survey_with_skips(edit rng).rake()
     for gap in outcome.best_effort().gaps {
       if gap.records == 0 and gap.target.known_total > 0.0 {
         expect outcome is :unreachable(_, obstacles) and obstacles.has(:no_records(gap.target))

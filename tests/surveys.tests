@@ -47,6 +47,10 @@ pub fn total_of(records: [Record], weights: [F64], column: Size, categories: [Te
   total
 }
 
+pub fn known_total(grouping: Grouping, categories: [Text]) -> F64 {
+  grouping.totals.sum(((name, total)) => if categories.has(name) { total } else { 0.0 })
+}
+
 // The groupings that these weights match. Each has a total for the `listed` categories, and for any
 // others that its records are in.
 pub fn totals_of(
@@ -110,4 +114,21 @@ pub fn skip_questions(edit rng: Rng, edit survey: Survey) {
       if rng.chance(rate) { record.categories[column] = codes[rng.below(codes.size)] }
     }
   }
+}
+
+// Half of these could be matched before their questions were skipped.
+pub fn survey_with_skips(edit rng: Rng) -> Survey {
+  var survey = if rng.chance(0.5) { any_survey(edit rng) } else { reachable(edit rng, [0.2, 0.5]) }
+
+  skip_questions(edit rng, edit survey)
+  survey
+}
+
+// A survey that asks for weights that average 1, or none if it has no shares to go by.
+pub fn averaged_survey(edit rng: Rng) -> Survey? {
+  var survey = Survey { ..survey_with_skips(edit rng), average_one: true }
+  if rng.chance(0.5) { survey.caps = Caps { max_weight: [2.0, 4.0][rng.below(2)] } }
+  if known_total(survey.groupings[0], names) > 0.0 { return survey }
+  expect survey.rake() fails :zero_grand_total
+  none
 }
