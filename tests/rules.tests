@@ -2,8 +2,11 @@
 
 import raking { Caps, Fallback, Fit, Outcome }
 import random
-import ./models { model_merges }
-import ./surveys { Survey, least, most, names, total_of }
+import ./helpers { are_near }
+import ./models { counts, merged_sets, model_merges, model_targets }
+import ./surveys {
+  Survey, averaged_survey, codes, known_total, least, most, names, survey_with_skips, total_of,
+}
 
 fn expect_caps(survey: Survey, weights: [F64]) {
   expect weights.size == survey.records.size
@@ -23,20 +26,43 @@ fn expect_true_gaps(survey: Survey, outcome: Outcome) {
   for column, grouping in survey.groupings {
     gaps = fit.gaps.filter(gap => gap.target.grouping == grouping.name)
     expect gaps.flat_map(gap => gap.target.categories).sorted() == names
+    expect are_near(gaps.map(gap => gap.target.total), model_targets(survey, fit, column), 1e-11)
 
-    for gap in gaps {
-      categories = gap.target.categories
-      target =
-        grouping.totals.sum(((name, total)) => if categories.has(name) { total } else { 0.0 })
+    is_scaled = survey.average_one
+      or survey.records.any(each => each.weight > 0.0 and codes.has(each.categories[column]))
+    for index, gap in gaps {
+      target = gap.target
+      categories = if target.includes_unanswered { codes } else { target.categories }
+      if target.includes_unanswered {
+        expect index == gaps.size - 1 and target.categories.is_empty()
+      }
+
+      expect target.known_total == known_total(grouping, categories)
+      if not is_scaled { expect target.total == target.known_total }
+
       achieved = total_of(survey.records, fit.weights, column, categories)
       count =
         survey.records.count(each => each.weight > 0.0 and categories.has(each.categories[column]))
-      expect gap.target.total == target and gap.records == count
-      expect gap.achieved.is_near(achieved, 1e-12)
-      if outcome is :matched(_) { expect achieved.is_near(target, 1e-6 * target) }
-      if count == 0 and target > 0.0 {
-        expect outcome is :unreachable(_, obstacles) and obstacles.has(:no_records(gap.target))
+      expect gap.achieved.is_near(achieved, 1e-14 * achieved) and gap.records == count
+      if outcome is :matched(_) { expect achieved.is_near(target.total, 1e-6 * target.total) }
+      if count == 0 and target.known_total > 0.0 {
+        expect outcome is :unreachable(_, obstacles) and obstacles.has(:no_records(target))
       }
+    }
+  }
+}
+
+// A set's weight and that of all who answered can each be out by the tolerance.
+fn expect_known_mix(survey: Survey, fit: Fit) {
+  for column, grouping in survey.groupings {
+    grand_total = known_total(grouping, names)
+    if grand_total == 0.0 { continue }
+
+    answered = total_of(survey.records, fit.weights, column, names)
+    for set in merged_sets(fit, grouping) {
+      share = known_total(grouping, set) / grand_total
+      achieved = total_of(survey.records, fit.weights, column, set) / answered
+      expect achieved.is_near(share, 2.001e-6 * share)
     }
   }
 }
@@ -111,7 +137,71 @@ test "the rules hold, whatever the outcome" (seed: u32) {
   expect_true_sample_size(outcome.best_effort())
 }
 
-// shares.tests checks these surveys' gaps.
+test "when questions are skipped, the targets are a plain model's, and the gaps are true" (
+  seed: u32,
+) {
+  var rng = random.new(seed)
+  for _ in 0..10 {
+    survey = survey_with_skips(edit rng)
+    expect_true_gaps(survey, survey.rake())
+  }
+}
+
+test "when the weights average 1, the targets are a plain model's, and the gaps are true" (
+  seed: u32,
+) {
+  var rng = random.new(seed)
+  for _ in 0..10 {
+    survey = averaged_survey(edit rng) else continue
+    expect_true_gaps(survey, survey.rake())
+  }
+}
+
+test "a match has the grand total, and the known mix among those who answered" (seed: u32) {
+  var rng = random.new(seed)
+  for _ in 0..10 {
+    survey = survey_with_skips(edit rng)
+    :matched(fit) = survey.rake() else continue
+    expect_known_mix(survey, fit)
+    for grouping in survey.groupings {
+      grand_total = known_total(grouping, names)
+      expect fit.weights.sum().is_near(grand_total, 1.001e-6 * grand_total)
+    }
+  }
+}
+
+test "in a match, the records that count average 1, and have the known mix" (seed: u32) {
+  var rng = random.new(seed)
+  for _ in 0..10 {
+    survey = averaged_survey(edit rng) else continue
+    :matched(fit) = survey.rake() else continue
+    expect_known_mix(survey, fit)
+
+    var weights = List<F64>()
+    for index, record in survey.records {
+      if counts(survey, fit, record) {
+        weights.push(fit.weights[index])
+      } else {
+        expect fit.weights[index] == 0.0
+      }
+    }
+
+    expect (weights.sum() / F64(weights.size)).is_near(1.0, 1.001e-6)
+  }
+}
+
+test "a positive known total with no records is named, however many are unanswered" (seed: u32) {
+  var rng = random.new(seed)
+  for _ in 0..10 {
+    outcome = survey_with_skips(edit rng).rake()
+    for gap in outcome.best_effort().gaps {
+      if gap.records == 0 and gap.target.known_total > 0.0 {
+        expect outcome is :unreachable(_, obstacles) and obstacles.has(:no_records(gap.target))
+      }
+    }
+  }
+}
+
 test "the rules for caps and merges hold when questions are skipped" (seed: u32) {
   var rng = random.new(seed)
   var survey = surveys.any_survey(edit rng)
