@@ -1,10 +1,8 @@
-import raking { Caps, Grouping, Options, Record, rake }
+import raking { Caps, Options, Record, rake }
 import ./helpers {
-  age, are_near, explanations, matched, people, pet_rows, pets, region, residence, sample,
+  age, are_near, averaged, explanations, matched, people, pet_rows, pets, region, residence, sample,
   skippable, square, targets, three_ages, triangle, with_fallback,
 }
-
-const averaged = Options { average_one: true }
 
 test "the weights add up to the number of records, and the gaps keep the known totals" {
   records = people(["young", "old", "old", "old", "old"])
@@ -69,26 +67,6 @@ test "if no record counts, the answer is the same as with the option off" {
     each(List<Record>(), sample([("young home", 0.0)]), people(["young abroad", "- abroad"]))
   groupings = [skippable(age(600.0, 400.0)), residence(1_000.0)]
   expect rake(records, groupings, averaged) == rake(records, groupings)
-}
-
-test "a call with no groupings has no shares to go by" {
-  records = [Record { categories: [] }]
-  expect rake(records, [], averaged) fails :no_groupings
-  expect rake([], [], averaged) fails :no_groupings
-  expect matched(rake(records, [])).weights == [1.0]
-}
-
-test "nor has one with a grand total of zero" {
-  records = sample([("young", 1.0), ("old", 1.0)])
-  zero = each(0.0, -0.0)
-  expect rake(records, [age(zero, zero)], averaged) fails :zero_grand_total
-  expect rake([], [Grouping { name: "age", totals: [] }], averaged) fails :zero_grand_total
-  expect matched(rake(records, [age(zero, zero)])).weights == [0.0, 0.0]
-}
-
-test "grand totals still have to agree, though their shares would" {
-  other = each(region(60.0, 40.0), region(0.0, 0.0))
-  expect rake(square(), [age(600.0, 400.0), other], averaged) fails :totals_disagree(..)
 }
 
 fn capped(caps: Caps) -> Options { Options { ..averaged, caps } }

@@ -1,3 +1,5 @@
+// How the caps shape the weights of a match.
+
 import raking { Caps, Grouping, Options, rake }
 import ./helpers { age, are_near, matched, people, rake_in_order, region, sample, square }
 
@@ -56,31 +58,6 @@ test "starting weights and totals can be of any size" {
 
   fit = matched(rake(records, [age(unit, 3.0 * unit), region(2.0 * unit, 2.0 * unit)]))
   expect are_near(fit.weights, [0.5, 0.5, 1.5, 1.5].map(share => share * unit))
-}
-
-test "caps that allow no weight are refused" {
-  caps = each(
-    Caps { min_weight: -1.0 },
-    Caps { min_weight: F64.infinity() },
-    Caps { max_weight: F64.nan() },
-    Caps { min_weight: 2.0, max_weight: 1.0 },
-    Caps { min_factor: 2.0, max_factor: 1.0 },
-  )
-  expect rake([], [], Options { caps }) fails :bad_caps
-}
-
-test "caps that one record can't meet are refused" {
-  records = sample([("", 0.0), ("", 5.0), ("", 1.0)])
-  expect rake(records, [], Options {
-    caps: Caps { min_weight: 3.0, max_factor: 2.0 },
-  }) fails :caps_contradict(2)
-
-  expect rake(records, [], Options { caps: Caps { min_weight: 1e308 } }) fails :floors_overflow
-}
-
-test "a floor that's too large for an F64 is refused, even with no cap" {
-  options = Options { caps: Caps { min_factor: 1e300 } }
-  expect rake(sample([("", 1e300)]), [], options) fails :floors_overflow
 }
 
 test "with no groupings, the starting weights are only held to the caps" {

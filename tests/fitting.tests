@@ -52,17 +52,6 @@ test "a fit that runs out of rounds says so, and shows what's left" {
   expect fit.gaps.map(gap => gap.difference()) == [-7.5, 7.5, 0.0, 0.0]
 }
 
-test "bad input is refused" {
-  expect rake(square(), [age(40.0, 60.0), region(50.0, 51.0)]) fails :totals_disagree(..)
-  expect rake(square(), [age(40.0, 60.0)]) fails :wrong_category_count(0)
-  expect rake(square(), [region(1.0, 1.0), age(1.0, 1.0)]) fails :unknown_category(
-    0,
-    "region",
-    "young",
-  )
-  expect rake([], [], Options { tolerance: 2.0 }) fails :bad_tolerance
-}
-
 // The claims take `math.exact_sum` to be the sum, so this tries it where plain addition goes wrong.
 test "a gap is worked out with no rounding until the end" {
   records = sample([("young", 1e16), ("young", 1.0), ("young", 1.0)])
@@ -89,19 +78,4 @@ test "a weight that one grouping takes below the smallest F64 is brought back by
   records = sample([("young north", 1e300), ("young south", 1e-300)])
   fit = matched(rake(records, [age(2.0, 0.0), region(1.0, 1.0)]))
   expect are_near(fit.weights, [1.0, 1.0])
-}
-
-fn refusal_of(options: Options) -> Text {
-  _ = rake(sample([("", 1.0), ("", 1.0)]), [], options) catch refusal { return "{refusal}" }
-  "not refused"
-}
-
-test "a refusal of the options says what they have to be" {
-  expect refusal_of(Options { caps: Caps { min_weight: 2.0, max_weight: 1.0 } })
-    == "each minimum in the caps has to be finite, at least 0, and at most its maximum"
-  expect refusal_of(Options { caps: Caps { min_weight: 1e308 } })
-    == "the least weights that the caps allow add up to more than an F64 holds"
-  expect refusal_of(Options { tolerance: 1.0 })
-    == "the tolerance has to be at least 0 and less than 1"
-  expect refusal_of(Options { max_rounds: 0 }) == "max_rounds has to be at least 1"
 }

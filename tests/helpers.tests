@@ -1,5 +1,7 @@
 import raking { Fallback, Fit, Grouping, Options, Outcome, Record }
 
+pub const averaged = Options { average_one: true }
+
 // Makes records from rows such as ("young north", 1.5).
 pub fn sample(rows: [(Str, F64)]) -> List<Record> {
   rows.map(((names, weight)) => Record {

@@ -1,5 +1,13 @@
+// Which categories are merged, and how that's reported.
+
 import raking { Caps, Fallback, Grouping, Options, rake }
-import ./helpers { are_near, crowd, explanations, matched, people, region, residence, sample }
+import random
+import ./helpers {
+  are_near, crowd, explanations, matched, people, region, residence, sample, three_ages,
+  with_fallback,
+}
+import ./models { model_merges }
+import ./surveys { Survey }
 
 fn mergeable_age(min_records: Int = 1) -> Grouping {
   Grouping {
@@ -64,4 +72,28 @@ test "a category that's beyond the caps is only merged if it's thin" {
   expect fit.merges.map(merge => "{merge}")
     == ["age 'teen' had 1 record, and was merged with 'young'"]
   expect are_near(fit.weights, [50.0; 20])
+}
+
+test "the smallest positive total is still positive once it's merged with a zero" {
+  by_age = with_fallback(three_ages(5e-324, 0.0, 1.0), "teen", "young")
+
+  expect rake(sample([("old", 1.0)]), [by_age]) is :unreachable(_, [:no_records(_)])
+}
+
+test "a merge that finds no records is reported, and both its categories are named" {
+  by_age = with_fallback(three_ages(1.0, 2.0, 3.0), "teen", "young")
+
+  outcome = rake(sample([("old", 1.0)]), [by_age])
+  expect explanations(outcome) == ["age 'teen' + 'young' needs 3, but has no records"]
+  expect outcome.best_effort().merges.size == 1
+}
+
+test "fallbacks are tried in order, and the report follows the order of the groupings" (seed: u32) {
+  var rng = random.new(seed)
+  for _ in 0..10 {
+    survey = Survey { ..surveys.any_survey(edit rng), caps: Caps {} }
+    fit = survey.rake(max_rounds: 1).best_effort()
+    expect fit.merges == model_merges(survey)
+    expect fit.gaps.map(gap => (gap.target.grouping, gap.target.categories)).is_sorted()
+  }
 }

@@ -96,16 +96,6 @@ fn expect_true_merges(survey: Survey, fit: Fit) {
   }
 }
 
-test "fallbacks are tried in order, and the report follows the order of the groupings" (seed: u32) {
-  var rng = random.new(seed)
-  for _ in 0..10 {
-    survey = Survey { ..surveys.any_survey(edit rng), caps: Caps {} }
-    fit = survey.rake(max_rounds: 1).best_effort()
-    expect fit.merges == model_merges(survey)
-    expect fit.gaps.map(gap => (gap.target.grouping, gap.target.categories)).is_sorted()
-  }
-}
-
 test "a target of zero takes its records to their floors" (seed: u32) {
   var rng = random.new(seed)
   survey = surveys.any_survey(edit rng)

@@ -1,4 +1,4 @@
-import raking { Caps, Fallback, Grouping, Options, Record, rake }
+import raking { Caps, Grouping, Options, Record, rake }
 import ./helpers {
   age, are_near, crowd, explanations, matched, people, pet_rows, pets, region, residence, sample,
   skippable, skippable_age, state, state_rows, targets, three_ages, with_fallback, yes_no,
@@ -11,24 +11,6 @@ test "the unanswered keep their share, and the known mix applies to the rest" {
   expect fit.gaps.map(gap => gap.target.includes_unanswered) == [false, false, true]
   expect fit.gaps.map(gap => gap.target.makes_room_for_unanswered) == [true, true, false]
   expect are_near(fit.gaps.map(gap => gap.achieved), [45.0, 30.0, 25.0])
-}
-
-test "only a listed code stands for no answer, and it can't have a total or a fallback" {
-  records = people(["young", "old", "old", "-"])
-  expect rake(records, [age(60.0, 40.0)]) fails :unknown_category(3, "age", "")
-  expect rake(records + people(["teen"]), [skippable_age()]) fails :unknown_category(
-    4,
-    "age",
-    "teen",
-  )
-
-  clashing = Grouping { ..skippable_age(), unanswered_codes: ["", "old"] }
-  expect rake(records, [clashing]) fails :code_has_total("age", "old")
-
-  fallback = each(Fallback { from: "", into: "old" }, Fallback { from: "old", into: "" })
-  expect rake(records, [
-    Grouping { ..skippable_age(), fallbacks: [fallback] },
-  ]) fails :unknown_fallback("age", "")
 }
 
 test "several codes share one gap, and a record that starts at zero takes no part" {

@@ -4,12 +4,6 @@ import ./helpers {
   three_ages, triangle, with_fallback, yes_no,
 }
 
-test "the smallest positive total is still positive once it's merged with a zero" {
-  by_age = with_fallback(three_ages(5e-324, 0.0, 1.0), "teen", "young")
-
-  expect rake(sample([("old", 1.0)]), [by_age]) is :unreachable(_, [:no_records(_)])
-}
-
 test "a positive target with no records is named, and the other groupings still match" {
   records = sample([("young north", 0.0), ("old north", 1.0), ("old south", 1.0)])
   outcome = rake(records, [age(40.0, 60.0), region(25.0, 75.0)])
@@ -27,14 +21,6 @@ test "a target is named however small it is" {
 
 test "with no records at all, every positive target is named" {
   expect explanations(rake([], [age(0.0, 3.0), region(1.0, 2.0)])).size == 3
-}
-
-test "a merge that finds no records is reported, and both its categories are named" {
-  by_age = with_fallback(three_ages(1.0, 2.0, 3.0), "teen", "young")
-
-  outcome = rake(sample([("old", 1.0)]), [by_age])
-  expect explanations(outcome) == ["age 'teen' + 'young' needs 3, but has no records"]
-  expect outcome.best_effort().merges.size == 1
 }
 
 test "a target above the caps is named, and the rest of its grouping takes up the shortfall" {
