@@ -1,5 +1,10 @@
+// The weights that a plain fit gives, and what it reports about them.
+
 import raking { Caps, Options, Record, rake }
+import random
 import ./helpers { age, are_near, matched, region, sample, square }
+import ./models { model_weights }
+import ./surveys { Survey }
 
 test "one grouping is rescaled in one round, and the records keep their order" {
   records = sample([("old", 1.0), ("young", 2.0), ("old", 3.0)])
@@ -78,4 +83,51 @@ test "a weight that one grouping takes below the smallest F64 is brought back by
   records = sample([("young north", 1e300), ("young south", 1e-300)])
   fit = matched(rake(records, [age(2.0, 0.0), region(1.0, 1.0)]))
   expect are_near(fit.weights, [1.0, 1.0])
+}
+
+test "starting weights and totals can be of any size" {
+  start = each(5e-324, 1e-300, 1.0, F64.max_value())
+  unit = each(1e-300, 1.0, 1e307)
+  var records = square()
+  for edit record in records { record.weight = start }
+
+  fit = matched(rake(records, [age(unit, 3.0 * unit), region(2.0 * unit, 2.0 * unit)]))
+  expect are_near(fit.weights, [0.5, 0.5, 1.5, 1.5].map(share => share * unit))
+}
+
+const inside = [0.2, 0.35, 0.5, 0.8]
+
+fn close_fit(survey: Survey) -> List<F64> {
+  matched(survey.rake(max_rounds: 20_000, tolerance: 1e-10)).weights
+}
+
+test "the weights are those of a plain model" (seed: u32) {
+  set_time_limit(120s)
+  var rng = random.new(seed)
+  survey = surveys.reachable(edit rng, inside)
+  expect are_near(close_fit(survey), model_weights(survey))
+}
+
+test "reversing the records and the groupings only reverses the weights" (seed: u32) {
+  var rng = random.new(seed)
+  survey = surveys.reachable(edit rng, inside)
+  reversed = Survey {
+    records: survey.records.reversed()
+      .map(record => Record { ..record, categories: record.categories.reversed() }),
+    groupings: survey.groupings.reversed(),
+    caps: survey.caps,
+  }
+
+  expect are_near(close_fit(reversed).reversed(), close_fit(survey), 1e-6)
+}
+
+// Weights that are equal round the same way, so the errors in a plain sum of them don't cancel.
+test "how near the fit can come doesn't depend on the number of records" (seed: u32) {
+  var rng = random.new(seed)
+  columns = rng.between(1, 2)
+  records = surveys.some_records(edit rng, rng.between(200, 3_000), columns, [0.1, 1.0])
+  hidden = records.map(_ => F64(rng.between(1, 3)))
+  caps = if rng.chance(0.5) { Caps {} } else { Caps { min_weight: 0.7, max_weight: 3.3 } }
+  options = Options { caps, tolerance: 10.0 * F64.epsilon() }
+  expect rake(records, surveys.totals_of(records, hidden, columns), options) is :matched(_)
 }

@@ -5,6 +5,7 @@ import math
 import raking { Caps, Fit, Grouping, Obstacle, Options, Record, Target, rake }
 import random
 import ./helpers { age, explanations, region, sample, triangle }
+import ./models { has_whole_answer }
 import ./surveys { Survey, codes, least, most }
 
 fn counts_toward(survey: Survey, record: Record, target: Target) -> Bool {
@@ -248,4 +249,29 @@ test "an obstacle gives the known total just when it reads differently from the 
     expect numbers.size == if scale < 1.0 + 1e-12 { 1 } else { 2 }
     expect numbers[0] == young and numbers[numbers.size - 1].is_near(young * scale, 1e-11 * scale)
   }
+}
+
+test "totals that some weights have are never called unreachable" (seed: u32) {
+  // Most hidden weights are at a cap or at zero, so that the totals are only just in reach.
+  var rng = random.new(seed)
+  survey = surveys.reachable(edit rng, [0.0, 0.0, 0.1, 1.0, 1.0])
+  expect survey.rake(max_rounds: rng.between(1, 60), tolerance: 0.0) is not :unreachable(..)
+}
+
+// With two groupings and whole caps and totals, there's a whole answer if there's any at all.
+test "two groupings are called unreachable exactly when no weights meet them" (seed: u32) {
+  set_time_limit(120s)
+  var rng = random.new(seed)
+  records = surveys.some_records(edit rng, 6, 2, [1.0, 2.0])
+  low = rng.below(2)
+
+  // The totals come from two sets of weights, so that each grouping can be reached by itself.
+  var hidden = records.map(_ => F64(low + rng.below(3)))
+  first = surveys.totals_of(records, hidden, 2)[0]
+  rng.shuffle(edit hidden)
+  groupings = [first, surveys.totals_of(records, hidden, 2)[1]]
+
+  caps = Caps { min_weight: F64(low), max_weight: F64(low + 2) }
+  outcome = rake(records, groupings, Options { caps, max_rounds: 2 })
+  expect (outcome is :unreachable(..)) != has_whole_answer(records, groupings, low, low + 2, [])
 }

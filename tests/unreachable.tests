@@ -108,28 +108,6 @@ test "a fit stops once it has stalled short of targets that can't be met" {
   expect 49.8 < fit.weights[0] < 50.0 and fit.weights[2].is_near(50.0, 1e-6)
 }
 
-test "a conflict that's within the tolerance doesn't stop the fit short of a match" {
-  // The young can only reach 50, which is near enough, and the fit takes 500 rounds to get there.
-  records = triangle()
-  groupings = [age(50.001, 49.999), region(50.0, 50.0)]
-  expect rake(records, groupings, Options { tolerance: 1e-3 }) is :matched(_)
-}
-
-test "groupings share a gap that's too much for one of them, and give up if it's too much for all" {
-  records = triangle()
-  options = Options { tolerance: 0.01 }
-  expect rake(records, [age(50.8, 49.2), region(50.0, 50.0)], options) is :matched(_)
-  expect rake(records, [age(51.2, 48.8), region(50.0, 50.0)], options)
-      is :unreachable(fit, [:conflict(..)])
-    and fit.rounds < 300
-}
-
-test "the rounds' slack shares a gap between groupings before the search would start" {
-  groupings = [age(50.8, 49.2), region(50.0, 50.0)]
-  options = Options { tolerance: 0.01, max_rounds: 20 }
-  expect rake(people(["young north", "old south"]), groupings, options) is :matched(_)
-}
-
 test "a conflict says so when it's down to a target of zero" {
   // Age and region could be matched, were it not that the only young southerner is a visitor.
   records = sample([
@@ -203,12 +181,6 @@ test "a grouping that the fit pushed on is left out of a tangle that doesn't nee
     and hardest.map(target => target.grouping) == ["cat", "dog", "fish"]
 }
 
-test "the rest of a grouping takes up a shortfall that's only just over the tolerance" {
-  options = Options { caps: Caps { max_weight: 98.5 }, tolerance: 0.01 }
-  outcome = rake(sample([("young", 1.0), ("old", 1.0)]), [age(100.0, 1.0)], options)
-  expect outcome is :unreachable(fit, [:too_high(..)]) and are_near(fit.weights, [98.5, 2.5])
-}
-
 test "an empty state leaves gaps in the regions around it too, unless the states come first" {
   records = people(["north A", "north B", "south C"])
   groupings = [region(500.0, 500.0), state(200.0, 300.0, 400.0, 100.0)]
@@ -220,16 +192,6 @@ test "an empty state leaves gaps in the regions around it too, unless the states
   regions = fit.gaps.filter(gap => gap.target.grouping == "region")
   expect are_near(fit.weights, weights)
   expect regions.map(gap => gap.is_within(1e-6)) == [is_state_first, is_state_first]
-}
-
-test "a fit that runs out of rounds is unreachable if the exact targets are, though more would match" {
-  records = triangle()
-  groupings = [age(50.8, 49.2), region(50.0, 50.0)]
-  outcome = rake(records, groupings, Options { tolerance: 0.01, max_rounds: 1 })
-  expect are_near(outcome.best_effort().weights, [33.687, 16.313, 50.0])
-  expect explanations(outcome)
-    == ["age 'young' needs 50.8, but can reach at most 50 while region 'north' totals 50"]
-  expect rake(records, groupings, Options { tolerance: 0.01 }) is :matched(_)
 }
 
 test "separate shortfalls between two groupings are added up into one conflict" {

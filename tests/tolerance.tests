@@ -1,71 +1,81 @@
-// Compares the package with slow, plain ways to get the same answers.
+// What the tolerance lets a fit match, when no weights have the exact totals.
 
 import raking { Caps, Grouping, Options, Record, rake }
 import random { Rng }
-import ./helpers { are_near, matched, rake_in_order }
-import ./models { has_whole_answer, model_weights }
-import ./surveys { Survey, names }
+import ./helpers {
+  age, are_near, explanations, people, rake_in_order, region, sample, square, triangle,
+}
+import ./surveys { names }
 
-const inside = [0.2, 0.35, 0.5, 0.8]
-
-fn close_fit(survey: Survey) -> List<F64> {
-  matched(survey.rake(max_rounds: 20_000, tolerance: 1e-10)).weights
+test "a target that the caps allow within the tolerance doesn't spoil the rest of its grouping" {
+  // The young fall short by one part in ten million, which would be one in 100,000 of the old.
+  records = sample([("young", 1.0), ("young", 1.0), ("young", 1.0), ("old", 1.0)])
+  options = Options { caps: Caps { max_weight: 333.3333 } }
+  expect rake(records, [age(1_000.0, 10.0)], options) is :matched(fit) and fit.weights[3] == 10.0
 }
 
-test "the weights are those of a plain model" (seed: u32) {
-  set_time_limit(120s)
-  var rng = random.new(seed)
-  survey = surveys.reachable(edit rng, inside)
-  expect are_near(close_fit(survey), model_weights(survey))
+test "nor does a shortfall that's too small to be an obstacle" {
+  records = sample([("young", 1.0), ("old", 1.0)])
+  options = Options { caps: Caps { max_weight: 1e9 - 0.05 } }
+  expect rake(records, [age(1e9, 1.0)], options) is :matched(fit) and fit.weights[1] == 1.0
 }
 
-test "reversing the records and the groupings only reverses the weights" (seed: u32) {
-  var rng = random.new(seed)
-  survey = surveys.reachable(edit rng, inside)
-  reversed = Survey {
-    records: survey.records.reversed()
-      .map(record => Record { ..record, categories: record.categories.reversed() }),
-    groupings: survey.groupings.reversed(),
-    caps: survey.caps,
-  }
+test "a target that's over the cap by less than the tolerance doesn't lose the match" {
+  (young, mid, elderly, north, south, max_weight, tolerance) = each(
+    (300.0, 1_808.0, 1_005.0, 1_308.0, 1_805.0, 1_000.0, 0.01),
+    (3e6, 18_000_008.0, 10_000_005.0, 13_000_008.0, 18_000_005.0, 1e7, 1e-6),
+  )
 
-  expect are_near(close_fit(reversed).reversed(), close_fit(survey), 1e-6)
+  records = people(["young north", "mid north", "mid south", "old south"])
+  by_age = Grouping { name: "age", totals: [("young", young), ("mid", mid), ("old", elderly)] }
+  options = Options { caps: Caps { max_weight }, tolerance }
+  expect rake_in_order(records, [by_age, region(north, south)], options, each(false, true))
+    is :matched(_)
 }
 
-test "totals that some weights have are never called unreachable" (seed: u32) {
-  // Most hidden weights are at a cap or at zero, so that the totals are only just in reach.
-  var rng = random.new(seed)
-  survey = surveys.reachable(edit rng, [0.0, 0.0, 0.1, 1.0, 1.0])
-  expect survey.rake(max_rounds: rng.between(1, 60), tolerance: 0.0) is not :unreachable(..)
+test "nor does it when another weight has to be near zero" {
+  // The weights 3,000,000, 10,000,000, 0 and 10,000,000 are within half of the tolerance.
+  groupings = [age(13_000_005.0, 10_000_005.0), region(3e6, 20_000_010.0)]
+  options = Options { caps: Caps { max_weight: 1e7 } }
+  expect rake_in_order(square(), groupings, options, each(false, true)) is :matched(_)
 }
 
-// With two groupings and whole caps and totals, there's a whole answer if there's any at all.
-test "two groupings are called unreachable exactly when no weights meet them" (seed: u32) {
-  set_time_limit(120s)
-  var rng = random.new(seed)
-  records = surveys.some_records(edit rng, 6, 2, [1.0, 2.0])
-  low = rng.below(2)
-
-  // The totals come from two sets of weights, so that each grouping can be reached by itself.
-  var hidden = records.map(_ => F64(low + rng.below(3)))
-  first = surveys.totals_of(records, hidden, 2)[0]
-  rng.shuffle(edit hidden)
-  groupings = [first, surveys.totals_of(records, hidden, 2)[1]]
-
-  caps = Caps { min_weight: F64(low), max_weight: F64(low + 2) }
-  outcome = rake(records, groupings, Options { caps, max_rounds: 2 })
-  expect (outcome is :unreachable(..)) != has_whole_answer(records, groupings, low, low + 2, [])
+test "the rest of a grouping takes up a shortfall that's only just over the tolerance" {
+  options = Options { caps: Caps { max_weight: 98.5 }, tolerance: 0.01 }
+  outcome = rake(sample([("young", 1.0), ("old", 1.0)]), [age(100.0, 1.0)], options)
+  expect outcome is :unreachable(fit, [:too_high(..)]) and are_near(fit.weights, [98.5, 2.5])
 }
 
-// Weights that are equal round the same way, so the errors in a plain sum of them don't cancel.
-test "how near the fit can come doesn't depend on the number of records" (seed: u32) {
-  var rng = random.new(seed)
-  columns = rng.between(1, 2)
-  records = surveys.some_records(edit rng, rng.between(200, 3_000), columns, [0.1, 1.0])
-  hidden = records.map(_ => F64(rng.between(1, 3)))
-  caps = if rng.chance(0.5) { Caps {} } else { Caps { min_weight: 0.7, max_weight: 3.3 } }
-  options = Options { caps, tolerance: 10.0 * F64.epsilon() }
-  expect rake(records, surveys.totals_of(records, hidden, columns), options) is :matched(_)
+test "a conflict that's within the tolerance doesn't stop the fit short of a match" {
+  // The young can only reach 50, which is near enough, and the fit takes 500 rounds to get there.
+  records = triangle()
+  groupings = [age(50.001, 49.999), region(50.0, 50.0)]
+  expect rake(records, groupings, Options { tolerance: 1e-3 }) is :matched(_)
+}
+
+test "groupings share a gap that's too much for one of them, and give up if it's too much for all" {
+  records = triangle()
+  options = Options { tolerance: 0.01 }
+  expect rake(records, [age(50.8, 49.2), region(50.0, 50.0)], options) is :matched(_)
+  expect rake(records, [age(51.2, 48.8), region(50.0, 50.0)], options)
+      is :unreachable(fit, [:conflict(..)])
+    and fit.rounds < 300
+}
+
+test "the rounds' slack shares a gap between groupings before the search would start" {
+  groupings = [age(50.8, 49.2), region(50.0, 50.0)]
+  options = Options { tolerance: 0.01, max_rounds: 20 }
+  expect rake(people(["young north", "old south"]), groupings, options) is :matched(_)
+}
+
+test "a fit that runs out of rounds is unreachable if the exact targets are, though more would match" {
+  records = triangle()
+  groupings = [age(50.8, 49.2), region(50.0, 50.0)]
+  outcome = rake(records, groupings, Options { tolerance: 0.01, max_rounds: 1 })
+  expect are_near(outcome.best_effort().weights, [33.687, 16.313, 50.0])
+  expect explanations(outcome)
+    == ["age 'young' needs 50.8, but can reach at most 50 while region 'north' totals 50"]
+  expect rake(records, groupings, Options { tolerance: 0.01 }) is :matched(_)
 }
 
 // Groupings whose totals these weights meet within the tolerance, but not exactly.
