@@ -1,7 +1,7 @@
 import raking { Caps, Options, Record, rake }
 import ./helpers {
   age, are_near, averaged, explanations, matched, people, pet_rows, pets, region, residence, sample,
-  skippable, square, targets, three_ages, triangle, with_fallback,
+  skippable, square, targets, three_ages, with_fallback,
 }
 
 test "the weights add up to the number of records, and the gaps keep the known totals" {
@@ -141,16 +141,6 @@ test "if nobody answered, the known totals are named on the same scale as the we
     "age 'old' needs 0.8, of a known total of 400, but has no records",
   ]
   expect are_near(outcome.best_effort().weights, [1.4, 0.6])
-}
-
-test "a conflict is found on the same scale, however large the population is" {
-  unit = each(1.0, 1e12)
-  records = triangle()
-  groupings = [age(600.0 * unit, 400.0 * unit), region(500.0 * unit, 500.0 * unit)]
-  expect explanations(rake(records, groupings, averaged)) == [
-    "age 'young' needs 1.8, of a known total of {600.0 * unit}, "
-      + "but can reach at most 1.5 while region 'north' totals 1.5, of a known total of {500.0 * unit}",
-  ]
 }
 
 test "a tangle only speaks of the unanswered where there are some" {

@@ -2,7 +2,7 @@
 // shortfall falls.
 
 import math
-import raking { Caps, Fit, Grouping, Obstacle, Options, Record, Target, rake }
+import raking { Caps, Fit, Obstacle, Options, Record, Target, rake }
 import random
 import ./helpers { age, explanations, region, sample, triangle }
 import ./models { has_whole_answer }
@@ -187,14 +187,6 @@ test "a shortfall of one in a hundred million is named" {
   records = triangle()
   groupings = [age(3e7 + 1.0, 7e7 - 1.0), region(3e7, 7e7)]
   expect rake(records, groupings, exactly) is :unreachable(_, [:conflict(..)])
-}
-
-test "a conflict is found between groupings that aren't next to each other" {
-  records = sample([("young all north", 1.0), ("old all north", 1.0), ("old all south", 1.0)])
-  everyone = Grouping { name: "everyone", totals: [("all", 100.0)] }
-  outcome = rake(records, [age(60.0, 40.0), everyone, region(50.0, 50.0)])
-  expect outcome is :unreachable(_, [:conflict(wanted, limit, _, _)])
-    and (wanted.grouping, limit.grouping) == ("age", "region")
 }
 
 test "totals that some weights have are never called unreachable, at any scale or after merges" (

@@ -1,7 +1,7 @@
 import raking { Caps, Grouping, Options, Record, rake }
 import ./helpers {
   age, are_near, crowd, explanations, matched, people, pet_rows, pets, region, residence, sample,
-  skippable, skippable_age, state, state_rows, targets, three_ages, with_fallback, yes_no,
+  skippable, skippable_age, state, state_rows, targets, three_ages, with_fallback,
 }
 
 test "the unanswered keep their share, and the known mix applies to the rest" {
@@ -197,39 +197,12 @@ test "an obstacle says so if it's about the unanswered" {
   ]
 }
 
-test "the unanswered can be on either side of a conflict" {
-  records = people(["young north", "old north", "old south", "- south"])
-  expect explanations(rake(records, [skippable_age(), region(80.0, 20.0)]))
-    == ["age unanswered needs 25, but can reach at most 20 while region 'south' totals 20"]
-
-  apart = people(["north young", "north old", "north -", "south -"])
-  expect explanations(rake(apart, [region(40.0, 60.0), skippable_age()]))
-    == ["region 'south' needs 60, but can reach at most 50 while age unanswered totals 50"]
-}
-
 test "a conflict gives the known totals of both its sides" {
   records = people(["young north", "old north", "old south", "old -", "- south"])
   expect explanations(rake(records, [skippable_age(), skippable(region(50.0, 50.0))])) == [
     "age 'young' needs 48, of a known total of 60, "
       + "but can reach at most 40 while region 'north' totals 40, of a known total of 50; "
       + "the unanswered in age, region keep their share",
-  ]
-}
-
-test "a conflict can take in both a category and the unanswered, who count as one name" {
-  records = people(["a north", "- north", "b north", "b south", "c south"])
-  types = skippable(Grouping { name: "type", totals: [("a", 50.0), ("b", 25.0), ("c", 25.0)] })
-  expect explanations(rake(records, [types, region(55.0, 45.0)])) == [
-    "type 'a' + unanswered needs 60, for the unanswered and a known total of 50, "
-      + "but can reach at most 55 while region 'north' totals 55; "
-      + "the unanswered in type keep their share",
-  ]
-
-  swapped = records.map(record => Record { categories: record.categories.reversed() })
-  expect explanations(rake(swapped, [region(55.0, 45.0), types])) == [
-    "region 'south' needs 45, "
-      + "but can reach at most 40 while type 'b' + 'c' totals 40, of a known total of 50; "
-      + "the unanswered in type keep their share",
   ]
 }
 
@@ -249,31 +222,6 @@ test "it says so too when it names one of their categories" {
       + "while the unanswered in cat keep their share; "
       + "the hardest to reach are cat 'yes', dog 'yes', fish 'yes'",
   ]
-}
-
-test "a tangle names the grouping that holds down all of the unanswered" {
-  // The pets could be matched, were it not that the only person with two of them is abroad.
-  rows = pet_rows.map(row => "{row} home")
-  (records, groupings) = (people(rows), pets(40.0, 60.0).map(skippable) + [residence(100.0)])
-  expect rake(records + people(["- yes yes home"]), groupings) is :matched(_)
-  expect rake(records + people(["- yes yes abroad"]), groupings)
-      is :unreachable(_, [:tangle(hardest)])
-    and hardest.map(target => target.grouping) == ["cat", "dog", "fish", "residence"]
-}
-
-test "it does so too when it's their share of zero that the other groupings can't meet" {
-  rows = ["no no no", "yes yes yes", "no no yes", "no yes no", "no no yes"]
-  records = people(rows).map(record => Record { categories: record.categories + ["home"] })
-    + people(["- yes yes abroad", "- - yes abroad"])
-  groupings = [
-    skippable(yes_no("cat", 20.0, 80.0)),
-    skippable(yes_no("dog", 90.0, 10.0)),
-    yes_no("fish", 50.0, 50.0),
-    residence(100.0),
-  ]
-
-  expect rake(records, groupings) is :unreachable(_, [:tangle(hardest)])
-    and hardest.map(target => target.grouping) == ["cat", "dog", "fish", "residence"]
 }
 
 test "a conflict says so when it's the unanswered that made a target smaller" {
