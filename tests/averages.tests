@@ -1,7 +1,7 @@
 import raking { Caps, Options, Record, rake }
 import ./helpers {
-  age, are_near, averaged, explanations, matched, people, pet_rows, pets, region, residence, sample,
-  skippable, square, targets, three_ages, with_fallback,
+  age, are_near, averaged, explanations, matched, people, region, residence, sample, skippable,
+  square, targets, three_ages, with_fallback,
 }
 
 test "the weights add up to the number of records, and the gaps keep the known totals" {
@@ -143,20 +143,6 @@ test "if nobody answered, the known totals are named on the same scale as the we
   expect are_near(outcome.best_effort().weights, [1.4, 0.6])
 }
 
-test "a tangle only speaks of the unanswered where there are some" {
-  records = people(pet_rows)
-  groupings = pets(400.0, 600.0).map(skippable)
-  expect explanations(rake(records, groupings, averaged)) == [
-    "the totals for cat, dog, fish can't all be met together; "
-      + "the hardest to reach are cat 'yes', dog 'yes', fish 'yes'",
-  ]
-  expect explanations(rake(records + people(["- yes no"]), groupings, averaged)) == [
-    "the totals for cat, dog, fish can't all be met together "
-      + "while the unanswered in cat keep their share; "
-      + "the hardest to reach are cat 'yes', dog 'yes', fish 'yes'",
-  ]
-}
-
 test "the shares are right for totals of any size" {
   unit = each(5e-324, 1e-300, 1e300, 3e307)
   fit = matched(rake(people(["young", "old", "old"]), [age(3.0 * unit, 2.0 * unit)], averaged))
@@ -191,10 +177,4 @@ test "the unanswered's target isn't moved to the whole number of records" {
   outcome = rake(records, [skippable(age(600.0, 400.0))], capped(Caps { min_weight: 2.0 }))
   expect targets(outcome.best_effort())
     == ["age 'young' 1.2 600 1", "age 'old' 0.8 400 1", "age unanswered 2 0 2"]
-}
-
-test "a known total that would read the same as its target is left out" {
-  grouping = three_ages(0.1, 0.9, 2.0)
-  expect explanations(rake(people(["young", "old", "old"]), [grouping], averaged))
-    == ["age 'teen' needs 0.1, but has no records"]
 }

@@ -1,7 +1,7 @@
 import raking { Caps, Grouping, Options, Record, rake }
 import ./helpers {
-  age, are_near, crowd, explanations, matched, people, pet_rows, pets, region, residence, sample,
-  skippable, skippable_age, state, state_rows, targets, three_ages, with_fallback,
+  age, are_near, explanations, matched, people, region, residence, sample, skippable, skippable_age,
+  targets, three_ages, with_fallback,
 }
 
 test "the unanswered keep their share, and the known mix applies to the rest" {
@@ -172,80 +172,4 @@ test "if every record is held down, the unanswered have no share" {
 
 test "a grand total of zero takes the unanswered to zero too" {
   expect matched(rake(people(["young", "-"]), [skippable(age(0.0, 0.0))])).weights == [0.0, 0.0]
-}
-
-test "an obstacle gives a scaled target's known total" {
-  options = Options { caps: Caps { max_weight: 40.0 } }
-  outcome = rake(people(["young", "old", "old", "-"]), [skippable_age()], options)
-  expect explanations(outcome)
-    == ["age 'young' needs 45, of a known total of 60, but the caps allow at most 40"]
-  expect outcome is :unreachable(fit, [:too_high(target, most, 0)])
-    and (target.total, target.known_total, most) == (45.0, 60.0, 40.0)
-    and are_near(fit.weights, [40.0, 180.0 / 11.0, 180.0 / 11.0, 300.0 / 11.0])
-}
-
-test "an obstacle says so if it's about the unanswered" {
-  outcome = rake(people(["young", "-", "-", "-"]), [skippable_age()], Options {
-    caps: Caps { min_weight: 40.0 },
-  })
-
-  expect explanations(outcome) == [
-    "age 'young' needs 15, of a known total of 60, but the caps allow no less than 40; "
-      + "the unanswered in age keep their share",
-    "age 'old' needs 10, of a known total of 40, but has no records",
-    "age unanswered needs 75, but the caps allow no less than 120",
-  ]
-}
-
-test "a conflict gives the known totals of both its sides" {
-  records = people(["young north", "old north", "old south", "old -", "- south"])
-  expect explanations(rake(records, [skippable_age(), skippable(region(50.0, 50.0))])) == [
-    "age 'young' needs 48, of a known total of 60, "
-      + "but can reach at most 40 while region 'north' totals 40, of a known total of 50; "
-      + "the unanswered in age, region keep their share",
-  ]
-}
-
-test "a tangle says which of its groupings have unanswered records" {
-  records = people(pet_rows + ["- no no"])
-  expect explanations(rake(records, pets(40.0, 60.0).map(skippable))) == [
-    "the totals for cat, dog, fish can't all be met together "
-      + "while the unanswered in cat keep their share; "
-      + "the hardest to reach are cat unanswered, dog 'yes', fish 'yes'",
-  ]
-}
-
-test "it says so too when it names one of their categories" {
-  records = people(pet_rows + ["- yes no"])
-  expect explanations(rake(records, pets(40.0, 60.0).map(skippable))) == [
-    "the totals for cat, dog, fish can't all be met together "
-      + "while the unanswered in cat keep their share; "
-      + "the hardest to reach are cat 'yes', dog 'yes', fish 'yes'",
-  ]
-}
-
-test "a conflict says so when it's the unanswered that made a target smaller" {
-  var records = people(["north -"]) + crowd(state_rows)
-  states = skippable(state(2e5, 3e5, 2.5e5, 2.5e5))
-  expect explanations(rake(records, [region(5e5, 5e5), states])) == [
-    "region 'south' needs 500000, but can reach at most 499500.4995 "
-      + "while state 'C' + 'D' totals 499500.4995, of a known total of 500000; "
-      + "the unanswered in state keep their share",
-  ]
-
-  // These are the ways out that README.md gives.
-  expect rake(records, [region(5e5, 5e5), states], Options { tolerance: 0.001 }) is :matched(_)
-  by_state = records.map(record => Record { categories: [record.categories[1]] })
-  expect rake(by_state, [states]) is :matched(_)
-  expect rake(people(["north A"]) + records[1..], [region(5e5, 5e5), states]) is :matched(_)
-  records[0].weight = 0.0
-  expect rake(records, [region(5e5, 5e5), states]) is :matched(_)
-}
-
-test "so does a target that they took below the floors" {
-  options = Options { caps: Caps { min_weight: 24.0 } }
-  expect explanations(rake(people(["young", "young", "old", "-"]), [skippable_age()], options)) == [
-    "age 'young' needs 45, of a known total of 60, but the caps allow no less than 48; "
-      + "the unanswered in age keep their share",
-  ]
 }

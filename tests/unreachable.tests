@@ -52,16 +52,6 @@ test "a target whose records are all held down is named" {
   ]
 }
 
-test "targets that are only met in the limit aren't called unreachable" {
-  // The second record has to go to zero, which each round only brings nearer.
-  records = triangle()
-  groupings = [age(50.0, 50.0), region(50.0, 50.0)]
-  expect rake(records, groupings, Options { max_rounds: 20 }) is :unconverged(_)
-  expect rake(records, groupings, Options { tolerance: 0.0 }) is not :unreachable(..)
-  expect rake(records, groupings) is :matched(_)
-  expect rake(records, groupings, Options { tolerance: 1e-3 }) is :matched(_)
-}
-
 test "a fit stops once it has stalled short of targets that can't be met" {
   // Each round matches the regions, and takes the young nearer to the 50 that they can reach.
   records = triangle()

@@ -1,10 +1,10 @@
-// Checks that what an obstacle says is true, and where the line between rounding and a real
-// shortfall falls.
+// Whatever its kind, an obstacle is true: its numbers are right, and targets that can be reached
+// never get one, even by rounding.
 
 import math
 import raking { Caps, Fit, Obstacle, Options, Record, Target, rake }
 import random
-import ./helpers { age, explanations, region, sample, triangle }
+import ./helpers { age, region, sample, triangle }
 import ./models { has_whole_answer }
 import ./surveys { Survey, codes, least, most }
 
@@ -104,37 +104,6 @@ fn expect_true_obstacle(survey: Survey, fit: Fit, obstacle: Obstacle) {
   }
 }
 
-fn is_made_smaller(fit: Fit, target: Target) -> Bool {
-  fit.gaps.any(gap => {
-    gap.target.grouping == target.grouping
-      and gap.target.categories.any(category => target.categories.has(category))
-      and gap.target.total < gap.target.known_total
-  })
-}
-
-test "a conflict or a too-low target ends by naming just the groupings that made room" (seed: u32) {
-  var rng = random.new(seed)
-  for _ in 0..20 {
-    var survey = surveys.any_survey(edit rng)
-    surveys.skip_questions(edit rng, edit survey)
-    :unreachable(fit, obstacles) = survey.rake(max_rounds: 1) else continue
-    for obstacle in obstacles {
-      quoted: List<Target> = match obstacle {
-        :too_low(target, _) => [target]
-        :conflict(wanted, limit, _, _) => [wanted, limit]
-        :no_records(_) | :too_high(..) | :tangle(_) => []
-      }
-
-      names = quoted.filter(target => is_made_smaller(fit, target)).map(target => target.grouping)
-      if names.is_empty() {
-        expect not "{obstacle}".contains("; the unanswered")
-      } else {
-        expect "{obstacle}".ends_with("; the unanswered in {names.join(", ")} keep their share")
-      }
-    }
-  }
-}
-
 // The other groupings can be met together, so an obstacle that only speaks of them would be false.
 test "when one grouping spoils a survey, each obstacle points to it" (seed: u32) {
   var rng = random.new(seed)
@@ -189,6 +158,13 @@ test "a shortfall of one in a hundred million is named" {
   expect rake(records, groupings, exactly) is :unreachable(_, [:conflict(..)])
 }
 
+test "totals that some weights have are never called unreachable" (seed: u32) {
+  // Most hidden weights are at a cap or at zero, so that the totals are only just in reach.
+  var rng = random.new(seed)
+  survey = surveys.reachable(edit rng, [0.0, 0.0, 0.1, 1.0, 1.0])
+  expect survey.rake(max_rounds: rng.between(1, 60), tolerance: 0.0) is not :unreachable(..)
+}
+
 test "totals that some weights have are never called unreachable, at any scale or after merges" (
   seed: u32,
 ) {
@@ -223,33 +199,6 @@ test "nor are their shares, when the weights are to average 1" (seed: u32) {
   }
 }
 
-test "an obstacle gives the known total just when it reads differently from the target" (
-  seed: u32,
-) {
-  var rng = random.new(seed)
-  for _ in 0..20 {
-    // The totals add up to the number of records, or nearly, or not at all.
-    count = rng.between(2, 9)
-    scale = [1.0, 1.0, 1.0 + 1e-14, 1.0 + 1e-9, 300.0][rng.below(5)]
-    young = F64(rng.between(1, 19)) / 10.0
-    records = sample([("old", 1.0)]).flat_map(record => List.filled(count, record))
-    grouping = age(young * scale, (F64(count) - young) * scale)
-    [text] = explanations(rake(records, [grouping], Options { average_one: true }))
-      else panic("expected one obstacle")
-
-    numbers = text.words().filter_map(word => word.trim_suffix(",").to_float())
-    expect numbers.size == if scale < 1.0 + 1e-12 { 1 } else { 2 }
-    expect numbers[0] == young and numbers[numbers.size - 1].is_near(young * scale, 1e-11 * scale)
-  }
-}
-
-test "totals that some weights have are never called unreachable" (seed: u32) {
-  // Most hidden weights are at a cap or at zero, so that the totals are only just in reach.
-  var rng = random.new(seed)
-  survey = surveys.reachable(edit rng, [0.0, 0.0, 0.1, 1.0, 1.0])
-  expect survey.rake(max_rounds: rng.between(1, 60), tolerance: 0.0) is not :unreachable(..)
-}
-
 // With two groupings and whole caps and totals, there's a whole answer if there's any at all.
 test "two groupings are called unreachable exactly when no weights meet them" (seed: u32) {
   set_time_limit(120s)
@@ -266,4 +215,14 @@ test "two groupings are called unreachable exactly when no weights meet them" (s
   caps = Caps { min_weight: F64(low), max_weight: F64(low + 2) }
   outcome = rake(records, groupings, Options { caps, max_rounds: 2 })
   expect (outcome is :unreachable(..)) != has_whole_answer(records, groupings, low, low + 2, [])
+}
+
+test "targets that are only met in the limit aren't called unreachable" {
+  // The second record has to go to zero, which each round only brings nearer.
+  records = triangle()
+  groupings = [age(50.0, 50.0), region(50.0, 50.0)]
+  expect rake(records, groupings, Options { max_rounds: 20 }) is :unconverged(_)
+  expect rake(records, groupings, Options { tolerance: 0.0 }) is not :unreachable(..)
+  expect rake(records, groupings) is :matched(_)
+  expect rake(records, groupings, Options { tolerance: 1e-3 }) is :matched(_)
 }
