@@ -1,8 +1,13 @@
+// The targets and weights that `average_one` gives.
+
 import raking { Caps, Options, Record, rake }
+import random
 import ./helpers {
   age, are_near, averaged, explanations, matched, people, region, residence, sample, skippable,
   square, targets, three_ages, with_fallback,
 }
+import ./models { counts }
+import ./surveys { Survey, averaged_survey, known_total, names }
 
 test "the weights add up to the number of records, and the gaps keep the known totals" {
   records = people(["young", "old", "old", "old", "old"])
@@ -90,14 +95,6 @@ test "a factor is a multiple of the starting weight as it was given" {
     == ["age 'young' needs 1.2, of a known total of 600, but the caps allow no less than 250"]
 }
 
-test "the rest of a grouping makes up the number of records, if a target is over the caps" {
-  records = people(["young", "old", "old", "old", "old"])
-  outcome = rake(records, [age(600.0, 400.0)], capped(Caps { max_weight: 2.0 }))
-  expect explanations(outcome)
-    == ["age 'young' needs 3, of a known total of 600, but the caps allow at most 2"]
-  expect are_near(outcome.best_effort().weights, [2.0, 0.75, 0.75, 0.75, 0.75])
-}
-
 test "a record that's held down doesn't count, even if it has a floor" {
   records = people(["young home", "old home", "old abroad"])
   outcome = rake(records, [age(600.0, 400.0), residence(1_000.0)], capped(Caps { min_weight: 0.1 }))
@@ -177,4 +174,37 @@ test "the unanswered's target isn't moved to the whole number of records" {
   outcome = rake(records, [skippable(age(600.0, 400.0))], capped(Caps { min_weight: 2.0 }))
   expect targets(outcome.best_effort())
     == ["age 'young' 1.2 600 1", "age 'old' 0.8 400 1", "age unanswered 2 0 2"]
+}
+
+test "averaging 1 changes no merge, and nothing at all if no record counts" (seed: u32) {
+  var rng = random.new(seed)
+  for _ in 0..10 {
+    survey = averaged_survey(edit rng) else continue
+    (outcome, plain) = (survey.rake(), Survey { ..survey, average_one: false }.rake())
+    fit = plain.best_effort()
+    expect outcome.best_effort().merges == fit.merges
+    if not survey.records.any(record => counts(survey, fit, record)) { expect outcome == plain }
+  }
+}
+
+test "averaging 1 gives the same answer as totals that are scaled down by hand" (seed: u32) {
+  var rng = random.new(seed)
+  for _ in 0..10 {
+    survey = averaged_survey(edit rng) else continue
+    outcome = survey.rake()
+    fit = outcome.best_effort()
+    counted = survey.records.count(record => counts(survey, fit, record))
+    if counted == 0 { continue }
+
+    var by_hand = Survey { ..survey, average_one: false }
+    for edit grouping in by_hand.groupings {
+      grand_total = known_total(grouping, names)
+      for edit row in grouping.totals { row.1 = row.1 / grand_total * F64(counted) }
+    }
+
+    expected = by_hand.rake()
+    expect (outcome is :matched(_)) == (expected is :matched(_))
+    expect (outcome is :unreachable(..)) == (expected is :unreachable(..))
+    if outcome is :matched(_) { expect are_near(fit.weights, expected.best_effort().weights) }
+  }
 }

@@ -1,3 +1,5 @@
+// Small samples and groupings for the tests that are written by hand, and ways to read an outcome.
+
 import raking { Fallback, Fit, Grouping, Options, Outcome, Record }
 
 pub const averaged = Options { average_one: true }
@@ -71,6 +73,10 @@ pub fn matched(outcome: Outcome) -> Fit {
 pub fn explanations(outcome: Outcome) -> List<Text> {
   :unreachable(_, obstacles) = outcome else panic("expected obstacles, but got {outcome}")
   obstacles.map(obstacle => "{obstacle}")
+}
+
+pub fn is_met(fit: Fit, name: Str, tolerance: F64) -> Bool {
+  fit.gaps.all(gap => gap.target.grouping != name or gap.is_within(tolerance))
 }
 
 pub fn are_near(actual: [F64], expected: [F64], tolerance: F64 = 1e-4) -> Bool {

@@ -1,4 +1,4 @@
-// Tries the rules in NOTES.md on surveys of any kind, most of which can't be matched.
+// Tries the rules that must always hold, from NOTES.md, on drawn surveys of every kind.
 
 import raking { Caps, Fallback, Fit, Outcome }
 import random

@@ -1,8 +1,12 @@
+// The targets and weights of a grouping with unanswered records.
+
 import raking { Caps, Grouping, Options, Record, rake }
+import random
 import ./helpers {
   age, are_near, explanations, matched, people, region, residence, sample, skippable, skippable_age,
   targets, three_ages, with_fallback,
 }
+import ./surveys { codes, known_total, names }
 
 test "the unanswered keep their share, and the known mix applies to the rest" {
   fit = matched(rake(people(["young", "old", "old", "-"]), [skippable_age()]))
@@ -172,4 +176,54 @@ test "if every record is held down, the unanswered have no share" {
 
 test "a grand total of zero takes the unanswered to zero too" {
   expect matched(rake(people(["young", "-"]), [skippable(age(0.0, 0.0))])).weights == [0.0, 0.0]
+}
+
+test "the unanswered are fitted as one more category would be" (seed: u32) {
+  var rng = random.new(seed)
+  for _ in 0..5 {
+    var survey = surveys.reachable(edit rng, [0.2, 0.5])
+    surveys.skip_questions(edit rng, edit survey)
+    outcome = survey.rake()
+    fit = outcome.best_effort()
+
+    var plain = copy survey
+    for edit record in plain.records {
+      for edit category in record.categories {
+        if codes.has(category) { category = "none" }
+      }
+    }
+
+    for edit grouping in plain.groupings {
+      totals = fit.gaps
+        .filter(gap => gap.target.grouping == grouping.name)
+        .map(gap => (Text(gap.target.categories.first() else "none"), gap.target.total))
+
+      // If nobody answered, no plain grouping has these targets.
+      if not totals.sum(row => row.1).is_near(known_total(grouping, names), 1e-11) {
+        expect outcome is :unreachable(..)
+        return
+      }
+
+      grouping = Grouping { name: grouping.name, totals }
+    }
+
+    expected = plain.rake()
+    expect (outcome is :matched(_)) == (expected is :matched(_))
+    expect (outcome is :unreachable(..)) == (expected is :unreachable(..))
+    if outcome is :matched(_) { expect are_near(fit.weights, expected.best_effort().weights) }
+  }
+}
+
+test "codes change nothing if only records that start at zero have them" (seed: u32) {
+  var rng = random.new(seed)
+  for _ in 0..10 {
+    var survey = surveys.any_survey(edit rng)
+    expected = survey.rake()
+    for edit grouping in survey.groupings { grouping.unanswered_codes = codes }
+    for edit record in survey.records {
+      if record.weight == 0.0 { record.categories[0] = codes[0] }
+    }
+
+    expect survey.rake() == expected
+  }
 }

@@ -1,9 +1,8 @@
-// How long a fit goes on when a target is out of reach by itself.
+// How long a fit goes on when it can't match.
 
-import raking { Caps, Fit, Grouping, Options, rake }
+import raking { Caps, Grouping, Options, rake }
 import random { Rng }
-import ./helpers { age, are_near, crowd, explanations, region, sample }
-import ./surveys
+import ./helpers { age, are_near, crowd, explanations, is_met, region, sample, triangle }
 
 const cells: List<Text> = [
   "young north f",
@@ -19,10 +18,6 @@ const cells: List<Text> = [
 const tight = Options { caps: Caps { min_weight: 0.5, max_weight: 2.0 }, average_one: true }
 
 fn sex(f: F64, m: F64) -> Grouping { Grouping { name: "sex", totals: [("f", f), ("m", m)] } }
-
-fn is_met(fit: Fit, name: Str, tolerance: F64) -> Bool {
-  fit.gaps.all(gap => gap.target.grouping != name or gap.is_within(tolerance))
-}
 
 test "targets that are plainly beyond the caps are reported soon, however many rounds are allowed" {
   counts: List<Size> = [10, 10, 5, 20, 20, 10, 1, 5]
@@ -87,17 +82,10 @@ test "once the weights have settled and the other groupings match, the answer co
   }
 }
 
-// The rest of the spoiled grouping makes up its grand total, which brings back the hidden totals.
-test "a category with no records doesn't keep the other groupings from matching" (seed: u32) {
-  var rng = random.new(seed)
-  for _ in 0..5 {
-    var survey = surveys.reachable(edit rng, [0.0, 0.1, 0.5, 1.0])
-    edit spoiled = survey.groupings[rng.below(survey.groupings.size)]
-    for edit row in spoiled.totals { row.1 /= 2.0 }
-    spoiled.totals.push(("nobody", spoiled.totals.sum(row => row.1)))
-    name = copy spoiled.name
-
-    fit = survey.rake(max_rounds: 1_000).best_effort()
-    expect survey.groupings.all(each => each.name == name or is_met(fit, each.name, 1e-6))
-  }
+test "a fit stops once it has stalled short of targets that can't be met" {
+  // Each round matches the regions, and takes the young nearer to the 50 that they can reach.
+  records = triangle()
+  fit = rake(records, [age(60.0, 40.0), region(50.0, 50.0)]).best_effort()
+  expect fit.rounds == 10
+  expect 49.8 < fit.weights[0] < 50.0 and fit.weights[2].is_near(50.0, 1e-6)
 }

@@ -1,8 +1,13 @@
+// Targets that are out of reach by themselves: how they're named, and how the rest make up for
+// them.
+
 import raking { Caps, Options, rake }
+import random
 import ./helpers {
-  age, are_near, explanations, people, rake_in_order, region, sample, square, state, three_ages,
-  triangle,
+  age, are_near, averaged, explanations, is_met, people, rake_in_order, region, sample, square,
+  state, three_ages,
 }
+import ./surveys
 
 test "a positive target with no records is named, and the other groupings still match" {
   records = sample([("young north", 0.0), ("old north", 1.0), ("old south", 1.0)])
@@ -52,14 +57,6 @@ test "a target whose records are all held down is named" {
   ]
 }
 
-test "a fit stops once it has stalled short of targets that can't be met" {
-  // Each round matches the regions, and takes the young nearer to the 50 that they can reach.
-  records = triangle()
-  fit = rake(records, [age(60.0, 40.0), region(50.0, 50.0)]).best_effort()
-  expect fit.rounds == 10
-  expect 49.8 < fit.weights[0] < 50.0 and fit.weights[2].is_near(50.0, 1e-6)
-}
-
 test "an empty state leaves gaps in the regions around it too, unless the states come first" {
   records = people(["north A", "north B", "south C"])
   groupings = [region(500.0, 500.0), state(200.0, 300.0, 400.0, 100.0)]
@@ -71,4 +68,28 @@ test "an empty state leaves gaps in the regions around it too, unless the states
   regions = fit.gaps.filter(gap => gap.target.grouping == "region")
   expect are_near(fit.weights, weights)
   expect regions.map(gap => gap.is_within(1e-6)) == [is_state_first, is_state_first]
+}
+
+test "the rest of a grouping makes up the number of records, if a target is over the caps" {
+  records = people(["young", "old", "old", "old", "old"])
+  outcome =
+    rake(records, [age(600.0, 400.0)], Options { ..averaged, caps: Caps { max_weight: 2.0 } })
+  expect explanations(outcome)
+    == ["age 'young' needs 3, of a known total of 600, but the caps allow at most 2"]
+  expect are_near(outcome.best_effort().weights, [2.0, 0.75, 0.75, 0.75, 0.75])
+}
+
+// The rest of the spoiled grouping makes up its grand total, which brings back the hidden totals.
+test "a category with no records doesn't keep the other groupings from matching" (seed: u32) {
+  var rng = random.new(seed)
+  for _ in 0..5 {
+    var survey = surveys.reachable(edit rng, [0.0, 0.1, 0.5, 1.0])
+    edit spoiled = survey.groupings[rng.below(survey.groupings.size)]
+    for edit row in spoiled.totals { row.1 /= 2.0 }
+    spoiled.totals.push(("nobody", spoiled.totals.sum(row => row.1)))
+    name = copy spoiled.name
+
+    fit = survey.rake(max_rounds: 1_000).best_effort()
+    expect survey.groupings.all(each => each.name == name or is_met(fit, each.name, 1e-6))
+  }
 }
