@@ -14,7 +14,7 @@ fn overlapping() -> List<Margin> { [margin_of([[0, 2], [1]]), margin_of([[0], [1
 
 const before: ByGroup = [[1.0, 1.0], [1.0, 1.0]]
 
-test "the passes that it takes don't grow as the groupings come nearer to repeating" {
+test "solving takes no more passes as the groupings come nearer to repeating" {
   light = each(1e-2, 1e-4, 1e-6)
   margins = overlapping()
   response = Response {

@@ -15,7 +15,7 @@ test "what a capped item can't take goes to the others" {
   expect scaled([item(8.0, low: 3.0), item(8.0)], 4.0) == [3.0, 1.0]
 }
 
-test "it finds the factor when every item starts at an end of its range" {
+test "the factor is found when every item starts at an end of its range" {
   expect scaled([item(0.25, 1.0, 4.0), item(64.0, 1.0, 4.0)], 7.0) == [3.0, 4.0]
 }
 
@@ -25,7 +25,7 @@ test "a total that's out of reach leaves every item at that end" {
   expect scaled(items, 0.25)[0] == 0.5 and scaled(items, 0.25)[1] < 1e-300
 }
 
-test "it recovers from a sum that overflows" {
+test "the factor is found even if a sum overflows" {
   expect scaled([item(1e308), item(1e308)], 2e10).all(value => value.is_near(1e10, 1e-3))
 }
 

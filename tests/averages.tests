@@ -9,7 +9,7 @@ import ./helpers {
 import ./models { counts }
 import ./surveys { Survey, averaged_survey, known_total, names }
 
-test "the weights add up to the number of records, and the gaps keep the known totals" {
+test "weights that average 1 add up to the number of records, and the gaps keep the known totals" {
   records = people(["young", "old", "old", "old", "old"])
   fit = matched(rake(records, [age(600.0, 400.0)], averaged))
   expect are_near(fit.weights, [3.0, 0.5, 0.5, 0.5, 0.5])
@@ -22,20 +22,20 @@ test "the weights add up to the number of records, and the gaps keep the known t
   expect plain.effective_sample_size.is_near(2.5, 1e-9)
 }
 
-test "a record that starts at zero doesn't count" {
+test "a record that starts at zero doesn't count toward the mean" {
   records = sample([("young", 10.0), ("young", 30.0), ("old", 20.0), ("old", 20.0), ("old", 0.0)])
   expect are_near(matched(rake(records, [age(600.0, 400.0)], averaged)).weights, [
     0.6, 1.8, 0.8, 0.8, 0.0,
   ])
 }
 
-test "each grouping shares out the same number" {
+test "each grouping shares out the same number of records" {
   fit = matched(rake(square(), [age(600.0, 400.0), region(750.0, 250.0)], averaged))
   expect are_near(fit.weights, [1.8, 0.6, 1.2, 0.4])
   expect fit.gaps.map(gap => gap.target.total) == [2.4, 1.6, 3.0, 1.0]
 }
 
-test "the unanswered count, and have their share" {
+test "the unanswered count toward the mean, and have their share" {
   fit = matched(
     rake(people(["young", "old", "old", "-"]), [skippable(age(600.0, 400.0))], averaged)
   )
@@ -43,7 +43,7 @@ test "the unanswered count, and have their share" {
   expect targets(fit) == ["age 'young' 1.8 600 1", "age 'old' 1.2 400 2", "age unanswered 1 0 1"]
 }
 
-test "a record that a known total of zero holds down doesn't count" {
+test "a record that a known total of zero holds down doesn't count toward the mean" {
   (row, grouping) =
     each(("old abroad", age(600.0, 400.0)), ("- abroad", skippable(age(600.0, 400.0))))
   fit = matched(
@@ -67,7 +67,7 @@ test "a merged set has its share, and a category with no records is named with i
   expect are_near(outcome.best_effort().weights, [10.0 / 9.0, 8.0 / 9.0])
 }
 
-test "if no record counts, the answer is the same as with the option off" {
+test "if no record counts, the answer is the same as with average_one off" {
   records =
     each(List<Record>(), sample([("young home", 0.0)]), people(["young abroad", "- abroad"]))
   groupings = [skippable(age(600.0, 400.0)), residence(1_000.0)]
@@ -76,7 +76,7 @@ test "if no record counts, the answer is the same as with the option off" {
 
 fn capped(caps: Caps) -> Options { Options { ..averaged, caps } }
 
-test "the caps apply to the weights that are returned" {
+test "the caps apply to the weights that average 1" {
   records = sample([("young", 1.0), ("young", 9.0), ("old", 1.0), ("old", 1.0), ("old", 1.0)])
   fit = matched(rake(records, [age(600.0, 400.0)], capped(Caps {
     min_weight: 0.5,
@@ -112,7 +112,7 @@ test "a record counts if its total of zero is merged with a positive one" {
   expect are_near(fit.weights, [1.8, 0.6, 0.6])
 }
 
-test "the unanswered's target is moved for the caps on the same scale" {
+test "the unanswered's target is moved for the caps on the scale of weights that average 1" {
   var records = people(["young", "young", "old", "old", "-"])
   records[4].weight = 4.0
   fit = matched(rake(records, [skippable(age(600.0, 400.0))], capped(Caps { max_weight: 1.5 })))
@@ -140,13 +140,13 @@ test "if nobody answered, the known totals are named on the same scale as the we
   expect are_near(outcome.best_effort().weights, [1.4, 0.6])
 }
 
-test "the shares are right for totals of any size" {
+test "weights that average 1 are right for totals of any size" {
   unit = each(5e-324, 1e-300, 1e300, 3e307)
   fit = matched(rake(people(["young", "old", "old"]), [age(3.0 * unit, 2.0 * unit)], averaged))
   expect are_near(fit.weights, [1.8, 0.6, 0.6], 1e-12)
 }
 
-test "so are they if a merge rounds up a grand total that only just fits" {
+test "weights that average 1 are right if a merge rounds up a grand total that only just fits" {
   (half, step) = (F64(2).powi(1023), F64(2).powi(971))
   grouping = with_fallback(three_ages(0.75 * step, half, half - 1.5 * step), "teen", "young")
 

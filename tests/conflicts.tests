@@ -85,7 +85,7 @@ test "categories that are only just met aren't dragged into a conflict" {
     == ["age 'young' needs 60, but can reach at most 50 while region 'north' totals 50"]
 }
 
-test "nor is a category that just reaches its total at the cap" {
+test "a category that just reaches its total at the cap isn't dragged into a conflict" {
   cap = F64(each(61..=69))
   rows = ["young north", "old north", "old south", "a x", "a y", "b x", "b y"]
   by_age = Grouping { name: "age", totals: age(60.0, 40.0).totals + [("a", 2.0 * cap), ("b", 2.0)] }
@@ -148,7 +148,7 @@ test "a conflict can take in both a category and the unanswered, who count as on
   ]
 }
 
-test "a conflict is found on the same scale, however large the population is" {
+test "a conflict is found when the weights average 1, however large the population is" {
   unit = each(1.0, 1e12)
   records = triangle()
   groupings = [age(600.0 * unit, 400.0 * unit), region(500.0 * unit, 500.0 * unit)]

@@ -19,7 +19,7 @@ test "a positive target with no records is named, and the other groupings still 
   expect fit.gaps.map(gap => gap.difference()) == [-40.0, 40.0, 0.0, 0.0]
 }
 
-test "a target is named however small it is" {
+test "a target with no records is named, however small it is" {
   outcome = rake(sample([("old", 1.0)]), [age(5e-324, 1e9)], Options { tolerance: 0.99 })
   expect outcome is :unreachable(_, [:no_records(_)])
 }

@@ -29,7 +29,7 @@ test "people who drop out, and one who skips a single question, don't spoil a ma
   expect_quick_match(rows, [skippable(income), skippable(education)], Caps {}, expected)
 }
 
-test "nor do a few blanks in a grouping that lies inside another" {
+test "a few blanks in a grouping that lies inside another don't spoil a match" {
   expect_quick_match(
     state_rows + [("north -", 1), ("south -", 1)],
     [region(5e5, 5e5), skippable(state(2e5, 3e5, 2.5e5, 2.5e5))],
@@ -38,7 +38,7 @@ test "nor do a few blanks in a grouping that lies inside another" {
   )
 }
 
-test "nor does one record of a state that's in another region" {
+test "one record of a state that's in another region doesn't spoil a match" {
   expect_quick_match(
     state_rows + [("south B", 1)],
     [region(5e5, 5e5), state(2e5, 3.01e5, 2.5e5, 2.49e5)],

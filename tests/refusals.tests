@@ -72,14 +72,14 @@ test "only a listed code stands for no answer, and it can't have a total or a fa
   ]) fails :unknown_fallback("age", "")
 }
 
-test "a call with no groupings has no shares to go by" {
+test "average_one is refused with no groupings" {
   records = [Record { categories: [] }]
   expect rake(records, [], averaged) fails :no_groupings
   expect rake([], [], averaged) fails :no_groupings
   expect matched(rake(records, [])).weights == [1.0]
 }
 
-test "nor has one with a grand total of zero" {
+test "average_one is refused with a grand total of zero" {
   records = sample([("young", 1.0), ("old", 1.0)])
   zero = each(0.0, -0.0)
   expect rake(records, [age(zero, zero)], averaged) fails :zero_grand_total
@@ -87,7 +87,7 @@ test "nor has one with a grand total of zero" {
   expect matched(rake(records, [age(zero, zero)])).weights == [0.0, 0.0]
 }
 
-test "grand totals still have to agree, though their shares would" {
+test "with average_one, grand totals that disagree are refused, though their shares would agree" {
   other = each(region(60.0, 40.0), region(0.0, 0.0))
   expect rake(square(), [age(600.0, 400.0), other], averaged) fails :totals_disagree(..)
 }

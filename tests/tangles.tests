@@ -43,7 +43,7 @@ test "a tangle names the grouping that holds down all of the unanswered" {
     and hardest.map(target => target.grouping) == ["cat", "dog", "fish", "residence"]
 }
 
-test "it does so too when it's their share of zero that the other groupings can't meet" {
+test "a tangle names what holds down the unanswered, if the others can't meet their share of zero" {
   rows = ["no no no", "yes yes yes", "no no yes", "no yes no", "no no yes"]
   records = people(rows).map(record => Record { categories: record.categories + ["home"] })
     + people(["- yes yes abroad", "- - yes abroad"])

@@ -14,7 +14,7 @@ test "a target that the caps allow within the tolerance doesn't spoil the rest o
   expect rake(records, [age(1_000.0, 10.0)], options) is :matched(fit) and fit.weights[3] == 10.0
 }
 
-test "nor does a shortfall that's too small to be an obstacle" {
+test "a shortfall that's too small to be an obstacle doesn't spoil the rest of its grouping" {
   records = sample([("young", 1.0), ("old", 1.0)])
   options = Options { caps: Caps { max_weight: 1e9 - 0.05 } }
   expect rake(records, [age(1e9, 1.0)], options) is :matched(fit) and fit.weights[1] == 1.0
@@ -33,7 +33,7 @@ test "a target that's over the cap by less than the tolerance doesn't lose the m
     is :matched(_)
 }
 
-test "nor does it when another weight has to be near zero" {
+test "a target that's just over the cap doesn't lose a match in which a weight is near zero" {
   // The weights 3,000,000, 10,000,000, 0 and 10,000,000 are within half of the tolerance.
   groupings = [age(13_000_005.0, 10_000_005.0), region(3e6, 20_000_010.0)]
   options = Options { caps: Caps { max_weight: 1e7 } }
@@ -47,7 +47,7 @@ test "the rest of a grouping takes up a shortfall that's only just over the tole
 }
 
 test "a conflict that's within the tolerance doesn't stop the fit short of a match" {
-  // The young can only reach 50, which is near enough, and the fit takes 500 rounds to get there.
+  // The young can only reach 50, which is near enough, but the rounds only creep toward that.
   records = triangle()
   groupings = [age(50.001, 49.999), region(50.0, 50.0)]
   expect rake(records, groupings, Options { tolerance: 1e-3 }) is :matched(_)
@@ -68,7 +68,7 @@ test "the rounds' slack shares a gap between groupings before the search would s
   expect rake(people(["young north", "old south"]), groupings, options) is :matched(_)
 }
 
-test "a fit that runs out of rounds is unreachable if the exact targets are, though more would match" {
+test "a fit that runs out of rounds is unreachable if its exact targets are, though more would do" {
   records = triangle()
   groupings = [age(50.8, 49.2), region(50.0, 50.0)]
   outcome = rake(records, groupings, Options { tolerance: 0.01, max_rounds: 1 })

@@ -183,7 +183,7 @@ test "totals that some weights have are never called unreachable, at any scale o
   }
 }
 
-test "nor are their shares, when the weights are to average 1" (seed: u32) {
+test "shares that some weights have are never called unreachable with average_one" (seed: u32) {
   var rng = random.new(seed)
   for unit in [1e-290, 0.1, 1.0 / 3.0, 7e9, 1e290] {
     var survey = surveys.reachable(edit rng, [0.0, 0.0, 0.1, 1.0, 1.0])

@@ -84,7 +84,7 @@ test "no category can be taken for the unanswered" {
   expect targets(fit) == ["age '' 45 60 1", "age 'unanswered' 30 40 2", "age unanswered 25 0 1"]
 }
 
-test "the share is right for starting weights of any size" {
+test "the unanswered's share is right for starting weights of any size" {
   start = each(5e-324, 1e-300, F64.max_value())
   var records = people(["young", "old", "old", "-"])
   for edit record in records { record.weight = start }
@@ -104,7 +104,7 @@ test "a positive known total with no records is named, however small it's scaled
   expect outcome is :unreachable(_, [:no_records(target)]) and target.known_total == known
 }
 
-test "a share that's over the caps is moved down to them" {
+test "the unanswered's share is moved down to the caps, if it's over them" {
   var records = people(["young", "young", "old", "old", "-"])
   records[4].weight = 4.0
   fit = matched(rake(records, [skippable_age()], Options { caps: Caps { max_weight: 30.0 } }))
@@ -112,7 +112,7 @@ test "a share that's over the caps is moved down to them" {
   expect are_near(fit.weights, [21.0, 21.0, 14.0, 14.0, 30.0])
 }
 
-test "a share that's under the floors is moved up to them" {
+test "the unanswered's share is moved up to the floors, if it's under them" {
   var records = people(["young", "old", "-"])
   records[2].weight = 0.01
   fit = matched(rake(records, [skippable_age()], Options { caps: Caps { min_weight: 10.0 } }))
@@ -129,7 +129,7 @@ test "a record that's held down adds only its floor to what the unanswered can w
   expect are_near(fit.weights, [21.0, 21.0, 14.0, 14.0, 30.0, 0.0])
 }
 
-test "a share isn't moved to the whole grand total, or past it" {
+test "the unanswered's share isn't moved to the whole grand total, or past it" {
   options = Options { caps: Caps { min_weight: each(50.0, 51.0) } }
   outcome = rake(people(["young", "old", "-", "-"]), [skippable_age()], options)
   expect targets(outcome.best_effort())
@@ -147,7 +147,7 @@ test "if nobody answered, the known totals are named, and the other groupings ar
   expect targets(fit)[..3] == ["age 'young' 60 60 0", "age 'old' 40 40 0", "age unanswered 100 0 2"]
 }
 
-test "the other groupings are also fitted if they come first" {
+test "if nobody answered, the groupings that come earlier are fitted too" {
   outcome = rake(people(["north -", "south -"]), [region(70.0, 30.0), skippable_age()])
   expect are_near(outcome.best_effort().weights, [70.0, 30.0])
 }

@@ -84,7 +84,7 @@ test "a conflict says so when it's the unanswered that made a target smaller" {
   expect rake(records, [region(5e5, 5e5), states]) is :matched(_)
 }
 
-test "so does a target that they took below the floors" {
+test "a too-low obstacle says so when it's the unanswered that took its target below the floors" {
   options = Options { caps: Caps { min_weight: 24.0 } }
   expect explanations(rake(people(["young", "young", "old", "-"]), [skippable_age()], options)) == [
     "age 'young' needs 45, of a known total of 60, but the caps allow no less than 48; "
@@ -132,7 +132,7 @@ test "a tangle says which of its groupings have unanswered records" {
   ]
 }
 
-test "it says so too when it names one of their categories" {
+test "a tangle says that a grouping has unanswered records, even if it names a category of it" {
   records = people(pet_rows + ["- yes no"])
   expect explanations(rake(records, pets(40.0, 60.0).map(skippable))) == [
     "the totals for cat, dog, fish can't all be met together "
