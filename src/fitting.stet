@@ -54,11 +54,10 @@ fn fit_to_targets(problem: Problem, options: Options) -> Solution {
 
   aims = problem.margins.map(each => each.target_totals())
   var attempt = Attempt(problem, options, aims, search_tolerance: options.tolerance), slack = 0.0
-  while attempt.can_go_on() {
+  for round in 1..=options.max_rounds {
     invariant attempt.is_for(problem, options)
-    decreases options.max_rounds - attempt.rounds.count
 
-    if attempt.advance(slack) { break }
+    if attempt.advance(round, slack) { break }
     if not attempt.is_stuck(slack) { continue }
     if attempt.is_stuck(options.tolerance) { break }
 
@@ -83,12 +82,11 @@ fn fit_to_nearest(problem: Problem, options: Options) -> Solution {
 
   aims = problem.margins.map(each => aiming.nearest_totals(each, problem.ranges))
   var attempt = Attempt(problem, options, aims, search_tolerance), earlier = copy attempt.rounds
-  while attempt.can_go_on() {
+  for round in 1..=options.max_rounds {
     invariant attempt.is_for(problem, options) and earlier.is_for(problem)
-    decreases options.max_rounds - attempt.rounds.count
 
-    if attempt.advance(slack: 0.0) { break }
-    if attempt.rounds.count % settling.span == 0 {
+    if attempt.advance(round, slack: 0.0) { break }
+    if round % settling.span == 0 {
       // Until the search is over, it may yet meet the aims, however still the weights are.
       is_search_over = attempt.search?.is_over == true
       if is_search_over and settling.has_settled(problem, options, earlier, attempt.rounds) {
@@ -144,24 +142,22 @@ fn Attempt.new(
   Attempt { problem, options, aims, search_tolerance, rounds: Rounds(problem, aims) }
 }
 
-fn Attempt.can_go_on(self) -> Bool {
-  @rounds.count < @options.max_rounds and @rounds.gap > @options.tolerance
-}
+// Runs the next round unless there's no gap to close, and then lets the search take a step. Returns
+// whether the attempt is done, as the rounds or the search have met the aims.
+fn Attempt.advance(edit self, round: Int, slack: F64) -> Bool {
+  proved require @is_for(@problem, @options), 1 <= round <= @options.max_rounds
 
-// Runs a round, and then lets the search take a step. Returns whether either has met the aims.
-fn Attempt.advance(edit self, slack: F64) -> Bool {
-  proved require @is_for(@problem, @options), @can_go_on()
+  claim @is_for(old @problem, old @options)
 
-  claim @is_for(old @problem, old @options), @rounds.count == old @rounds.count + 1
-
-  @rounds.run(@problem, @aims, slack)
+  if not @rounds.gap > @options.tolerance { return true }
+  @rounds.run(round, @problem, @aims, slack)
   if @rounds.gap <= @options.tolerance { return true }
 
-  if @rounds.count == rounds_before_search {
+  if round == rounds_before_search {
     @search = Search(@problem, @aims, @search_tolerance, @rounds.uncapped)
   }
 
-  if edit @search is some(started) { @found = started.advance(@rounds.count) }
+  if edit @search is some(started) { @found = started.advance(round) }
   @found is not none
 }
 

@@ -55,15 +55,16 @@ pub fn Rounds.new(problem: Problem, aims: ByGroup) -> Rounds {
   }
 }
 
-// Runs one more round, which brings each group in turn to within the share `slack` of its aim.
-pub fn Rounds.run(edit self, problem: Problem, aims: ByGroup, slack: F64) {
+// Runs the next round, which is number `round` from 1, and brings each group in turn to within the
+// share `slack` of its aim.
+pub fn Rounds.run(edit self, round: Int, problem: Problem, aims: ByGroup, slack: F64) {
   proved require problem.is_well_formed(), is_by_group(aims, problem.margins)
-  proved require @is_for(problem), @count < Int.max_value()
+  proved require @is_for(problem), round >= 1
 
-  claim @is_for(problem), @count == old @count + 1
+  claim @is_for(problem), @count == round
 
   @pulls = rescale_all(problem.margins, aims, slack, problem.ranges, edit @uncapped)
-  @count += 1
+  @count = round
   @weights = capped(@uncapped, problem.ranges)
   @totals = by_group.totals(problem.margins, @weights)
   gap_before = replace(edit @gap, largest_gap(@totals, aims))
