@@ -28,3 +28,16 @@ fi
 
 stet prove --fresh
 test "$(stet run src/main.stet)" = "[2]"
+
+# Each of README.md's examples is a whole program, and is followed by what it prints.
+awk '
+  /^```stet/ { count += 1; file = "example" count ".code"; next }
+  /^```text/ { file = "example" count ".out"; next }
+  /^```/ { file = ""; next }
+  file { print > file }
+' "$package/README.md"
+
+for code in example*.code; do
+  cp "$code" src/main.stet
+  stet run src/main.stet | diff "${code%.code}.out" -
+done
