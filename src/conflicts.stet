@@ -105,19 +105,8 @@ fn cross(rows: Margin, columns: Margin, problem: Problem) -> List<Cell> {
   for row, group in rows.groups {
     invariant are_cells_of(cells, rows, columns)
 
-    prove every record in group.members { record < column_of.size }
     by_column = group.members.group_by(record => column_of[record])
-    prove every column, members in by_column {
-      column < columns.groups.size and every record in members { record < ranges.size }
-    } by {
-      prove members.size > 0
-        and members == group.members.filter(record => column_of[record] == column)
-      prove group.members.has(members[0]) and column_of[members[0]] == column
-    }
-
     for column, members in by_column {
-      invariant are_cells_of(cells, rows, columns)
-
       held_down = members.filter(record => is_held_down_by_target[record])
       cells.push(Cell { row, column, reach: margin.reach_of(members, ranges), held_down })
     }

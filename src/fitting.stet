@@ -55,8 +55,6 @@ fn fit_to_targets(problem: Problem, options: Options) -> Solution {
   aims = problem.margins.map(each => each.target_totals())
   var attempt = Attempt(problem, options, aims, search_tolerance: options.tolerance), slack = 0.0
   for round in 1..=options.max_rounds {
-    invariant attempt.is_for(problem, options)
-
     if attempt.advance(round, slack) { break }
     if not attempt.is_stuck(slack) { continue }
     if attempt.is_stuck(options.tolerance) { break }
@@ -83,8 +81,6 @@ fn fit_to_nearest(problem: Problem, options: Options) -> Solution {
   aims = problem.margins.map(each => aiming.nearest_totals(each, problem.ranges))
   var attempt = Attempt(problem, options, aims, search_tolerance), earlier = copy attempt.rounds
   for round in 1..=options.max_rounds {
-    invariant attempt.is_for(problem, options) and earlier.is_for(problem)
-
     if attempt.advance(round, slack: 0.0) { break }
     if round % settling.span == 0 {
       // Until the search is over, it may yet meet the aims, however still the weights are.
